@@ -1,0 +1,48 @@
+// A copy's wording, and how it follows from a passage and the copy's changes to it.
+
+// Why part of a copy can't be read.
+pub type Loss = damaged | missing
+
+// A gap stands for an unknown number of words, so it's neither a word nor the lack of one.
+pub type Token = word(Text) | gap(Loss)
+
+// The words of a passage from `start` up to `end`. An empty span is a place between two words.
+pub data Span { start: Size, end: Size } where start <= end
+
+// A copy has `reading` in place of a span. An omission has an empty reading, an addition has an
+// empty span, and a lost stretch has a gap for its reading.
+pub data Change { span: Span, reading: List<Token> }
+
+pub fn Span.size(self) -> Size { @end - @start }
+
+pub fn has_gap(tokens: [Token]) -> Bool { tokens.any(token => token is :gap(_)) }
+
+// What a copy reads for the passage's first `end` words, given its changes to those.
+pub spec fn wording_to(passage: [Token], changes: [Change], end: Int) -> [Token] {
+  last = changes.last() else return stretch(passage, 0, end)
+  wording_to(passage, changes[..changes.size - 1], last.span.start)
+    + last.reading
+    + stretch(passage, last.span.end, end)
+}
+
+pub spec fn stretch(tokens: [Token], start: Int, end: Int) -> [Token] {
+  if 0 <= start <= end <= tokens.size { tokens[start..end] } else { [] }
+}
+
+// Returns a copy's wording. Its changes have to be in order, and must not overlap.
+pub fn apply(passage: [Token], changes: [Change]) -> List<Token> {
+  claim result == wording_to(passage, changes, passage.size)
+
+  var tokens = List<Token>(), done: Size = 0
+  for at, change in changes {
+    invariant done == if at == 0 { 0 } else { changes[at - 1].span.end }
+    invariant tokens == wording_to(passage, changes[..at], done)
+
+    tokens.extend(passage[done..change.span.start])
+    tokens.extend(change.reading)
+    done = change.span.end
+  }
+
+  tokens.extend(passage[done..])
+  tokens
+}
