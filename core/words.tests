@@ -1,0 +1,36 @@
+fn texts(text: Str) -> List<Text> { split(text).map(word => word.text) }
+
+fn quotes(quoted: Str, word: Str) -> Bool { spelling(quoted).quotes(spelling(word)) }
+
+expect texts(" let there\r\nbe\u{a0}light, ") == ["let", "there", "be", "light,"]
+expect texts("את־האור כי-טוב 3-4") == ["את־", "האור", "כי-", "טוב", "3-4"]
+expect texts("\u{feff}את־\u{200f}האור \u{200e} ") == ["את־", "האור"]
+expect split("יהי  אור")[1] == Word { text: "אור", start: 8, end: 14 }
+expect join(texts("וירא  את־האור - כי")) == "וירא את־האור - כי"
+
+test "a quotation needn't have the passage's points, punctuation or case" {
+  expect quotes("הארץ", "הָאָֽרֶץ׃")
+  expect quotes("light", "“Light,”")
+  expect quotes("שם", "\u{fb2a}ם")
+  expect quotes("ר'", "ר׳")
+}
+
+test "other letters, other marks and a cut word don't match" {
+  expect not quotes("אור", "אר")
+  expect not quotes("׀", "—")
+  expect not quotes("ברא׳", "ברא")
+}
+
+table Piece | text: Str {
+  letter    | "א"
+  maqaf     | "־"
+  hyphen    | "-"
+  comma     | ","
+  space     | " "
+  mark      | "\u{200f}"
+}
+
+test "joined words split into the same words" (pieces: List<Piece>) {
+  words = texts(pieces.map(piece => piece.text).join(""))
+  expect texts(join(words)) == words
+}
