@@ -1,0 +1,86 @@
+// The notes' keywords and marks, and the backslash that makes one of them plain text.
+
+import ../core/wording { Loss }
+import ../core/words
+
+// The language of the keywords. Notes may be read in a mixture of both.
+pub type Language = latin | hebrew
+
+pub table Keyword | latin: Str | hebrew: Str {
+  omits           | "om."      | "ליתא"
+  adds_after      | "add."     | "נוסף"
+  adds_before     | "praem."   | "הוקדם"
+  missing         | "lac."     | "לקונה"
+  damaged         | "dam."     | "פגום"
+}
+
+// Where a reading stands, with respect to the quoted words.
+pub type Place = instead | before | after
+
+pub const ellipses: List<Text> = ["…", "..."]
+
+pub fn Keyword.text(self, language: Language) -> Str {
+  match language {
+    :latin => @latin
+    :hebrew => @hebrew
+  }
+}
+
+pub fn keyword(word: Str) -> Keyword? {
+  Keyword.all.first_where(each => word == each.latin or word == each.hebrew)
+}
+
+pub table loss_keyword(loss: Loss) -> Keyword {
+  :missing => :missing
+  :damaged => :damaged
+}
+
+// Editors write חסר both for an omission and for a lost leaf, so it's taken as neither.
+pub fn is_reserved(word: Str) -> Bool { keyword(word) is not none or word == "חסר" }
+
+// How a gap is written among words.
+pub fn gap_mark(loss: Loss, language: Language) -> Text { "[{loss_keyword(loss).text(language)}]" }
+
+pub fn marked_loss(word: Str) -> Loss? {
+  Loss.all.first_where(loss => Language.all.any(language => word == gap_mark(loss, language)))
+}
+
+// Such text is never accepted as a word, or other copies would be taken to agree with the gap.
+pub fn looks_like_gap(word: Str) -> Bool {
+  word.has('[')
+    and (ellipses.any(ellipsis => word.contains("[{ellipsis}]"))
+      or Loss.all.any(
+        loss => Language.all.any(language => word.contains(gap_mark(loss, language)))
+      ))
+}
+
+pub fn is_siglum(text: Str) -> Bool {
+  not text.is_empty()
+    and not is_reserved(text)
+    and not text.chars.any(char => char.is_space() or char is ',' | ':' | ';' | ']' | '\\')
+    and text == words.without_direction_marks(text)
+}
+
+// Cuts at the first `mark` that isn't escaped.
+pub fn cut(text: Str, mark: Str) -> (Str, Str?) {
+  var at = 0
+  while at < text.size {
+    if text.bytes[at..].starts_with(mark) { return (text[..at], text[at + mark.size..]) }
+    at += if text[at] == '\\' { 2 } else { 1 }
+  }
+
+  (text, none)
+}
+
+pub fn has_mark(text: Str, mark: Str) -> Bool { cut(text, mark).1 is not none }
+
+// Returns none if the text ends with a backslash that escapes nothing.
+pub fn unescape(text: Str) -> Text? {
+  var plain = "", is_escaped = false
+  for char in text.chars {
+    is_escaped = char == '\\' and not is_escaped
+    if not is_escaped { plain.push_char(char) }
+  }
+
+  if is_escaped { none } else { plain }
+}
