@@ -1,0 +1,57 @@
+import ../core/helpers { tokens }
+
+fn phrase(text: Str, occurrence: Size? = none) -> Phrase {
+  Phrase { words: text.words().map(word => words.spelling(word)), occurrence }
+}
+
+fn quotation(text: Str) -> Quotation? { parse_note("{text}] A om.").quotation }
+
+test "each kind of variant is read, in either language" {
+  line = each(
+    "a] A B: x [dam.] y; C om.; D add.: x; E praem.: y; F lac.; G dam.",
+    "a ]A,B :x [פגום] y;C ליתא; D נוסף: x; E הוקדם: y; F לקונה; G פגום;",
+  )
+
+  expect parse_note(line).variants == [
+    Variant { sigla: ["A", "B"], place: :instead, reading: tokens("x?y") },
+    Variant { sigla: ["C"], place: :instead, reading: [] },
+    Variant { sigla: ["D"], place: :after, reading: tokens("x") },
+    Variant { sigla: ["E"], place: :before, reading: tokens("y") },
+    Variant { sigla: ["F"], place: :instead, reading: tokens("#") },
+    Variant { sigla: ["G"], place: :instead, reading: tokens("?") },
+  ]
+}
+
+test "a quotation may be numbered or shortened" {
+  expect quotation(each("a b (2)", "a b(2) ")) == :whole(phrase("a b", 2))
+  expect quotation(each("a (2) … b c", "a(2)...b c")) == :shortened(phrase("a", 2), phrase("b c"))
+  expect quotation(`a \(2)`) == :whole(phrase("a (2)"))
+  expect quotation("a; (b)") == :whole(phrase("a b"))
+}
+
+test "a note that isn't complete is refused" {
+  line = each("a", "a]", "a] A", "a] A:", "a] om.", "a] : x", "a] A add.", "a] A om.: x")
+  expect parse_note(line) fails Problem { reason: :malformed_note, .. }
+}
+
+test "a quotation needs words at both ends, and has one ellipsis" {
+  expect quotation(each("a …", "… b", "(2)", "a … b ... c")) fails Problem {
+    reason: :malformed_note,
+    ..,
+  }
+}
+
+test "notation is never taken for a copy's words" {
+  reading = each("lac.", "om.", "חסר", "x B: y", "x b] B", "x … y", `x\`)
+  expect parse_note("a] A: {reading}") fails Problem { reason: :unclear_word, .. }
+}
+
+test "a gap is never taken for a word" {
+  reading = each("[...]", "x[lac.]", `[lac.\]`)
+  expect parse_note("a] A: {reading}") fails Problem { reason: :misplaced_gap, .. }
+}
+
+test "a backslash makes notation into words" {
+  reading = parse_note(`a] A: \חסר x\; y\:`).variants[0].reading
+  expect reading == [:word("חסר"), :word("x;"), :word("y:")]
+}
