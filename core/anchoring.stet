@@ -37,6 +37,8 @@ pub fn Concordance.new(passage: [Text]) -> Concordance {
   Concordance { words, places }
 }
 
+pub fn Concordance.is_empty(self) -> Bool { @words.is_empty() }
+
 // Returns the span that a quotation stands for.
 pub fn Concordance.anchor(self, quotation: Quotation) -> Span fails Unanchored {
   claim if succeeds { @fits(quotation, result.start, result.end) }

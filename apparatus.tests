@@ -1,0 +1,71 @@
+import ./core/helpers { tokens }
+
+fn sample(passage: Str, notes: [Str]) -> Edition {
+  Edition { sigla: ["A", "B", "C"], base: "A", passage, notes: notes.join("\n") }
+}
+
+// Whether the copies have these wordings, which are written as for `tokens`.
+fn reads(edition: Edition, wordings: [Str]) -> Bool {
+  reconstruct(edition).map(wording => wording.tokens) == wordings.map(letters => tokens(letters))
+}
+
+fn refusal(edition: Edition) -> Problem? {
+  _ = reconstruct(edition) catch problem { return problem }
+  none
+}
+
+test "a copy reads as the passage does, except where a note names it" {
+  notes = ["e] C add.: y z", "", "a … c] B om.", "b] C: x", "e] B praem.: w"]
+  expect reads(sample("a b c d e", notes), ["abcde", "dwe", "axcdeyz"])
+}
+
+test "a lost stretch is neither omitted nor filled in, even in the base" {
+  expect reads(sample("a b c d", ["b c] B lac.; C om.", "d] A dam."]), ["abc?", "a#d", "ad"])
+}
+
+test "additions between two words keep to their own word" {
+  expect reads(sample("a b", ["b] B praem.: y", "a] B add.: x; B: z"]), ["ab", "zxyb", "ab"])
+}
+
+test "a note may say that copies agree" {
+  expect reads(sample("a b", ["a] A B: a; C: x"]), ["ab", "ab", "xb"])
+}
+
+test "only a note on an empty passage may quote nothing" {
+  expect reads(sample("", ["] B add.: x"]), ["", "x", ""])
+  expect refusal(sample("a", ["] B add.: x"]))?.reason == :malformed_note
+}
+
+test "a bad note is refused with its line" {
+  (note, problem) = each(
+    ("a] B om.", Problem(:ambiguous_quotation, "a")),
+    ("a (3)] B om.", Problem(:quotation_not_found, "a (3)")),
+    ("b] D om.", Problem(:unknown_siglum, "D")),
+    ("b] B חסר", Problem(:malformed_note, "B חסר")),
+    ("b] A om.", Problem(:base_differs, "A")),
+  )
+
+  expect refusal(sample("a b a", ["b] C: x", " ", note])) == Problem { ..problem, line: 3 }
+}
+
+test "a copy has no reading where it's lost" {
+  note = each("b] B om.", "b] B: b", "a] B add.: x", "c d] B: x", "a … c] B dam.")
+  expect reconstruct(sample("a b c d", [note, "a … c] B lac."])) fails Problem {
+    reason: :conflicting_notes,
+    line: 2,
+    ..,
+  }
+}
+
+test "two additions in one place conflict" {
+  edition = sample("a b", ["b] B add.: x", "a b] B add.: y"])
+  expect refusal(edition)?.reason == :conflicting_notes
+}
+
+test "the sigla and the passage are checked" {
+  good = sample("a", [])
+  expect refusal(Edition { ..good, base: "D" })?.reason == :unknown_siglum
+  expect refusal(Edition { ..good, sigla: ["A", "A"] })?.reason == :duplicate_siglum
+  expect refusal(Edition { ..good, sigla: ["A", "om."] })?.reason == :invalid_siglum
+  expect refusal(sample("a [lac.] b", []))?.reason == :misplaced_gap
+}
