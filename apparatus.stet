@@ -8,3 +8,6 @@ import ./notes/edition { Edition }
 export fn reconstruct(edition: Edition) -> List<Wording> fails Problem {
   edition.collate().wordings()
 }
+
+// Returns a message for the editor.
+export fn explain(problem: Problem) -> Text { problem.text() }

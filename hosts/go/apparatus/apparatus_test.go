@@ -1,0 +1,71 @@
+package apparatus
+
+import (
+	"errors"
+	"reflect"
+	"sync"
+	"testing"
+)
+
+var sample = Edition{
+	Sigla:   []string{"א", "ב", "ג"},
+	Base:    "א",
+	Passage: "יהי אור ויהי אור",
+	Notes:   "אור (1)] ב: מאור; ג פגום\nויהי … אור] ב ליתא; ג לקונה",
+}
+
+var sampleWordings = []Wording{
+	{"א", []Token{{Word, "יהי"}, {Word, "אור"}, {Word, "ויהי"}, {Word, "אור"}}},
+	{"ב", []Token{{Word, "יהי"}, {Word, "מאור"}}},
+	{"ג", []Token{{Word, "יהי"}, {Damaged, ""}, {Missing, ""}}},
+}
+
+func expectWordings(t *testing.T, edition Edition, want []Wording) {
+	t.Helper()
+	if got, err := Reconstruct(edition); err != nil || !reflect.DeepEqual(got, want) {
+		t.Errorf("got %v, %v; want %v", got, err, want)
+	}
+}
+
+func TestReconstruct(t *testing.T) {
+	expectWordings(t, sample, sampleWordings)
+	expectWordings(t, Edition{Sigla: []string{"A"}, Base: "A"}, []Wording{{"A", []Token{}}})
+}
+
+func TestProblem(t *testing.T) {
+	edition := sample
+	edition.Notes = "\nאור] ב ליתא"
+	want := Problem{AmbiguousQuotation, "אור", 2,
+		`line 2: "אור": this quotation fits more than one place, so it needs a number such as (2)`}
+
+	var got *Problem
+	if _, err := Reconstruct(edition); !errors.As(err, &got) || *got != want {
+		t.Errorf("got %#v", err)
+	}
+	if _, err := Reconstruct(Edition{}); !errors.As(err, &got) || got.Reason != UnknownSiglum {
+		t.Errorf("got %#v", err)
+	}
+}
+
+func TestInvalidUTF8EndsOnlyItsOwnCall(t *testing.T) {
+	edition := sample
+	edition.Passage += " \xff"
+	if _, err := Reconstruct(edition); err == nil {
+		t.Error("the passage was accepted")
+	}
+	expectWordings(t, sample, sampleWordings)
+}
+
+func TestConcurrentCalls(t *testing.T) {
+	var group sync.WaitGroup
+	for range 16 {
+		group.Add(1)
+		go func() {
+			defer group.Done()
+			for range 100 {
+				expectWordings(t, sample, sampleWordings)
+			}
+		}()
+	}
+	group.Wait()
+}

@@ -1,0 +1,2 @@
+#include "native/apparatus_rt.c"
+#include "native/apparatus_try.c"

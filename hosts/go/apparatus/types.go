@@ -1,0 +1,59 @@
+package apparatus
+
+// #include "native/apparatus.h"
+import "C"
+
+// An Edition is a passage with its notes. All of its text has to be UTF-8.
+type Edition struct {
+	Sigla   []string `json:"sigla"` // Every copy, including the base.
+	Base    string   `json:"base"`
+	Passage string   `json:"passage"`
+	Notes   string   `json:"notes"` // One note on each line.
+}
+
+// A Kind says whether a token is a word or a gap, and why the gap is there.
+type Kind int
+
+const (
+	Word Kind = iota
+	Damaged
+	Missing
+)
+
+// A Token is one word, or a gap of unknown length. A gap has no Text.
+type Token struct {
+	Kind Kind
+	Text string
+}
+
+// A Wording is all that one copy reads.
+type Wording struct {
+	Siglum string
+	Tokens []Token
+}
+
+// A Reason says why an edition was refused.
+type Reason int
+
+const (
+	InvalidSiglum      Reason = C.apparatus_Reason_invalid_siglum
+	DuplicateSiglum    Reason = C.apparatus_Reason_duplicate_siglum
+	UnknownSiglum      Reason = C.apparatus_Reason_unknown_siglum
+	MalformedNote      Reason = C.apparatus_Reason_malformed_note
+	UnclearWord        Reason = C.apparatus_Reason_unclear_word
+	MisplacedGap       Reason = C.apparatus_Reason_misplaced_gap
+	QuotationNotFound  Reason = C.apparatus_Reason_quotation_not_found
+	AmbiguousQuotation Reason = C.apparatus_Reason_ambiguous_quotation
+	ConflictingNotes   Reason = C.apparatus_Reason_conflicting_notes
+	BaseDiffers        Reason = C.apparatus_Reason_base_differs
+)
+
+// A Problem is a mistake in an edition, which its editor can mend.
+type Problem struct {
+	Reason  Reason
+	Subject string // The text at fault.
+	Line    int    // The line of the notes, from 1, or 0 if the mistake is elsewhere.
+	Message string
+}
+
+func (p *Problem) Error() string { return p.Message }

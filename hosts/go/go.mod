@@ -1,0 +1,3 @@
+module variantnotes
+
+go 1.22
