@@ -1,0 +1,73 @@
+// Restates a collation around another copy.
+
+import ./alignment { Cut }
+import ./collation { Collation, Witness }
+import ./wording { Change, Span, Token, apply, wording_to }
+
+// Returns the same copies, as changes to the words of the one at index `base`.
+pub fn rebase(source: Collation, base: Size) -> Collation {
+  require base < source.witnesses.size
+
+  // Every copy keeps its words and its gaps, in the same order.
+  claim result.witnesses.size == source.witnesses.size
+  claim every at, witness in result.witnesses {
+    reads_alike(result.passage, witness, source.passage, source.witnesses[at])
+  }
+
+  shift = source.witnesses[base].changes.filter_map(legible)
+  passage = apply(source.passage, shift)
+  var witnesses = List<Witness>()
+  for done, witness in source.witnesses {
+    invariant witnesses.size == done
+    invariant every at, each in witnesses {
+      reads_alike(passage, each, source.passage, source.witnesses[at])
+    }
+
+    tokens = apply(source.passage, witness.changes)
+    cuts = alignment.cuts(shift, witness.changes)
+    witnesses.push(Witness { siglum: witness.siglum, changes: differences(passage, tokens, cuts) })
+  }
+
+  Collation { passage, witnesses }
+}
+
+spec fn reads_alike(
+  passage: [Token],
+  witness: Witness,
+  other_passage: [Token],
+  other: Witness,
+) -> Bool {
+  witness.siglum == other.siglum
+    and wording_to(passage, witness.changes, passage.size)
+      == wording_to(other_passage, other.changes, other_passage.size)
+}
+
+// What one of the new base's changes does to the passage. Where none of it can be read, the old
+// words stay, so that the other copies' notes have something to quote.
+fn legible(change: Change) -> Change? {
+  reading = change.reading.filter(token => token is :word(_))
+  if reading.is_empty() and not change.reading.is_empty() { return none }
+  Change { span: change.span, reading }
+}
+
+// Returns a change for each stretch between cuts where the two differ. Bad cuts could make the
+// notes clumsy, but they can't change a copy's wording.
+fn differences(passage: [Token], tokens: [Token], take cuts: List<Cut>) -> List<Change> {
+  claim wording_to(passage, result, passage.size) == tokens
+
+  cuts.push(Cut { in_passage: passage.size, in_wording: tokens.size })
+  var changes = List<Change>(), last = Cut { in_passage: 0, in_wording: 0 }
+  for at, cut in cuts {
+    invariant if at > 0 { last == cuts[at - 1] }
+    invariant last.in_passage <= passage.size and last.in_wording <= tokens.size
+    invariant if changes.last() is some(change) { change.span.end <= last.in_passage }
+    invariant wording_to(passage, changes, last.in_passage) == tokens[..last.in_wording]
+
+    span = Span { start: last.in_passage, end: cut.in_passage }
+    reading = tokens[last.in_wording..cut.in_wording]
+    if reading != passage[span.start..span.end] { changes.push(Change { span, reading }) }
+    last = cut
+  }
+
+  changes
+}
