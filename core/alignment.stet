@@ -3,7 +3,7 @@
 // Comparing their words afresh would lose what the editor knew about where each gap lies, and could
 // then show lost words as omitted.
 
-import ./wording { Change, has_gap }
+import ./wording { Change, Span, has_gap }
 
 // A place in the new passage, and the matching place in a copy's wording.
 pub data Cut { in_passage: Size, in_wording: Size }
@@ -24,53 +24,47 @@ pub fn cuts(passage_changes: [Change], copy_changes: [Change]) -> List<Cut> {
   found
 }
 
-fn earlier(a: read Change?, b: read Change?) -> wording.Span? {
-  first = a?.span else return b?.span
-  second = b?.span else return first
+fn earlier(a: Span?, b: Span?) -> Span? {
+  first = a else return b
+  second = b else return first
   if (first.start, first.end) <= (second.start, second.end) { first } else { second }
 }
 
 // Takes the change at `first` and all that can't be told apart from it, and returns where in the
 // old passage they end.
-fn take_stretch(edit passage: Side, edit witness: Side, first: wording.Span) -> Size {
-  var ours: Change? = none, theirs: Change? = none
-  if passage.next()?.span == first { ours = passage.advance() }
-  if witness.next()?.span == first { theirs = witness.advance() }
-  if ours == theirs { return first.end }
-
-  loop {
-    end = max(ours?.span.end else first.end, theirs?.span.end else first.end)
-
-    // A change that both sides make is agreement, even beside a gap.
-    is_shared = passage.next() == witness.next()
-    if passage.next() is some(next)
-        and (next.span.start < end
-          or (not is_shared and theirs is some(last) and are_entangled(next, last))) {
-      ours = passage.advance()
-    } else if witness.next() is some(next)
-        and (next.span.start < end
-          or (not is_shared and ours is some(last) and are_entangled(last, next))) {
-      theirs = witness.advance()
-    } else {
-      return end
-    }
+fn take_stretch(edit passage: Side, edit witness: Side, first: Span) -> Size {
+  var end = first.end
+  while earlier(passage.next(), witness.next()) is some(next) {
+    belongs = next == first
+      or next.start < end
+      or (next.start == end and is_in_doubt(end, passage, witness))
+    if not belongs { break }
+    if passage.next() == next { passage.advance() } else { witness.advance() }
+    end = max(end, next.end)
   }
+
+  end
 }
 
-// Changes that only touch are kept apart, with two exceptions. Additions in one place are rivals.
-// And whatever the new passage has at the edge of a copy's gap may have stood inside that gap.
-fn are_entangled(ours: Change, theirs: Change) -> Bool {
-  is_touching = ours.span.start <= theirs.span.end and theirs.span.start <= ours.span.end
-  ours.span == theirs.span or (is_touching and has_gap(theirs.reading))
+// What the new passage has at the edge of a copy's gap may have stood inside that gap, unless the
+// copy can be seen to make the same change.
+fn is_in_doubt(place: Size, passage: Side, witness: Side) -> Bool {
+  own = witness.touching(place)
+  own.any(change => has_gap(change.reading))
+    and passage.touching(place).any(change => not own.has(change))
 }
 
-fn Side.next(self) -> read Change? { @changes.get(@taken) }
+fn Side.touching(self, place: Size) -> [Change] {
+  start = @changes.partition_point(change => change.span.end < place)
+  @changes[start..@changes.partition_point(change => change.span.start <= place)]
+}
 
-fn Side.advance(edit self) -> Change {
+fn Side.next(self) -> Span? { @changes.get(@taken)?.span }
+
+fn Side.advance(edit self) {
   change = @changes[@taken]
-  @taken += 1
   @growth += change.reading.size - change.span.size()
-  change
+  @taken += 1
 }
 
 fn cut_at(old_place: Size, passage: Side, witness: Side) -> Cut {

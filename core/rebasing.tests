@@ -1,7 +1,9 @@
-import ./helpers { change, tokens }
+import ./helpers { Act, change, scribes, tokens }
 
 // Makes B the base, in a collation where A reads as the passage does.
 fn onto_b(passage: Str, b: List<Change>, c: List<Change>) -> Collation {
+  require (b + c).all(each => each.span.end <= passage.char_count())
+
   witnesses: List<Witness> = [
     Witness { siglum: "A", changes: [] },
     Witness { siglum: "B", changes: b },
@@ -40,4 +42,63 @@ test "a copy doesn't share the new base's omission of words that it has lost" {
 test "a repeated word doesn't move a gap" {
   rebased = onto_b("xayaz", [change(4, 5, "w")], [change(1, 3, "#")])
   expect rebased.witnesses[2].changes == [change(1, 3, "#"), change(4, 5, "z")]
+}
+
+test "a copy's own addition doesn't hide the edge of its gap" {
+  rebased = onto_b("ab", [change(0, 1, "ax")], [change(1, 1, "y"), change(1, 2, "#")])
+  expect rebased.witnesses[2].changes == [change(0, 3, "ay#")]
+}
+
+type Base = Int where 0 <= it < 4
+
+// The change that a reader would consult for the passage's word at this index.
+fn change_at(witness: Witness, at: Int) -> read Change? {
+  witness.changes.first_where(each => each.span.start <= at < each.span.end)
+}
+
+fn is_lost(witness: Witness, at: Int) -> Bool {
+  change_at(witness, at) is some(found) and wording.has_gap(found.reading)
+}
+
+test "a lost word stays lost, however often the base changes" (
+  acts: List<(Act, Act, Act)>,
+  bases: List<Base>,
+) {
+  source = scribes(acts, number => "{number}")
+  var current = source
+  for base in bases {
+    current = rebase(current, base)
+    expect not wording.has_gap(current.passage)
+    for at, word in current.passage {
+      origin = source.passage.find(word) else continue
+      for index, witness in source.witnesses {
+        if is_lost(witness, origin) { expect is_lost(current.witnesses[index], at) }
+      }
+    }
+  }
+}
+
+test "what the new base has in or beside a copy's gap is noted with that gap" (
+  acts: List<(Act, Act, Act)>,
+) {
+  source = scribes(acts, number => "{number}")
+  rebased = rebase(source, 1)
+  for lost in source.witnesses[2].changes.filter(each => wording.has_gap(each.reading)) {
+    for own in source.witnesses[1].changes {
+      if own.span.end < lost.span.start or lost.span.end < own.span.start { continue }
+      for at, word in rebased.passage {
+        if own.reading.has(word) { expect is_lost(rebased.witnesses[2], at) }
+      }
+    }
+  }
+}
+
+test "a word that both a copy and the new base keep gets no note" (acts: List<(Act, Act, Act)>) {
+  source = scribes(acts, number => "{number}")
+  rebased = rebase(source, 1)
+  for origin, word in source.passage {
+    if source.witnesses[1..3].all(witness => change_at(witness, origin) is none) {
+      expect rebased.passage.find(word) is some(at) and change_at(rebased.witnesses[2], at) is none
+    }
+  }
 }
