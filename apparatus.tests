@@ -1,4 +1,4 @@
-import ./core/helpers { tokens }
+import ./core/helpers { Act, scribes, tokens }
 
 fn sample(passage: Str, notes: [Str]) -> Edition {
   Edition { sigla: ["A", "B", "C"], base: "A", passage, notes: notes.join("\n") }
@@ -68,4 +68,45 @@ test "the sigla and the passage are checked" {
   expect refusal(Edition { ..good, sigla: ["A", "A"] })?.reason == :duplicate_siglum
   expect refusal(Edition { ..good, sigla: ["A", "om."] })?.reason == :invalid_siglum
   expect refusal(sample("a [lac.] b", []))?.reason == :misplaced_gap
+}
+
+test "fresh notes are written around another copy, and back again" {
+  source = sample("a b c d e", ["a] B om.", "b] C: y", "c] B: b", "e] C lac.", ""])
+  fresh = rebase(source, "B", :latin)
+  expect fresh.base == "B" and fresh.passage == "b b d e"
+  expect fresh.notes == "b (1)] A C praem.: a\nb (1)] C: y\nb (2)] A C: c\ne] C lac.\n"
+  expect rebase(fresh, "A", :latin) == source
+}
+
+test "the new base may have omitted or lost the whole passage" {
+  source = sample("a b", ["a b] B om.; C lac."])
+  expect rebase(source, "B", :latin).notes == "] A: a b; C lac.\n"
+  expect rebase(source, "C", :latin).notes == "a b] B om.; C lac.\n"
+}
+
+test "the new base has to be one of the copies" {
+  expect rebase(sample("a", []), "D", :latin) fails Problem { reason: :unknown_siglum, .. }
+}
+
+// Words that could be taken for notation, for a siglum or for each other.
+const awkward_words: List<Text> = [
+  "a", "A", "a,", "אוֹר", "אור׃", "אור׳", "את־", "־", "-", "׀", "om.", "lac.", "חסר", "ליתא", "(1)",
+  "a(2)", "…", "...", "a..", "[", "]", ";", "a:", "\\",
+]
+
+type Awkward = Int where 0 <= it < awkward_words.size
+type Base = Int where 0 <= it < 4
+
+test "changing the base never changes a copy's wording" (
+  acts: List<(Act, Act, Act)>,
+  vocabulary: [Awkward; 5],
+  bases: [Base; 3],
+  language: Language,
+) {
+  source = scribes(acts, number => awkward_words[vocabulary[number % 5]])
+  var current = write_edition(rebasing.rebase(source, 0), "A", language)
+  for base in bases {
+    current = rebase(current, current.sigla[base], language)
+    expect reconstruct(current) == source.wordings()
+  }
 }

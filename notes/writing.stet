@@ -10,6 +10,7 @@ import ./quoting { Quoter }
 // The readings of one span, each with the copies that share it.
 type Readings = Map<List<Token>, List<Text>>
 
+// A copy may have only one addition in each place, as it does after a change of base.
 pub fn write_edition(source: Collation, base: Str, language: Language) -> Edition {
   passage = source.passage.map(token => {
     :word(word) = token else panic("a passage has no gaps")

@@ -37,6 +37,25 @@ func Reconstruct(edition Edition) ([]Wording, error) {
 	return goList(list.data, list.size, goWording), nil
 }
 
+// Rebase returns a passage and fresh notes that have the named copy as their base.
+// If the edition has a mistake, or no such copy, the error is a *Problem.
+func Rebase(edition Edition, base string, language Language) (Edition, error) {
+	c := begin()
+	defer c.end()
+
+	text := c.text(base)
+	siglum := C.apparatus_Str{data: text.data, size: text.size}
+	var result C.apparatus_EditionOrProblem
+	status := C.apparatus_try_rebase(c.heap, c.edition(edition), siglum, C.apparatus_Language(language), &result)
+	if status != C.apparatus_RETURNED {
+		return Edition{}, stopped()
+	}
+	if result.kind != C.apparatus_EditionOrProblem_ok {
+		return Edition{}, c.problem(member[C.apparatus_Problem](result.anon0[:]))
+	}
+	return goEdition(member[C.apparatus_Edition](result.anon0[:])), nil
+}
+
 // A call owns the memory of one use of the library. Results have to be copied before it ends.
 type call struct {
 	heap   *C.apparatus_Heap
@@ -112,6 +131,15 @@ func goList[From, To any](data *From, size C.size_t, convert func(From) To) []To
 		items[i] = convert(item)
 	}
 	return items
+}
+
+func goEdition(edition C.apparatus_Edition) Edition {
+	return Edition{
+		Sigla:   goList(edition.sigla.data, edition.sigla.size, goText),
+		Base:    goText(edition.base),
+		Passage: goText(edition.passage),
+		Notes:   goText(edition.notes),
+	}
 }
 
 func goWording(wording C.apparatus_Wording) Wording {

@@ -32,6 +32,28 @@ func TestReconstruct(t *testing.T) {
 	expectWordings(t, Edition{Sigla: []string{"A"}, Base: "A"}, []Wording{{"A", []Token{}}})
 }
 
+func TestRebase(t *testing.T) {
+	for _, language := range []Language{Latin, Hebrew} {
+		for _, base := range sample.Sigla {
+			fresh, err := Rebase(sample, base, language)
+			if err != nil || fresh.Base != base {
+				t.Fatalf("got %v, %v", fresh, err)
+			}
+			expectWordings(t, fresh, sampleWordings)
+		}
+	}
+}
+
+func TestRebaseRefusesBadArguments(t *testing.T) {
+	var problem *Problem
+	if _, err := Rebase(sample, "ד", Latin); !errors.As(err, &problem) || problem.Reason != UnknownSiglum {
+		t.Errorf("got %#v", err)
+	}
+	if _, err := Rebase(sample, "ב", Language(9)); err == nil {
+		t.Error("the language was accepted")
+	}
+}
+
 func TestProblem(t *testing.T) {
 	edition := sample
 	edition.Notes = "\nאור] ב ליתא"

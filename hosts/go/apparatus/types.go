@@ -11,6 +11,14 @@ type Edition struct {
 	Notes   string   `json:"notes"` // One note on each line.
 }
 
+// A Language is that of the keywords in fresh notes.
+type Language uint8
+
+const (
+	Latin  Language = C.apparatus_Language_latin
+	Hebrew Language = C.apparatus_Language_hebrew
+)
+
 // A Kind says whether a token is a word or a gap, and why the gap is there.
 type Kind int
 
