@@ -3,7 +3,11 @@
 // Comparing their words afresh would lose what the editor knew about where each gap lies, and could
 // then show lost words as omitted.
 
-import ./wording { Change, Span, has_gap }
+import diff
+import ./wording { Change, Span, Token, has_gap }
+
+// Fewer shared words than this don't split a note, so that a small transposition stays in one.
+const min_shared_words = 3
 
 // A place in the new passage, and the matching place in a copy's wording.
 pub data Cut { in_passage: Size, in_wording: Size }
@@ -16,9 +20,9 @@ pub fn cuts(passage_changes: [Change], copy_changes: [Change]) -> List<Cut> {
   var passage = Side { changes: passage_changes }, witness = Side { changes: copy_changes }
   var found = List<Cut>()
   while earlier(passage.next(), witness.next()) is some(first) {
-    add_cut(edit found, cut_at(first.start, passage, witness))
+    found.push(cut_at(first.start, passage, witness))
     end = take_stretch(edit passage, edit witness, first)
-    add_cut(edit found, cut_at(end, passage, witness))
+    found.push(cut_at(end, passage, witness))
   }
 
   found
@@ -75,4 +79,48 @@ fn cut_at(old_place: Size, passage: Side, witness: Side) -> Cut {
 fn add_cut(edit cuts: List<Cut>, cut: Cut) {
   if cuts.get(cuts.size - 2)?.in_passage == cut.in_passage { _ = cuts.pop() }
   cuts.push(cut)
+}
+
+// Adds cuts around the words that a stretch shares with the passage, to keep its notes short. A
+// stretch that has a gap is left whole.
+pub fn refine(passage: [Token], tokens: [Token], coarse: [Cut]) -> List<Cut> {
+  var fine = List<Cut>(), last = Cut { in_passage: 0, in_wording: 0 }
+  for cut in coarse {
+    quoted = passage[last.in_passage..cut.in_passage]
+    reading = tokens[last.in_wording..cut.in_wording]
+    if quoted != reading and not has_gap(reading) {
+      for (start, end) in shared_runs(quoted, reading, last) {
+        if start == last or end == cut or end.in_passage - start.in_passage >= min_shared_words {
+          add_cut(edit fine, start)
+          add_cut(edit fine, end)
+        }
+      }
+    }
+
+    add_cut(edit fine, cut)
+    last = cut
+  }
+
+  fine
+}
+
+// Returns both ends of each run of words that the two share, given that they begin at `origin`.
+fn shared_runs(quoted: [Token], reading: [Token], origin: Cut) -> List<(Cut, Cut)> {
+  var runs = List<(Cut, Cut)>()
+  for item in diff.items(quoted, reading) {
+    :same(in_quoted, in_reading) = item else continue
+    start = Cut {
+      in_passage: origin.in_passage + in_quoted,
+      in_wording: origin.in_wording + in_reading,
+    }
+
+    end = Cut { in_passage: start.in_passage + 1, in_wording: start.in_wording + 1 }
+    if runs.last() is some(run) and run.1 == start {
+      runs[runs.size - 1].1 = end
+    } else {
+      runs.push((start, end))
+    }
+  }
+
+  runs
 }

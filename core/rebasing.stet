@@ -24,7 +24,7 @@ pub fn rebase(source: Collation, base: Size) -> Collation {
     }
 
     tokens = apply(source.passage, witness.changes)
-    cuts = alignment.cuts(shift, witness.changes)
+    cuts = alignment.refine(passage, tokens, alignment.cuts(shift, witness.changes))
     witnesses.push(Witness { siglum: witness.siglum, changes: differences(passage, tokens, cuts) })
   }
 

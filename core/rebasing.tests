@@ -49,6 +49,17 @@ test "a copy's own addition doesn't hide the edge of its gap" {
   expect rebased.witnesses[2].changes == [change(0, 3, "ay#")]
 }
 
+test "a small difference inside a long one gets a small note again" {
+  rebased = onto_b("abcdefg", [change(0, 7, "")], [change(1, 2, "x"), change(5, 6, "")])
+  expect rebased.witnesses[2].changes == [change(0, 0, "axcdeg")]
+  expect rebase(rebased, 0).witnesses[2].changes == [change(1, 2, "x"), change(5, 6, "")]
+}
+
+test "a transposition stays in one note" {
+  rebased = onto_b("ab", [change(0, 2, "ba")], [])
+  expect rebased.witnesses[0].changes == [change(0, 2, "ab")]
+}
+
 type Base = Int where 0 <= it < 4
 
 // The change that a reader would consult for the passage's word at this index.
