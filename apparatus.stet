@@ -3,7 +3,7 @@
 import ./core/collation { Wording }
 import ./core/problem { Problem }
 import ./core/rebasing
-import ./notes/edition { Edition }
+import ./notes/edition { Anchor, Edition }
 import ./notes/notation { Language }
 import ./notes/writing { write_edition }
 
@@ -11,6 +11,9 @@ import ./notes/writing { write_edition }
 export fn reconstruct(edition: Edition) -> List<Wording> fails Problem {
   edition.collate().wordings()
 }
+
+// Returns where each note belongs in the passage, in the order of the notes.
+export fn locate(edition: Edition) -> List<Anchor> fails Problem { edition.anchors() }
 
 // Returns a passage and fresh notes that have the copy `base` as their base.
 export fn rebase(edition: Edition, base: Str, language: Language) -> Edition fails Problem {

@@ -70,6 +70,15 @@ test "the sigla and the passage are checked" {
   expect refusal(sample("a [lac.] b", []))?.reason == :misplaced_gap
 }
 
+test "each note is located in the passage's bytes" {
+  expect locate(sample(" אב  c\nd", ["c d] A lac.", "", "אב] B dam."])) == [
+    Anchor { line: 1, start: 7, end: 10, base_has_gap: true },
+    Anchor { line: 3, start: 1, end: 5, base_has_gap: false },
+  ]
+
+  expect locate(sample("a", ["a] B om.; B lac."])) fails Problem { reason: :conflicting_notes, .. }
+}
+
 test "fresh notes are written around another copy, and back again" {
   source = sample("a b c d e", ["a] B om.", "b] C: y", "c] B: b", "e] C lac.", ""])
   fresh = rebase(source, "B", :latin)

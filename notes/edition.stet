@@ -12,6 +12,10 @@ import ./parsing { Note, Variant, parse_note }
 // `sigla` names every copy, including the base. `notes` has one note on each line.
 pub data Edition { sigla: List<Text>, base: Text, passage: Text, notes: Text }
 
+// Where the note on `line` is anchored, in bytes of the passage. If it gives the base a gap, the
+// page shouldn't show that stretch as if the base were whole there.
+pub data Anchor { line: Size, start: Size, end: Size, base_has_gap: Bool }
+
 data AnchoredNote { line: Size, span: Span, variants: List<Variant> }
 
 // What one line says of one copy.
@@ -42,6 +46,23 @@ pub fn Edition.collate(self) -> Collation fails Problem {
 
   witnesses = mentions.map((siglum, own) => Witness { siglum, changes: in_order(siglum, own) })
   Collation { passage, witnesses }
+}
+
+pub fn Edition.anchors(self) -> List<Anchor> fails Problem {
+  _ = @collate()  // Notes that contradict each other mustn't reach the page.
+
+  passage = @passage_words()
+  @anchored_notes(passage).map(note => {
+    quoted = passage[note.span.start..note.span.end]
+    (start, end) = if quoted.is_empty() {
+      (0, 0)
+    } else {
+      (quoted[0].start, quoted[quoted.size - 1].end)
+    }
+
+    base_has_gap = note.variants.any(each => each.sigla.has(@base) and has_gap(each.reading))
+    Anchor { line: note.line, start, end, base_has_gap }
+  })
 }
 
 fn Edition.check_sigla(self) {

@@ -37,6 +37,23 @@ func Reconstruct(edition Edition) ([]Wording, error) {
 	return goList(list.data, list.size, goWording), nil
 }
 
+// Locate returns where each note belongs in the passage, in the order of the notes.
+// If the edition has a mistake, the error is a *Problem.
+func Locate(edition Edition) ([]Anchor, error) {
+	c := begin()
+	defer c.end()
+
+	var result C.apparatus_AnchorListOrProblem
+	if C.apparatus_try_locate(c.heap, c.edition(edition), &result) != C.apparatus_RETURNED {
+		return nil, stopped()
+	}
+	if result.kind != C.apparatus_AnchorListOrProblem_ok {
+		return nil, c.problem(member[C.apparatus_Problem](result.anon0[:]))
+	}
+	list := member[C.apparatus_AnchorList](result.anon0[:])
+	return goList(list.data, list.size, goAnchor), nil
+}
+
 // Rebase returns a passage and fresh notes that have the named copy as their base.
 // If the edition has a mistake, or no such copy, the error is a *Problem.
 func Rebase(edition Edition, base string, language Language) (Edition, error) {
@@ -139,6 +156,15 @@ func goEdition(edition C.apparatus_Edition) Edition {
 		Base:    goText(edition.base),
 		Passage: goText(edition.passage),
 		Notes:   goText(edition.notes),
+	}
+}
+
+func goAnchor(anchor C.apparatus_Anchor) Anchor {
+	return Anchor{
+		Line:       int(anchor.line),
+		Start:      int(anchor.start),
+		End:        int(anchor.end),
+		BaseHasGap: bool(anchor.base_has_gap),
 	}
 }
 

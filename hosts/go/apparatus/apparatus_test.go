@@ -32,6 +32,15 @@ func TestReconstruct(t *testing.T) {
 	expectWordings(t, Edition{Sigla: []string{"A"}, Base: "A"}, []Wording{{"A", []Token{}}})
 }
 
+func TestLocate(t *testing.T) {
+	edition := sample
+	edition.Notes = "אור (1)] ב ליתא\nיהי] א פגום"
+	want := []Anchor{{1, 7, 13, false}, {2, 0, 6, true}}
+	if got, err := Locate(edition); err != nil || !reflect.DeepEqual(got, want) {
+		t.Errorf("got %v, %v", got, err)
+	}
+}
+
 func TestRebase(t *testing.T) {
 	for _, language := range []Language{Latin, Hebrew} {
 		for _, base := range sample.Sigla {

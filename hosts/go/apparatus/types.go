@@ -40,6 +40,13 @@ type Wording struct {
 	Tokens []Token
 }
 
+// An Anchor says that the note on Line, counted from 1, quotes Passage[Start:End].
+type Anchor struct {
+	Line       int
+	Start, End int
+	BaseHasGap bool // The base is damaged or missing here, so the words may be another copy's.
+}
+
 // A Reason says why an edition was refused.
 type Reason int
 
