@@ -1,0 +1,117 @@
+// Variants is a small caller of the apparatus package. It reads an edition as JSON.
+package main
+
+import (
+	"encoding/json"
+	"errors"
+	"fmt"
+	"io"
+	"os"
+	"strings"
+	"unicode/utf8"
+
+	"variantnotes/apparatus"
+)
+
+var errUsage = errors.New("usage: variants (reconstruct | locate | rebase SIGLUM [hebrew]) < edition.json")
+
+func main() {
+	output, err := run(os.Args[1:], os.Stdin)
+	if err == nil {
+		_, err = fmt.Print(output)
+	}
+	if err != nil {
+		fmt.Fprintln(os.Stderr, err)
+		os.Exit(1)
+	}
+}
+
+type command func(apparatus.Edition) (string, error)
+
+func run(args []string, input io.Reader) (string, error) {
+	var chosen command
+	switch {
+	case len(args) == 1 && args[0] == "reconstruct":
+		chosen = reconstruct
+	case len(args) == 1 && args[0] == "locate":
+		chosen = locate
+	case len(args) == 2 && args[0] == "rebase":
+		chosen = rebaseOn(args[1], apparatus.Latin)
+	case len(args) == 3 && args[0] == "rebase" && args[2] == "hebrew":
+		chosen = rebaseOn(args[1], apparatus.Hebrew)
+	default:
+		return "", errUsage
+	}
+	edition, err := readEdition(input)
+	if err != nil {
+		return "", err
+	}
+	return chosen(edition)
+}
+
+// readEdition is strict, since by default Go would alter a word that isn't UTF-8, and a misspelled
+// "notes" would have every copy agree.
+func readEdition(input io.Reader) (edition apparatus.Edition, err error) {
+	data, err := io.ReadAll(input)
+	if err != nil {
+		return edition, err
+	}
+	if !utf8.Valid(data) || !json.Valid(data) {
+		return edition, errors.New("the edition has to be one JSON object, in UTF-8")
+	}
+	decoder := json.NewDecoder(strings.NewReader(string(data)))
+	decoder.DisallowUnknownFields()
+	err = decoder.Decode(&edition)
+	return edition, err
+}
+
+func reconstruct(edition apparatus.Edition) (string, error) {
+	wordings, err := apparatus.Reconstruct(edition)
+	if err != nil {
+		return "", err
+	}
+	var output strings.Builder
+	for _, wording := range wordings {
+		output.WriteString(wording.Siglum + ":")
+		for _, token := range wording.Tokens {
+			output.WriteString(" " + show(token))
+		}
+		output.WriteString("\n")
+	}
+	return strings.ReplaceAll(output.String(), "־ ", "־"), nil // No space follows a maqaf.
+}
+
+func show(token apparatus.Token) string {
+	switch token.Kind {
+	case apparatus.Damaged:
+		return "[dam.]"
+	case apparatus.Missing:
+		return "[lac.]"
+	default:
+		return token.Text
+	}
+}
+
+func locate(edition apparatus.Edition) (string, error) {
+	anchors, err := apparatus.Locate(edition)
+	if err != nil {
+		return "", err
+	}
+	var output strings.Builder
+	for _, anchor := range anchors {
+		fmt.Fprintf(&output, "line %d, bytes %d-%d: %s\n",
+			anchor.Line, anchor.Start, anchor.End, edition.Passage[anchor.Start:anchor.End])
+	}
+	return output.String(), nil
+}
+
+func rebaseOn(base string, language apparatus.Language) command {
+	return func(edition apparatus.Edition) (string, error) {
+		fresh, err := apparatus.Rebase(edition, base, language)
+		if err != nil {
+			return "", err
+		}
+		data, err := json.MarshalIndent(fresh, "", "  ")
+		return string(data) + "\n", err
+	}
+}

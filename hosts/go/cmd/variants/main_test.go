@@ -1,0 +1,65 @@
+package main
+
+import (
+	"os"
+	"strings"
+	"testing"
+)
+
+func mustRun(t *testing.T, input string, args ...string) string {
+	t.Helper()
+	output, err := run(args, strings.NewReader(input))
+	if err != nil {
+		t.Fatal(err)
+	}
+	return output
+}
+
+func sample(t *testing.T, name string) string {
+	t.Helper()
+	data, err := os.ReadFile("../../" + name)
+	if err != nil {
+		t.Fatal(err)
+	}
+	return string(data)
+}
+
+func TestReconstruct(t *testing.T) {
+	want := `A: And God said let there be light and there was light
+B: God said let there be a lamp and there was great light
+C: And God said let there be a lamp [lac.]
+`
+	if got := mustRun(t, sample(t, "light.json"), "reconstruct"); got != want {
+		t.Errorf("got %s", got)
+	}
+}
+
+func TestLocate(t *testing.T) {
+	got := mustRun(t, sample(t, "light.json"), "locate")
+	if !strings.Contains(got, "line 3, bytes 32-51: and there was light\n") {
+		t.Errorf("got %s", got)
+	}
+}
+
+func TestEachBaseInTurn(t *testing.T) {
+	edition := sample(t, "genesis.json")
+	want := mustRun(t, edition, "reconstruct")
+	for _, base := range []string{"ב", "ג", "ד", "א"} {
+		edition = mustRun(t, edition, "rebase", base, "hebrew")
+		if mustRun(t, edition, "reconstruct") != want || !strings.Contains(edition, "] ג לקונה") {
+			t.Errorf("got %s", edition)
+		}
+	}
+}
+
+func TestBadInputIsRefused(t *testing.T) {
+	for _, rest := range []string{`"note": ""}`, "\"passage\": \"\xff\"}", `"notes": "x"}`, `"notes": ""} {}`} {
+		input := `{"sigla": ["A"], "base": "A", ` + rest
+		if _, err := run([]string{"reconstruct"}, strings.NewReader(input)); err == nil {
+			t.Errorf("accepted %s", input)
+		}
+	}
+	if _, err := run([]string{"rebase"}, nil); err != errUsage {
+		t.Errorf("got %v", err)
+	}
+}
