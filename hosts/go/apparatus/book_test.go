@@ -1,0 +1,65 @@
+package apparatus
+
+import (
+	"flag"
+	"fmt"
+	"math/rand"
+	"slices"
+	"strings"
+	"testing"
+	"time"
+)
+
+var bookWords = flag.Int("words", 20_000, "the length of the generated book")
+
+// book makes an edition of 20 copies with a note on every fifth word, and works out their wordings
+// as it goes. As in real text, a few words are very common.
+func book(size int) (Edition, []Wording) {
+	random := rand.New(rand.NewSource(1))
+	vocabulary := rand.NewZipf(random, 1.1, 3, 10_000)
+	edition := Edition{Base: "M0"}
+	wordings := make([]Wording, 20)
+	for i := range wordings {
+		edition.Sigla = append(edition.Sigla, fmt.Sprint("M", i))
+	}
+
+	var passage, notes strings.Builder
+	seen := map[string]int{}
+	for at := range size {
+		word := fmt.Sprint("מלה", vocabulary.Uint64())
+		seen[word]++
+		passage.WriteString(word + " ")
+
+		kept, other := Token{Word, word}, Token{Word, "אחר"}
+		variants := []string{" om.", ": אחר", " add.: אחר", " praem.: אחר", " lac.", " dam."}
+		readings := [][]Token{{}, {other}, {kept, other}, {other, kept}, {{Kind: Missing}}, {{Kind: Damaged}}}
+		scribe, choice := 1+random.Intn(len(wordings)-1), random.Intn(len(variants))
+		for i := range wordings {
+			reading := []Token{kept}
+			if at%5 == 0 && i == scribe {
+				fmt.Fprintf(&notes, "%s (%d)] M%d%s\n", word, seen[word], i, variants[choice])
+				reading = readings[choice]
+			}
+			wordings[i].Tokens = append(wordings[i].Tokens, reading...)
+		}
+	}
+	edition.Passage, edition.Notes = passage.String(), notes.String()
+	return edition, wordings
+}
+
+func TestWholeBook(t *testing.T) {
+	edition, want := book(*bookWords)
+	start := time.Now()
+	fresh, err := Rebase(edition, "M7", Hebrew)
+	if err != nil {
+		t.Fatal(err)
+	}
+	t.Log("rebase took", time.Since(start))
+
+	for _, each := range []Edition{edition, fresh} {
+		got, err := Reconstruct(each)
+		if !slices.EqualFunc(got, want, func(a, b Wording) bool { return slices.Equal(a.Tokens, b.Tokens) }) {
+			t.Errorf("wrong wordings with base %s; error: %v", each.Base, err)
+		}
+	}
+}
