@@ -117,5 +117,8 @@ test "changing the base never changes a copy's wording" (
   for base in bases {
     current = rebase(current, current.sigla[base], language)
     expect reconstruct(current) == source.wordings()
+
+    own = source.wordings()[base].tokens
+    if own.all(token => token is :word(_)) { expect current.collate().passage == own }
   }
 }

@@ -2,7 +2,7 @@
 
 import ./alignment { Cut }
 import ./collation { Collation, Witness }
-import ./wording { Change, Span, Token, apply, wording_to }
+import ./wording { Change, Span, Token, apply, has_gap, wording_to }
 
 // Returns the same copies, as changes to the words of the one at index `base`.
 pub fn rebase(source: Collation, base: Size) -> Collation {
@@ -13,6 +13,9 @@ pub fn rebase(source: Collation, base: Size) -> Collation {
   claim every at, witness in result.witnesses {
     reads_alike(result.passage, witness, source.passage, source.witnesses[at])
   }
+
+  // No gap gets into the passage, where other copies would seem to agree with it.
+  claim has_gap(source.passage) or not has_gap(result.passage)
 
   shift = source.witnesses[base].changes.filter_map(legible)
   passage = apply(source.passage, shift)

@@ -68,7 +68,7 @@ fn change_at(witness: Witness, at: Int) -> read Change? {
 }
 
 fn is_lost(witness: Witness, at: Int) -> Bool {
-  change_at(witness, at) is some(found) and wording.has_gap(found.reading)
+  change_at(witness, at) is some(found) and has_gap(found.reading)
 }
 
 test "a lost word stays lost, however often the base changes" (
@@ -79,7 +79,7 @@ test "a lost word stays lost, however often the base changes" (
   var current = source
   for base in bases {
     current = rebase(current, base)
-    expect not wording.has_gap(current.passage)
+    expect not has_gap(current.passage)
     for at, word in current.passage {
       origin = source.passage.find(word) else continue
       for index, witness in source.witnesses {
@@ -94,7 +94,7 @@ test "what the new base has in or beside a copy's gap is noted with that gap" (
 ) {
   source = scribes(acts, number => "{number}")
   rebased = rebase(source, 1)
-  for lost in source.witnesses[2].changes.filter(each => wording.has_gap(each.reading)) {
+  for lost in source.witnesses[2].changes.filter(each => has_gap(each.reading)) {
     for own in source.witnesses[1].changes {
       if own.span.end < lost.span.start or lost.span.end < own.span.start { continue }
       for at, word in rebased.passage {

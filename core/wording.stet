@@ -32,11 +32,17 @@ pub spec fn stretch(tokens: [Token], start: Int, end: Int) -> [Token] {
 // Returns a copy's wording. Its changes have to be in order, and must not overlap.
 pub fn apply(passage: [Token], changes: [Change]) -> List<Token> {
   claim result == wording_to(passage, changes, passage.size)
+  claim if has_gap(result) {
+    has_gap(passage) or changes.any(change => has_gap(change.reading))
+  }
 
   var tokens = List<Token>(), done: Size = 0
   for at, change in changes {
     invariant done == if at == 0 { 0 } else { changes[at - 1].span.end }
     invariant tokens == wording_to(passage, changes[..at], done)
+    invariant if has_gap(tokens) {
+      has_gap(passage) or changes.any(each => has_gap(each.reading))
+    }
 
     tokens.extend(passage[done..change.span.start])
     tokens.extend(change.reading)
