@@ -12,3 +12,17 @@
 3. A damaged or missing leaf is never reported as an omission, or as agreement.
 4. A copy reads as the passage does, except where a note names it.
 5. A note that can't be read, or that contradicts another, is refused with its line. It's never skipped.
+
+## Other rules
+- A word ends at white space, or after a maqaf or hyphen that has a letter next. Punctuation belongs to its word, and is omitted or replaced with it. A mark that stands alone is a word.
+- Invisible direction marks aren't part of any word. A fresh passage doesn't keep them, or the old line breaks.
+- A quoted word with a geresh or an apostrophe only matches a word that has one.
+- Occurrences that overlap each count.
+- Notes may overlap, but not for the same copy. A copy can't have two additions on the same side of a word.
+- A note may name the base only to give it a gap, or to repeat the passage's words exactly.
+- `[lac.]` and `[dam.]` are refused in the passage, and `[...]` in the passage or a reading. A blank reading is refused too, and so is an unescaped keyword or ellipsis in one.
+- Where the new base differs in or right beside a copy's gap, the fresh note covers both, and shows the gap among what can be read.
+- Old words are supplied only where the new base's reading is nothing but gaps. If it's partly legible, the passage has just the legible words.
+- If the new base omits everything, the passage is empty, and its one note quotes nothing.
+- Fresh notes shorten a quotation of more than five words. Going back to the first base restores the wordings, but may word the notes differently.
+- Only the first mistake that's found is reported.
