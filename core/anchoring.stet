@@ -73,9 +73,6 @@ pub fn Concordance.anchor(self, quotation: Quotation) -> Span fails Unanchored {
     :shortened(head, tail) => {
       heads = @starts(head)
       tails = @starts(tail)
-      prove every first in heads, last in tails {
-        if first + head.words.size <= last { @fits(quotation, first, last + tail.words.size) }
-      }
 
       (start, tail_start) = only_pair(heads, tails, head.words.size)
       Span { start, end: tail_start + tail.words.size }

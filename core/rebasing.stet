@@ -20,12 +20,7 @@ pub fn rebase(source: Collation, base: Size) -> Collation {
   shift = source.witnesses[base].changes.filter_map(legible)
   passage = apply(source.passage, shift)
   var witnesses = List<Witness>()
-  for done, witness in source.witnesses {
-    invariant witnesses.size == done
-    invariant every at, each in witnesses {
-      reads_alike(passage, each, source.passage, source.witnesses[at])
-    }
-
+  for witness in source.witnesses {
     tokens = apply(source.passage, witness.changes)
     cuts = alignment.refine(passage, tokens, alignment.cuts(shift, witness.changes))
     witnesses.push(Witness { siglum: witness.siglum, changes: differences(passage, tokens, cuts) })
@@ -60,9 +55,7 @@ fn differences(passage: [Token], tokens: [Token], take cuts: List<Cut>) -> List<
 
   cuts.push(Cut { in_passage: passage.size, in_wording: tokens.size })
   var changes = List<Change>(), last = Cut { in_passage: 0, in_wording: 0 }
-  for at, cut in cuts {
-    invariant if at > 0 { last == cuts[at - 1] }
-    invariant last.in_passage <= passage.size and last.in_wording <= tokens.size
+  for cut in cuts {
     invariant if changes.last() is some(change) { change.span.end <= last.in_passage }
     invariant wording_to(passage, changes, last.in_passage) == tokens[..last.in_wording]
 

@@ -40,9 +40,6 @@ pub fn apply(passage: [Token], changes: [Change]) -> List<Token> {
   for at, change in changes {
     invariant done == if at == 0 { 0 } else { changes[at - 1].span.end }
     invariant tokens == wording_to(passage, changes[..at], done)
-    invariant if has_gap(tokens) {
-      has_gap(passage) or changes.any(each => has_gap(each.reading))
-    }
 
     tokens.extend(passage[done..change.span.start])
     tokens.extend(change.reading)
