@@ -122,3 +122,44 @@ test "changing the base never changes a copy's wording" (
     if own.all(token => token is :word(_)) { expect current.collate().passage == own }
   }
 }
+
+const whole = "In the beginning God created the heaven and the earth"
+const leaf = "created the … the earth] B lac."
+
+// Makes each of these copies the base in turn, starting from notes on the whole passage.
+fn by_way_of(bases: Str, notes: [Str]) -> Edition {
+  var edition = sample(whole, notes)
+  for base in bases.words() { edition = rebase(edition, base, :latin) }
+  edition
+}
+
+fn shows(edition: Edition, passage: Str, notes: [Str]) -> Bool {
+  edition.passage == passage and edition.notes.lines() == notes
+}
+
+test "a lost leaf is supplied after a base that differs beside it" {
+  notes = ["created … earth] B lac.", "God] C: Elohim"]
+  passage = "In the beginning Elohim created the heaven and the earth"
+  expect shows(by_way_of("C", notes), passage, ["Elohim] A B: God", leaf])
+  expect shows(by_way_of(each("B", "C B", "C A B"), notes), whole, ["God] C: Elohim", leaf])
+}
+
+test "a lost leaf is supplied again to a copy that differs beside it" {
+  fresh = by_way_of("B A B", ["created … earth] B lac.", "God] B: Elohim"])
+  passage = "In the beginning Elohim created the heaven and the earth"
+  expect shows(fresh, passage, ["Elohim] A C: God", leaf])
+}
+
+test "a lost leaf is supplied after a base that omits the words beside it" {
+  notes = ["created … earth] B lac.", "beginning God] C om."]
+  passage = "In the created the heaven and the earth"
+  expect shows(by_way_of("C", notes), passage, ["the (1)] A B add.: beginning God", leaf])
+  expect shows(by_way_of(each("C B", "C A B"), notes), whole, ["beginning God] C om.", leaf])
+}
+
+test "a lost leaf is supplied after a base that has a longer reading beside it" {
+  notes = ["created … earth] B lac.", "God] C: Lord Almighty"]
+  passage = "In the beginning Lord Almighty created the heaven and the earth"
+  expect shows(by_way_of("C", notes), passage, ["Lord Almighty] A B: God", leaf])
+  expect shows(by_way_of("C B", notes), whole, ["God] C: Lord Almighty", leaf])
+}
