@@ -113,3 +113,54 @@ test "a word that both a copy and the new base keep gets no note" (acts: List<(A
     }
   }
 }
+
+fn is_only_gaps(reading: [Token]) -> Bool {
+  has_gap(reading) and reading.all(token => token is :gap(_))
+}
+
+// The passage's words that a copy has lost, with nothing legible in their place.
+fn lost_words(source: Collation, index: Size) -> List<Token> {
+  source.witnesses[index].changes
+    .filter(each => is_only_gaps(each.reading))
+    .flat_map(each => source.passage[each.span.start..each.span.end].list())
+}
+
+test "lost words are supplied to their copy, if each passage on the way kept them" (
+  acts: List<(Act, Act, Act)>,
+  bases: List<Base>,
+) {
+  source = scribes(acts, number => "{number}")
+  var current = source, owed = List.filled_by(4, index => lost_words(source, index))
+  for base in bases {
+    current = rebase(current, base)
+    expect owed[base].all(word => lost_words(current, base).has(word))
+    for edit words in owed { words.retain(word => current.passage.has(word)) }
+  }
+}
+
+table Slip | act: Act {
+  keep     | :keep
+  alter    | :alter
+  lose     | :lose
+}
+
+test "where copies differ word for word, each difference and each gap keeps its own note" (
+  slips: List<(Slip, Slip, Slip)>,
+  bases: List<Base>,
+) {
+  source = scribes(slips.map(((b, c, d)) => (b.act, c.act, d.act)), number => "{number}")
+  var current = source
+  for base in bases {
+    current = rebase(current, base)
+    expect current.passage.size == slips.size
+    for index, wording in source.wordings() {
+      var expected = List<Change>()
+      for at, token in wording.tokens {
+        span = Span { start: at, end: at + 1 }
+        if token != current.passage[at] { expected.push(Change { span, reading: [token] }) }
+      }
+
+      expect current.witnesses[index].changes == expected
+    }
+  }
+}
