@@ -1,19 +1,17 @@
 # Notes
 
 ## Open questions
-- **What do the editors' notes really look like?** SPEC.md gives no sample, so the notation in README.md is ours. The copies come before their reading, because a Hebrew siglum can also be a word.
-- **Does חסר mean "omitted" or "lost"?** Editors use it for both, so it's refused until they say.
-- **What should the passage show where the new base is damaged?** It keeps the old passage's words, as editors supply them, under a note that the base has lost them.
-- **Is a quotation ever shortened by cutting a word (ברא׳) or by וכו׳?** We take "shortened" to mean `first … last`, and guess at neither.
+- **Should a note be able to say that a word was lost, once the passage has dropped it?** A base that omits or rewrites the words on both sides of a gap's edge leaves the copy's legible words as an addition beside the gap, with no sign of where the edge was. A lost word that a later base brings back goes under the gap if it's added there, but can stand opposite the copy's own words if that copy was the base in between. Where several copies' variants overlap at that edge, it can even show as omitted, against rule 3. A note that mixed the words with the gap would prevent that, but then the rest of the leaf wouldn't be supplied.
 
 ## Rules that must always hold
-1. Changing the base leaves every manuscript's words exactly the same.
+1. No change of base, or series of them, alters any manuscript's words or gaps.
 2. A quotation that occurs twice is never anchored without an occurrence number.
 3. A damaged or missing leaf is never reported as an omission, or as agreement.
 4. A copy reads as the passage does, except where a note names it.
 5. A note that can't be read, or that contradicts another, is refused with its line. It's never skipped.
 
 ## Other rules
+- חסר is refused, since editors use it for both "omitted" and "lost". A quotation is shortened only as `first … last`: cut words (ברא׳) and וכו׳ aren't expanded.
 - A word ends at white space, or after a maqaf or hyphen that has a letter next. Punctuation belongs to its word, and is omitted or replaced with it. A mark that stands alone is a word.
 - Invisible direction marks aren't part of any word. A fresh passage doesn't keep them, or the old line breaks.
 - A quoted word with a geresh or an apostrophe only matches a word that has one.
@@ -21,7 +19,8 @@
 - Notes may overlap, but not for the same copy. A copy can't have two additions on the same side of a word.
 - A note may name the base only to give it a gap, or to repeat the passage's words exactly.
 - `[lac.]` and `[dam.]` are refused in the passage, and `[...]` in the passage or a reading. A blank reading is refused too, and so is an unescaped keyword or ellipsis in one.
-- Where the new base differs in or right beside a copy's gap, the fresh note covers both, and shows the gap among what can be read.
+- A difference beside a copy's gap, in words that the copy legibly has, gets its own note. What the new base has in the gap, adds at its edge, or has for a word that the copy omits there, goes under the gap.
+- Where one reading of the new base crosses a gap's edge, it goes under the gap, and the copy's legible words there are noted as an addition. If it covers the gap and keeps no lost word, one note shows the gap among what can be read.
 - Old words are supplied only where the new base's reading is nothing but gaps. If it's partly legible, the passage has just the legible words.
 - If the new base omits everything, the passage is empty, and its one note quotes nothing.
 - Fresh notes shorten a quotation of more than five words. Going back to the first base restores the wordings, but may word the notes differently.

@@ -47,7 +47,7 @@ fresh, err := apparatus.Rebase(edition, "B", apparatus.Latin) // a new passage a
 ```
 A mistake in an edition gives an `*apparatus.Problem`, with a reason, a line and a message for the editor.
 
-Where the new base has lost a stretch, the fresh passage keeps the old words under a note that says so. `Anchor.BaseHasGap` marks those places, so that the page can bracket them.
+Where the new base has lost a stretch, the fresh passage keeps the old words under a note that says so. It does that whichever bases came between, so long as each passage on the way kept those words. `Anchor.BaseHasGap` marks those places, so that the page can bracket them.
 
 Rebasing one passage of 80,000 words, with 20 copies and 16,000 notes, took 0.6 s. With 300,000 words it took 7 s, and that test used 1 GB, so pass a long work a chapter at a time.
 

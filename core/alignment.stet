@@ -12,6 +12,10 @@ const min_shared_words = 3
 // A place in the new passage, and the matching place in a copy's wording.
 pub data Cut { in_passage: Size, in_wording: Size }
 
+pub fn Cut.is_up_to(self, other: Cut) -> Bool {
+  @in_passage <= other.in_passage and @in_wording <= other.in_wording
+}
+
 // A walk through one side's changes. `growth` is how much longer those so far have made it.
 type Side { changes: [Change], taken: Size = 0, growth: Int = 0 }
 
@@ -39,28 +43,12 @@ fn earlier(a: Span?, b: Span?) -> Span? {
 fn take_stretch(edit passage: Side, edit witness: Side, first: Span) -> Size {
   var end = first.end
   while earlier(passage.next(), witness.next()) is some(next) {
-    belongs = next == first
-      or next.start < end
-      or (next.start == end and is_in_doubt(end, passage, witness))
-    if not belongs { break }
+    if next != first and next.start >= end { break }
     if passage.next() == next { passage.advance() } else { witness.advance() }
     end = max(end, next.end)
   }
 
   end
-}
-
-// What the new passage has at the edge of a copy's gap may have stood inside that gap, unless the
-// copy can be seen to make the same change.
-fn is_in_doubt(place: Size, passage: Side, witness: Side) -> Bool {
-  own = witness.touching(place)
-  own.any(change => has_gap(change.reading))
-    and passage.touching(place).any(change => not own.has(change))
-}
-
-fn Side.touching(self, place: Size) -> [Change] {
-  start = @changes.partition_point(change => change.span.end < place)
-  @changes[start..@changes.partition_point(change => change.span.start <= place)]
 }
 
 fn Side.next(self) -> Span? { @changes.get(@taken)?.span }
@@ -76,7 +64,8 @@ fn cut_at(old_place: Size, passage: Side, witness: Side) -> Cut {
 }
 
 // All that a copy adds in one place is kept together, since notes can't give it an order otherwise.
-fn add_cut(edit cuts: List<Cut>, cut: Cut) {
+pub fn add_cut(edit cuts: List<Cut>, cut: Cut) {
+  if cuts.last() == cut { return }
   if cuts.get(cuts.size - 2)?.in_passage == cut.in_passage { _ = cuts.pop() }
   cuts.push(cut)
 }
@@ -84,34 +73,43 @@ fn add_cut(edit cuts: List<Cut>, cut: Cut) {
 // Adds cuts around the words that a stretch shares with the passage, to keep its notes short. A
 // stretch that has a gap is left whole.
 pub fn refine(passage: [Token], tokens: [Token], coarse: [Cut]) -> List<Cut> {
-  var fine = List<Cut>(), last = Cut { in_passage: 0, in_wording: 0 }
+  var fine = List<Cut>()
   for cut in coarse {
+    last = fine.last() else cut
     quoted = passage[last.in_passage..cut.in_passage]
     reading = tokens[last.in_wording..cut.in_wording]
     if quoted != reading and not has_gap(reading) {
-      for (start, end) in shared_runs(quoted, reading, last) {
-        if start == last or end == cut or end.in_passage - start.in_passage >= min_shared_words {
-          add_cut(edit fine, start)
-          add_cut(edit fine, end)
-        }
-      }
+      for agreed in agreements(passage, tokens, last, cut) { add_cut(edit fine, agreed) }
     }
 
     add_cut(edit fine, cut)
-    last = cut
   }
 
   fine
 }
 
-// Returns both ends of each run of words that the two share, given that they begin at `origin`.
-fn shared_runs(quoted: [Token], reading: [Token], origin: Cut) -> List<(Cut, Cut)> {
+// Returns cuts at both ends of each run of shared words that's long, or at one end of the stretch.
+pub fn agreements(passage: [Token], tokens: [Token], from: Cut, to: Cut) -> List<Cut> {
+  var found = List<Cut>()
+  for (start, end) in shared_runs(passage, tokens, from, to) {
+    if start == from or end == to or end.in_passage - start.in_passage >= min_shared_words {
+      found.extend([start, end])
+    }
+  }
+
+  found
+}
+
+// Returns both ends of each run of words that the two share between these cuts.
+pub fn shared_runs(passage: [Token], tokens: [Token], from: Cut, to: Cut) -> List<(Cut, Cut)> {
+  quoted = passage[from.in_passage..to.in_passage]
+  reading = tokens[from.in_wording..to.in_wording]
   var runs = List<(Cut, Cut)>()
   for item in diff.items(quoted, reading) {
     :same(in_quoted, in_reading) = item else continue
     start = Cut {
-      in_passage: origin.in_passage + in_quoted,
-      in_wording: origin.in_wording + in_reading,
+      in_passage: from.in_passage + in_quoted,
+      in_wording: from.in_wording + in_reading,
     }
 
     end = Cut { in_passage: start.in_passage + 1, in_wording: start.in_wording + 1 }

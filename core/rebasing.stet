@@ -2,6 +2,8 @@
 
 import ./alignment { Cut }
 import ./collation { Collation, Witness }
+import ./gap_edges
+import ./shifting { Shift }
 import ./wording { Change, Span, Token, apply, has_gap, wording_to }
 
 // Returns the same copies, as changes to the words of the one at index `base`.
@@ -17,12 +19,21 @@ pub fn rebase(source: Collation, base: Size) -> Collation {
   // No gap gets into the passage, where other copies would seem to agree with it.
   claim has_gap(source.passage) or not has_gap(result.passage)
 
-  shift = source.witnesses[base].changes.filter_map(legible)
-  passage = apply(source.passage, shift)
+  edits = source.witnesses[base].changes.filter_map(legible)
+  passage = apply(source.passage, edits)
+  shift = Shift(source.passage, passage, edits)
   var witnesses = List<Witness>()
-  for witness in source.witnesses {
+  for index, witness in source.witnesses {
     tokens = apply(source.passage, witness.changes)
-    cuts = alignment.refine(passage, tokens, alignment.cuts(shift, witness.changes))
+    coarse = alignment.cuts(edits, witness.changes)
+
+    // The base's own words are never in doubt, even at the edge of its gap.
+    cuts = if index == base {
+      alignment.refine(passage, tokens, coarse)
+    } else {
+      gap_edges.cuts(shift, witness.changes, tokens, coarse)
+    }
+
     witnesses.push(Witness { siglum: witness.siglum, changes: differences(passage, tokens, cuts) })
   }
 

@@ -39,6 +39,51 @@ test "a copy doesn't share the new base's omission of words that it has lost" {
   expect rebased.witnesses[2].changes == [change(1, 1, "#")]
 }
 
+test "what the new base adds at a gap's edge goes under the gap, however its note is worded" {
+  (added, lost) = each(("bx", 2), ("ybx", 3))
+  before = onto_b("abcd", [change(1, 2, added)], [change(2, 4, "#")])
+  expect before.witnesses[2].changes.last() == change(lost, lost + 3, "#")
+
+  after = onto_b("abcd", [change(2, 3, "xc")], [change(0, 2, "#")])
+  expect after.witnesses[2].changes == [change(0, 3, "#")]
+}
+
+test "a copy doesn't omit the rest of a reading that it shares up to its gap" {
+  before = onto_b("abc", [change(0, 1, "xy")], [change(0, 1, "x"), change(1, 3, "#")])
+  expect before.witnesses[2].changes == [change(1, 4, "#")]
+
+  after = onto_b("abc", [change(2, 3, "xy")], [change(0, 2, "#"), change(2, 3, "y")])
+  expect after.witnesses[2].changes == [change(0, 3, "#")]
+
+  adding = [change(0, 1, "x"), change(1, 1, "z"), change(1, 3, "#")]
+  expect onto_b("abc", [change(0, 1, "xy")], adding).witnesses[2].changes
+    == [change(1, 2, "z"), change(2, 4, "#")]
+}
+
+test "an omission beside a gap stays one, unless the new base has another word there" {
+  own = [change(0, 1, ""), change(1, 3, "#")]
+  expect onto_b("abcd", [change(3, 4, "x")], own).witnesses[2].changes[..2] == own
+  expect onto_b("abc", [change(0, 1, "x")], own).witnesses[2].changes == [change(0, 3, "#")]
+}
+
+test "a change across a gap's edge leaves the gap a note of its own" {
+  reading = each("xy", "cb")
+  rebased = onto_b("abcd", [change(1, 3, reading)], [change(2, 4, "#")])
+  expect rebased.witnesses[2].changes == [change(1, 1, "b"), change(1, 4, "#")]
+}
+
+test "a change that covers a gap keeps it apart only if it keeps a lost word" {
+  lost = [change(2, 3, "#")]
+  expect onto_b("abcde", [change(0, 5, "xbcdy")], lost).witnesses[2].changes
+    == [change(0, 1, "a"), change(2, 3, "#"), change(4, 5, "e")]
+  expect onto_b("abcde", [change(1, 4, "xy")], lost).witnesses[2].changes == [change(1, 3, "b#d")]
+}
+
+test "a legible word isn't taken for a lost one that's spelled alike" {
+  rebased = onto_b("axay", [change(0, 2, "")], [change(1, 4, "#")])
+  expect rebased.witnesses[2].changes == [change(0, 0, "a"), change(0, 2, "#")]
+}
+
 test "a repeated word doesn't move a gap" {
   rebased = onto_b("xayaz", [change(4, 5, "w")], [change(1, 3, "#")])
   expect rebased.witnesses[2].changes == [change(1, 3, "#"), change(4, 5, "z")]
@@ -46,7 +91,7 @@ test "a repeated word doesn't move a gap" {
 
 test "a copy's own addition doesn't hide the edge of its gap" {
   rebased = onto_b("ab", [change(0, 1, "ax")], [change(1, 1, "y"), change(1, 2, "#")])
-  expect rebased.witnesses[2].changes == [change(0, 3, "ay#")]
+  expect rebased.witnesses[2].changes == [change(1, 1, "y"), change(1, 3, "#")]
 }
 
 test "a small difference inside a long one gets a small note again" {
@@ -71,25 +116,48 @@ fn is_lost(witness: Witness, at: Int) -> Bool {
   change_at(witness, at) is some(found) and has_gap(found.reading)
 }
 
+fn adds_beside_gap(witness: Witness) -> Bool {
+  witness.changes.any(
+    added => added.span.size() == 0
+      and not is_only_gaps(added.reading)
+      and witness.changes.any(
+        lost => has_gap(lost.reading)
+          and (lost.span.start == added.span.end or lost.span.end == added.span.start)
+      )
+  )
+}
+
 test "a lost word stays lost, however often the base changes" (
   acts: List<(Act, Act, Act)>,
   bases: List<Base>,
 ) {
   source = scribes(acts, number => "{number}")
-  var current = source
+  var current = source, unplaced = Set<Token>()
   for base in bases {
     current = rebase(current, base)
     expect not has_gap(current.passage)
     for at, word in current.passage {
       origin = source.passage.find(word) else continue
-      for index, witness in source.witnesses {
-        if is_lost(witness, origin) { expect is_lost(current.witnesses[index], at) }
+      for index, witness in current.witnesses {
+        if not is_lost(source.witnesses[index], origin) { continue }
+        expect is_lost(witness, at) or (unplaced.has(word) and change_at(witness, at) is not none)
       }
+    }
+
+    // These notes don't say on which side of such a gap's edge a word that's been dropped stood.
+    if current.witnesses.any(adds_beside_gap) {
+      unplaced.extend(source.passage.filter(word => not current.passage.has(word)))
     }
   }
 }
 
-test "what the new base has in or beside a copy's gap is noted with that gap" (
+test "a lost word that comes back beside a copy's own word isn't shown as omitted" {
+  source = onto_b("abcd", [change(0, 3, "")], [change(0, 2, "x"), change(2, 4, "#")])
+  expect rebase(source, 0).witnesses[2].changes == [change(0, 0, "x"), change(0, 4, "#")]
+  expect rebase(rebase(source, 2), 0).witnesses[2].changes == [change(0, 3, "x"), change(3, 4, "#")]
+}
+
+test "what the new base has in a copy's gap, or adds at its edge, is noted with that gap" (
   acts: List<(Act, Act, Act)>,
 ) {
   source = scribes(acts, number => "{number}")
@@ -97,6 +165,10 @@ test "what the new base has in or beside a copy's gap is noted with that gap" (
   for lost in source.witnesses[2].changes.filter(each => has_gap(each.reading)) {
     for own in source.witnesses[1].changes {
       if own.span.end < lost.span.start or lost.span.end < own.span.start { continue }
+      is_beside = own.span.end == lost.span.start or own.span.start == lost.span.end
+
+      // It replaces words that aren't in the gap.
+      if is_beside and own.span.size() > 0 { continue }
       for at, word in rebased.passage {
         if own.reading.has(word) { expect is_lost(rebased.witnesses[2], at) }
       }

@@ -15,6 +15,18 @@ pub data Change { span: Span, reading: List<Token> }
 
 pub fn Span.size(self) -> Size { @end - @start }
 
+pub fn Span.of(self, tokens: [Token]) -> [Token] { tokens[@start..@end] }
+
+// The shortest span that covers both.
+pub fn Span.join(self, other: Span) -> Span {
+  Span { start: min(@start, other.start), end: max(@end, other.end) }
+}
+
+// The part of this span that's inside `bounds`.
+pub fn Span.within(self, bounds: Span) -> Span {
+  Span { start: @start.clamp(bounds.start, bounds.end), end: @end.clamp(bounds.start, bounds.end) }
+}
+
 pub fn has_gap(tokens: [Token]) -> Bool { tokens.any(token => token is :gap(_)) }
 
 // What a copy reads for the passage's first `end` words, given its changes to those.

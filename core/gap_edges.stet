@@ -1,0 +1,180 @@
+// Decides which words of a new passage go under a copy's gaps.
+//
+// The words that the copy can be seen to have stay out of a gap's note where they can, because a
+// later base gets no words supplied for a note that mixes them with the gap.
+
+import ./alignment { Cut, add_cut, agreements }
+import ./shifting { Part, Shift }
+import ./wording { Change, Span, Token, has_gap }
+
+// From `start` to `end`, the passage has all that may have stood in the gap. `core` is what stands
+// for the lost words themselves, if anything does.
+type Gap { start: Cut, end: Cut, core: Span?, before: Edge, after: Edge }
+
+// On one side of a gap, the copy adds `added` words, and then isn't to be shown as omitting any of
+// the words `in_doubt`.
+type Edge { added: Size, in_doubt: Span? }
+
+// Returns the gaps of a copy that has these changes to the old passage.
+fn find(shift: Shift, changes: [Change], coarse: [Cut]) -> List<Gap> {
+  var gaps = List<Gap>(), growth = 0
+  for at, change in changes {
+    start = change.span.start + growth
+    growth += change.reading.size - change.span.size()
+    if not has_gap(change.reading) { continue }
+
+    lost = change.span
+    (first, last) = (shift.at(lost.start), shift.at(lost.end))
+    var gap = Gap {
+      start: Cut { in_passage: first.passage.start, in_wording: start },
+      end: Cut { in_passage: last.passage.end, in_wording: start + change.reading.size },
+      core: core(shift, lost, first, last),
+      before: edge(shift, changes, at - 1, lost.start, lost.start - 1),
+      after: edge(shift, changes, at + 1, lost.end, lost.end),
+    }
+
+    // With no core there's nothing to supply later, so the stretch around the gap is left whole.
+    if gap.core is none {
+      gap.start = coarse[coarse.partition_point(cut => cut.is_up_to(gap.start)) - 1]
+      gap.end = coarse[coarse.partition_point(cut => not gap.end.is_up_to(cut))]
+    }
+
+    add_gap(edit gaps, gap)
+  }
+
+  gaps
+}
+
+// A change that crosses the gap's edge may keep or move a lost word, and then that's in the core.
+fn core(shift: Shift, lost: Span, first: Part, last: Part) -> Span? {
+  start = lost_places(shift, lost, first).first() else first.passage.end
+  end = lost_places(shift, lost, last).last().map(at => at + 1) else last.passage.start
+  if start < end { Span { start, end } } else { none }
+}
+
+// Where a part of the new passage has words that the old one had only inside `lost`.
+fn lost_places(shift: Shift, lost: Span, part: Part) -> List<Size> {
+  inside = part.source.within(lost)
+  var words = Set.of(inside.of(shift.source))
+  for at in part.source.start..part.source.end {
+    if not inside.start <= at < inside.end { words.swap_remove(shift.source[at]) }
+  }
+
+  var places = List<Size>()
+  for at in part.passage.start..part.passage.end {
+    if words.has(shift.passage[at]) { places.push(at) }
+  }
+
+  places
+}
+
+// `at` is the index of the next change on this side, and `word` is the next word.
+fn edge(shift: Shift, changes: [Change], at: Int, place: Size, word: Int) -> Edge {
+  is_added = changes.get(at)?.span == Span { start: place, end: place }
+  Edge {
+    added: if is_added { changes[at].reading.size } else { 0 },
+    in_doubt: in_doubt(shift, changes, word),
+  }
+}
+
+// What the new passage has for a word beside a gap, unless the copy's note on it is left as it was.
+fn in_doubt(shift: Shift, changes: [Change], word: Int) -> Span? {
+  if not 0 <= word < shift.source.size { return none }
+  var span = Span { start: word, end: word + 1 }, is_lost = false
+  next = changes.get(changes.partition_point(each => each.span.end <= word))
+  if next is some(own) and own.span.start <= word and not own.reading.is_empty() {
+    span = own.span
+    is_lost = has_gap(own.reading)
+  }
+
+  if shift.keeps(span) and not is_lost { return none }
+  shift.at(span.start).passage.join(shift.at(span.end).passage)
+}
+
+// Where two gaps overlap, each keeps its own core. Two that have none become one.
+fn add_gap(edit gaps: List<Gap>, take gap: Gap) {
+  if edit gaps.last() is some(last) and not last.end.is_up_to(gap.start) {
+    border = match (last.core, gap.core) {
+      (none, none) => {
+        last = Gap { ..last, end: gap.end, after: gap.after }
+        return
+      }
+      (some(core), none) => Cut { ..last.end, in_passage: max(core.end, gap.start.in_passage) }
+      (_, some(core)) => Cut {
+        ..gap.start,
+        in_passage: max(core.start, last.core?.end else last.start.in_passage),
+      }
+    }
+
+    last.end = Cut {
+      in_passage: border.in_passage,
+      in_wording: min(last.end.in_wording, border.in_wording),
+    }
+
+    gap.start = border
+    gap.core = gap.core?.within(Span { start: border.in_passage, end: gap.end.in_passage })
+  }
+
+  gaps.push(gap)
+}
+
+// Returns cuts that set each of a copy's gaps apart, and keep the notes between them short.
+// `changes` made its `tokens` from the old passage, and `coarse` lines them up with the new one.
+pub fn cuts(shift: Shift, changes: [Change], tokens: [Token], coarse: [Cut]) -> List<Cut> {
+  passage = shift.passage
+  gaps = find(shift, changes, coarse)
+  var fine = List<Cut>()
+  for at in 0..=gaps.size {
+    from = gaps.get(at - 1)?.end else Cut { in_passage: 0, in_wording: 0 }
+    to = gaps.get(at)?.start else Cut { in_passage: passage.size, in_wording: tokens.size }
+    later = coarse[coarse.partition_point(cut => not from.is_up_to(cut))..]
+    between = later[..later.partition_point(cut => cut.is_up_to(to))]
+
+    var legible = alignment.refine(passage, tokens, [from] + between + [to])
+    if gaps.get(at - 1) is some(gap) { gap.settle_end(passage, tokens, edit legible) }
+    if gaps.get(at) is some(gap) { gap.settle_start(passage, tokens, edit legible) }
+    for cut in legible { add_cut(edit fine, cut) }
+  }
+
+  fine
+}
+
+// Moves the last of `cuts`, which is where the gap starts. Words that the copy adds there as the
+// new base does come out from under the gap. New words that it would seem to omit go under the gap,
+// or into the note of what else it adds there.
+fn Gap.settle_start(self, passage: [Token], tokens: [Token], edit cuts: List<Cut>) {
+  if addition(cuts, cuts.size - 2) is not none and @core is some(core) {
+    _ = cuts.pop()
+    limit = Cut { ..@start, in_passage: core.start }
+    cuts.append(agreements(passage, tokens, cuts[cuts.size - 1], limit))
+    cuts.push(Cut { ..@start, in_passage: cuts[cuts.size - 1].in_passage })
+  }
+
+  nearest = cuts.size - if addition(cuts, cuts.size - 2) == @before.added { 3 } else { 2 }
+  if omits(cuts, nearest, @before.in_doubt) { _ = cuts.remove(nearest + 1) }
+}
+
+// Does the same for the first of `cuts`, which is where the gap ends.
+fn Gap.settle_end(self, passage: [Token], tokens: [Token], edit cuts: List<Cut>) {
+  if addition(cuts, 0) is not none and @core is some(core) {
+    _ = cuts.remove(0)
+    cuts = agreements(passage, tokens, Cut { ..@end, in_passage: core.end }, cuts[0]) + cuts
+    cuts.insert(0, Cut { ..@end, in_passage: cuts[0].in_passage })
+  }
+
+  nearest = if addition(cuts, 0) == @after.added { 1 } else { 0 }
+  if omits(cuts, nearest, @after.in_doubt) { _ = cuts.remove(nearest) }
+}
+
+// How many words the copy adds from the cut at this index to the next, if the passage has none.
+fn addition(cuts: [Cut], at: Int) -> Int? {
+  some([from, to]) = cuts.slice(at, at + 2) else return none
+  if from.in_passage == to.in_passage { to.in_wording - from.in_wording } else { none }
+}
+
+// Whether the copy omits any of these words from the cut at this index to the next.
+fn omits(cuts: [Cut], at: Int, words: Span?) -> Bool {
+  (some([from, to]), some(span)) = (cuts.slice(at, at + 2), words) else return false
+  from.in_wording == to.in_wording
+    and span.within(Span { start: from.in_passage, end: to.in_passage }).size() > 0
+}
