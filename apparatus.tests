@@ -163,3 +163,12 @@ test "a lost leaf is supplied after a base that has a longer reading beside it" 
   expect shows(by_way_of("C", notes), passage, ["Lord Almighty] A B: God", leaf])
   expect shows(by_way_of("C B", notes), whole, ["God] C: Lord Almighty", leaf])
 }
+
+test "words that a reading with a gap repeats are agreed, and the rest are supplied" {
+  fresh = by_way_of(each("B", "C B"), ["created … earth] B: created [dam.]"])
+  expect shows(fresh, whole, ["the heaven and the earth] B dam."])
+  expect locate(fresh) == [Anchor { line: 1, start: 29, end: 53, base_has_gap: true }]
+
+  both_ends = by_way_of(each("B", "C"), ["created … earth] B: created [lac.] earth"])
+  expect shows(both_ends, whole, ["the heaven and the] B lac."])
+}
