@@ -236,3 +236,34 @@ test "where copies differ word for word, each difference and each gap keeps its 
     }
   }
 }
+
+// Stretches each note on lost words over the agreed words beside it, by up to this many each way.
+fn padded(source: Collation, before: Size, after: Size) -> Collation {
+  var wide = source
+  for edit witness in wide.witnesses {
+    for at in 0..witness.changes.size {
+      Change { span, reading } = witness.changes[at]
+      if span.size() == 0 or not has_gap(reading) { continue }
+      start = max(span.start - before, witness.changes.get(at - 1)?.span.end else 0)
+      end = min(span.end + after, witness.changes.get(at + 1)?.span.start else source.passage.size)
+      witness.changes[at] = Change {
+        span: Span { start, end },
+        reading: source.passage[start..span.start] + reading + source.passage[span.end..end],
+      }
+    }
+  }
+
+  wide
+}
+
+type Padding = Int where 0 <= it <= 3
+
+test "it makes no difference how many agreed words a gap's note quotes" (
+  acts: List<(Act, Act, Act)>,
+  before: Padding,
+  after: Padding,
+  base: Base,
+) {
+  source = scribes(acts, number => "{number}")
+  expect rebase(padded(source, before, after), base) == rebase(source, base)
+}
