@@ -21,7 +21,7 @@
 - `[lac.]` and `[dam.]` are refused in the passage, and `[...]` in the passage or a reading. A blank reading is refused too, and so is an unescaped keyword or ellipsis in one.
 - A difference beside a copy's gap, in words that the copy legibly has, gets its own note. What the new base has in the gap, adds at its edge, or has for a word that the copy omits there, goes under the gap.
 - Where one reading of the new base crosses a gap's edge, it goes under the gap, and the copy's legible words there are noted as an addition. If it covers the gap and keeps no lost word, one note shows the gap among what can be read.
-- Old words are supplied only where the new base's reading is nothing but gaps. If it's partly legible, the passage has just the legible words.
+- Fresh notes leave agreed words off both ends of a reading that has a gap. If the gap then has no words under it, its note keeps those that other copies differ in.
 - If the new base omits everything, the passage is empty, and its one note quotes nothing.
 - Fresh notes shorten a quotation of more than five words. Going back to the first base restores the wordings, but may word the notes differently.
 - Only the first mistake that's found is reported.

@@ -49,6 +49,10 @@ A mistake in an edition gives an `*apparatus.Problem`, with a reason, a line and
 
 Where the new base has lost a stretch, the fresh passage keeps the old words under a note that says so. It does that whichever bases came between, so long as each passage on the way kept those words. `Anchor.BaseHasGap` marks those places, so that the page can bracket them.
 
+Where a reading with a gap begins or ends with exactly the words that its quotation does, those words are agreed. So `created … earth] B: created [dam.]` means the same as `the heaven and the earth] B dam.`, and those five words are supplied.
+
+There's a limit. If other legible words remain with the gap, as in `created … earth] B: made [lac.]`, nothing says which old words they stand for, so the passage gets just "made". Two notes avoid that: `created] B: made` and `the heaven … earth] B lac.`
+
 Rebasing one passage of 80,000 words, with 20 copies and 16,000 notes, took 0.6 s. With 300,000 words it took 7 s, and that test used 1 GB, so pass a long work a chapter at a time.
 
 ## The notation

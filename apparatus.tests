@@ -172,3 +172,16 @@ test "words that a reading with a gap repeats are agreed, and the rest are suppl
   both_ends = by_way_of(each("B", "C"), ["created … earth] B: created [lac.] earth"])
   expect shows(both_ends, whole, ["the heaven and the] B lac."])
 }
+
+test "other legible words beside a gap are all that the passage gets" {
+  notes = ["created … earth] B: made [lac.]"]
+  note = "made] A C: created the heaven and the earth; B: made [lac.]"
+  expect shows(by_way_of(each("B", "C B", "B B"), notes), "In the beginning God made", [note])
+  expect shows(by_way_of("B A", notes), whole, ["created the … the earth] B: made [lac.]"])
+}
+
+test "two notes get the rest of a partly legible stretch supplied" {
+  fresh = by_way_of("C B", ["created] B: made", "the heaven … earth] B lac."])
+  passage = "In the beginning God made the heaven and the earth"
+  expect shows(fresh, passage, ["made] A C: created", "the heaven and the earth] B lac."])
+}

@@ -3,6 +3,7 @@
 import ./alignment { Cut }
 import ./collation { Collation, Witness }
 import ./gap_edges
+import ./gap_notes
 import ./shifting { Shift }
 import ./wording { Change, Span, Token, apply, has_gap, wording_to }
 
@@ -19,25 +20,39 @@ pub fn rebase(source: Collation, base: Size) -> Collation {
   // No gap gets into the passage, where other copies would seem to agree with it.
   claim has_gap(source.passage) or not has_gap(result.passage)
 
-  edits = source.witnesses[base].changes.filter_map(legible)
+  edits = gap_notes.narrow(source, source.witnesses[base]).filter_map(legible)
   passage = apply(source.passage, edits)
   shift = Shift(source.passage, passage, edits)
   var witnesses = List<Witness>()
   for index, witness in source.witnesses {
     tokens = apply(source.passage, witness.changes)
-    coarse = alignment.cuts(edits, witness.changes)
+    changes = gap_notes.narrow(source, witness)
+    coarse = alignment.cuts(edits, changes)
 
     // The base's own words are never in doubt, even at the edge of its gap.
     cuts = if index == base {
       alignment.refine(passage, tokens, coarse)
     } else {
-      gap_edges.cuts(shift, witness.changes, tokens, coarse)
+      gap_edges.cuts(shift, changes, tokens, coarse)
     }
 
     witnesses.push(Witness { siglum: witness.siglum, changes: differences(passage, tokens, cuts) })
   }
 
-  Collation { passage, witnesses }
+  fresh = Collation { passage, witnesses }
+  regroup(fresh, fresh.witnesses.map(witness => gap_notes.narrow(fresh, witness)))
+}
+
+// Divides each copy's changes as proposed. A bad proposal can't change its wording.
+fn regroup(take collation: Collation, proposals: [List<Change>]) -> Collation {
+  for at in 0..proposals.size {
+    if proposals[at] == collation.witnesses[at].changes { continue }
+    tokens = apply(collation.passage, collation.witnesses[at].changes)
+    cuts = alignment.cuts([], proposals[at])
+    collation.witnesses[at].changes = differences(collation.passage, tokens, cuts)
+  }
+
+  collation
 }
 
 spec fn reads_alike(

@@ -27,7 +27,21 @@ pub fn Span.within(self, bounds: Span) -> Span {
   Span { start: @start.clamp(bounds.start, bounds.end), end: @end.clamp(bounds.start, bounds.end) }
 }
 
+// Whether the two have a word in common, or one is a place in or at the edge of the other.
+pub fn Span.meets(self, other: Span) -> Bool {
+  if @size() == 0 or other.size() == 0 { return @start <= other.end and other.start <= @end }
+  @start < other.end and other.start < @end
+}
+
 pub fn has_gap(tokens: [Token]) -> Bool { tokens.any(token => token is :gap(_)) }
+
+pub fn has_word(tokens: [Token]) -> Bool { tokens.any(token => token is :word(_)) }
+
+// The changes that are in a span or right beside it. They have to be in order.
+pub fn touching(changes: [Change], span: Span) -> [Change] {
+  start = changes.partition_point(change => change.span.end < span.start)
+  changes[start..changes.partition_point(change => change.span.start <= span.end)]
+}
 
 // What a copy reads for the passage's first `end` words, given its changes to those.
 pub spec fn wording_to(passage: [Token], changes: [Change], end: Int) -> [Token] {
