@@ -185,3 +185,25 @@ test "two notes get the rest of a partly legible stretch supplied" {
   passage = "In the beginning God made the heaven and the earth"
   expect shows(fresh, passage, ["made] A C: created", "the heaven and the earth] B lac."])
 }
+
+test "words for a gap that has nothing supplied stand in the gap's note" {
+  fresh = by_way_of("B C", ["God … earth] B om.", "heaven] C lac."])
+  notes = ["God created … the earth] B om.", "the (2)] A add.: heaven; C add.: [lac.]"]
+  expect shows(fresh, "In the beginning God created the and the earth", notes)
+  expect locate(fresh).map(anchor => anchor.base_has_gap) == [false, true]
+}
+
+test "a gap's note grows to take in a longer reading for its place" {
+  fresh = by_way_of("B", ["created … earth] B: made [lac.]", "God created] C: Elohim formed"])
+  note = "God made] A: God created the heaven and the earth; B: God made [lac.]; "
+    + "C: Elohim formed the heaven and the earth"
+  expect shows(fresh, "In the beginning God made", [note])
+}
+
+test "a copy's words in a gap's note leave its own lost leaf to be supplied" {
+  notes = ["heaven … earth] B: sky [lac.]", "In … heaven] C lac."]
+  note = "sky] A: heaven and the earth; B: sky [lac.]; C add.: and the earth"
+  passage = "In the beginning God created the sky"
+  expect shows(by_way_of("B", notes), passage, ["In the … the sky] C lac.", note])
+  expect by_way_of("B C", notes).passage == "{passage} and the earth"
+}
