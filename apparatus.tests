@@ -1,4 +1,6 @@
 import ./core/helpers { Act, scribes, tokens }
+import ./core/wording { Change, Token, has_gap, has_word }
+import ./notes/parsing { parse_note }
 
 fn sample(passage: Str, notes: [Str]) -> Edition {
   Edition { sigla: ["A", "B", "C"], base: "A", passage, notes: notes.join("\n") }
@@ -206,4 +208,36 @@ test "a copy's words in a gap's note leave its own lost leaf to be supplied" {
   passage = "In the beginning God created the sky"
   expect shows(by_way_of("B", notes), passage, ["In the … the sky] C lac.", note])
   expect by_way_of("B C", notes).passage == "{passage} and the earth"
+}
+
+// Whether a note stands in or right beside words that are supplied for one of these gaps.
+fn is_by_supplied_words(note: Change, own: [Change]) -> Bool {
+  wording.touching(own, note.span).any(gap => gap.span.size() > 0 and not has_word(gap.reading))
+}
+
+test "a word that the base has lost is supplied, or is given in a note that shows the gap" (
+  acts: List<(Act, Act, Act)>,
+  first: Base,
+  second: Base,
+) {
+  source = scribes(acts, number => "w{number}")
+  var current = write_edition(rebasing.rebase(source, 0), "A", :latin)
+  for base in [first, second] {
+    current = rebase(current, current.sigla[base], :latin)
+    fresh = current.collate()
+    var lost = List<Token>()
+    for change in source.witnesses[base].changes {
+      if has_gap(change.reading) { lost.extend(change.span.of(source.passage)) }
+    }
+
+    lost.retain(word => not fresh.passage.has(word))
+    for anchor in locate(current).filter(each => not each.base_has_gap) {
+      for variant in parse_note(current.notes.lines()[anchor.line - 1]).variants {
+        if not variant.reading.any(word => lost.has(word)) { continue }
+        witness = fresh.witnesses.first_where(each => each.siglum == variant.sigla[0])
+        expect witness?.changes.first_where(each => each.reading == variant.reading) is some(note)
+          and is_by_supplied_words(note, fresh.witnesses[base].changes)
+      }
+    }
+  }
 }
