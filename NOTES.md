@@ -1,7 +1,9 @@
 # Notes
 
 ## Open questions
-- **Should a note be able to say that a word was lost, once the passage has dropped it?** A base that omits or rewrites the words on both sides of a gap's edge leaves the copy's legible words as an addition beside the gap, with no sign of where the edge was. A lost word that a later base brings back goes under the gap if it's added there, but can stand opposite the copy's own words if that copy was the base in between. Where several copies' variants overlap at that edge, it can even show as omitted, against rule 3. A note that mixed the words with the gap would prevent that, but then the rest of the leaf wouldn't be supplied.
+- **Should a note be able to say that a word was lost, once the passage has dropped it?** When a base omits or rewrites the words at a gap's edge, the notes don't say on which side of the edge each one stood. A lost word that a later base brings back goes under the gap if it's added there, but can end up opposite the copy's own words beside the gap. So can a lost word that another copy has next to a variant which crosses the edge. After several such changes of base, it can even show as omitted, against rules 3 and 6. Notes that mixed those words with the gap would mostly prevent it, but then the rest of the leaf wouldn't be supplied.
+- **Which gives way when one variant covers both an unsupplied gap of the base's and other lost words?** The variant has to share the gap's note, and that can mix those lost words with legible ones, so that they aren't supplied later. We let rule 6 win.
+- **Should the notation have a mark for moved words?** Fresh notes write a move across three or more words as an omission and an addition. If a copy has lost the moved word, and the mover then becomes the base, that copy is said to omit it in its new place.
 
 ## Rules that must always hold
 1. No change of base, or series of them, alters any manuscript's words or gaps.
@@ -9,6 +11,7 @@
 3. A damaged or missing leaf is never reported as an omission, or as agreement.
 4. A copy reads as the passage does, except where a note names it.
 5. A note that can't be read, or that contradicts another, is refused with its line. It's never skipped.
+6. A change of base never presents what the base has lost as something that it left out.
 
 ## Other rules
 - חסר is refused, since editors use it for both "omitted" and "lost". A quotation is shortened only as `first … last`: cut words (ברא׳) and וכו׳ aren't expanded.
@@ -22,6 +25,7 @@
 - A difference beside a copy's gap, in words that the copy legibly has, gets its own note. What the new base has in the gap, adds at its edge, or has for a word that the copy omits there, goes under the gap.
 - Where one reading of the new base crosses a gap's edge, it goes under the gap, and the copy's legible words there are noted as an addition. If it covers the gap and keeps no lost word, one note shows the gap among what can be read.
 - Fresh notes leave agreed words off both ends of a reading that has a gap. If the gap then has no words under it, its note keeps those that other copies differ in.
+- The note on a gap that has nothing supplied takes in what other copies have for the base's legible words in that reading, what they add at either end, and a reading right beside the gap that's longer than what it replaces or has a gap of its own. It grows to cover those, even over agreed words.
 - If the new base omits everything, the passage is empty, and its one note quotes nothing.
 - Fresh notes shorten a quotation of more than five words. Going back to the first base restores the wordings, but may word the notes differently.
 - Only the first mistake that's found is reported.

@@ -53,6 +53,8 @@ Where a reading with a gap begins or ends with exactly the words that its quotat
 
 There's a limit. If other legible words remain with the gap, as in `created … earth] B: made [lac.]`, nothing says which old words they stand for, so the passage gets just "made". Two notes avoid that: `created] B: made` and `the heaven … earth] B lac.`
 
+Where nothing is supplied for the base's gap, the other copies' words for that place stand in the gap's note, as in `made] A C: created the heaven and the earth; B: made [lac.]`. If a long variant stretches that note over other lost words, those may not be supplied afterward.
+
 Rebasing one passage of 80,000 words, with 20 copies and 16,000 notes, took 0.6 s. With 300,000 words it took 7 s, and that test used 1 GB, so pass a long work a chapter at a time.
 
 ## The notation
@@ -84,7 +86,8 @@ Checked on every call: `Rebase` reads its fresh notes back, and returns an error
 Only tested:
 - Splitting text into words, and which spellings count as the same word.
 - Parsing and writing notes, sorting them out by copy, and refusing those that conflict.
-- That the fresh passage is the new base's wording, and that fresh notes put each gap over the right words, so that lost words never appear as omitted or agreed. This is tried on generated copies.
+- That the fresh passage is the new base's wording, that lost words are supplied, and that the words for an unsupplied gap share its note. This is tried on generated copies.
+- That fresh notes put each gap over the right words, so that lost words don't appear as omitted or agreed. This is tried on generated copies too. It can fail for a word that another copy moved, or that an earlier base dropped from the passage, as NOTES.md explains.
 - That calls don't panic, the byte positions from `Locate`, and the Go code.
 
 ## Where things are

@@ -1,5 +1,6 @@
+import ./core/collation { Collation }
 import ./core/helpers { Act, scribes, tokens }
-import ./core/wording { Change, Token, has_gap, has_word }
+import ./core/wording { Change, Token, has_gap }
 import ./notes/parsing { parse_note }
 
 fn sample(passage: Str, notes: [Str]) -> Edition {
@@ -210,9 +211,28 @@ test "a copy's words in a gap's note leave its own lost leaf to be supplied" {
   expect by_way_of("B C", notes).passage == "{passage} and the earth"
 }
 
-// Whether a note stands in or right beside words that are supplied for one of these gaps.
-fn is_by_supplied_words(note: Change, own: [Change]) -> Bool {
-  wording.touching(own, note.span).any(gap => gap.span.size() > 0 and not has_word(gap.reading))
+// Whether a change runs across an end of a gap, so that nothing says which of its words are lost.
+fn crosses_gap(change: Change, own: [Change]) -> Bool {
+  own.any(
+    gap => has_gap(gap.reading)
+      and [gap.span.start, gap.span.end].any(edge => change.span.start < edge < change.span.end)
+  )
+}
+
+// The words that a copy's gaps are noted at, and those that other copies have only in place of a
+// gap.
+fn words_for_gaps(source: Collation, index: Size) -> List<Token> {
+  changes = source.witnesses.flat_map(witness => witness.changes)
+  var words = List<Token>()
+  for gap in source.witnesses[index].changes.filter(each => has_gap(each.reading)) {
+    words.extend(gap.span.of(source.passage))
+    if gap.span.size() > 0 { continue }
+    here = changes.filter(each => each.span == gap.span).flat_map(each => each.reading)
+    elsewhere = changes.filter(each => each.span != gap.span).flat_map(each => each.reading)
+    words.extend(here.filter(word => word is :word(_) and not elsewhere.has(word)))
+  }
+
+  words
 }
 
 test "a word that the base has lost is supplied, or is given in a note that shows the gap" (
@@ -220,23 +240,26 @@ test "a word that the base has lost is supplied, or is given in a note that show
   first: Base,
   second: Base,
 ) {
-  source = scribes(acts, number => "w{number}")
-  var current = write_edition(rebasing.rebase(source, 0), "A", :latin)
+  var current = write_edition(rebasing.rebase(scribes(acts, number => "w{number}"), 0), "A", :latin)
   for base in [first, second] {
+    source = current.collate()
     current = rebase(current, current.sigla[base], :latin)
     fresh = current.collate()
-    var lost = List<Token>()
-    for change in source.witnesses[base].changes {
-      if has_gap(change.reading) { lost.extend(change.span.of(source.passage)) }
-    }
+    lost = words_for_gaps(source, base).filter(word => not fresh.passage.has(word))
+    gaps = fresh.witnesses[base].changes.filter(each => has_gap(each.reading))
+    notes = locate(current)
+      .filter(anchor => anchor.base_has_gap)
+      .map(anchor => parse_note(current.notes.lines()[anchor.line - 1]))
+    for index, witness in fresh.witnesses {
+      crosses = source.witnesses[index].changes.any(
+        each => crosses_gap(each, source.witnesses[base].changes)
+      )
+      for change in witness.changes.filter(each => each.reading.any(word => lost.has(word))) {
+        is_with_gap = notes.any(note => note.variants.any(each => each.reading == change.reading))
 
-    lost.retain(word => not fresh.passage.has(word))
-    for anchor in locate(current).filter(each => not each.base_has_gap) {
-      for variant in parse_note(current.notes.lines()[anchor.line - 1]).variants {
-        if not variant.reading.any(word => lost.has(word)) { continue }
-        witness = fresh.witnesses.first_where(each => each.siglum == variant.sigla[0])
-        expect witness?.changes.first_where(each => each.reading == variant.reading) is some(note)
-          and is_by_supplied_words(note, fresh.witnesses[base].changes)
+        // It may stand by words that are supplied instead. NOTES.md explains the last exception.
+        expect is_with_gap
+          or wording.touching(gaps, change.span).any(gap => gap.is_supplied() or crosses)
       }
     }
   }

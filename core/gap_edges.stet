@@ -5,20 +5,20 @@
 
 import ./alignment { Cut, add_cut, agreements }
 import ./shifting { Part, Shift }
-import ./wording { Change, Span, Token, has_gap }
+import ./wording { Change, Span, Token, has_gap, touching }
 
 // From `start` to `end`, the passage has all that may have stood in the gap. `core` is what stands
 // for the lost words themselves, if anything does.
 type Gap { start: Cut, end: Cut, core: Span?, before: Edge, after: Edge }
 
-// On one side of a gap, the copy adds `added` words, and then isn't to be shown as omitting any of
-// the words `in_doubt`.
-type Edge { added: Size, in_doubt: Span? }
+// On one side of a gap, the copy has `spare` words that the passage has no place for but the gap's
+// edge, and isn't to be shown as omitting the words `in_doubt`.
+type Edge { spare: Size, in_doubt: Span? }
 
 // Returns the gaps of a copy that has these changes to the old passage.
 fn find(shift: Shift, changes: [Change], coarse: [Cut]) -> List<Gap> {
   var gaps = List<Gap>(), growth = 0
-  for at, change in changes {
+  for change in changes {
     start = change.span.start + growth
     growth += change.reading.size - change.span.size()
     if not has_gap(change.reading) { continue }
@@ -29,14 +29,22 @@ fn find(shift: Shift, changes: [Change], coarse: [Cut]) -> List<Gap> {
       start: Cut { in_passage: first.passage.start, in_wording: start },
       end: Cut { in_passage: last.passage.end, in_wording: start + change.reading.size },
       core: core(shift, lost, first, last),
-      before: edge(shift, changes, at - 1, lost.start, lost.start - 1),
-      after: edge(shift, changes, at + 1, lost.end, lost.end),
+      before: Edge {
+        spare: count_words(changes, Span { start: first.source.start, end: lost.start }),
+        in_doubt: in_doubt(shift, changes, lost.start - 1),
+      },
+      after: Edge {
+        spare: count_words(changes, Span { start: lost.end, end: last.source.end }),
+        in_doubt: in_doubt(shift, changes, lost.end),
+      },
     }
 
     // With no core there's nothing to supply later, so the stretch around the gap is left whole.
     if gap.core is none {
       gap.start = coarse[coarse.partition_point(cut => cut.is_up_to(gap.start)) - 1]
       gap.end = coarse[coarse.partition_point(cut => not gap.end.is_up_to(cut))]
+      gap.before.spare = 0
+      gap.after.spare = 0
     }
 
     add_gap(edit gaps, gap)
@@ -68,13 +76,15 @@ fn lost_places(shift: Shift, lost: Span, part: Part) -> List<Size> {
   places
 }
 
-// `at` is the index of the next change on this side, and `word` is the next word.
-fn edge(shift: Shift, changes: [Change], at: Int, place: Size, word: Int) -> Edge {
-  is_added = changes.get(at)?.span == Span { start: place, end: place }
-  Edge {
-    added: if is_added { changes[at].reading.size } else { 0 },
-    in_doubt: in_doubt(shift, changes, word),
+// How many words a copy has for this span, leaving out any change that crosses one of its ends.
+fn count_words(changes: [Change], span: Span) -> Size {
+  var count = span.size()
+  for change in touching(changes, span) {
+    inside = change.span.within(span)
+    count += (if inside == change.span { change.reading.size } else { 0 }) - inside.size()
   }
+
+  count
 }
 
 // What the new passage has for a word beside a gap, unless the copy's note on it is left as it was.
@@ -127,10 +137,22 @@ pub fn cuts(shift: Shift, changes: [Change], tokens: [Token], coarse: [Cut]) -> 
   for at in 0..=gaps.size {
     from = gaps.get(at - 1)?.end else Cut { in_passage: 0, in_wording: 0 }
     to = gaps.get(at)?.start else Cut { in_passage: passage.size, in_wording: tokens.size }
-    later = coarse[coarse.partition_point(cut => not from.is_up_to(cut))..]
-    between = later[..later.partition_point(cut => cut.is_up_to(to))]
 
-    var legible = alignment.refine(passage, tokens, [from] + between + [to])
+    // The spare words get cuts of their own, so that they stay at the edge.
+    first = Cut {
+      ..from,
+      in_wording: min(from.in_wording + (gaps.get(at - 1)?.after.spare else 0), to.in_wording),
+    }
+
+    last = Cut {
+      ..to,
+      in_wording: max(to.in_wording - (gaps.get(at)?.before.spare else 0), first.in_wording),
+    }
+
+    later = coarse[coarse.partition_point(cut => not first.is_up_to(cut))..]
+    between = later[..later.partition_point(cut => cut.is_up_to(last))]
+
+    var legible = alignment.refine(passage, tokens, [from, first] + between + [last, to])
     if gaps.get(at - 1) is some(gap) { gap.settle_end(passage, tokens, edit legible) }
     if gaps.get(at) is some(gap) { gap.settle_start(passage, tokens, edit legible) }
     for cut in legible { add_cut(edit fine, cut) }
@@ -139,42 +161,34 @@ pub fn cuts(shift: Shift, changes: [Change], tokens: [Token], coarse: [Cut]) -> 
   fine
 }
 
-// Moves the last of `cuts`, which is where the gap starts. Words that the copy adds there as the
-// new base does come out from under the gap. New words that it would seem to omit go under the gap,
-// or into the note of what else it adds there.
+// Moves the last of `cuts`, which is where the gap starts. New words that the copy would seem to
+// omit there go under the gap, and those that the copy adds too come out from under it.
 fn Gap.settle_start(self, passage: [Token], tokens: [Token], edit cuts: List<Cut>) {
-  if addition(cuts, cuts.size - 2) is not none and @core is some(core) {
+  [.., last, edge] = cuts else return
+  if omits(last, edge, @before.in_doubt) {
     _ = cuts.pop()
-    limit = Cut { ..@start, in_passage: core.start }
-    cuts.append(agreements(passage, tokens, cuts[cuts.size - 1], limit))
-    cuts.push(Cut { ..@start, in_passage: cuts[cuts.size - 1].in_passage })
+  } else if last.in_passage == edge.in_passage and @core is some(core) {
+    _ = cuts.pop()
+    cuts.append(agreements(passage, tokens, last, Cut { ..edge, in_passage: core.start }))
+    cuts.push(Cut { ..edge, in_passage: cuts[cuts.size - 1].in_passage })
   }
-
-  nearest = cuts.size - if addition(cuts, cuts.size - 2) == @before.added { 3 } else { 2 }
-  if omits(cuts, nearest, @before.in_doubt) { _ = cuts.remove(nearest + 1) }
 }
 
 // Does the same for the first of `cuts`, which is where the gap ends.
 fn Gap.settle_end(self, passage: [Token], tokens: [Token], edit cuts: List<Cut>) {
-  if addition(cuts, 0) is not none and @core is some(core) {
+  [edge, next, ..] = cuts else return
+  if omits(edge, next, @after.in_doubt) {
     _ = cuts.remove(0)
-    cuts = agreements(passage, tokens, Cut { ..@end, in_passage: core.end }, cuts[0]) + cuts
-    cuts.insert(0, Cut { ..@end, in_passage: cuts[0].in_passage })
+  } else if next.in_passage == edge.in_passage and @core is some(core) {
+    _ = cuts.remove(0)
+    cuts = agreements(passage, tokens, Cut { ..edge, in_passage: core.end }, next) + cuts
+    cuts.insert(0, Cut { ..edge, in_passage: cuts[0].in_passage })
   }
-
-  nearest = if addition(cuts, 0) == @after.added { 1 } else { 0 }
-  if omits(cuts, nearest, @after.in_doubt) { _ = cuts.remove(nearest) }
 }
 
-// How many words the copy adds from the cut at this index to the next, if the passage has none.
-fn addition(cuts: [Cut], at: Int) -> Int? {
-  some([from, to]) = cuts.slice(at, at + 2) else return none
-  if from.in_passage == to.in_passage { to.in_wording - from.in_wording } else { none }
-}
-
-// Whether the copy omits any of these words from the cut at this index to the next.
-fn omits(cuts: [Cut], at: Int, words: Span?) -> Bool {
-  (some([from, to]), some(span)) = (cuts.slice(at, at + 2), words) else return false
+// Whether the copy omits any of these words between two cuts.
+fn omits(from: Cut, to: Cut, words: Span?) -> Bool {
   from.in_wording == to.in_wording
+    and words is some(span)
     and span.within(Span { start: from.in_passage, end: to.in_passage }).size() > 0
 }

@@ -40,7 +40,9 @@ pub fn rebase(source: Collation, base: Size) -> Collation {
   }
 
   fresh = Collation { passage, witnesses }
-  regroup(fresh, fresh.witnesses.map(witness => gap_notes.narrow(fresh, witness)))
+  var proposals = fresh.witnesses.map(witness => gap_notes.narrow(fresh, witness))
+  gap_notes.gather(fresh.passage, edit proposals, base)
+  regroup(fresh, proposals)
 }
 
 // Divides each copy's changes as proposed. A bad proposal can't change its wording.

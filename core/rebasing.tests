@@ -1,4 +1,5 @@
 import ./helpers { Act, change, scribes, tokens }
+import ./wording { has_word, touching }
 
 // Makes B the base, in a collation where A reads as the passage does.
 fn onto_b(passage: Str, b: List<Change>, c: List<Change>) -> Collation {
@@ -54,10 +55,11 @@ test "a copy doesn't omit the rest of a reading that it shares up to its gap" {
 
   after = onto_b("abc", [change(2, 3, "xy")], [change(0, 2, "#"), change(2, 3, "y")])
   expect after.witnesses[2].changes == [change(0, 3, "#")]
+}
 
-  adding = [change(0, 1, "x"), change(1, 1, "z"), change(1, 3, "#")]
-  expect onto_b("abc", [change(0, 1, "xy")], adding).witnesses[2].changes
-    == [change(1, 2, "z"), change(2, 4, "#")]
+test "what a copy adds at its gap's edge stays there, though it omits the next word" {
+  own = [change(0, 1, "#"), change(1, 1, "y"), change(1, 2, "")]
+  expect onto_b("ab", [change(1, 2, "x")], own).witnesses[2].changes == own
 }
 
 test "an omission beside a gap stays one, unless the new base has another word there" {
@@ -70,6 +72,11 @@ test "a change across a gap's edge leaves the gap a note of its own" {
   reading = each("xy", "cb")
   rebased = onto_b("abcd", [change(1, 3, reading)], [change(2, 4, "#")])
   expect rebased.witnesses[2].changes == [change(1, 1, "b"), change(1, 4, "#")]
+}
+
+test "a copy's words under a change across its gap's edge don't drift into an earlier note" {
+  rebased = onto_b("abcde", [change(1, 4, "x")], [change(0, 2, "y"), change(3, 5, "#")])
+  expect rebased.witnesses[2].changes == [change(0, 1, "y"), change(1, 1, "c"), change(1, 3, "#")]
 }
 
 test "a change that covers a gap keeps it apart only if it keeps a lost word" {
@@ -116,14 +123,10 @@ fn is_lost(witness: Witness, at: Int) -> Bool {
   change_at(witness, at) is some(found) and has_gap(found.reading)
 }
 
-fn adds_beside_gap(witness: Witness) -> Bool {
+fn differs_by_gap(witness: Witness) -> Bool {
   witness.changes.any(
-    added => added.span.size() == 0
-      and not is_only_gaps(added.reading)
-      and witness.changes.any(
-        lost => has_gap(lost.reading)
-          and (lost.span.start == added.span.end or lost.span.end == added.span.start)
-      )
+    own => has_word(own.reading)
+      and touching(witness.changes, own.span).any(each => has_gap(each.reading))
   )
 }
 
@@ -145,8 +148,44 @@ test "a lost word stays lost, however often the base changes" (
     }
 
     // These notes don't say on which side of such a gap's edge a word that's been dropped stood.
-    if current.witnesses.any(adds_beside_gap) {
+    if current.witnesses.any(differs_by_gap) {
       unplaced.extend(source.passage.filter(word => not current.passage.has(word)))
+    }
+  }
+}
+
+type Fault = Act where it is :keep | :omit | :alter | :add
+
+type Faults = List<(Fault, Fault)>
+
+test "three changes of base never show a lost leaf's words as omitted or agreed" (
+  before: Faults,
+  first: (Fault, Fault),
+  rest: Faults,
+  after: Faults,
+  bases: [Base; 3],
+) {
+  leaf = Span { start: before.size, end: before.size + 1 + rest.size }
+  var acts = List<(Act, Act, Act)>()
+  for at, (c, d) in before + [first] + rest + after {
+    b: Act = if at == leaf.start {
+      :lose
+    } else if leaf.start < at < leaf.end {
+      :go_on
+    } else {
+      :keep
+    }
+
+    acts.push((b, c, d))
+  }
+
+  source = scribes(acts, number => "{number}")
+  var current = source
+  for base in bases {
+    current = rebase(current, base)
+    for word in leaf.of(source.passage) {
+      at = current.passage.find(word) else continue
+      expect change_at(current.witnesses[1], at) is some(note) and not note.reading.is_empty()
     }
   }
 }
@@ -176,12 +215,19 @@ test "what the new base has in a copy's gap, or adds at its edge, is noted with 
   }
 }
 
+// Whether this word is in a note that has a gap of the base's with nothing supplied for it.
+fn is_in_shared_note(base: Witness, at: Int) -> Bool {
+  change_at(base, at) is some(note) and has_gap(note.reading) and note.reading.size > 1
+}
+
 test "a word that both a copy and the new base keep gets no note" (acts: List<(Act, Act, Act)>) {
   source = scribes(acts, number => "{number}")
   rebased = rebase(source, 1)
   for origin, word in source.passage {
     if source.witnesses[1..3].all(witness => change_at(witness, origin) is none) {
-      expect rebased.passage.find(word) is some(at) and change_at(rebased.witnesses[2], at) is none
+      expect rebased.passage.find(word) is some(at)
+        and (change_at(rebased.witnesses[2], at) is none
+          or is_in_shared_note(rebased.witnesses[1], at))
     }
   }
 }
@@ -205,8 +251,13 @@ test "lost words are supplied to their copy, if each passage on the way kept the
   var current = source, owed = List.filled_by(4, index => lost_words(source, index))
   for base in bases {
     current = rebase(current, base)
-    expect owed[base].all(word => lost_words(current, base).has(word))
-    for edit words in owed { words.retain(word => current.passage.has(word)) }
+    own = current.witnesses[base]
+    expect owed[base].all(word => current.passage.find(word) is some(at) and is_lost(own, at))
+    for edit words in owed {
+      words.retain(
+        word => current.passage.find(word) is some(at) and not is_in_shared_note(own, at)
+      )
+    }
   }
 }
 

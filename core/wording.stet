@@ -33,6 +33,16 @@ pub fn Span.meets(self, other: Span) -> Bool {
   @start < other.end and other.start < @end
 }
 
+// Whether this is the place at the other's start or end.
+pub fn Span.is_end_of(self, other: Span) -> Bool {
+  @size() == 0 and (@start == other.start or @start == other.end)
+}
+
+// Whether the passage has words for this change, and the copy has nothing but gaps.
+pub fn Change.is_supplied(self) -> Bool {
+  @span.size() > 0 and has_gap(@reading) and not has_word(@reading)
+}
+
 pub fn has_gap(tokens: [Token]) -> Bool { tokens.any(token => token is :gap(_)) }
 
 pub fn has_word(tokens: [Token]) -> Bool { tokens.any(token => token is :word(_)) }
