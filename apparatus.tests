@@ -219,6 +219,15 @@ fn crosses_gap(change: Change, own: [Change]) -> Bool {
   )
 }
 
+// The part of a reading that's between the words which the other has before and after its gaps.
+fn facing_gap(reading: [Token], other: [Token]) -> List<Token> {
+  first = other.find_where(token => token is :gap(_)) else panic("it has a gap")
+  last = other.find_last_where(token => token is :gap(_)) else panic("it has a gap")
+  start = (reading.find_last_where(word => other[..first].has(word)) else -1) + 1
+  rest = reading[start..]
+  rest[..rest.find_where(word => other[last + 1..].has(word)) else rest.size]
+}
+
 // The words that a copy's gaps are noted at, and those that other copies have only in place of a
 // gap.
 fn words_for_gaps(source: Collation, index: Size) -> List<Token> {
@@ -227,7 +236,9 @@ fn words_for_gaps(source: Collation, index: Size) -> List<Token> {
   for gap in source.witnesses[index].changes.filter(each => has_gap(each.reading)) {
     words.extend(gap.span.of(source.passage))
     if gap.span.size() > 0 { continue }
-    here = changes.filter(each => each.span == gap.span).flat_map(each => each.reading)
+    here = changes
+      .filter(each => each.span == gap.span)
+      .flat_map(each => facing_gap(each.reading, gap.reading))
     elsewhere = changes.filter(each => each.span != gap.span).flat_map(each => each.reading)
     words.extend(here.filter(word => word is :word(_) and not elsewhere.has(word)))
   }
