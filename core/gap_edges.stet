@@ -62,6 +62,7 @@ fn core(shift: Shift, lost: Span, first: Part, last: Part) -> Span? {
 
 // Where a part of the new passage has words that the old one had only inside `lost`.
 fn lost_places(shift: Shift, lost: Span, part: Part) -> List<Size> {
+  if part.passage.size() == 0 { return [] }
   inside = part.source.within(lost)
   var words = Set.of(inside.of(shift.source))
   for at in part.source.start..part.source.end {

@@ -122,10 +122,9 @@ fn widen(span: Span, copies: [List<Change>], base: Size) -> Span {
 // A copy's own lost words couldn't be supplied again from a reading that mixed them with others.
 // So they stay apart if it only adds words at the note's ends, which the note can say by itself.
 fn joins_note(changes: [Change], span: Span) -> Bool {
-  has_lost_words = changes.any(change => change.is_supplied())
-  changes.any(
-    change => has_word(change.reading) and not (has_lost_words and change.span.is_end_of(span))
-  )
+  changes.any(change => has_word(change.reading) and not change.span.is_end_of(span))
+    or (changes.any(change => has_word(change.reading))
+      and not changes.any(change => change.is_supplied()))
 }
 
 // The range of the changes that are in a span, or add words at one of its ends.
