@@ -1,5 +1,4 @@
 import ./helpers { Act, change, scribes, tokens }
-import ./wording { has_word, touching }
 
 // Makes B the base, in a collation where A reads as the passage does.
 fn onto_b(passage: Str, b: List<Change>, c: List<Change>) -> Collation {
@@ -123,35 +122,93 @@ fn is_lost(witness: Witness, at: Int) -> Bool {
   change_at(witness, at) is some(found) and has_gap(found.reading)
 }
 
-fn differs_by_gap(witness: Witness) -> Bool {
-  witness.changes.any(
-    own => has_word(own.reading)
-      and touching(witness.changes, own.span).any(each => has_gap(each.reading))
+// Of the words that a copy lost in one gap, those that the passage has dropped at an edge of it. A
+// word isn't at an edge while one note on the gap still covers words from both sides of it.
+fn dropped_at_edges(words: [Token], passage: [Token], witness: Witness) -> List<Token> {
+  var dropped = words.filter(word => not passage.has(word))
+  for note in witness.changes.filter(each => has_gap(each.reading)) {
+    covered = note.span.of(passage)
+    first = words.find_where(word => covered.has(word)) else continue
+    last = words.find_last_where(word => covered.has(word)) else first
+    dropped.retain(word => not words[first..last].has(word))
+  }
+
+  dropped
+}
+
+test "only the words that were dropped at a gap's edges are excused below" {
+  witness = Witness { siglum: "B", changes: [change(0, 2, "#")] }
+  expect dropped_at_edges(tokens("abcdef"), tokens("ce"), witness) == tokens("abf")
+}
+
+// The passage's words that a copy's notes give it in another place.
+fn moved_words(passage: [Token], witness: Witness) -> List<Token> {
+  witness.changes.flat_map(
+    own => own.reading.filter(word => passage.has(word) and not own.span.of(passage).has(word))
   )
+}
+
+fn expect_lost_words_stay_lost(acts: [(Act, Act, Act)], bases: [Base]) {
+  source = scribes(acts, number => "{number}")
+  var current = source, unplaced = List.filled(4, Set<Token>())
+  for base in bases {
+    moved = moved_words(current.passage, current.witnesses[base])
+    current = rebase(current, base)
+    expect not has_gap(current.passage)
+    for index, witness in current.witnesses {
+      unplaced[index].extend(moved)  // The notation has no mark for a move.
+      for gap in source.witnesses[index].changes.filter(each => has_gap(each.reading)) {
+        words = gap.span.of(source.passage)
+        for at, word in current.passage {
+          if not words.has(word) { continue }
+          expect is_lost(witness, at)
+            or (unplaced[index].has(word) and change_at(witness, at) is not none)
+        }
+
+        // The notes no longer say on which side of the edge these stood.
+        unplaced[index].extend(dropped_at_edges(words, current.passage, witness))
+      }
+    }
+  }
 }
 
 test "a lost word stays lost, however often the base changes" (
   acts: List<(Act, Act, Act)>,
   bases: List<Base>,
 ) {
-  source = scribes(acts, number => "{number}")
-  var current = source, unplaced = Set<Token>()
-  for base in bases {
-    current = rebase(current, base)
-    expect not has_gap(current.passage)
-    for at, word in current.passage {
-      origin = source.passage.find(word) else continue
-      for index, witness in current.witnesses {
-        if not is_lost(source.witnesses[index], origin) { continue }
-        expect is_lost(witness, at) or (unplaced.has(word) and change_at(witness, at) is not none)
-      }
-    }
+  expect_lost_words_stay_lost(acts, bases)
+}
 
-    // These notes don't say on which side of such a gap's edge a word that's been dropped stood.
-    if current.witnesses.any(differs_by_gap) {
-      unplaced.extend(source.passage.filter(word => not current.passage.has(word)))
-    }
-  }
+test "a lost word is at its gap's edge once those before it have gone under another gap" {
+  acts: List<(Act, Act, Act)> = [
+    (:go_on, :add, :lose_between),
+    (:alter, :keep, :go_on),
+    (:omit, :go_on, :keep),
+    (:keep, :go_on, :lose_between),
+    (:omit, :add, :go_on),
+    (:add, :add, :keep),
+    (:go_on, :expand, :go_on),
+  ]
+
+  expect_lost_words_stay_lost(acts, [2, 1, 3, 0])
+}
+
+// No scribe moves a word here, but B's fresh notes come to add one of C's lost words after B's gap.
+test "a lost word that fresh notes have moved is still never agreed" {
+  acts: List<(Act, Act, Act)> = [
+    (:lose, :keep, :keep),
+    (:omit, :lose_between, :lose_between),
+    (:keep, :go_on, :go_on),
+    (:half_lose, :go_on, :go_on),
+    (:keep, :go_on, :go_on),
+    (:expand, :go_on, :lose_between),
+    (:omit, :lose, :lose_between),
+    (:go_on, :expand, :go_on),
+    (:keep, :lose_between, :lose_between),
+    (:go_on, :keep, :lose_between),
+  ]
+
+  expect_lost_words_stay_lost(acts, [1, 3, 0, 1, 0, 1])
 }
 
 type Fault = Act where it is :keep | :omit | :alter | :add
