@@ -211,6 +211,31 @@ test "a copy's words in a gap's note leave its own lost leaf to be supplied" {
   expect by_way_of("B C", notes).passage == "{passage} and the earth"
 }
 
+test "a word that a copy has beside its lost leaf isn't printed twice" {
+  notes = ["created … earth] B lac.", "God created] C: was"]
+  around_c = ["beginning] B add.: God", "was] A: God created", "was the … the earth] B lac."]
+  expect shows(by_way_of("C", notes), "In the beginning was the heaven and the earth", around_c)
+  expect shows(by_way_of(each("C A", "C A B"), notes), whole, ["God created] C: was", leaf])
+}
+
+test "several words beside a lost leaf are agreed again" {
+  variant = "beginning God created] C: start"
+  expect shows(by_way_of("C A B", ["created … earth] B lac.", variant]), whole, [variant, leaf])
+}
+
+test "a word that a copy has after its gap isn't printed twice" {
+  fresh = by_way_of("C A B", ["In … God] B dam.", "God created] C: was"])
+  expect shows(fresh, whole, ["In the beginning God] B dam.", "God created] C: was"])
+}
+
+test "a word that's brought in beside a gap is agreed, and a lost one that's spelled alike isn't" {
+  notes = ["heaven … earth] B lac.", "the heaven and] C om."]
+  around_c = ["created] A add.: the heaven and; B add.: the", "the earth] B lac."]
+  expect shows(by_way_of("C", notes), "In the beginning God created the earth", around_c)
+  around_a = ["the heaven and] C om.", "heaven and the earth] B lac."]
+  expect shows(by_way_of("C A", notes), whole, around_a)
+}
+
 // Whether a change runs across an end of a gap, so that nothing says which of its words are lost.
 fn crosses_gap(change: Change, own: [Change]) -> Bool {
   own.any(
