@@ -375,3 +375,47 @@ test "it makes no difference how many agreed words a gap's note quotes" (
   source = scribes(acts, number => "{number}")
   expect rebase(padded(source, before, after), base) == rebase(source, base)
 }
+
+type Place = Int where 0 <= it <= 6
+type Length = Int where 0 <= it <= 2
+
+// Where a copy's change is in six words, and how many words it has there.
+data Variant { from: Place, to: Place, length: Length }
+
+fn Variant.change(self, offset: Size, siglum: Str) -> Change {
+  Change {
+    span: Span { start: offset + min(@from, @to), end: offset + max(@from, @to) },
+    reading: List.filled_by(@length, at => Token.word("{siglum}{offset + at}")),
+  }
+}
+
+// Makes a passage with a phrase for each pair of variants, which are B's and C's. They may overlap
+// in any way, and no word is used twice.
+fn phrases(pairs: [(Variant, Variant)]) -> Collation {
+  var b = List<Change>(), c = List<Change>()
+  for at, (of_b, of_c) in pairs {
+    b.push(of_b.change(7 * at, "b"))
+    c.push(of_c.change(7 * at, "c"))
+  }
+
+  Collation {
+    passage: List.filled_by(7 * pairs.size, at => Token.word("{at}")),
+    witnesses: [
+      Witness { siglum: "A", changes: [] },
+      Witness { siglum: "B", changes: b },
+      Witness { siglum: "C", changes: c },
+    ],
+  }
+}
+
+test "going to another base and back leaves a gap on just its own words" (
+  pairs: List<(Variant, Variant)>,
+) {
+  var source = phrases(pairs)
+  source.witnesses[1].changes.retain(each => each.span.size() > 0)
+  for edit lost in source.witnesses[1].changes { lost.reading = [:gap(:missing)] }
+
+  back = rebase(rebase(source, 2), 0)
+  expect back.witnesses[1] == source.witnesses[1]
+  expect rebase(back, 1).passage == rebase(source, 1).passage
+}
