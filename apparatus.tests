@@ -236,6 +236,28 @@ test "a word that's brought in beside a gap is agreed, and a lost one that's spe
   expect shows(by_way_of("C A", notes), whole, around_a)
 }
 
+test "a copy doesn't omit a word that the new base has beside its lost leaf" {
+  fresh = by_way_of("C B", ["created … earth] B lac.", "God created] C: was"])
+  notes = ["God] C om.", "was] A: created", "was the … the earth] B lac."]
+  expect shows(fresh, "In the beginning God was the heaven and the earth", notes)
+}
+
+test "omissions that overlap don't become a shared one" {
+  notes = ["beginning God] B om.", "God created] C om."]
+  expect shows(by_way_of(each("B A", "C A"), notes), whole, notes)
+}
+
+test "a replacement that overlaps an omission doesn't come to share it" {
+  fresh = by_way_of("B A", ["God created] B om.", "created the heaven] C: made heaven"])
+  expect shows(fresh, whole, ["God created] B om.", "created the] C: made"])
+}
+
+test "a copy doesn't omit an added word that its next reading begins with" {
+  fresh = by_way_of("B", ["God] B add.: alone", "created] C: alone made"])
+  passage = "In the beginning God alone created the heaven and the earth"
+  expect shows(fresh, passage, ["alone] A om.", "created] C: made"])
+}
+
 // Whether a change runs across an end of a gap, so that nothing says which of its words are lost.
 fn crosses_gap(change: Change, own: [Change]) -> Bool {
   own.any(
