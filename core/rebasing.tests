@@ -419,3 +419,15 @@ test "going to another base and back leaves a gap on just its own words" (
   expect back.witnesses[1] == source.witnesses[1]
   expect rebase(back, 1).passage == rebase(source, 1).passage
 }
+
+test "going to another base and back leaves a copy agreeing in just the words that it has" (
+  pairs: List<(Variant, Variant)>,
+) {
+  source = phrases(pairs)
+  back = rebase(rebase(source, 2), 0)
+  for index, wording in source.wordings() {
+    for at, word in back.passage {
+      expect (change_at(back.witnesses[index], at) is none) == wording.tokens.has(word)
+    }
+  }
+}
