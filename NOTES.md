@@ -22,7 +22,9 @@
 - Notes may overlap, but not for the same copy. A copy can't have two additions on the same side of a word.
 - A note may name the base only to give it a gap, or to repeat the passage's words exactly.
 - `[lac.]` and `[dam.]` are refused in the passage, and `[...]` in the passage or a reading. A blank reading is refused too, and so is an unescaped keyword or ellipsis in one.
-- A difference beside a copy's gap, in words that the copy legibly has, gets its own note. What the new base has in the gap, adds at its edge, or has for a word that the copy omits there, goes under the gap.
+- Where brought-in words are matched with a copy's variant beside them, as README.md describes, what's left of the two places is noted together, apart from any gap. Each such pair is matched by itself, from left to right. A word that fits both ends goes to the first, or to the end that's away from a gap.
+- A word that a replacement keeps at either end of its quotation isn't brought in, and nor is one that it repeats from under the copy's gap. A variant that the new base shares isn't matched with the words beside it.
+- A difference beside a copy's gap, in words that the copy legibly has, gets its own note. What the new base has in the gap, adds at its edge, or has for a word that the copy omits there, goes under the gap, unless it's matched so.
 - Where one reading of the new base crosses a gap's edge, it goes under the gap, and the copy's legible words there are noted as an addition. If it covers the gap and keeps no lost word, one note shows the gap among what can be read.
 - Fresh notes leave agreed words off both ends of a reading that has a gap. If the gap then has no words under it, its note keeps those that other copies differ in.
 - The note on a gap that has nothing supplied takes in what other copies have for the base's legible words in that reading, what they add at either end, and a reading right beside the gap that's longer than what it replaces or has a gap of its own. It grows to cover those, even over agreed words.

@@ -55,6 +55,10 @@ There's a limit. If other legible words remain with the gap, as in `created … 
 
 Where nothing is supplied for the base's gap, the other copies' words for that place stand in the gap's note, as in `made] A C: created the heaven and the earth; B: made [lac.]`. If a long variant stretches that note over other lost words, those may not be supplied afterward.
 
+Where the new base brings in words, by an addition or a replacement, right beside a copy's own variant, the two places count as one stretch. A copy's addition at the edge of its gap is such a variant. The brought-in words at either end of the stretch are agreed for as long as the copy has exactly the same words at that end, and the copy's notes and its gap cover only the rest. So with `God] B add.: alone` and `created] C: alone made`, the notes around B are `alone] A om.` and `created] C: made`. A word that the passage already had under a gap stays lost, though the copy has one spelled alike beside it.
+
+This goes by spelling, so it won't always find the editor's first notes. A word that's spelled alike by chance is agreed too, and a word in the middle of the stretch isn't matched. After several changes of base, a copy can then still be said to lack such a word and also to add it, and if it's beside that copy's gap, the copy's passage has it twice. **The surest notes come from changing base straight from the edition that the editor wrote.**
+
 Rebasing one passage of 80,000 words, with 20 copies and 16,000 notes, took 0.6 s. With 300,000 words it took 7 s, and that test used 1.1 GB, so pass a long work a chapter at a time.
 
 ## The notation

@@ -16,6 +16,28 @@ pub fn Cut.is_up_to(self, other: Cut) -> Bool {
   @in_passage <= other.in_passage and @in_wording <= other.in_wording
 }
 
+// The cut that's this many words further on, in both.
+pub fn Cut.moved(self, words: Int) -> Cut {
+  Cut { in_passage: @in_passage + words, in_wording: @in_wording + words }
+}
+
+pub fn Cut.at_least(self, other: Cut) -> Cut {
+  Cut {
+    in_passage: max(@in_passage, other.in_passage),
+    in_wording: max(@in_wording, other.in_wording),
+  }
+}
+
+pub fn Cut.at_most(self, other: Cut) -> Cut {
+  Cut {
+    in_passage: min(@in_passage, other.in_passage),
+    in_wording: min(@in_wording, other.in_wording),
+  }
+}
+
+// Words that the passage and a copy share.
+pub data Run { start: Cut, end: Cut }
+
 // A walk through one side's changes. `growth` is how much longer those so far have made it.
 type Side { changes: [Change], taken: Size = 0, growth: Int = 0 }
 
@@ -70,6 +92,18 @@ pub fn add_cut(edit cuts: List<Cut>, cut: Cut) {
   cuts.push(cut)
 }
 
+// Adds cuts at both ends of each run, and drops those that would part its words from their match.
+pub fn with_runs(coarse: [Cut], runs: [Run]) -> List<Cut> {
+  var found = List<Cut>(), rest = coarse
+  for run in runs {
+    found.extend(rest[..rest.partition_point(cut => cut.is_up_to(run.start))])
+    found.extend([run.start, run.end])
+    rest = rest[rest.partition_point(cut => not run.end.is_up_to(cut))..]
+  }
+
+  found + rest
+}
+
 // Adds cuts around the words that a stretch shares with the passage, to keep its notes short. A
 // stretch that has a gap is left whole.
 pub fn refine(passage: [Token], tokens: [Token], coarse: [Cut]) -> List<Cut> {
@@ -91,7 +125,7 @@ pub fn refine(passage: [Token], tokens: [Token], coarse: [Cut]) -> List<Cut> {
 // Returns cuts at both ends of each run of shared words that's long, or at one end of the stretch.
 pub fn agreements(passage: [Token], tokens: [Token], from: Cut, to: Cut) -> List<Cut> {
   var found = List<Cut>()
-  for (start, end) in shared_runs(passage, tokens, from, to) {
+  for Run { start, end } in shared_runs(passage, tokens, from, to) {
     if start == from or end == to or end.in_passage - start.in_passage >= min_shared_words {
       found.extend([start, end])
     }
@@ -100,11 +134,11 @@ pub fn agreements(passage: [Token], tokens: [Token], from: Cut, to: Cut) -> List
   found
 }
 
-// Returns both ends of each run of words that the two share between these cuts.
-pub fn shared_runs(passage: [Token], tokens: [Token], from: Cut, to: Cut) -> List<(Cut, Cut)> {
+// Returns each run of words that the two share between these cuts.
+pub fn shared_runs(passage: [Token], tokens: [Token], from: Cut, to: Cut) -> List<Run> {
   quoted = passage[from.in_passage..to.in_passage]
   reading = tokens[from.in_wording..to.in_wording]
-  var runs = List<(Cut, Cut)>()
+  var runs = List<Run>()
   for item in diff.items(quoted, reading) {
     :same(in_quoted, in_reading) = item else continue
     start = Cut {
@@ -112,11 +146,11 @@ pub fn shared_runs(passage: [Token], tokens: [Token], from: Cut, to: Cut) -> Lis
       in_wording: from.in_wording + in_reading,
     }
 
-    end = Cut { in_passage: start.in_passage + 1, in_wording: start.in_wording + 1 }
-    if runs.last() is some(run) and run.1 == start {
-      runs[runs.size - 1].1 = end
+    end = start.moved(1)
+    if runs.last() is some(run) and run.end == start {
+      runs[runs.size - 1].end = end
     } else {
-      runs.push((start, end))
+      runs.push(Run { start, end })
     }
   }
 

@@ -3,7 +3,7 @@
 // The words that the copy can be seen to have stay out of a gap's note where they can, because a
 // later base gets no words supplied for a note that mixes them with the gap.
 
-import ./alignment { Cut, add_cut, agreements }
+import ./alignment { Cut, Run, add_cut, agreements }
 import ./shifting { Part, Shift }
 import ./wording { Change, Span, Token, has_gap, touching }
 
@@ -16,12 +16,12 @@ type Gap { start: Cut, end: Cut, core: Span?, before: Edge, after: Edge }
 type Edge { spare: Size, in_doubt: Span? }
 
 // Returns the gaps of a copy that has these changes to the old passage.
-fn find(shift: Shift, changes: [Change], coarse: [Cut]) -> List<Gap> {
+fn find(shift: Shift, changes: [Change], coarse: [Cut], agreed: [Run]) -> List<Gap> {
   var gaps = List<Gap>(), growth = 0
   for change in changes {
     start = change.span.start + growth
     growth += change.reading.size - change.span.size()
-    if not has_gap(change.reading) { continue }
+    offset = change.reading.find_where(token => token is :gap(_)) else continue
 
     lost = change.span
     (first, last) = (shift.at(lost.start), shift.at(lost.end))
@@ -47,10 +47,29 @@ fn find(shift: Shift, changes: [Change], coarse: [Cut]) -> List<Gap> {
       gap.after.spare = 0
     }
 
+    next = agreed.partition_point(run => run.start.in_wording < start + offset)
+    if agreed.get(next - 1) is some(run) { gap.keep_after(run.end) }
+    if agreed.get(next) is some(run) { gap.keep_before(run.start) }
     add_gap(edit gaps, gap)
   }
 
   gaps
+}
+
+// Takes the agreed words that end at this cut out of the gap, and out of its spare words.
+fn Gap.keep_after(edit self, cut: Cut) {
+  @start = @start.at_least(cut)
+  @end = @end.at_least(cut)
+  @core = @core?.within(Span { start: @start.in_passage, end: @end.in_passage })
+  @before.spare = min(@before.spare, @start.in_wording - cut.in_wording)
+}
+
+// Does the same for those that start at this cut.
+fn Gap.keep_before(edit self, cut: Cut) {
+  @start = @start.at_most(cut)
+  @end = @end.at_most(cut)
+  @core = @core?.within(Span { start: @start.in_passage, end: @end.in_passage })
+  @after.spare = min(@after.spare, cut.in_wording - @end.in_wording)
 }
 
 // A change that crosses the gap's edge may keep or move a lost word, and then that's in the core.
@@ -130,10 +149,18 @@ fn add_gap(edit gaps: List<Gap>, take gap: Gap) {
 }
 
 // Returns cuts that set each of a copy's gaps apart, and keep the notes between them short.
-// `changes` made its `tokens` from the old passage, and `coarse` lines them up with the new one.
-pub fn cuts(shift: Shift, changes: [Change], tokens: [Token], coarse: [Cut]) -> List<Cut> {
+// `changes` made its `tokens` from the old passage, and `coarse` lines them up with the new one,
+// except where the `agreed` words say otherwise.
+pub fn cuts(
+  shift: Shift,
+  changes: [Change],
+  tokens: [Token],
+  coarse: [Cut],
+  agreed: [Run],
+) -> List<Cut> {
   passage = shift.passage
-  gaps = find(shift, changes, coarse)
+  gaps = find(shift, changes, coarse, agreed)
+  matched = alignment.with_runs(coarse, agreed)
   var fine = List<Cut>()
   for at in 0..=gaps.size {
     from = gaps.get(at - 1)?.end else Cut { in_passage: 0, in_wording: 0 }
@@ -150,7 +177,7 @@ pub fn cuts(shift: Shift, changes: [Change], tokens: [Token], coarse: [Cut]) -> 
       in_wording: max(to.in_wording - (gaps.get(at)?.before.spare else 0), first.in_wording),
     }
 
-    later = coarse[coarse.partition_point(cut => not first.is_up_to(cut))..]
+    later = matched[matched.partition_point(cut => not first.is_up_to(cut))..]
     between = later[..later.partition_point(cut => cut.is_up_to(last))]
 
     var legible = alignment.refine(passage, tokens, [from, first] + between + [last, to])

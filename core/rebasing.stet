@@ -1,9 +1,11 @@
 // Restates a collation around another copy.
 
 import ./alignment { Cut }
+import ./brought_in
 import ./collation { Collation, Witness }
 import ./gap_edges
 import ./gap_notes
+import ./lost_words
 import ./shifting { Shift }
 import ./wording { Change, Span, Token, apply, has_gap, wording_to }
 
@@ -33,7 +35,8 @@ pub fn rebase(source: Collation, base: Size) -> Collation {
     cuts = if index == base {
       alignment.refine(passage, tokens, coarse)
     } else {
-      gap_edges.cuts(shift, changes, tokens, coarse)
+      agreed = brought_in.agreed(shift, changes, tokens, lost_words.find(shift, changes))
+      gap_edges.cuts(shift, changes, tokens, coarse, agreed)
     }
 
     witnesses.push(Witness { siglum: witness.siglum, changes: differences(passage, tokens, cuts) })

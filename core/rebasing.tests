@@ -111,6 +111,83 @@ test "a transposition stays in one note" {
   expect rebased.witnesses[0].changes == [change(0, 2, "ab")]
 }
 
+test "brought-in words are agreed for as long as the copy's variant has the same ones" {
+  before = onto_b("abc", [change(1, 1, "xyz")], [change(1, 2, "xyw")])
+  expect before.witnesses[2].changes == [change(3, 5, "w")]
+
+  after = onto_b("abc", [change(2, 2, "xyz")], [change(1, 2, "wyz")])
+  expect after.witnesses[2].changes == [change(1, 3, "w")]
+}
+
+test "a word that isn't at an end of the stretch leaves the two places apart" {
+  rebased = onto_b("abc", [change(1, 1, "xy")], [change(1, 2, "yw")])
+  expect rebased.witnesses[2].changes == [change(1, 3, ""), change(3, 4, "yw")]
+}
+
+test "a copy's addition may agree with the replacement beside it" {
+  rebased = onto_b("abc", [change(1, 2, "xy")], [change(1, 1, "x")])
+  expect rebased.witnesses[2].changes == [change(2, 3, "b")]
+}
+
+test "a brought-in word is agreed however the new base's note is worded" {
+  own = each(change(1, 1, "x"), change(0, 1, "ax"), change(1, 2, "xb"))
+  expect onto_b("abc", [own], [change(1, 2, "xw")]).witnesses[2].changes == [change(2, 3, "w")]
+  expect onto_b("abc", [own], [change(1, 1, "x")]).witnesses[2].changes.is_empty()
+}
+
+test "a variant may agree with brought-in words on both sides, but no word does twice" {
+  sides = [change(1, 1, "x"), change(2, 2, "y")]
+  expect onto_b("abc", sides, [change(1, 2, "xy")]).witnesses[2].changes == [change(2, 3, "")]
+
+  alike = [change(1, 1, "x"), change(2, 2, "x")]
+  expect onto_b("abc", alike, [change(1, 2, "x")]).witnesses[2].changes
+    == [change(2, 3, ""), change(3, 4, "")]
+}
+
+test "brought-in words agree with the variant on one side, whatever is on the other" {
+  rebased = onto_b("ab", [change(1, 1, "xy")], [change(0, 1, "v"), change(1, 2, "xw")])
+  expect rebased.witnesses[2].changes == [change(0, 1, "v"), change(2, 4, "w")]
+}
+
+test "a variant that the new base shares isn't matched with the words beside it" {
+  rebased = onto_b("ab", [change(1, 1, "xy"), change(1, 2, "xz")], [change(1, 2, "xz")])
+  expect rebased.witnesses[2].changes == [change(1, 3, "")]
+}
+
+test "the rest of an addition at a gap's edge stays out of the gap's note" {
+  own = [change(1, 2, "xy")]
+  before = onto_b("abc", own, [change(1, 1, "xw"), change(1, 3, "#")])
+  expect before.witnesses[2].changes == [change(2, 2, "w"), change(2, 4, "#")]
+
+  after = onto_b("abc", own, [change(0, 2, "#"), change(2, 2, "wy")])
+  expect after.witnesses[2].changes == [change(0, 2, "#"), change(2, 2, "w")]
+}
+
+test "a word that's added at a gap's edge may agree with the variant beyond it" {
+  rebased = onto_b("abc", [change(1, 1, "x")], [change(0, 1, "#"), change(1, 2, "xw")])
+  expect rebased.witnesses[2].changes == [change(0, 1, "#"), change(2, 3, "w")]
+}
+
+test "a word that fits both ends of the brought-in words goes to the one away from the gap" {
+  own = [change(1, 1, "xyx")]
+  before = onto_b("ab", own, [change(1, 1, "x"), change(1, 2, "#")])
+  expect before.witnesses[2].changes == [change(2, 5, "#")]
+
+  after = onto_b("ab", own, [change(0, 1, "#"), change(1, 1, "x")])
+  expect after.witnesses[2].changes == [change(0, 3, "#")]
+}
+
+test "a lost word that a replacement keeps or moves isn't matched with a copy's addition" {
+  (reading, added) = each(("bx", "b"), ("cb", "c"))
+  rebased = onto_b("abc", [change(1, 3, reading)], [change(1, 1, added), change(1, 3, "#")])
+  expect rebased.witnesses[2].changes == [change(1, 1, added), change(1, 3, "#")]
+}
+
+test "matching stops at the first word that the passage had under the gap" {
+  rebased = onto_b("abc", [change(1, 3, "xby")], [change(1, 1, "xb"), change(1, 3, "#")])
+  expect rebased.witnesses[2].changes == [change(2, 2, "b"), change(2, 4, "#")]
+}
+
 type Base = Int where 0 <= it < 4
 
 // The change that a reader would consult for the passage's word at this index.

@@ -1,6 +1,6 @@
 // Says what a new passage has at each place between two words of the old one.
 
-import ./alignment { Cut }
+import ./alignment { Cut, Run }
 import ./wording { Change, Span, Token }
 
 // Words of the old passage, and those that the new one has for them.
@@ -26,7 +26,7 @@ pub fn Shift.new(source: [Token], passage: [Token], changes: [Change]) -> Shift 
 // Almighty` counts as an addition. A transposition is left whole.
 fn split(source: [Token], passage: [Token], from: Cut, to: Cut) -> List<Part> {
   var parts = List<Part>(), done = from
-  for (start, end) in alignment.shared_runs(passage, source, from, to) {
+  for Run { start, end } in alignment.shared_runs(passage, source, from, to) {
     (before, after) = (between(from, start), between(end, to))
     keeps_first = before.source.size() == 0
       and not share_a_word(before.passage.of(passage), after.source.of(source))
@@ -50,6 +50,19 @@ fn between(from: Cut, to: Cut) -> Part {
 
 fn share_a_word(first: [Token], second: [Token]) -> Bool { Set.of(first).has_any(Set.of(second)) }
 
+// The parts, as changes to the old passage.
+pub fn Shift.changes(self) -> List<Change> {
+  @parts.map(part => Change { span: part.source, reading: part.passage.of(@passage) })
+}
+
+// The parts that end where this span of the old passage starts, or start where it ends.
+pub fn Shift.beside(self, span: Span) -> List<Part> {
+  start = @parts.partition_point(part => part.source.end < span.start)
+  @parts[start..@parts.partition_point(part => part.source.start <= span.end)].filter(
+    part => part.source.end == span.start or part.source.start == span.end
+  )
+}
+
 // What the new passage adds at this place, or has for the words on both sides of it at once.
 pub fn Shift.at(self, place: Size) -> Part {
   first = @parts.partition_point(part => part.source.start < place and part.source.end <= place)
@@ -67,4 +80,28 @@ pub fn Shift.at(self, place: Size) -> Part {
 // Whether the new passage still has these words of the old one.
 pub fn Shift.keeps(self, span: Span) -> Bool {
   @passage.slice(@at(span.start).passage.end, @at(span.end).passage.start) == span.of(@source)
+}
+
+// Whether the new passage has its word at this index by an addition or a replacement.
+pub fn Shift.brings_in(self, at: Size) -> Bool {
+  @parts.get(@parts.partition_point(part => part.passage.end <= at)) is some(part)
+    and part.passage.start <= at
+}
+
+// Given a mark for each old word, returns one for each new word. In a replacement, a word is marked
+// if it's spelled like a marked one that's replaced.
+pub fn Shift.carry(self, marks: [Bool]) -> List<Bool> {
+  var carried = List<Bool>(), done = 0
+  for part in @parts {
+    var marked = Set<Token>()
+    for at in part.source.start..part.source.end {
+      if marks[at] { marked.add(@source[at]) }
+    }
+
+    carried.extend(marks[done..part.source.start])
+    carried.append(part.passage.of(@passage).map(word => marked.has(word)))
+    done = part.source.end
+  }
+
+  carried + marks[done..]
 }
