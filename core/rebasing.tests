@@ -188,6 +188,19 @@ test "matching stops at the first word that the passage had under the gap" {
   expect rebased.witnesses[2].changes == [change(2, 2, "b"), change(2, 4, "#")]
 }
 
+test "a copy's addition doesn't come to agree with a lost word in the note on the base's gap" {
+  before = onto_b("ab", [change(1, 1, "#")], [change(1, 1, "b"), change(1, 2, "x?")])
+  expect before.witnesses[2].changes == [change(1, 1, "b"), change(1, 2, "x?")]
+
+  after = onto_b("ab", [change(1, 1, "#")], [change(0, 1, "?x"), change(1, 1, "a")])
+  expect after.witnesses[2].changes == [change(0, 1, "?x"), change(1, 1, "a")]
+}
+
+test "a lost word that's moved into another gap doesn't agree with what can be read there" {
+  rebased = onto_b("abc", [change(1, 3, "cb")], [change(1, 2, "c?"), change(2, 3, "#")])
+  expect rebased.witnesses[2].changes == [change(1, 1, "c"), change(1, 3, "?"), change(3, 3, "#")]
+}
+
 type Base = Int where 0 <= it < 4
 
 // The change that a reader would consult for the passage's word at this index.
