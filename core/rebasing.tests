@@ -521,3 +521,40 @@ test "going to another base and back leaves a copy agreeing in just the words th
     }
   }
 }
+
+// Whether a note on a gap covers this word of the passage, and doesn't give it as legible.
+fn calls_lost(witness: Witness, at: Int, word: Token) -> Bool {
+  change_at(witness, at) is some(note) and has_gap(note.reading) and not note.reading.has(word)
+}
+
+// Whether a note on a gap covers this word, and not among the agreed ones at its ends.
+fn shows_lost(passage: [Token], witness: Witness, word: Token) -> Bool {
+  witness.changes.filter(note => has_gap(note.reading)).any(note => {
+    quoted = note.span.of(passage)
+    rest = quoted[quoted.common_prefix(note.reading).size..]
+    rest[..rest.size - rest.common_suffix(note.reading).size].has(word)
+  })
+}
+
+type Distance = Int where -1 <= it <= 1
+
+test "no change of base shows as agreed or omitted a word that its notes call lost" (
+  acts: List<(Act, Act, Act)>,
+  distances: [Distance; 6],
+) {
+  // The passage's words all differ, and each word of a reading repeats one that's near it.
+  offsets = [0] + distances.list()
+  source = scribes(acts, number => "{number / 7 + offsets[number % 7]}")
+  for base, own in source.witnesses {
+    fresh = rebase(source, base)
+    for at, word in source.passage {
+      is_dropped =
+        change_at(own, at) is some(note) and not note.is_supplied() and not note.reading.has(word)
+      for index, witness in source.witnesses {
+        if calls_lost(witness, at, word) and not is_dropped {
+          expect shows_lost(fresh.passage, fresh.witnesses[index], word)
+        }
+      }
+    }
+  }
+}
