@@ -27,6 +27,7 @@
 - A difference beside a copy's gap, in words that the copy legibly has, gets its own note. What the new base has in the gap, adds at its edge, or has for a word that the copy omits there, goes under the gap, unless it's matched so.
 - Where one reading of the new base crosses a gap's edge, it goes under the gap, and the copy's legible words there are noted as an addition. If it covers the gap and keeps no lost word, one note shows the gap among what can be read.
 - Fresh notes leave agreed words off both ends of a reading that has a gap. If the gap then has no words under it, its note keeps those that other copies differ in.
+- A fresh reading with a gap never repeats a lost word among the agreed ones at its ends. Enough of the copy's words are noted as an addition there to prevent it.
 - The note on a gap that has nothing supplied takes in what other copies have for the base's legible words in that reading, what they add at either end, and a reading right beside the gap that's longer than what it replaces or has a gap of its own. It grows to cover those, even over agreed words.
 - If the new base omits everything, the passage is empty, and its one note quotes nothing.
 - Fresh notes shorten a quotation of more than five words. Going back to the first base restores the wordings, but may word the notes differently.

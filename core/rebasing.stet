@@ -25,36 +25,45 @@ pub fn rebase(source: Collation, base: Size) -> Collation {
   edits = gap_notes.narrow(source, source.witnesses[base]).filter_map(legible)
   passage = apply(source.passage, edits)
   shift = Shift(source.passage, passage, edits)
-  var witnesses = List<Witness>()
+  var witnesses = List<Witness>(), losses = List<List<Bool>>()
   for index, witness in source.witnesses {
     tokens = apply(source.passage, witness.changes)
     changes = gap_notes.narrow(source, witness)
     coarse = alignment.cuts(edits, changes)
+    is_lost = lost_words.find(shift, changes)
 
     // The base's own words are never in doubt, even at the edge of its gap.
     cuts = if index == base {
       alignment.refine(passage, tokens, coarse)
     } else {
-      agreed = brought_in.agreed(shift, changes, tokens, lost_words.find(shift, changes))
+      agreed = brought_in.agreed(shift, changes, tokens, is_lost)
       gap_edges.cuts(shift, changes, tokens, coarse, agreed)
     }
 
-    witnesses.push(Witness { siglum: witness.siglum, changes: differences(passage, tokens, cuts) })
+    safe = lost_words.protect(passage, tokens, is_lost, cuts)
+    witnesses.push(Witness { siglum: witness.siglum, changes: differences(passage, tokens, safe) })
+    losses.push(is_lost)
   }
 
   fresh = Collation { passage, witnesses }
   var proposals = fresh.witnesses.map(witness => gap_notes.narrow(fresh, witness))
   gap_notes.gather(fresh.passage, edit proposals, base)
-  regroup(fresh, proposals)
+  regroup(fresh, proposals, losses)
 }
 
-// Divides each copy's changes as proposed. A bad proposal can't change its wording.
-fn regroup(take collation: Collation, proposals: [List<Change>]) -> Collation {
+// Divides each copy's changes as proposed. A bad proposal can't change its wording. `losses` says
+// which words of the passage each copy has lost.
+fn regroup(
+  take collation: Collation,
+  proposals: [List<Change>],
+  losses: [List<Bool>],
+) -> Collation {
   for at in 0..proposals.size {
     if proposals[at] == collation.witnesses[at].changes { continue }
     tokens = apply(collation.passage, collation.witnesses[at].changes)
     cuts = alignment.cuts([], proposals[at])
-    collation.witnesses[at].changes = differences(collation.passage, tokens, cuts)
+    safe = lost_words.protect(collation.passage, tokens, losses[at], cuts)
+    collation.witnesses[at].changes = differences(collation.passage, tokens, safe)
   }
 
   collation
