@@ -1,14 +1,12 @@
 # Notes
 
 ## Open questions
-- **Should a note be able to say that a word was lost, once the passage has dropped it?** When a base omits or rewrites the words at a gap's edge, the notes don't say on which side of the edge each one stood. A lost word that a later base brings back goes under the gap if it's added there, but can end up opposite the copy's own words beside the gap. So can a lost word that another copy has next to a variant which crosses the edge. After several such changes of base, it can even show as omitted, against rules 3 and 6. Notes that mixed those words with the gap would mostly prevent it, but then the rest of the leaf wouldn't be supplied.
-- **Which gives way when one variant covers both an unsupplied gap of the base's and other lost words?** The variant has to share the gap's note, and that can mix those lost words with legible ones, so that they aren't supplied later. We let rule 6 win.
-- **Should the notation have a mark for moved words?** Fresh notes write a move across three or more words as an omission and an addition. If a copy has lost the moved word, and the mover then becomes the base, that copy is said to omit it in its new place.
+- **Should a word in the middle of a stretch be matched too?** Only the ends are. So where one reading of the new base covers a copy's variant, a word that the copy has, and then its gap or another variant, that word is noted as the copy's addition, and again as lost or omitted. It can be printed twice, and later bases take it for a moved word, which another copy that lost it can be said to omit. The check that a lost word stays lost has to excuse such a move.
 
 ## Rules that must always hold
 1. No change of base, or series of them, alters any manuscript's words or gaps.
 2. A quotation that occurs twice is never anchored without an occurrence number.
-3. A damaged or missing leaf is never reported as an omission, or as agreement.
+3. A damaged or missing leaf is never reported as an omission, or as agreement. Each change of base answers for the words that the notes it's given call lost.
 4. A copy reads as the passage does, except where a note names it.
 5. A note that can't be read, or that contradicts another, is refused with its line. It's never skipped.
 6. A change of base never presents what the base has lost as something that it left out.
@@ -29,6 +27,10 @@
 - Fresh notes leave agreed words off both ends of a reading that has a gap. If the gap then has no words under it, its note keeps those that other copies differ in.
 - A fresh reading with a gap never repeats a lost word among the agreed ones at its ends. Enough of the copy's words are noted as an addition there to prevent it.
 - The note on a gap that has nothing supplied takes in what other copies have for the base's legible words in that reading, what they add at either end, and a reading right beside the gap that's longer than what it replaces or has a gap of its own. It grows to cover those, even over agreed words.
+- Where one variant covers both an unsupplied gap of the base's and other lost words, it shares the gap's note, though those words may then not be supplied later.
+- If a copy's variant crosses the edge of the base's unsupplied gap, its words for the gap may stand right beside the gap's note.
+- A word that a reading with a gap gives as legible isn't called lost by that note, wherever the quotation has it.
+- Moved words have no mark. Fresh notes write a move across three or more words as an omission and an addition, so a copy that has lost the moved word can be said to omit it in its new place.
 - If the new base omits everything, the passage is empty, and its one note quotes nothing.
 - Fresh notes shorten a quotation of more than five words. Going back to the first base restores the wordings, but may word the notes differently.
 - Only the first mistake that's found is reported.

@@ -55,6 +55,8 @@ There's a limit. If other legible words remain with the gap, as in `created … 
 
 Where nothing is supplied for the base's gap, the other copies' words for that place stand in the gap's note, as in `made] A C: created the heaven and the earth; B: made [lac.]`. If a long variant stretches that note over other lost words, those may not be supplied afterward.
 
+Each change of base answers for what the notes that it's given call lost. There's no notation for a lost word that the passage has dropped. So if a base drops words at a gap's edge, a later base may bring them back outside the gap, as words that the copy replaces or omits.
+
 Where the new base brings in words, by an addition or a replacement, right beside a copy's own variant, the two places count as one stretch. A copy's addition at the edge of its gap is such a variant. The brought-in words at either end of the stretch are agreed for as long as the copy has exactly the same words at that end, and the copy's notes and its gap cover only the rest. So with `God] B add.: alone` and `created] C: alone made`, the notes around B are `alone] A om.` and `created] C: made`. A word that the passage already had under a gap stays lost, though the copy has one spelled alike beside it.
 
 This goes by spelling, so it won't always find the editor's first notes. A word that's spelled alike by chance is agreed too, and a word in the middle of the stretch isn't matched. After several changes of base, a copy can then still be said to lack such a word and also to add it, and if it's beside that copy's gap, the copy's passage has it twice. **The surest notes come from changing base straight from the edition that the editor wrote.**
@@ -91,7 +93,8 @@ Only tested:
 - Splitting text into words, and which spellings count as the same word.
 - Parsing and writing notes, sorting them out by copy, and refusing those that conflict.
 - That the fresh passage is the new base's wording, that lost words are supplied, and that the words for an unsupplied gap share its note. This is tried on generated copies.
-- That fresh notes put each gap over the right words, so that lost words don't appear as omitted or agreed. This is tried on generated copies too. It can fail for a word that another copy moved, or that an earlier base dropped from the passage, as NOTES.md explains.
+- That fresh notes put each gap over the right words, so that lost words don't appear as omitted or agreed. This is tried on generated copies too. It can fail for a word that the notes have another copy move, or that an earlier base dropped at the gap's edge.
+- Which brought-in words are agreed. On generated pairs of variants that overlap, going to another base and back has to leave each word agreed, different or lost as it was.
 - That calls don't panic, the byte positions from `Locate`, and the Go code.
 
 ## Where things are
