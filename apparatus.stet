@@ -1,6 +1,6 @@
 // Reads an edition's notes on how its manuscripts differ. README.md has the notation.
 
-import ./core/collation { Wording }
+import ./core/collation { Collation, Wording }
 import ./core/problem { Problem }
 import ./core/rebasing
 import ./notes/edition { Anchor, Edition }
@@ -9,6 +9,8 @@ import ./notes/writing { write_edition }
 
 // Returns each copy's words and gaps, in the order of the edition's sigla.
 export fn reconstruct(edition: Edition) -> List<Wording> fails Problem {
+  claim if succeeds { edition.collate().reads(result) }
+
   edition.collate().wordings()
 }
 
@@ -17,14 +19,33 @@ export fn locate(edition: Edition) -> List<Anchor> fails Problem { edition.ancho
 
 // Returns a passage and fresh notes that have the copy `base` as their base.
 export fn rebase(edition: Edition, base: Str, language: Language) -> Edition fails Problem {
+  // The notes that are published mean just what `rebasing.rebase` returned, so its claims hold of
+  // them too.
+  claim if succeeds {
+    result.base == base
+      and edition.sigla.find(base) is some(index)
+      and result.collate() == rebasing.rebase(edition.collate(), index)
+  }
+
+  // Every copy keeps its words and its gaps.
+  claim if succeeds and reconstruct(edition) returns before and reconstruct(result) returns after {
+    after == before
+  }
+
   source = edition.collate()
   index = edition.sigla.find(base) else fail Problem(:unknown_siglum, base)
-  fresh = write_edition(rebasing.rebase(source, index), base, language)
+  restated = rebasing.rebase(source, index)
+  fresh = write_edition(restated, base, language)
 
   // Writing and parsing aren't proved, so the notes are read back before anyone can publish them.
-  wordings = reconstruct(fresh) catch _ { panic("the fresh notes can't be read back") }
-  if wordings != source.wordings() { panic("the fresh notes would change a copy's wording") }
+  if not reads_back(fresh, restated) { panic("the fresh notes don't read back as they were meant") }
   fresh
+}
+
+// It isn't enough that the wordings agree, since a gap could then be noted over the wrong words.
+fn reads_back(fresh: Edition, meant: Collation) -> Bool {
+  read = fresh.collate() catch _ { return false }
+  read == meant
 }
 
 // Returns a message for the editor.

@@ -100,6 +100,23 @@ test "the new base has to be one of the copies" {
   expect rebase(sample("a", []), "D", :latin) fails Problem { reason: :unknown_siglum, .. }
 }
 
+test "fresh notes read back only if they say just what was meant" {
+  meant = sample("a b c", ["a] C: x", "b c] B lac."]).collate()
+  expect reads_back(sample("a b c", ["b … c] B לקונה", "a] C: x"]), meant)
+
+  wrong = each(
+    sample("a b c", ["b c] B lac."]),
+    sample("a b c", ["a] C: y", "b c] B lac."]),
+    sample("a b c", ["a] C: x", "b c] B dam."]),
+    sample("a b c", ["a] B: x", "b c] C lac."]),
+    sample("a b c", ["a] C: x", "b] B om.", "c] B lac."]),
+    sample("a b c", ["a] C: x", "b c] B lac"]),
+    sample("a b c,", ["a] C: x", "b c] B lac."]),
+  )
+
+  expect not reads_back(wrong, meant)
+}
+
 // Words that could be taken for notation, for a siglum or for each other.
 const awkward_words: List<Text> = [
   "a", "A", "a,", "אוֹר", "אור׃", "אור׳", "את־", "־", "-", "׀", "om.", "lac.", "חסר", "ליתא", "(1)",

@@ -1,6 +1,6 @@
 // A passage with each copy's changes to it, which is what a set of notes means.
 
-import ./wording { Change, Token, apply }
+import ./wording { Change, Token, apply, wording_to }
 
 pub data Witness { siglum: Text, changes: List<Change> }
 
@@ -11,8 +11,18 @@ pub data Collation { passage: List<Token>, witnesses: List<Witness> }
 pub data Wording { siglum: Text, tokens: List<Token> }
 
 pub fn Collation.wordings(self) -> List<Wording> {
+  claim @reads(result)
+
   @witnesses.map(witness => Wording {
     siglum: witness.siglum,
     tokens: apply(@passage, witness.changes),
   })
+}
+
+// Whether each copy's wording is the passage with just that copy's changes.
+pub spec fn Collation.reads(self, wordings: [Wording]) -> Bool {
+  wordings.size == @witnesses.size and every at, witness in @witnesses {
+    wordings[at].siglum == witness.siglum
+      and wordings[at].tokens == wording_to(@passage, witness.changes, @passage.size)
+  }
 }

@@ -13,6 +13,7 @@ type Readings = Map<Change, List<Text>>
 // A copy may have only one addition in each place, as it does after a change of base.
 pub fn write_edition(source: Collation, base: Str, language: Language) -> Edition {
   require source.witnesses.any(witness => witness.siglum == base)
+  claim result.base == base
 
   passage = source.passage.map(token => {
     :word(word) = token else panic("a passage has no gaps")
