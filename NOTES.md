@@ -17,7 +17,7 @@
 - Invisible direction marks aren't part of any word. A fresh passage doesn't keep them, or the old line breaks.
 - A quoted word with a geresh or an apostrophe only matches a word that has one.
 - Occurrences that overlap each count.
-- Notes may overlap, but not for the same copy. A copy can't have two additions on the same side of a word.
+- Notes may overlap, but not for the same copy. A copy can't have two additions on the same side of a word, or two variants of any kind on an empty passage.
 - A note may name the base only to give it a gap, or to repeat the passage's words exactly.
 - `[lac.]` and `[dam.]` are refused in the passage, and `[...]` in the passage or a reading. A blank reading is refused too, and so is an unescaped keyword or ellipsis in one.
 - Where brought-in words are matched with a copy's variant beside them, as README.md describes, what's left of the two places is noted together, apart from any gap. Each such pair is matched by itself, from left to right. A word that fits both ends goes to the first, or to the end that's away from a gap.

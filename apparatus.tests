@@ -65,6 +65,16 @@ test "two additions in one place conflict" {
   expect refusal(edition)?.reason == :conflicting_notes
 }
 
+test "an empty passage has one place, so a copy has one reading for it" {
+  notes = each(
+    ["] B add.: x", "] B: y", "] B add.: z"].list(),
+    ["] B add.: x", "] B praem.: y"].list(),
+    ["] B lac.", "] B add.: x"].list(),
+  )
+
+  expect refusal(sample("", notes)) == Problem { reason: :conflicting_notes, subject: "B", line: 2 }
+}
+
 test "the sigla and the passage are checked" {
   good = sample("a", [])
   expect refusal(Edition { ..good, base: "D" })?.reason == :unknown_siglum

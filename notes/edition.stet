@@ -18,8 +18,8 @@ pub data Anchor { line: Size, start: Size, end: Size, base_has_gap: Bool }
 
 data AnchoredNote { line: Size, span: Span, variants: List<Variant> }
 
-// What one line says of one copy.
-data Mention { line: Size, place: Place, change: Change }
+// What one line says of one copy. `leads` is true of an addition that goes with the word after it.
+data Mention { line: Size, change: Change, leads: Bool }
 
 pub fn Edition.collate(self) -> Collation fails Problem {
   @check_sigla()
@@ -39,7 +39,7 @@ pub fn Edition.collate(self) -> Collation fails Problem {
 
         edit own = mentions.get(siglum)
           else fail Problem { reason: :unknown_siglum, subject: siglum, line }
-        own.push(Mention { line, place: variant.place, change })
+        own.push(Mention { line, change, leads: variant.place is :before and note.span.size() > 0 })
       }
     }
   }
@@ -128,9 +128,7 @@ fn suits_base(passage: [Token], change: Change) -> Bool {
 // Returns a copy's changes in the passage's order. Between two words, what's added after the first
 // comes ahead of what's added before the second.
 fn in_order(siglum: Str, mentions: [Mention]) -> List<Change> fails Problem {
-  sorted = mentions.sorted_by(
-    each => (each.change.span.start, each.change.span.end, each.place is :before)
-  )
+  sorted = mentions.sorted_by(each => (each.change.span.start, each.change.span.end, each.leads))
   for at in 1..sorted.size {
     if conflict(sorted[at - 1], sorted[at]) {
       line = max(sorted[at - 1].line, sorted[at].line)
@@ -144,5 +142,5 @@ fn in_order(siglum: Str, mentions: [Mention]) -> List<Change> fails Problem {
 // Two additions on the same side of a word conflict too, since their order would be a guess.
 fn conflict(first: Mention, second: Mention) -> Bool {
   first.change.span.end > second.change.span.start
-    or (first.change.span == second.change.span and first.place == second.place)
+    or (first.change.span == second.change.span and first.leads == second.leads)
 }
