@@ -60,6 +60,18 @@ test "a copy has no reading where it's lost" {
   }
 }
 
+test "a conflict is found wherever it is among a copy's notes" {
+  notes = ["a] B om.", "b] B: x", "c] B lac.", "d] B dam."]
+  edition = sample("a b c d", notes.list() + ["{each("a", "b", "c", "d")}] B: y"])
+  expect refusal(edition) == Problem { reason: :conflicting_notes, subject: "B", line: 5 }
+}
+
+test "a note can't give the base other words, however like the passage's they are" {
+  reading = each("a x", "x b", "b a", "a B", "a b,", "a", "a b c")
+  expect refusal(sample("a b c", ["a b] A: {reading}"]))
+    == Problem { reason: :base_differs, subject: "A", line: 1 }
+}
+
 test "two additions in one place conflict" {
   edition = sample("a b", ["b] B add.: x", "a b] B add.: y"])
   expect refusal(edition)?.reason == :conflicting_notes

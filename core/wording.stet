@@ -53,6 +53,11 @@ pub fn touching(changes: [Change], span: Span) -> [Change] {
   changes[start..changes.partition_point(change => change.span.start <= span.end)]
 }
 
+// Whether each change ends before the next one starts, or just where it does.
+pub spec fn is_in_order(changes: [Change]) -> Bool {
+  every j in 0..changes.size, i in 0..j { changes[i].span.end <= changes[j].span.start }
+}
+
 // What a copy reads for the passage's first `end` words, given its changes to those.
 pub spec fn wording_to(passage: [Token], changes: [Change], end: Int) -> [Token] {
   last = changes.last() else return stretch(passage, 0, end)

@@ -2,10 +2,11 @@
 
 import unicode
 import ../core/anchoring { Concordance }
-import ../core/collation { Collation, Witness }
+import ../core/collation { Collation }
 import ../core/problem { Problem }
 import ../core/wording { Change, Span, Token, has_gap }
 import ../core/words { Word }
+import ./mentions { Mention, are_sorted_out, are_sound, is_to_blame }
 import ./notation { Place }
 import ./parsing { Note, Variant, parse_note }
 
@@ -18,34 +19,27 @@ pub data Anchor { line: Size, start: Size, end: Size, base_has_gap: Bool }
 
 data AnchoredNote { line: Size, span: Span, variants: List<Variant> }
 
-// What one line says of one copy. `leads` is true of an addition that goes with the word after it.
-data Mention { line: Size, change: Change, leads: Bool }
-
 pub fn Edition.collate(self) -> Collation fails Problem {
+  claim if succeeds { not has_gap(result.passage) }
+
+  // Once each note is read and anchored, the edition is accepted just if the notes are sound. Each
+  // copy then has the changes of the notes that name it, and otherwise the line at fault is given.
+  claim if @check_sigla() returns _
+      and @passage_words() returns found
+      and @anchored_notes(found) returns notes {
+    spec passage = found.map(word => Token.word(word.text))
+    succeeds == are_sound(@sigla, @base, passage, said_in(notes))
+      and if succeeds {
+        result.passage == passage and are_sorted_out(result.witnesses, @sigla, said_in(notes))
+      }
+      and if fails Problem(problem) { is_to_blame(problem, @sigla, @base, passage, said_in(notes)) }
+  }
+
   @check_sigla()
   passage_words = @passage_words()
   notes = @anchored_notes(passage_words)
   passage = passage_words.map(word => Token.word(word.text))
-
-  var mentions = Map.of(@sigla, siglum => (siglum, List<Mention>()))
-  for note in notes {
-    line = note.line
-    for variant in note.variants {
-      change = Change { span: changed_span(note.span, variant.place), reading: variant.reading }
-      for siglum in variant.sigla {
-        if siglum == @base and not suits_base(passage, change) {
-          fail Problem { reason: :base_differs, subject: siglum, line }
-        }
-
-        edit own = mentions.get(siglum)
-          else fail Problem { reason: :unknown_siglum, subject: siglum, line }
-        own.push(Mention { line, change, leads: variant.place is :before and note.span.size() > 0 })
-      }
-    }
-  }
-
-  witnesses = mentions.map((siglum, own) => Witness { siglum, changes: in_order(siglum, own) })
-  Collation { passage, witnesses }
+  Collation { passage, witnesses: mentions.sort_out(@sigla, @base, passage, mentions_in(notes)) }
 }
 
 pub fn Edition.anchors(self) -> List<Anchor> fails Problem {
@@ -66,6 +60,8 @@ pub fn Edition.anchors(self) -> List<Anchor> fails Problem {
 }
 
 fn Edition.check_sigla(self) {
+  claim if succeeds { @sigla.all_distinct(siglum => siglum) }
+
   var seen = Set<Text>()
   for siglum in @sigla {
     if not notation.is_siglum(siglum) { fail Problem(:invalid_siglum, siglum) }
@@ -113,6 +109,17 @@ fn quoted_span(note: Note, concordance: Concordance) -> Span fails Problem {
   }
 }
 
+fn mentions_in(notes: [AnchoredNote]) -> List<Mention> {
+  claim result == said_in(notes)
+
+  notes.flat_map(note => note.variants.flat_map(variant => variant.sigla.map(siglum => Mention {
+    line: note.line,
+    siglum,
+    change: Change { span: changed_span(note.span, variant.place), reading: variant.reading },
+    leads: variant.place is :before and note.span.size() > 0,
+  })))
+}
+
 fn changed_span(quoted: Span, place: Place) -> Span {
   match place {
     :instead => quoted
@@ -121,26 +128,22 @@ fn changed_span(quoted: Span, place: Place) -> Span {
   }
 }
 
-fn suits_base(passage: [Token], change: Change) -> Bool {
-  has_gap(change.reading) or change.reading == passage[change.span.start..change.span.end]
+// What each variant of each note says of each copy that it names.
+spec fn said_in(notes: [AnchoredNote]) -> [Mention] {
+  notes.flat_map(
+    note => note.variants.flat_map(
+      variant => variant.sigla.map(siglum => said(note, variant, siglum))
+    )
+  )
 }
 
-// Returns a copy's changes in the passage's order. Between two words, what's added after the first
-// comes ahead of what's added before the second.
-fn in_order(siglum: Str, mentions: [Mention]) -> List<Change> fails Problem {
-  sorted = mentions.sorted_by(each => (each.change.span.start, each.change.span.end, each.leads))
-  for at in 1..sorted.size {
-    if conflict(sorted[at - 1], sorted[at]) {
-      line = max(sorted[at - 1].line, sorted[at].line)
-      fail Problem { reason: :conflicting_notes, subject: siglum, line }
-    }
+spec fn said(note: AnchoredNote, variant: Variant, siglum: Text) -> Mention {
+  start = if variant.place is :after { note.span.end } else { note.span.start }
+  end = if variant.place is :before { note.span.start } else { note.span.end }
+  Mention {
+    line: note.line,
+    siglum,
+    change: Change { span: Span { start, end }, reading: variant.reading },
+    leads: variant.place is :before and note.span.start < note.span.end,
   }
-
-  sorted.map(mention => mention.change)
-}
-
-// Two additions on the same side of a word conflict too, since their order would be a guess.
-fn conflict(first: Mention, second: Mention) -> Bool {
-  first.change.span.end > second.change.span.start
-    or (first.change.span == second.change.span and first.leads == second.leads)
 }
