@@ -22,6 +22,11 @@ data AnchoredNote { line: Size, span: Span, variants: List<Variant> }
 pub fn Edition.collate(self) -> Collation fails Problem {
   claim if succeeds { not has_gap(result.passage) }
 
+  // A line that can't be read or anchored stops it, with that line's problem.
+  claim if @check_sigla() returns _ and @passage_words() returns found {
+    if @anchored_notes(found) fails problem { fails Problem(given) and given == problem }
+  }
+
   // Once each note is read and anchored, the edition is accepted just if the notes are sound. Each
   // copy then has the changes of the notes that name it, and otherwise the line at fault is given.
   claim if @check_sigla() returns _
@@ -82,9 +87,51 @@ fn Edition.passage_words(self) -> List<Word> {
 }
 
 fn Edition.anchored_notes(self, passage: [Word]) -> List<AnchoredNote> {
+  claim if succeeds {
+    result == read_lines(
+      words.without_direction_marks(@notes).lines(),
+      Concordance(passage.map(word => word.text)),
+    )
+  }
+
   concordance = Concordance(passage.map(word => word.text))
+  read_lines(words.without_direction_marks(@notes).lines(), concordance)
+}
+
+fn read_lines(lines: [Str], concordance: Concordance) -> List<AnchoredNote> fails Problem {
+  // No line is skipped unless it's blank.
+  claim if succeeds {
+    result.map(note => Int(note.line)) == written_lines(lines, lines.size)
+  }
+
+  claim if succeeds {
+    every note in result {
+      1 <= note.line <= lines.size
+        and parse_note(lines[note.line - 1]) returns parsed
+        and note.variants == parsed.variants
+        and is_anchored(parsed, concordance, note.span)
+    }
+  }
+
+  // The line that's refused is one that can't be parsed, or can't be anchored.
+  claim if fails Problem(problem) {
+    written_lines(lines, lines.size).has(problem.line)
+      and 1 <= problem.line <= lines.size
+      and if parse_note(lines[problem.line - 1]) returns parsed {
+        quoted_span(parsed, concordance) fails _
+      }
+  }
+
   var notes = List<AnchoredNote>()
-  for index, text in words.without_direction_marks(@notes).lines() {
+  for index, text in lines {
+    invariant notes.map(note => Int(note.line)) == written_lines(lines, index)
+    invariant every note in notes {
+      1 <= note.line <= lines.size
+        and parse_note(lines[note.line - 1]) returns parsed
+        and note.variants == parsed.variants
+        and is_anchored(parsed, concordance, note.span)
+    }
+
     if unicode.trim(text).is_empty() { continue }
     line = index + 1
     note = parse_note(text) catch problem { fail Problem { ..problem, line } }
@@ -96,6 +143,8 @@ fn Edition.anchored_notes(self, passage: [Word]) -> List<AnchoredNote> {
 }
 
 fn quoted_span(note: Note, concordance: Concordance) -> Span fails Problem {
+  claim if succeeds { is_anchored(note, concordance, result) }
+
   quotation = note.quotation else {
     if concordance.is_empty() { return Span { start: 0, end: 0 } }
     fail Problem(:malformed_note, "]")
@@ -146,4 +195,21 @@ spec fn said(note: AnchoredNote, variant: Variant, siglum: Text) -> Mention {
     change: Change { span: Span { start, end }, reading: variant.reading },
     leads: variant.place is :before and note.span.start < note.span.end,
   }
+}
+
+// The numbers of the lines up to `last` that aren't blank.
+spec fn written_lines(lines: [Str], last: Int) -> [Int] {
+  claim every line: Int {
+    result.has(line)
+      == (1 <= line <= last <= lines.size and not unicode.trim(lines[line - 1]).is_empty())
+  }
+
+  if last <= 0 or last > lines.size { return [] }
+  written_lines(lines, last - 1)
+    + if unicode.trim(lines[last - 1]).is_empty() { [] } else { [last] }
+}
+
+spec fn is_anchored(note: Note, concordance: Concordance, span: Span) -> Bool {
+  quotation = note.quotation else return concordance.is_empty() and span.end == 0
+  concordance.anchor(quotation) returns place and place == span
 }
