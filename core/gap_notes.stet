@@ -1,7 +1,7 @@
 // Decides how many words the note on a gap covers.
 
 import ./collation { Collation, Witness }
-import ./wording { Change, Span, Token, apply, has_gap, has_word, touching }
+import ./wording { Change, Span, Token, apply, has_gap, has_word, stretch, touching }
 
 // Returns a copy's changes, without the agreed words at either end of a reading that has a gap.
 pub fn narrow(source: Collation, witness: Witness) -> List<Change> {
@@ -31,12 +31,42 @@ fn needed_span(source: Collation, change: Change) -> Span {
 fn words_of(tokens: [Token]) -> List<Token> { tokens.filter(token => token is :word(_)) }
 
 // If the reading has a gap, takes off the words that it shares with either end of its quotation.
-fn trim(passage: [Token], change: Change) -> Change {
+pub fn trim(passage: [Token], change: Change) -> Change {
+  claim result == disputed(passage, change)
+
   if not has_gap(change.reading) { return change }
   quoted = change.span.of(passage)
   head = quoted.common_prefix(change.reading).size
   tail = quoted[head..].common_suffix(change.reading[head..]).size
   with_span(change, Span { start: change.span.start + head, end: change.span.end - tail })
+}
+
+// What a note says, apart from the agreed words at either end of a reading that has a gap.
+pub spec fn disputed(passage: [Token], change: Change) -> Change {
+  Change { span, reading } = change
+  if every token in reading { token is :word(_) } { return change }
+  quoted = stretch(passage, span.start, span.end)
+  head = shared_start(quoted, reading)
+  tail = shared_end(quoted[head..], reading[head..])
+  Change {
+    span: Span { start: span.start + head, end: span.end - tail },
+    reading: reading[head..reading.size - tail],
+  }
+}
+
+spec fn shared_start(a: [Token], b: [Token]) -> Int {
+  claim 0 <= result <= min(a.size, b.size) and a[..result] == b[..result]
+  claim result == min(a.size, b.size) or a[result] != b[result]
+
+  if a.size > 0 and b.size > 0 and a[0] == b[0] { 1 + shared_start(a[1..], b[1..]) } else { 0 }
+}
+
+spec fn shared_end(a: [Token], b: [Token]) -> Int {
+  claim 0 <= result <= min(a.size, b.size) and a[a.size - result..] == b[b.size - result..]
+  claim result == min(a.size, b.size) or a[a.size - result - 1] != b[b.size - result - 1]
+
+  if a.size == 0 or a.last() != b.last() { return 0 }
+  1 + shared_end(a[..a.size - 1], b[..b.size - 1])
 }
 
 // The words that `span` leaves out have to be agreed.

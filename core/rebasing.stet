@@ -3,6 +3,7 @@
 import ./alignment { Cut }
 import ./brought_in
 import ./collation { Collation, Witness }
+import ./fresh_passage { legible, printed }
 import ./gap_edges
 import ./gap_notes
 import ./lost_words
@@ -22,14 +23,28 @@ pub fn rebase(source: Collation, base: Size) -> Collation {
   // No gap gets into the passage, where other copies would seem to agree with it.
   claim has_gap(source.passage) or not has_gap(result.passage)
 
-  edits = gap_notes.narrow(source, source.witnesses[base]).filter_map(legible)
+  // The fresh passage is the new base's wording, but keeps the old words where it has only gaps.
+  spec own = source.witnesses[base].changes
+  claim result.passage
+    == wording_to(source.passage, printed(source.passage, own), source.passage.size)
+  claim if own.all(change => not has_gap(change.reading)) {
+    result.passage == wording_to(source.passage, own, source.passage.size)
+  }
+
+  edits = fresh_passage.edits(source.passage, source.witnesses[base].changes)
   passage = apply(source.passage, edits)
-  shift = Shift(source.passage, passage, edits)
+  prove if own.all(change => not has_gap(change.reading)) { edits == own } by {
+    fresh_passage.whole_copy_is_printed(source.passage, own)
+  }
+
+  // These make the same passage, but keep together the words that a gap's note has to cover.
+  noted = gap_notes.narrow(source, source.witnesses[base]).filter_map(legible)
+  shift = Shift(source.passage, passage, noted)
   var witnesses = List<Witness>(), losses = List<List<Bool>>()
   for index, witness in source.witnesses {
     tokens = apply(source.passage, witness.changes)
     changes = gap_notes.narrow(source, witness)
-    coarse = alignment.cuts(edits, changes)
+    coarse = alignment.cuts(noted, changes)
     is_lost = lost_words.find(shift, changes)
 
     // The base's own words are never in doubt, even at the edge of its gap.
@@ -78,14 +93,6 @@ spec fn reads_alike(
   witness.siglum == other.siglum
     and wording_to(passage, witness.changes, passage.size)
       == wording_to(other_passage, other.changes, other_passage.size)
-}
-
-// What one of the new base's changes does to the passage. Where none of it can be read, the old
-// words stay, so that the other copies' notes have something to quote.
-fn legible(change: Change) -> Change? {
-  reading = change.reading.filter(token => token is :word(_))
-  if reading.is_empty() and not change.reading.is_empty() { return none }
-  Change { span: change.span, reading }
 }
 
 // Returns a change for each stretch between cuts where the two differ. Bad cuts could make the
