@@ -6,7 +6,8 @@ import ./collation { Collation, Witness }
 import ./fresh_passage { legible, printed }
 import ./gap_edges
 import ./gap_notes
-import ./lost_words
+import ./lost_words { Losses }
+import ./protection { protect }
 import ./shifting { Shift }
 import ./wording { Change, Span, Token, apply, has_gap, wording_to }
 
@@ -40,24 +41,24 @@ pub fn rebase(source: Collation, base: Size) -> Collation {
   // These make the same passage, but keep together the words that a gap's note has to cover.
   noted = gap_notes.narrow(source, source.witnesses[base]).filter_map(legible)
   shift = Shift(source.passage, passage, noted)
-  var witnesses = List<Witness>(), losses = List<List<Bool>>()
+  var witnesses = List<Witness>(), losses = List<Losses>()
   for index, witness in source.witnesses {
     tokens = apply(source.passage, witness.changes)
     changes = gap_notes.narrow(source, witness)
     coarse = alignment.cuts(noted, changes)
-    is_lost = lost_words.find(shift, changes)
+    lost = lost_words.find(shift, edits, witness.changes)
 
     // The base's own words are never in doubt, even at the edge of its gap.
     cuts = if index == base {
       alignment.refine(passage, tokens, coarse)
     } else {
-      agreed = brought_in.agreed(shift, changes, tokens, is_lost)
+      agreed = brought_in.agreed(shift, changes, tokens, lost.likely)
       gap_edges.cuts(shift, changes, tokens, coarse, agreed)
     }
 
-    safe = lost_words.protect(passage, tokens, is_lost, cuts)
+    safe = protect(passage, tokens, lost, cuts)
     witnesses.push(Witness { siglum: witness.siglum, changes: differences(passage, tokens, safe) })
-    losses.push(is_lost)
+    losses.push(lost)
   }
 
   fresh = Collation { passage, witnesses }
@@ -68,16 +69,12 @@ pub fn rebase(source: Collation, base: Size) -> Collation {
 
 // Divides each copy's changes as proposed. A bad proposal can't change its wording. `losses` says
 // which words of the passage each copy has lost.
-fn regroup(
-  take collation: Collation,
-  proposals: [List<Change>],
-  losses: [List<Bool>],
-) -> Collation {
+fn regroup(take collation: Collation, proposals: [List<Change>], losses: [Losses]) -> Collation {
   for at in 0..proposals.size {
     if proposals[at] == collation.witnesses[at].changes { continue }
     tokens = apply(collation.passage, collation.witnesses[at].changes)
     cuts = alignment.cuts([], proposals[at])
-    safe = lost_words.protect(collation.passage, tokens, losses[at], cuts)
+    safe = protect(collation.passage, tokens, losses[at], cuts)
     collation.witnesses[at].changes = differences(collation.passage, tokens, safe)
   }
 

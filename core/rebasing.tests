@@ -201,6 +201,23 @@ test "a lost word that's moved into another gap doesn't agree with what can be r
   expect rebased.witnesses[2].changes == [change(1, 1, "c"), change(1, 3, "?"), change(3, 3, "#")]
 }
 
+test "a lost word that one reading moves past another gap isn't shown as omitted" {
+  rebased = onto_b("abc", [change(0, 3, "cab")], [change(1, 2, "#"), change(2, 3, "?")])
+  expect rebased.witnesses[2].changes == [change(0, 0, "a"), change(0, 3, "#"), change(3, 3, "?")]
+}
+
+test "a lost word that one reading moves past another gap doesn't agree with an addition" {
+  own = [change(1, 1, "c"), change(1, 2, "#"), change(2, 3, "?")]
+  expect onto_b("abc", [change(0, 3, "cb")], own).witnesses[2].changes
+    == [change(0, 0, "ac"), change(0, 2, "#"), change(2, 2, "?")]
+}
+
+test "an addition at a gap's edge may agree with several of the new base's notes" {
+  own = [change(0, 3, "#"), change(3, 3, "xy")]
+  expect onto_b("abc", [change(1, 2, "x"), change(2, 3, "y")], own).witnesses[2].changes
+    == [change(0, 1, "#")]
+}
+
 type Base = Int where 0 <= it < 4
 
 // The change that a reader would consult for the passage's word at this index.
