@@ -1,8 +1,10 @@
 // Follows the words that a copy has lost into a new passage.
 
-import ./gap_notes
+import ./gap_notes { disputed }
 import ./shifting { Shift }
-import ./wording { Change, Span, Token, has_gap, has_word, touching }
+import ./wording {
+  Change, Span, Token, has_gap, has_word, is_in_order, stretch, touches, touching, wording_to,
+}
 
 // A mark for each word of the new passage. The notes leave no doubt about the `certain` ones, and
 // `likely` adds those that are only spelled like a lost word that the new base replaces.
@@ -10,6 +12,10 @@ pub data Losses { certain: List<Bool>, likely: List<Bool> }
 
 // `edits` made the new passage from the old one, and `changes` are the copy's to the old one.
 pub fn find(shift: Shift, edits: [Change], changes: [Change]) -> Losses {
+  proved require is_in_order(edits) and is_in_order(changes)
+  claim result.certain == lost_in_fresh(shift.source, edits, changes)
+  claim result.are_consistent()
+
   notes = changes.map(change => gap_notes.trim(shift.source, change))
   is_lost = called_lost(shift.source, notes)
   certain = follow(shift.source, edits, notes, is_lost)
@@ -20,8 +26,14 @@ pub fn find(shift: Shift, edits: [Change], changes: [Change]) -> Losses {
 // Says of each word in the passage whether a copy's notes call it lost. A word that can be read in
 // the gap's own note isn't.
 fn called_lost(passage: [Token], notes: [Change]) -> List<Bool> {
+  claim result.size == passage.size
+  claim every at, mark in result { mark == calls_lost(passage, notes, at) }
+
   var is_lost = List.filled(passage.size, false)
-  for note in notes {
+  for index, note in notes {
+    invariant is_lost.size == passage.size
+    invariant every at, mark in is_lost { mark == calls_lost(passage, notes[..index], at) }
+
     if not has_gap(note.reading) { continue }
     legible = Set.of(note.reading)
     for at in note.span.start..note.span.end {
@@ -34,8 +46,16 @@ fn called_lost(passage: [Token], notes: [Change]) -> List<Bool> {
 
 // Given `is_lost` for the old passage, says which words of the new one are lost for certain.
 fn follow(passage: [Token], edits: [Change], notes: [Change], is_lost: [Bool]) -> List<Bool> {
+  proved require is_in_order(edits) and is_in_order(notes)
+  proved require is_lost.size == passage.size
+  proved require every at, mark in is_lost { mark == calls_lost(passage, notes, at) }
+  claim result == lost_to(passage, edits, notes, edits.size, passage.size)
+
   var marks = List<Bool>(), done: Size = 0
-  for change in edits {
+  for index, change in edits {
+    invariant done == if index == 0 { 0 } else { edits[index - 1].span.end }
+    invariant marks == lost_to(passage, edits, notes, index, done)
+
     marks.extend(is_lost[done..change.span.start])
     if lies_in_gap(change.span, edits, notes) {
       marks.grow_by(change.reading.size, true)
@@ -55,6 +75,10 @@ fn follow(passage: [Token], edits: [Change], notes: [Change], is_lost: [Bool]) -
 // Whether one of the new base's changes is in a gap, or at its edge. If another change stands
 // beside it, its words may be matched with the copy's, so they aren't lost for certain.
 fn lies_in_gap(span: Span, edits: [Change], notes: [Change]) -> Bool {
+  claim if is_in_order(edits) and is_in_order(notes) {
+    result == is_alone_in_gap(span, edits, notes)
+  }
+
   [note] = touching(notes, span) else return false
   not has_word(note.reading)
     and has_gap(note.reading)
@@ -64,12 +88,111 @@ fn lies_in_gap(span: Span, edits: [Change], notes: [Change]) -> Bool {
 
 // Says of each word in a reading whether its spelling shows it to be a lost word of the quotation.
 fn kept(quoted: [Token], is_lost: [Bool], reading: [Token]) -> List<Bool> {
+  proved require is_lost.size == quoted.size
+  claim result == reading.map(word => keeps_lost_word(quoted, is_lost, reading, word))
+
   if not is_lost.has(true) { return List.filled(reading.size, false) }
   var is_always_lost = Map<Token, Bool>(), counts = Map<Token, Int>()
   for at, word in quoted {
+    invariant every each: Token { is_always_lost.has(each) == quoted[..at].has(each) }
+    invariant every each, is_always in is_always_lost {
+      is_always == every i in 0..at { quoted[i] != each or is_lost[i] }
+    }
+
     is_always_lost[word] = is_lost[at] and (is_always_lost.get(word) else true)
   }
 
-  for word in reading { counts.increment(word) }
+  for at, word in reading {
+    invariant every each: Token { (counts.get(each) else 0) == reading[..at].count_of(each) }
+
+    counts.increment(word)
+  }
+
   reading.map(word => counts[word] == 1 and (is_always_lost.get(word) else false))
+}
+
+// Whether these could be the losses of a copy that has `tokens` for this passage.
+pub spec fn Losses.fits(self, passage: [Token], tokens: [Token]) -> Bool {
+  @certain.size == passage.size
+    and @are_consistent()
+    and if @certain.has(true) {
+      any token in tokens { token is :gap(_) }
+    }
+}
+
+pub spec fn Losses.are_consistent(self) -> Bool {
+  @likely.size == @certain.size and every at, mark in @certain { not mark or @likely[at] }
+}
+
+// Says of each word in the fresh passage whether a copy's `changes` to the old one leave no doubt
+// that it has lost that word. `edits` made the one passage from the other.
+pub spec fn lost_in_fresh(passage: [Token], edits: [Change], changes: [Change]) -> [Bool] {
+  claim result.size == wording_to(passage, edits, passage.size).size
+  claim if result.has(true) {
+    any change in changes, token in change.reading { token is :gap(_) }
+  }
+
+  lost_to(
+    passage,
+    edits,
+    changes.map(change => disputed(passage, change)),
+    edits.size,
+    passage.size,
+  )
+}
+
+// The same for the old passage's first `end` words, which have the first `count` edits. It goes as
+// `wording_to` does, with a mark in place of each word.
+spec fn lost_to(
+  passage: [Token],
+  edits: [Change],
+  notes: [Change],
+  count: Int,
+  end: Int,
+) -> [Bool] {
+  claim if 0 <= count <= edits.size { result.size == wording_to(passage, edits[..count], end).size }
+  claim if result.has(true) {
+    any note in notes, token in note.reading { token is :gap(_) }
+  }
+
+  Change { span, reading } = edits.get(count - 1) else return lost_between(passage, notes, 0, end)
+  quoted = stretch(passage, span.start, span.end)
+  is_lost = lost_between(passage, notes, span.start, span.end)
+  lost_to(passage, edits, notes, count - 1, span.start)
+    + reading.map(
+      word => is_alone_in_gap(span, edits, notes) or keeps_lost_word(quoted, is_lost, reading, word)
+    )
+    + lost_between(passage, notes, span.end, end)
+}
+
+spec fn lost_between(passage: [Token], notes: [Change], start: Int, end: Int) -> [Bool] {
+  if not 0 <= start <= end <= passage.size { return [] }
+  range_list(start, end).map(at => calls_lost(passage, notes, at))
+}
+
+// A note with a gap covers this word, and doesn't give it as legible.
+spec fn calls_lost(passage: [Token], notes: [Change], at: Int) -> Bool {
+  any note in notes {
+    note.span.start <= at < note.span.end
+      and (any token in note.reading { token is :gap(_) })
+      and passage.get(at) is some(word)
+      and not note.reading.has(word)
+  }
+}
+
+// The span is under a note that has only gaps, or at its edge, and no other change touches it.
+spec fn is_alone_in_gap(span: Span, edits: [Change], notes: [Change]) -> Bool {
+  edits.count(change => touches(change.span, span)) == 1
+    and notes.filter(note => touches(note.span, span)) is [note]
+    and note.span.start <= span.start
+    and span.end <= note.span.end
+    and note.reading.size > 0
+    and every token in note.reading { token is :gap(_) }
+}
+
+// A reading has this word once, and its quotation has it too, but only where it's lost.
+spec fn keeps_lost_word(quoted: [Token], is_lost: [Bool], reading: [Token], word: Token) -> Bool {
+  reading.count_of(word) == 1
+    and quoted.has(word)
+    and every at, each in quoted { each != word or is_lost.get(at) == true }
 }

@@ -6,10 +6,10 @@ import ./collation { Collation, Witness }
 import ./fresh_passage { legible, printed }
 import ./gap_edges
 import ./gap_notes
-import ./lost_words { Losses }
-import ./protection { protect }
+import ./lost_words { Losses, lost_in_fresh }
+import ./protection { is_protected, protect, reads_as_lost }
 import ./shifting { Shift }
-import ./wording { Change, Span, Token, apply, has_gap, wording_to }
+import ./wording { Change, Span, Token, apply, has_gap, is_in_order, wording_to }
 
 // Returns the same copies, as changes to the words of the one at index `base`.
 pub fn rebase(source: Collation, base: Size) -> Collation {
@@ -32,6 +32,17 @@ pub fn rebase(source: Collation, base: Size) -> Collation {
     result.passage == wording_to(source.passage, own, source.passage.size)
   }
 
+  // A word that a copy has lost for certain is shown as lost, and not as omitted or agreed.
+  claim if not has_gap(source.passage) {
+    every at, witness in source.witnesses {
+      shows_losses(
+        result.passage,
+        result.witnesses[at].changes,
+        lost_in_fresh(source.passage, printed(source.passage, own), witness.changes),
+      )
+    }
+  }
+
   edits = fresh_passage.edits(source.passage, source.witnesses[base].changes)
   passage = apply(source.passage, edits)
   prove if own.all(change => not has_gap(change.reading)) { edits == own } by {
@@ -43,6 +54,14 @@ pub fn rebase(source: Collation, base: Size) -> Collation {
   shift = Shift(source.passage, passage, noted)
   var witnesses = List<Witness>(), losses = List<Losses>()
   for index, witness in source.witnesses {
+    invariant witnesses.size == index and losses.size == index
+    invariant every at, each in witnesses {
+      reads_alike(passage, each, source.passage, source.witnesses[at])
+        and losses[at].certain == lost_in_fresh(source.passage, edits, source.witnesses[at].changes)
+        and suits(losses[at], passage, each)
+        and if not has_gap(passage) { shows_losses(passage, each.changes, losses[at].certain) }
+    }
+
     tokens = apply(source.passage, witness.changes)
     changes = gap_notes.narrow(source, witness)
     coarse = alignment.cuts(noted, changes)
@@ -56,8 +75,11 @@ pub fn rebase(source: Collation, base: Size) -> Collation {
       gap_edges.cuts(shift, changes, tokens, coarse, agreed)
     }
 
-    safe = protect(passage, tokens, lost, cuts)
-    witnesses.push(Witness { siglum: witness.siglum, changes: differences(passage, tokens, safe) })
+    witnesses.push(Witness {
+      siglum: witness.siglum,
+      changes: notes_for(passage, tokens, lost, cuts),
+    })
+
     losses.push(lost)
   }
 
@@ -70,12 +92,37 @@ pub fn rebase(source: Collation, base: Size) -> Collation {
 // Divides each copy's changes as proposed. A bad proposal can't change its wording. `losses` says
 // which words of the passage each copy has lost.
 fn regroup(take collation: Collation, proposals: [List<Change>], losses: [Losses]) -> Collation {
+  proved require losses.size == collation.witnesses.size
+  proved require every at, witness in collation.witnesses {
+    suits(losses[at], collation.passage, witness)
+      and if not has_gap(collation.passage) {
+        shows_losses(collation.passage, witness.changes, losses[at].certain)
+      }
+  }
+
+  spec before = old collation
+  claim result.passage == before.passage and result.witnesses.size == before.witnesses.size
+  claim every at, witness in result.witnesses {
+    reads_alike(result.passage, witness, before.passage, before.witnesses[at])
+      and if not has_gap(result.passage) {
+        shows_losses(result.passage, witness.changes, losses[at].certain)
+      }
+  }
+
   for at in 0..proposals.size {
+    invariant collation.passage == before.passage
+      and collation.witnesses.size == before.witnesses.size
+    invariant every index, witness in collation.witnesses {
+      reads_alike(collation.passage, witness, before.passage, before.witnesses[index])
+        and if not has_gap(collation.passage) {
+          shows_losses(collation.passage, witness.changes, losses[index].certain)
+        }
+    }
+
     if proposals[at] == collation.witnesses[at].changes { continue }
     tokens = apply(collation.passage, collation.witnesses[at].changes)
     cuts = alignment.cuts([], proposals[at])
-    safe = protect(collation.passage, tokens, losses[at], cuts)
-    collation.witnesses[at].changes = differences(collation.passage, tokens, safe)
+    collation.witnesses[at].changes = notes_for(collation.passage, tokens, losses[at], cuts)
   }
 
   collation
@@ -92,15 +139,51 @@ spec fn reads_alike(
       == wording_to(other_passage, other.changes, other_passage.size)
 }
 
+// The changes are in order, and each word that's marked is shown as lost by the one that covers it.
+spec fn shows_losses(passage: [Token], changes: [Change], is_lost: [Bool]) -> Bool {
+  is_lost.size == passage.size
+    and is_in_order(changes)
+    and every at, mark in is_lost { not mark or is_shown_lost(passage, changes, at) }
+}
+
+spec fn is_shown_lost(passage: [Token], changes: [Change], at: Int) -> Bool {
+  any change in changes {
+    reads_as_lost(passage, change.span.start, change.span.end, change.reading, at)
+  }
+}
+
+spec fn suits(losses: Losses, passage: [Token], witness: Witness) -> Bool {
+  losses.fits(passage, wording_to(passage, witness.changes, passage.size))
+}
+
+// Returns a copy's changes, divided at these cuts as far as its lost words allow.
+fn notes_for(passage: [Token], tokens: [Token], losses: Losses, cuts: [Cut]) -> List<Change> {
+  proved require losses.fits(passage, tokens)
+  claim wording_to(passage, result, passage.size) == tokens
+  claim if not has_gap(passage) { shows_losses(passage, result, losses.certain) }
+
+  differences(passage, tokens, protect(passage, tokens, losses, cuts))
+}
+
 // Returns a change for each stretch between cuts where the two differ. Bad cuts could make the
 // notes clumsy, but they can't change a copy's wording.
 fn differences(passage: [Token], tokens: [Token], take cuts: List<Cut>) -> List<Change> {
   claim wording_to(passage, result, passage.size) == tokens
+  claim is_in_order(result)
+  claim every at in 0..passage.size {
+    if is_protected(passage, tokens, old cuts, at) { is_shown_lost(passage, result, at) }
+  }
 
   cuts.push(Cut { in_passage: passage.size, in_wording: tokens.size })
   var changes = List<Change>(), last = Cut { in_passage: 0, in_wording: 0 }
-  for cut in cuts {
-    invariant if changes.last() is some(change) { change.span.end <= last.in_passage }
+  for index, cut in cuts {
+    invariant if index > 0 { last == cuts[index - 1] }
+    invariant is_in_order(changes)
+      and every change in changes { change.span.end <= last.in_passage }
+    invariant every at in 0..passage.size {
+      if is_protected(passage, tokens, cuts[..index], at) { is_shown_lost(passage, changes, at) }
+    }
+
     invariant wording_to(passage, changes, last.in_passage) == tokens[..last.in_wording]
 
     span = Span { start: last.in_passage, end: cut.in_passage }

@@ -49,9 +49,15 @@ pub fn has_word(tokens: [Token]) -> Bool { tokens.any(token => token is :word(_)
 
 // The changes that are in a span or right beside it. They have to be in order.
 pub fn touching(changes: [Change], span: Span) -> [Change] {
+  claim if is_in_order(changes) {
+    result == changes.filter(change => touches(change.span, span))
+  }
+
   start = changes.partition_point(change => change.span.end < span.start)
   changes[start..changes.partition_point(change => change.span.start <= span.end)]
 }
+
+pub spec fn touches(a: Span, b: Span) -> Bool { a.start <= b.end and b.start <= a.end }
 
 // Whether each change ends before the next one starts, or just where it does.
 pub spec fn is_in_order(changes: [Change]) -> Bool {
@@ -77,10 +83,14 @@ pub fn apply(passage: [Token], changes: [Change]) -> List<Token> {
     has_gap(passage) or changes.any(change => has_gap(change.reading))
   }
 
+  claim if changes.any(change => has_gap(change.reading)) { has_gap(result) }
+  claim is_in_order(changes) and every change in changes { change.span.end <= passage.size }
+
   var tokens = List<Token>(), done: Size = 0
   for at, change in changes {
     invariant done == if at == 0 { 0 } else { changes[at - 1].span.end }
     invariant tokens == wording_to(passage, changes[..at], done)
+    invariant every each in changes[..at], token in each.reading { tokens.has(token) }
 
     tokens.extend(passage[done..change.span.start])
     tokens.extend(change.reading)
