@@ -1,7 +1,7 @@
 // Decides what a fresh passage has: the new base's words, and the old ones where it has lost them.
 
 import ./gap_notes { disputed }
-import ./wording { Change, Token }
+import ./wording { Change, Token, is_illegible }
 
 // Returns the changes that make the fresh passage from the old one, given the new base's.
 pub fn edits(passage: [Token], changes: [Change]) -> List<Change> {
@@ -25,7 +25,7 @@ pub spec fn printed(passage: [Token], changes: [Change]) -> [Change] {
 }
 
 spec fn printed_change(change: Change) -> Change? {
-  if change.reading.size > 0 and every token in change.reading { token is :gap(_) } { return none }
+  if is_illegible(change.reading) { return none }
   Change { ..change, reading: change.reading.filter(token => token is not :gap(_)) }
 }
 

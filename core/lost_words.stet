@@ -1,9 +1,13 @@
 // Follows the words that a copy has lost into a new passage.
 
+part lost_words_proof
+
+import ./fresh_passage { printed }
 import ./gap_notes { disputed }
 import ./shifting { Shift }
 import ./wording {
-  Change, Span, Token, has_gap, has_word, is_in_order, stretch, touches, touching, wording_to,
+  Change, Span, Token, has_gap, has_word, is_illegible, is_in_order, stretch, touches, touching,
+  wording_to,
 }
 
 // A mark for each word of the new passage. The notes leave no doubt about the `certain` ones, and
@@ -186,8 +190,7 @@ spec fn is_alone_in_gap(span: Span, edits: [Change], notes: [Change]) -> Bool {
     and notes.filter(note => touches(note.span, span)) is [note]
     and note.span.start <= span.start
     and span.end <= note.span.end
-    and note.reading.size > 0
-    and every token in note.reading { token is :gap(_) }
+    and is_illegible(note.reading)
 }
 
 // A reading has this word once, and its quotation has it too, but only where it's lost.
@@ -195,4 +198,25 @@ spec fn keeps_lost_word(quoted: [Token], is_lost: [Bool], reading: [Token], word
   reading.count_of(word) == 1
     and quoted.has(word)
     and every at, each in quoted { each != word or is_lost.get(at) == true }
+}
+
+// The fresh passage has the old one's word at this index, in a place that's marked as lost.
+pub spec fn is_followed(passage: [Token], edits: [Change], changes: [Change], at: Int) -> Bool {
+  any place, word in wording_to(passage, edits, passage.size) {
+    passage.get(at) == word and lost_in_fresh(passage, edits, changes).get(place) == true
+  }
+}
+
+// A note that has nothing but gaps covers this word.
+pub spec fn is_on_lost_leaf(changes: [Change], at: Int) -> Bool {
+  any change in changes {
+    change.span.start <= at < change.span.end and is_illegible(change.reading)
+  }
+}
+
+// No note covers this word, but for one that has nothing but gaps.
+pub spec fn is_left_alone(changes: [Change], at: Int) -> Bool {
+  every change in changes {
+    if change.span.start <= at < change.span.end { is_illegible(change.reading) }
+  }
 }

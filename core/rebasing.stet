@@ -6,7 +6,7 @@ import ./collation { Collation, Witness }
 import ./fresh_passage { legible, printed }
 import ./gap_edges
 import ./gap_notes
-import ./lost_words { Losses, lost_in_fresh }
+import ./lost_words { Losses, is_left_alone, is_on_lost_leaf, lost_in_fresh }
 import ./protection { is_protected, protect, reads_as_lost }
 import ./shifting { Shift }
 import ./wording { Change, Span, Token, apply, has_gap, is_in_order, wording_to }
@@ -43,10 +43,32 @@ pub fn rebase(source: Collation, base: Size) -> Collation {
     }
   }
 
+  // The same, from the editor's side. The words of a lost leaf stay in the passage, shown as lost
+  // in that copy, unless the new base has a legible variant for them. So the base's own all stay.
+  claim if not has_gap(source.passage) {
+    every index, witness in source.witnesses, at, word in source.passage {
+      if is_on_lost_leaf(witness.changes, at) and is_left_alone(own, at) {
+        any place, each in result.passage {
+          each == word and is_shown_lost(result.passage, result.witnesses[index].changes, place)
+        }
+      }
+    }
+  }
+
   edits = fresh_passage.edits(source.passage, source.witnesses[base].changes)
   passage = apply(source.passage, edits)
   prove if own.all(change => not has_gap(change.reading)) { edits == own } by {
     fresh_passage.whole_copy_is_printed(source.passage, own)
+  }
+
+  prove every witness in source.witnesses, at in 0..source.passage.size {
+    if not has_gap(source.passage)
+        and is_on_lost_leaf(witness.changes, at)
+        and is_left_alone(own, at) {
+      lost_words.is_followed(source.passage, edits, witness.changes, at)
+    }
+  } by {
+    lost_words.leaf_is_followed(source.passage, own, witness.changes, at)
   }
 
   // These make the same passage, but keep together the words that a gap's note has to cover.

@@ -57,6 +57,11 @@ pub fn touching(changes: [Change], span: Span) -> [Change] {
   changes[start..changes.partition_point(change => change.span.start <= span.end)]
 }
 
+// Whether a reading has gaps, and nothing else.
+pub spec fn is_illegible(reading: [Token]) -> Bool {
+  reading.size > 0 and every token in reading { token is :gap(_) }
+}
+
 pub spec fn touches(a: Span, b: Span) -> Bool { a.start <= b.end and b.start <= a.end }
 
 // Whether each change ends before the next one starts, or just where it does.
