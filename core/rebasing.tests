@@ -248,28 +248,24 @@ test "only the words that were dropped at a gap's edges are excused below" {
   expect dropped_at_edges(tokens("abcdef"), tokens("ce"), witness) == tokens("abf")
 }
 
-// The passage's words that a copy's notes give it in another place.
-fn moved_words(passage: [Token], witness: Witness) -> List<Token> {
-  witness.changes.flat_map(
-    own => own.reading.filter(word => passage.has(word) and not own.span.of(passage).has(word))
-  )
-}
+// A word that a copy lost in the first notes, and that isn't under its gap after `step` changes.
+data Lapse { step: Int, siglum: Text, word: Token }
 
-fn expect_lost_words_stay_lost(acts: [(Act, Act, Act)], bases: [Base]) {
+fn lapses(acts: [(Act, Act, Act)], bases: [Base]) -> List<Lapse> {
   source = scribes(acts, number => "{number}")
-  var current = source, unplaced = List.filled(4, Set<Token>())
-  for base in bases {
-    moved = moved_words(current.passage, current.witnesses[base])
+  var current = source, unplaced = List.filled(4, Set<Token>()), found = List<Lapse>()
+  for done, base in bases {
     current = rebase(current, base)
     expect not has_gap(current.passage)
     for index, witness in current.witnesses {
-      unplaced[index].extend(moved)  // The notation has no mark for a move.
       for gap in source.witnesses[index].changes.filter(each => has_gap(each.reading)) {
         words = gap.span.of(source.passage)
         for at, word in current.passage {
           if not words.has(word) { continue }
-          expect is_lost(witness, at)
-            or (unplaced[index].has(word) and change_at(witness, at) is not none)
+          expect change_at(witness, at) is not none
+          if not is_lost(witness, at) and not unplaced[index].has(word) {
+            found.push(Lapse { step: done + 1, siglum: witness.siglum, word })
+          }
         }
 
         // The notes no longer say on which side of the edge these stood.
@@ -277,13 +273,15 @@ fn expect_lost_words_stay_lost(acts: [(Act, Act, Act)], bases: [Base]) {
       }
     }
   }
+
+  found
 }
 
 test "a lost word stays lost, however often the base changes" (
   acts: List<(Act, Act, Act)>,
   bases: List<Base>,
 ) {
-  expect_lost_words_stay_lost(acts, bases)
+  expect lapses(acts, bases) == []
 }
 
 test "a lost word is at its gap's edge once those before it have gone under another gap" {
@@ -297,11 +295,13 @@ test "a lost word is at its gap's edge once those before it have gone under anot
     (:go_on, :expand, :go_on),
   ]
 
-  expect_lost_words_stay_lost(acts, [2, 1, 3, 0])
+  expect lapses(acts, [2, 1, 3, 0]) == []
 }
 
-// No scribe moves a word here, but B's fresh notes come to add one of C's lost words after B's gap.
-test "a lost word that fresh notes have moved is still never agreed" {
+// This and the next are the fault in NOTES.md's open question, and expect no lapse once it's
+// settled. No scribe moves a word, but B's fresh notes come to add one of C's lost words after B's
+// gap.
+test "a lost word that fresh notes have moved lapses only then, and is never agreed" {
   acts: List<(Act, Act, Act)> = [
     (:lose, :keep, :keep),
     (:omit, :lose_between, :lose_between),
@@ -315,7 +315,22 @@ test "a lost word that fresh notes have moved is still never agreed" {
     (:go_on, :keep, :lose_between),
   ]
 
-  expect_lost_words_stay_lost(acts, [1, 3, 0, 1, 0, 1])
+  expect lapses(acts, [1, 3, 0, 1, 0, 1])
+    == ["C", "D"].map(siglum => Lapse { step: 6, siglum, word: :word("28") })
+}
+
+test "three changes of base can be enough for fresh notes to move a lost word" {
+  acts: List<(Act, Act, Act)> = [
+    (:keep, :keep, :omit),
+    (:lose_between, :keep, :expand),
+    (:go_on, :add, :add),
+    (:expand, :omit, :lose_between),
+    (:keep, :go_on, :expand),
+    (:keep, :lose, :lose_between),
+    (:keep, :keep, :go_on),
+  ]
+
+  expect lapses(acts, [3, 0, 3]) == [Lapse { step: 3, siglum: "B", word: :word("14") }]
 }
 
 type Fault = Act where it is :keep | :omit | :alter | :add
