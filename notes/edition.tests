@@ -103,3 +103,18 @@ test "each note is refused with its line, or else changes just the copies that i
     _ = notes.pop()
   }
 }
+
+test "each note is located at its quotation, and marked just if it gives the base a gap" (
+  drawn: List<Drawn>,
+) {
+  var notes = List<Drawn>()
+  for note in drawn {
+    if faults(note, notes).is_empty() { notes.push(note) }
+  }
+
+  expect edition(notes).anchors() == List.filled_by(notes.size, at => {
+    Drawn { first, extra, names, kind } = notes[at]
+    base_has_gap = names is :base and kind is :lose | :damage
+    Anchor { line: at + 1, start: 2 * first, end: 2 * (first + extra) + 1, base_has_gap }
+  })
+}
