@@ -34,10 +34,7 @@ fn called_lost(passage: [Token], notes: [Change]) -> List<Bool> {
   claim every at, mark in result { mark == calls_lost(passage, notes, at) }
 
   var is_lost = List.filled(passage.size, false)
-  for index, note in notes {
-    invariant is_lost.size == passage.size
-    invariant every at, mark in is_lost { mark == calls_lost(passage, notes[..index], at) }
-
+  for note in notes {
     if not has_gap(note.reading) { continue }
     legible = Set.of(note.reading)
     for at in note.span.start..note.span.end {

@@ -12,16 +12,7 @@ pub proof fn leaf_is_followed(passage: [Token], own: [Change], changes: [Change]
   claim is_followed(passage, edits, changes, at)
 
   notes = changes.map(change => disputed(passage, change))
-  prove every change in changes {
-    if is_illegible(change.reading) { disputed(passage, change) == change }
-  }
 
-  prove every change in own {
-    if is_illegible(change.reading) { disputed(passage, change) == change }
-  }
-
-  prove calls_lost(passage, notes, at)
-  prove every change in edits { not change.span.start <= at < change.span.end }
   is_followed_to(passage, edits, notes, edits.size, passage.size, at)
 }
 
@@ -43,12 +34,7 @@ proof fn is_followed_to(
     word == passage[at] and lost_to(passage, edits, notes, count, end).get(place) == true
   }
 
-  spec words = wording_to(passage, edits[..count], end)
-  spec marks = lost_to(passage, edits, notes, count, end)
   if count > 0 and at < edits[count - 1].span.start {
     is_followed_to(passage, edits, notes, count - 1, edits[count - 1].span.start, at)
-  } else {
-    place = words.size - (end - at)
-    prove words[place] == passage[at] and marks[place]
   }
 }

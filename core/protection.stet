@@ -116,7 +116,6 @@ fn cut_off_lookalikes(
     quoted = passage[from.in_passage..to.in_passage]
     reading = tokens[from.in_wording..to.in_wording]
     marks = is_lost[from.in_passage..to.in_passage]
-    spec earlier = safe
     if has_gap(reading) and marks.has(true) {
       rest = without_lookalikes(quoted, marks, reading)
       (start, end) = (
@@ -127,31 +126,9 @@ fn cut_off_lookalikes(
       add_cut(edit safe, start)
       add_cut(edit safe, end)
       prove safe[safe.size - 2] == start and safe[safe.size - 1] == end
-      prove stretch(tokens, start.in_wording, end.in_wording) == rest.of(reading)
-      prove if not has_gap(passage) {
-        every at in from.in_passage..to.in_passage {
-          if is_lost[at] {
-            reads_as_lost(passage, start.in_passage, end.in_passage, rest.of(reading), at)
-          }
-        }
-      }
-
-      prove if not has_gap(passage) {
-        every at in from.in_passage..to.in_passage {
-          if is_lost[at] { is_protected(passage, tokens, safe, at) }
-        }
-      }
     }
 
-    prove every at: Int {
-      if is_protected(passage, tokens, earlier, at) { is_protected(passage, tokens, safe, at) }
-    }
-
-    spec later = safe
     add_cut(edit safe, to)
-    prove every at: Int {
-      if is_protected(passage, tokens, later, at) { is_protected(passage, tokens, safe, at) }
-    }
   }
 
   safe

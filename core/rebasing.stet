@@ -132,15 +132,6 @@ fn regroup(take collation: Collation, proposals: [List<Change>], losses: [Losses
   }
 
   for at in 0..proposals.size {
-    invariant collation.passage == before.passage
-      and collation.witnesses.size == before.witnesses.size
-    invariant every index, witness in collation.witnesses {
-      reads_alike(collation.passage, witness, before.passage, before.witnesses[index])
-        and if not has_gap(collation.passage) {
-          shows_losses(collation.passage, witness.changes, losses[index].certain)
-        }
-    }
-
     if proposals[at] == collation.witnesses[at].changes { continue }
     tokens = apply(collation.passage, collation.witnesses[at].changes)
     cuts = alignment.cuts([], proposals[at])

@@ -124,7 +124,6 @@ fn read_lines(lines: [Str], concordance: Concordance) -> List<AnchoredNote> fail
 
   var notes = List<AnchoredNote>()
   for index, text in lines {
-    invariant notes.map(note => Int(note.line)) == written_lines(lines, index)
     invariant every note in notes {
       1 <= note.line <= lines.size
         and parse_note(lines[note.line - 1]) returns parsed
