@@ -55,3 +55,42 @@ test "a backslash makes notation into words" {
   reading = parse_note(`a] A: \חסר x\; y\:`).variants[0].reading
   expect reading == [:word("חסר"), :word("x;"), :word("y:")]
 }
+
+table Form    | written: Str   | place: Place | letters: Str {
+  omission    | " om."         | :instead     | ""
+  loss        | " לקונה"       | :instead     | "#"
+  replacement | ": x [dam.] y" | :instead     | "x?y"
+  addition    | " add.: x y"   | :after       | "xy"
+  prefix      | " הוקדם: z"    | :before      | "z"
+}
+
+type Copies = Int where 1 <= it <= 30
+
+fn sigla(count: Copies) -> List<Text> { List.filled_by(count, at => "M{at}") }
+
+fn written(variants: [(Copies, Form)]) -> List<Text> {
+  variants.map(((count, form)) => "{sigla(count).join(" ")}{form.written}")
+}
+
+test "every variant of a note is read, with all of its copies" (
+  first: (Copies, Form),
+  rest: List<(Copies, Form)>,
+) {
+  variants = [first] + rest
+  expect parse_note("a] {written(variants).join("; ")}").variants
+    == variants.map(((count, form)) => Variant {
+      sigla: sigla(count),
+      place: form.place,
+      reading: tokens(form.letters),
+    })
+}
+
+test "a variant that can't be read is refused wherever it stands in its note" (
+  before: List<(Copies, Form)>,
+  after: List<(Copies, Form)>,
+) {
+  for bad in ["B", "B lac", "om.", "B:", "B add.", "B dam.: x"] {
+    line = "a] {(written(before) + [copy bad] + written(after)).join("; ")}"
+    expect parse_note(line) fails Problem { reason: :malformed_note, .. }
+  }
+}
