@@ -87,12 +87,13 @@ fn Edition.passage_words(self) -> List<Word> {
 }
 
 fn Edition.anchored_notes(self, passage: [Word]) -> List<AnchoredNote> {
-  claim if succeeds {
-    result == read_lines(
-      words.without_direction_marks(@notes).lines(),
-      Concordance(passage.map(word => word.text)),
-    )
-  }
+  spec read = read_lines(
+    words.without_direction_marks(@notes).lines(),
+    Concordance(passage.map(word => word.text)),
+  )
+
+  claim if succeeds { result == read }
+  claim if fails Problem(given) { read fails problem and problem == given }
 
   concordance = Concordance(passage.map(word => word.text))
   read_lines(words.without_direction_marks(@notes).lines(), concordance)
