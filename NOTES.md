@@ -1,7 +1,7 @@
 # Notes
 
 ## Open questions
-- **Should a word in the middle of a stretch be matched too?** Only the ends are. So where one reading of the new base covers a copy's variant, a word that the copy has, and then its gap or another variant, that word is noted as the copy's addition, and again as lost or omitted. It can be printed twice, and later bases take it for a moved word, which another copy that lost it can be said to omit. The check that a lost word stays lost has to excuse such a move.
+- **Should a word in the middle of a stretch be matched too?** Only the ends are. So where one reading of the new base covers a copy's variant, a word that the copy has, and then its gap or another variant, that word is noted as the copy's addition, and again as lost or omitted. It can be printed twice, and later bases take it for a moved word, which another copy that lost it can be said to omit. That takes three or more changes of base in the cases that were found, and no scribe has to have moved anything. Two of them are in core/rebasing.tests, under "fresh notes have moved".
 
 ## Rules that must always hold
 1. No change of base, or series of them, alters any manuscript's words or gaps.
@@ -30,6 +30,7 @@
 - Where one variant covers both an unsupplied gap of the base's and other lost words, it shares the gap's note, though those words may then not be supplied later.
 - If a copy's variant crosses the edge of the base's unsupplied gap, its words for the gap may stand right beside the gap's note.
 - A word that a reading with a gap gives as legible isn't called lost by that note, wherever the quotation has it.
+- A lost word that one reading of the new base keeps or moves stays under a gap, if the reading has it once and the quotation has it only where it's lost. If need be the copy's nearest gap grows to cover it, and the legible words in between are noted as an addition.
 - Moved words have no mark. Fresh notes write a move across three or more words as an omission and an addition, so a copy that has lost the moved word can be said to omit it in its new place.
 - If the new base omits everything, the passage is empty, and its one note quotes nothing.
 - Fresh notes shorten a quotation of more than five words. Going back to the first base restores the wordings, but may word the notes differently.

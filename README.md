@@ -84,18 +84,27 @@ Each line is one note: a quotation, `]`, and variants with `;` between them. A v
 ## What's proved, and what's tested
 Proved, for every call that returns:
 - A quotation is anchored when exactly one place fits it, and then at that place. Otherwise it's refused, as not found or as ambiguous, whichever is true.
-- Given a copy's changes, its wording is the passage with just those changes.
-- Restating the changes around another base leaves every copy's words and gaps the same, and puts no gap in the passage.
+- Every line of the notes that isn't blank is parsed and anchored, or else the edition is refused with a line that can't be.
+- Given good sigla, a good passage and lines that can all be read, an edition is refused exactly when a note names an unknown copy, gives the base other words without a gap, or contradicts another. The line that's given has that fault.
+- Each copy's wording is the passage with the changes of the notes that name it, and no others.
+- A change of base leaves every copy's words and gaps the same, and puts no gap in the passage.
+- The fresh passage is the new base's wording without its gaps. Where the base has nothing but gaps, apart from agreed words at a reading's ends, the passage keeps the old words.
+- In the fresh notes, each of these words is under a note that gives the copy a gap, and isn't among the agreed words at that note's ends. So it isn't shown as omitted or agreed. That goes for the new base too, which therefore never seems to have left out the words that are supplied to it.
+  - A word that the given notes call lost, if the new base leaves it alone or has it supplied.
+  - One that a reading of the new base keeps or moves, if the reading has it once, and the quotation has it only where it's lost.
+  - The words that the new base has in a gap with nothing legible, or adds at its edge, if that variant touches no other of the base's or the copy's.
 
-Checked on every call: `Rebase` reads its fresh notes back, and returns an error unless every copy's words and gaps are the same as before.
+The last three points are proved of the changes that `Rebase` works out, for one change of base at a time. That the notes which it returns say the same is checked on every call: it reads them back, and returns an error unless they give exactly that passage and those changes, and name the base only for its gaps.
 
 Only tested:
 - Splitting text into words, and which spellings count as the same word.
-- Parsing and writing notes, sorting them out by copy, and refusing those that conflict.
-- That the fresh passage is the new base's wording, that lost words are supplied, and that the words for an unsupplied gap share its note. This is tried on generated copies.
-- That fresh notes put each gap over the right words, so that lost words don't appear as omitted or agreed. This is tried on generated copies too. It can fail for a word that the notes have another copy move, or that an earlier base dropped at the gap's edge.
+- Parsing one line, with all its variants and sigla, checking the sigla and the passage, and writing notes.
+- That the words for a gap that has nothing supplied share its note, and so don't pass for another copy's addition. This is tried on generated copies.
+- That a gap's note covers no more than it has to. The proofs would allow one that took in the whole passage.
+- That the new base's other words in and beside a gap go under it. This is tried on generated copies too. It can fail for a word that's spelled like one that the copy has nearby, or that an omission and an addition move.
+- That a lost word stays lost through a series of bases. It can fail for a word that an earlier base dropped at the gap's edge, or that fresh notes have come to move. The second is the open question in NOTES.md. It showed in about 1 of 350,000 dense, generated series, and the test has no excuse for it, so a long search will meet it.
 - Which brought-in words are agreed. On generated pairs of variants that overlap, going to another base and back has to leave each word agreed, different or lost as it was.
-- That calls don't panic, the byte positions from `Locate`, and the Go code.
+- That calls don't panic, that fresh notes do read back, what `Locate` returns, and the Go code.
 
 ## Where things are
-apparatus.stet has the exports. core/ works on words and changes, notes/ reads and writes the notation, and hosts/go/ has the Go package, the caller and their tests.
+apparatus.stet has the exports. core/ works on words and changes, notes/ reads and writes the notation, and hosts/go/ has the Go package, the caller and their tests. `stet prove --list-claims` prints the claims, and Stet keeps the slower proofs in proofs/.
