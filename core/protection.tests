@@ -3,6 +3,8 @@ import ./helpers { tokens }
 // Protects the words of "abcdefgh" that are in `lost`, given cuts that line it up word for word
 // with a wording of the same length.
 fn protected(wording: Str, lost: Str) -> List<(Int, Int)> {
+  require wording.char_count() == 8 and (lost.is_empty() or has_gap(tokens(wording)))
+
   passage = tokens("abcdefgh")
   marks = passage.map(word => tokens(lost).has(word))
   cuts = List.filled_by(9, at => Cut { in_passage: at, in_wording: at })
