@@ -1,6 +1,6 @@
 import ./core/collation { Collation }
 import ./core/helpers { Act, scribes, tokens }
-import ./core/wording { Change, Token, has_gap }
+import ./core/wording { Change, Span, Token, has_gap }
 import ./notes/parsing { parse_note }
 
 fn sample(passage: Str, notes: [Str]) -> Edition {
@@ -332,11 +332,27 @@ fn words_for_gaps(source: Collation, index: Size) -> List<Token> {
   words
 }
 
-test "a word that the base has lost is supplied, or is given in a note that shows the gap" (
-  acts: List<(Act, Act, Act)>,
-  first: Base,
-  second: Base,
-) {
+// The words that a copy adds at one of the base's gaps, but beyond a word that the base legibly has
+// in the note next to it. Those aren't for the gap in this copy, though they may be in another.
+fn words_past_gaps(own: [Change], changes: [Change]) -> List<Token> {
+  var words = List<Token>()
+  for at, gap in own {
+    if gap.span.size() > 0 or not has_gap(gap.reading) { continue }
+    around = words_beside(own[..at], gap.span) + gap.reading + words_beside(own[at + 1..], gap.span)
+    for added in changes.filter(each => each.span == gap.span) {
+      facing = facing_gap(added.reading, around)
+      words.extend(facing_gap(added.reading, gap.reading).filter(word => not facing.has(word)))
+    }
+  }
+
+  words
+}
+
+fn words_beside(changes: [Change], span: Span) -> List<Token> {
+  wording.touching(changes, span).flat_map(each => each.reading.filter(token => token is :word(_)))
+}
+
+fn expect_lost_words_are_given(acts: [(Act, Act, Act)], first: Base, second: Base) {
   var current = write_edition(rebasing.rebase(scribes(acts, number => "w{number}"), 0), "A", :latin)
   for base in [first, second] {
     source = current.collate()
@@ -351,7 +367,9 @@ test "a word that the base has lost is supplied, or is given in a note that show
       crosses = source.witnesses[index].changes.any(
         each => crosses_gap(each, source.witnesses[base].changes)
       )
-      for change in witness.changes.filter(each => each.reading.any(word => lost.has(word))) {
+      past = words_past_gaps(source.witnesses[base].changes, source.witnesses[index].changes)
+      owed = lost.filter(word => not past.has(word))
+      for change in witness.changes.filter(each => each.reading.any(word => owed.has(word))) {
         is_with_gap = notes.any(note => note.variants.any(each => each.reading == change.reading))
 
         // It may stand by words that are supplied instead. NOTES.md explains the last exception.
@@ -360,4 +378,23 @@ test "a word that the base has lost is supplied, or is given in a note that show
       }
     }
   }
+}
+
+test "a word that the base has lost is supplied, or is given in a note that shows the gap" (
+  acts: List<(Act, Act, Act)>,
+  first: Base,
+  second: Base,
+) {
+  expect_lost_words_are_given(acts, first, second)
+}
+
+// Around D, A adds "w0 w7" where B has a gap, and B's next note begins with "w0".
+test "a word isn't for the base's gap if it follows one that the base has after the gap" {
+  acts: List<(Act, Act, Act)> = [
+    (:lose_between, :expand, :omit),
+    (:alter, :lose_between, :go_on),
+    (:go_on, :lose_between, :add),
+  ]
+
+  expect_lost_words_are_given(acts, 3, 1)
 }
