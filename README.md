@@ -102,7 +102,7 @@ Only tested:
 - That the words for a gap that has nothing supplied share its note, and so don't pass for another copy's addition. This is tried on generated copies.
 - That a gap's note covers no more than it has to. The proofs would allow one that took in the whole passage.
 - That the new base's other words in and beside a gap go under it. This is tried on generated copies too. It can fail for a word that's spelled like one that the copy has nearby, or that an omission and an addition move.
-- That a lost word stays lost through a series of bases. It can fail for a word that an earlier base dropped at the gap's edge, or that fresh notes have come to move. The second is the open question in NOTES.md. It showed in about 1 of 350,000 dense, generated series, and the test has no excuse for it, so a long search will meet it.
+- That a lost word stays lost through a series of bases. It can fail for a word that an earlier base dropped at the gap's edge, or that fresh notes have come to move. The second is the open question in NOTES.md. It showed in about 1 of 350,000 dense, generated series, and the test has no excuse for it, so a long search may meet it.
 - Which brought-in words are agreed. On generated pairs of variants that overlap, going to another base and back has to leave each word agreed, different or lost as it was.
 - That calls don't panic, that fresh notes do read back, what `Locate` returns, and the Go code.
 
