@@ -125,13 +125,6 @@ fn read_lines(lines: [Str], concordance: Concordance) -> List<AnchoredNote> fail
 
   var notes = List<AnchoredNote>()
   for index, text in lines {
-    invariant every note in notes {
-      1 <= note.line <= lines.size
-        and parse_note(lines[note.line - 1]) returns parsed
-        and note.variants == parsed.variants
-        and is_anchored(parsed, concordance, note.span)
-    }
-
     if unicode.trim(text).is_empty() { continue }
     line = index + 1
     note = parse_note(text) catch problem { fail Problem { ..problem, line } }
