@@ -51,6 +51,13 @@ test "a bad note is refused with its line" {
   expect refusal(sample("a b a", ["b] C: x", " ", note])) == Problem { ..problem, line: 3 }
 }
 
+test "a quotation occurs twice though a paseq stands in one of its places" {
+  passage = "ויברא אלהים את־התנינם ויברא אלהים ׀ את־האדם"
+  expect refusal(sample(passage, ["אלהים את] B om."]))?.reason == :ambiguous_quotation
+  expect rebase(sample(passage, ["אלהים את (2)] B om."]), "B", :latin).passage
+    == "ויברא אלהים את־התנינם ויברא האדם"
+}
+
 test "a copy has no reading where it's lost" {
   note = each("b] B om.", "b] B: b", "a] B add.: x", "c d] B: x", "a … c] B dam.")
   expect reconstruct(sample("a b c d", [note, "a … c] B lac."])) fails Problem {
