@@ -118,3 +118,59 @@ test "each note is located at its quotation, and marked just if it gives the bas
     Anchor { line: at + 1, start: 2 * first, end: 2 * (first + extra) + 1, base_has_gap }
   })
 }
+
+// What may stand between two words of a passage.
+table Break  | text: Str {
+  space      | " "
+  comma      | ", "
+  maqaf      | "־"
+  paseq      | " ׀ "
+  loose_dash | " — "
+  two_marks  | " ; “ "
+}
+
+// The passage's words from the start of a quotation up to its end, or else why it has no place.
+type Placing = words(Int, Int) | refused(Reason)
+
+// Each word of the passage has one letter.
+fn placing(passage: Str, quotation: Str) -> Placing {
+  source = Edition { sigla: copies, base: "A", passage, notes: "{quotation}] B om." }
+  anchor = (source.anchors() catch problem { return :refused(problem.reason) })[0]
+  :words(letter_count(passage[..anchor.start]), letter_count(passage[..anchor.end]))
+}
+
+fn letter_count(text: Str) -> Int { text.bytes.count(byte => byte.is_letter()) }
+
+fn only(places: [(Int, Int)]) -> Placing {
+  match places {
+    [] => :refused(:quotation_not_found)
+    [(start, end)] => :words(start, end)
+    else => :refused(:ambiguous_quotation)
+  }
+}
+
+test "a quotation occurs wherever its words do, however the passage is punctuated" (
+  drawn: List<(Bool, Break)>,
+) {
+  var plain = "y", passage = "y "
+  for (is_a, gap) in drawn {
+    letter = if is_a { "a" } else { "b" }
+    plain.add(letter)
+    passage.add("{letter}{gap.text}")
+  }
+
+  plain.add("z")
+  passage.add("z")
+  for quotation in ["a", "a b", "a a", "b a b"] {
+    quoted = quotation.replace(" ", "")
+    var places = List<(Int, Int)>()
+    for at in 0..plain.size {
+      if plain[at..].starts_with(quoted) { places.push((at, at + quoted.size)) }
+    }
+
+    expect placing(passage, quotation) == only(places)
+    expect placing(passage, "{quotation} (2)") == only(places.slice(1, 2) else [])
+    expect placing(passage, "{quotation} … z") == only(places.map(place => (place.0, plain.size)))
+    expect placing(passage, "y … {quotation}") == only(places.map(place => (0, place.1)))
+  }
+}
