@@ -65,29 +65,32 @@ pub fn Concordance.anchor(self, quotation: Quotation) -> Span fails Unanchored {
   match quotation {
     :whole(phrase) => {
       starts = @starts(phrase)
-      prove every at in starts { @fits(quotation, at, at + phrase.words.size) }
-      start = starts.first() else fail :not_found
-      if starts.size > 1 { fail :ambiguous }
-      Span { start, end: start + phrase.words.size }
+      prove every at in starts { @fits(quotation, at, end_of(@words, phrase.words, at)) }
+      start = only(starts)
+      Span { start, end: @end(phrase, start) }
     }
     :shortened(head, tail) => {
-      heads = @starts(head)
       tails = @starts(tail)
-
-      (start, tail_start) = only_pair(heads, tails, head.words.size)
-      Span { start, end: tail_start + tail.words.size }
+      last = tails.last() else fail :not_found
+      heads = @starts(head).filter(at => @end(head, at) <= last)
+      prove every at in heads { @fits(quotation, at, end_of(@words, tail.words, last)) }
+      start = only(heads)
+      head_end = @end(head, start)
+      ends = tails.filter(at => head_end <= at).map(at => @end(tail, at))
+      prove every end in ends { @fits(quotation, start, end) }
+      Span { start, end: only(ends) }
     }
   }
 }
 
-// Returns the only head and tail such that the tail is at least `distance` after the head.
-fn only_pair(heads: [Size], tails: [Size], distance: Size) -> (Size, Size) fails Unanchored {
-  head = heads.first() else fail :not_found
-  tail = tails.last() else fail :not_found
-  if head + distance > tail { fail :not_found }
-  if heads.size > 1 and heads[1] + distance <= tail { fail :ambiguous }
-  if tails.size > 1 and head + distance <= tails[tails.size - 2] { fail :ambiguous }
-  (head, tail)
+fn only(places: [Size]) -> Size fails Unanchored {
+  first = places.first() else fail :not_found
+  if places.any(place => place != first) { fail :ambiguous }
+  first
+}
+
+fn Concordance.end(self, phrase: Phrase, start: Size) -> Size {
+  follow(@words, phrase.words, start) else panic("the phrase occurs there")
 }
 
 fn Concordance.starts(self, phrase: Phrase) -> List<Size> {
@@ -114,18 +117,39 @@ pub fn Concordance.occurrences(self, quoted: [Spelling]) -> List<Size> {
 }
 
 fn matches(words: [Spelling], quoted: [Spelling], at: Size) -> Bool {
+  require quoted.size > 0
   claim result == occurs_at(words, quoted, at)
 
-  at + quoted.size <= words.size and every i in 0..quoted.size { quoted[i].quotes(words[at + i]) }
+  at < words.size and quoted[0].quotes(words[at]) and follow(words, quoted, at) is not none
+}
+
+// Returns where the quoted words end, if they come next from `start`. A quotation may leave out the
+// marks that stand alone among them, as it may any other punctuation.
+fn follow(words: [Spelling], quoted: [Spelling], start: Size) -> Size? {
+  claim result == reach(words, quoted, start)
+
+  var at = start, done = 0
+  while done < quoted.size {
+    invariant reach(words, quoted[done..], at) == reach(words, quoted, start)
+
+    word = try words.get(at)
+    if quoted[done].quotes(word) { done += 1 } else if not word.is_mark { return none }
+
+    at += 1
+  }
+
+  at
 }
 
 // Whether a reader could take the quotation to mean the words from `start` up to `end`.
 spec fn Concordance.fits(self, quotation: Quotation, start: Int, end: Int) -> Bool {
   match quotation {
-    :whole(phrase) => @is_at(phrase, start) and end == start + phrase.words.size
-    :shortened(head, tail) => @is_at(head, start)
-      and @is_at(tail, end - tail.words.size)
-      and start + head.words.size + tail.words.size <= end
+    :whole(phrase) => @is_at(phrase, start) and end == end_of(@words, phrase.words, start)
+    :shortened(head, tail) => @is_at(head, start) and any at in 0..@words.size {
+      @is_at(tail, at)
+        and end_of(@words, head.words, start) <= at
+        and end == end_of(@words, tail.words, at)
+    }
   }
 }
 
@@ -137,8 +161,22 @@ spec fn Concordance.is_at(self, phrase: Phrase, at: Int) -> Bool {
 }
 
 spec fn occurs_at(words: [Spelling], quoted: [Spelling], at: Int) -> Bool {
-  0 <= at <= words.size - quoted.size
-    and every i in 0..quoted.size { quoted[i].quotes(words[at + i]) }
+  quoted.size > 0
+    and words.get(at) is some(word)
+    and quoted[0].quotes(word)
+    and reach(words, quoted, at) is not none
+}
+
+spec fn end_of(words: [Spelling], quoted: [Spelling], at: Int) -> Int {
+  reach(words, quoted, at) else at
+}
+
+// Where the quoted words end, if the passage has them from `at` on, with only marks among them.
+spec fn reach(words: [Spelling], quoted: [Spelling], at: Int) -> Int? {
+  if quoted.is_empty() { return at }
+  if not 0 <= at < words.size { return none }
+  if quoted[0].quotes(words[at]) { return reach(words, quoted[1..], at + 1) }
+  if words[at].is_mark { reach(words, quoted, at + 1) } else { none }
 }
 
 spec fn occurrences_before(words: [Spelling], quoted: [Spelling], end: Int) -> [Int] {

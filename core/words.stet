@@ -65,7 +65,8 @@ pub fn without_direction_marks(text: Str) -> Text {
 
 // A word without its vowel points, accents, punctuation and case. Editors quote that loosely, and
 // an exact comparison would miss that "light" occurs twice in "light, and there was light".
-pub data Spelling { letters: Text, has_geresh: Bool }
+// A mark that stands alone, such as a paseq, keeps its own text as its `letters`.
+pub data Spelling { letters: Text, has_geresh: Bool, is_mark: Bool }
 
 pub fn spelling(word: Str) -> Spelling {
   var letters = "", has_geresh = false
@@ -77,8 +78,8 @@ pub fn spelling(word: Str) -> Spelling {
     if char is '׳' | '\'' | '’' { has_geresh = true }
   }
 
-  // A mark that stands alone, such as a paseq, has to be quoted as it is.
-  Spelling { letters: if letters.is_empty() { copy word } else { letters }, has_geresh }
+  is_mark = letters.is_empty()
+  Spelling { letters: if is_mark { copy word } else { letters }, has_geresh, is_mark }
 }
 
 // A geresh that's quoted has to be there, or ברא׳, meant for בראשית, would be anchored at ברא.
