@@ -58,6 +58,11 @@ test "a quotation occurs twice though a paseq stands in one of its places" {
     == "ויברא אלהים את־התנינם ויברא האדם"
 }
 
+test "a word occurs twice though no space sets one of them apart" {
+  first = each("את־(האור)", "את־\u{2060}האור", "את\u{2010}האור", "טוב—האור", "טוב׃האור")
+  expect refusal(sample("{first} כי האור", ["האור] B om."]))?.reason == :ambiguous_quotation
+}
+
 test "a copy has no reading where it's lost" {
   note = each("b] B om.", "b] B: b", "a] B add.: x", "c d] B: x", "a … c] B dam.")
   expect reconstruct(sample("a b c d", [note, "a … c] B lac."])) fails Problem {
