@@ -127,6 +127,15 @@ table Break  | text: Str {
   paseq      | " ׀ "
   loose_dash | " — "
   two_marks  | " ; “ "
+  hyphen     | "\u{2010}"
+  dash       | "—"
+  sof_pasuq  | "׃"
+  no_space   | ","
+  bracket    | "־["
+  bracketed  | "־)"
+  quotes     | ";” “"
+  speech     | ":\""
+  invisible  | "־\u{200b}"
 }
 
 // The passage's words from the start of a quotation up to its end, or else why it has no place.
