@@ -5,9 +5,9 @@ import unicode
 // `start` and `end` count the bytes of the text that the word was found in.
 pub data Word { text: Text, start: Size, end: Size }
 
-// Splits at white space, and after a maqaf or a hyphen that has a letter next.
+// Splits at white space, and where a word starts after a divider, such as a maqaf.
 pub fn split(text: Str) -> List<Word> {
-  var words = List<Word>(), is_in_word = false
+  var words = List<Word>(), is_in_word = false, is_after_divider = false
   for (at, char) in unicode.char_indices(text) {
     if is_direction_mark(char) { continue }
     if char.is_space() {
@@ -15,14 +15,20 @@ pub fn split(text: Str) -> List<Word> {
       continue
     }
 
-    if not is_in_word or is_joined(words[words.size - 1].text, char) {
+    if not is_in_word or (is_after_divider and starts_word(text[at..])) {
       words.push(Word { text: "", start: at, end: at })
+      is_after_divider = false
     }
 
     edit word = words[words.size - 1]
     word.text.push_char(char)
     word.end = at + char.utf8_size()
     is_in_word = true
+    is_after_divider = if is_after_divider {
+      not is_opener(char) and not is_letter_or_digit(char)
+    } else {
+      is_divider(char)
+    }
   }
 
   words
@@ -39,13 +45,34 @@ pub fn join(words: [Text]) -> Text {
   text
 }
 
+// No space follows a maqaf, a hyphen or a dash that's attached to a word.
 fn needs_space(before: Str, after: Str) -> Bool {
-  before == "-" or not (after.chars.first() is some(next) and is_joined(before, next))
+  is_joined = before.chars.last() is some(last) and is_dash(last) and starts_word(after)
+  not (is_joined and before.chars.any(is_letter_or_digit))
 }
 
-fn is_joined(before: Str, next: Char) -> Bool {
-  (before.ends_with("־") or before.ends_with("-")) and unicode.is_letter(next)
+// Whether a mark parts two words even with no space after it. A full stop or a quotation mark
+// doesn't, since abbreviations have them between their letters.
+fn is_divider(char: Char) -> Bool {
+  char is '׃' | '׀' | ',' | ';' | ':' | '!' | '?' or is_dash(char)
 }
+
+// The maqaf and the hyphens count as dashes.
+fn is_dash(char: Char) -> Bool { unicode.category(char) is :dash_punctuation }
+
+// Whether a letter is next, apart from the marks that go with the word after them.
+fn starts_word(text: Str) -> Bool {
+  unicode.split_prefix_where(text, is_opener).1.chars.first() is some(next)
+    and unicode.is_letter(next)
+}
+
+fn is_opener(char: Char) -> Bool {
+  char is '"' | '\''
+    or unicode.category(char) is :open_punctuation | :initial_punctuation
+    or unicode.is_default_ignorable(char)
+}
+
+fn is_letter_or_digit(char: Char) -> Bool { unicode.is_letter(char) or unicode.is_digit(char) }
 
 // Editing right-to-left text leaves these invisible marks all over it, and nobody means them as
 // part of a word. The last is a byte order mark.
@@ -71,10 +98,7 @@ pub data Spelling { letters: Text, has_geresh: Bool, is_mark: Bool }
 pub fn spelling(word: Str) -> Spelling {
   var letters = "", has_geresh = false
   for char in unicode.nfkd(word).chars {
-    if unicode.is_letter(char) or unicode.is_digit(char) {
-      letters.push_char(unicode.fold_char(char))
-    }
-
+    if is_letter_or_digit(char) { letters.push_char(unicode.fold_char(char)) }
     if char is '׳' | '\'' | '’' { has_geresh = true }
   }
 

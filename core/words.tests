@@ -5,6 +5,9 @@ fn quotes(quoted: Str, word: Str) -> Bool { spelling(quoted).quotes(spelling(wor
 expect texts(" let there\r\nbe\u{a0}light, ") == ["let", "there", "be", "light,"]
 expect texts("את־האור כי-טוב 3-4") == ["את־", "האור", "כי-", "טוב", "3-4"]
 expect texts("\u{feff}את־\u{200f}האור \u{200e} ") == ["את־", "האור"]
+expect texts("את־(האור) “so,”he said—no") == ["את־", "(האור)", "“so,”", "he", "said—", "no"]
+expect texts(`רש"י i.e. "so," 1:2`) == [`רש"י`, "i.e.", `"so,"`, "1:2"]
+expect join(texts("את־(האור) טוב׃ויהי a—b — c")) == "את־(האור) טוב׃ ויהי a—b — c"
 expect split("יהי  אור")[1] == Word { text: "אור", start: 8, end: 14 }
 expect join(texts("וירא  את־האור - כי")) == "וירא את־האור - כי"
 
@@ -28,6 +31,10 @@ table Piece | text: Str {
   comma     | ","
   space     | " "
   mark      | "\u{200f}"
+  opener    | "("
+  closer    | ")"
+  digit     | "1"
+  joiner    | "\u{2060}"
 }
 
 test "joined words split into the same words" (pieces: List<Piece>) {

@@ -49,12 +49,20 @@ fn Quoter.plain(self, span: Span) -> Text {
   words.join(@passage[span.start..span.end].map(word => escape(word, "(")))
 }
 
+// A gap's mark is always set off by spaces, even after a maqaf.
 pub fn reading(tokens: [Token], language: Language) -> Text {
-  words.join(tokens.map(token => match token {
+  tokens
+    .chunks_by(token => token is :gap(_))
+    .map(run => words.join(run.map(token => written(token, language))))
+    .join(" ")
+}
+
+fn written(token: Token, language: Language) -> Text {
+  match token {
     :gap(loss) => notation.gap_mark(loss, language)
     :word(word) if notation.is_reserved(word) => "\\{word}"
     :word(word) => escape(word, ":;")
-  }))
+  }
 }
 
 // Escapes what's notation anywhere in a note, and `marks`, which are notation in this part of it.

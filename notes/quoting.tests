@@ -14,3 +14,4 @@ test "a quotation is numbered, shortened and escaped as it needs" {
 }
 
 expect reading([:word("חסר"), :gap(:damaged), :word("(a);")], :hebrew) == `\חסר [פגום] (a)\;`
+expect reading([:word("את־"), :gap(:missing)], :latin) == "את־ [lac.]"
