@@ -46,6 +46,11 @@ test "notation is never taken for a copy's words" {
   expect parse_note("a] A: {reading}") fails Problem { reason: :unclear_word, .. }
 }
 
+test "a keyword is never taken for a copy's words because it has punctuation" {
+  reading = each("פגום.", "x C לקונה.", "x C,lac.", "(lac.)", "Lac.", "חסר.")
+  expect parse_note("a] A: {reading}") fails Problem { reason: :unclear_word, .. }
+}
+
 test "a gap is never taken for a word" {
   reading = each("[...]", "x[lac.]", `[lac.\]`)
   expect parse_note("a] A: {reading}") fails Problem { reason: :misplaced_gap, .. }
