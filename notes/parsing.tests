@@ -99,3 +99,29 @@ test "a variant that can't be read is refused wherever it stands in its note" (
     expect parse_note(line) fails Problem { reason: :malformed_note, .. }
   }
 }
+
+table Mark  | text: Str {
+  stop      | "."
+  comma     | ","
+  opening   | "("
+  closing   | ")"
+  quote     | "\""
+  sof_pasuq | "׃"
+  invisible | "\u{200b}"
+}
+
+fn marks(drawn: [Mark]) -> Text { drawn.map(mark => mark.text).join("") }
+
+test "a variant that runs on from a reading is refused, however its keyword is punctuated" (
+  before: List<Mark>,
+  keyword: notation.Keyword,
+  language: notation.Language,
+  is_upper: Bool,
+  after: List<Mark>,
+) {
+  text = "{marks(before)}{keyword.text(language)}{marks(after)}"
+  word = if is_upper { unicode.upper(text) } else { text }
+  for reading in [copy word, "x B {word}", "x B,{word}"] {
+    expect parse_note("a] A: {reading}") fails Problem { reason: :unclear_word, .. }
+  }
+}
