@@ -154,7 +154,7 @@ test "fresh notes read back only if they say just what was meant" {
 // Words that could be taken for notation, for a siglum or for each other.
 const awkward_words: List<Text> = [
   "a", "A", "a,", "אוֹר", "אור׃", "אור׳", "את־", "־", "-", "׀", "om.", "lac.", "חסר", "ליתא", "(1)",
-  "a(2)", "…", "...", "a..", "[", "]", ";", "a:", "\\",
+  "a(2)", "…", "...", "a..", "[", "]", ";", "a:", "\\", "חסר,", "(Lac.)", "חסר;", "(a)", "a—",
 ]
 
 type Awkward = Int where 0 <= it < awkward_words.size

@@ -72,7 +72,7 @@ fn is_opener(char: Char) -> Bool {
     or unicode.is_default_ignorable(char)
 }
 
-fn is_letter_or_digit(char: Char) -> Bool { unicode.is_letter(char) or unicode.is_digit(char) }
+pub fn is_letter_or_digit(char: Char) -> Bool { unicode.is_letter(char) or unicode.is_digit(char) }
 
 // Editing right-to-left text leaves these invisible marks all over it, and nobody means them as
 // part of a word. The last is a byte order mark.

@@ -1,5 +1,6 @@
 // The notes' keywords and marks, and the backslash that makes one of them plain text.
 
+import unicode
 import ../core/wording { Loss }
 import ../core/words
 
@@ -36,7 +37,24 @@ pub table loss_keyword(loss: Loss) -> Keyword {
 }
 
 // Editors write חסר both for an omission and for a lost leaf, so it's taken as neither.
-pub fn is_reserved(word: Str) -> Bool { keyword(word) is not none or word == "חסר" }
+const lacking = "חסר"
+
+fn is_reserved(word: Str) -> Bool { keyword(word) is not none or word == lacking }
+
+// Whether a reading's word, as it's written, could be a keyword. A comma may come between a siglum
+// and its keyword.
+pub fn looks_like_keyword(written: Str) -> Bool {
+  not written.has('\\') and written.split(',').any(part => is_reserved(unpunctuated(part)))
+}
+
+// Returns a word in lowercase, without the marks around it. A Latin keyword keeps its full stop,
+// and a maqaf stays, since it shows that the word belongs with the next.
+fn unpunctuated(word: Str) -> Text {
+  text = unicode.lower(word)
+  bare = unicode.trim_where(text, char => not words.is_letter_or_digit(char) and char != '־')
+  stopped = "{bare}."
+  if is_reserved(stopped) and text.contains(stopped) { stopped } else { copy bare }
+}
 
 // How a gap is written among words.
 pub fn gap_mark(loss: Loss, language: Language) -> Text { "[{loss_keyword(loss).text(language)}]" }

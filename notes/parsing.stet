@@ -112,7 +112,7 @@ fn parse_reading(text: Str) -> List<Token> {
 
 // Without this, a slip such as `A: lac.` or `A: dark B: dim` would put notation into A's words.
 fn could_be_notation(word: Str) -> Bool {
-  notation.is_reserved(word)
+  notation.looks_like_keyword(word)
     or has_mark(word, ":")
     or has_mark(word, "]")
     or ellipses.any(ellipsis => has_mark(word, ellipsis))

@@ -56,6 +56,11 @@ test "a gap is never taken for a word" {
   expect parse_note("a] A: {reading}") fails Problem { reason: :misplaced_gap, .. }
 }
 
+test "a word that only resembles a keyword needs no backslash" {
+  reading = each("lac", "dam,", "Adam.", "חָסֵר", "חסר־לב", "לא־חסר")
+  expect parse_note("a] A: {reading}").variants.size == 1
+}
+
 test "a backslash makes notation into words" {
   reading = parse_note(`a] A: \חסר x\; y\:`).variants[0].reading
   expect reading == [:word("חסר"), :word("x;"), :word("y:")]

@@ -60,8 +60,10 @@ pub fn reading(tokens: [Token], language: Language) -> Text {
 fn written(token: Token, language: Language) -> Text {
   match token {
     :gap(loss) => notation.gap_mark(loss, language)
-    :word(word) if notation.is_reserved(word) => "\\{word}"
-    :word(word) => escape(word, ":;")
+    :word(word) => {
+      escaped = escape(word, ":;")
+      if notation.looks_like_keyword(escaped) { "\\{escaped}" } else { escaped }
+    }
   }
 }
 
