@@ -107,6 +107,11 @@ test "the sigla and the passage are checked" {
   expect refusal(sample("a [lac.] b", []))?.reason == :misplaced_gap
 }
 
+test "a gap that's marked in the passage isn't taken for a word that every copy has" {
+  mark = each("[....]", "[. . .]", "[חסר]", "[חסר דף]", "[Lac.]")
+  expect refusal(sample("a {mark} b", []))?.reason == :misplaced_gap
+}
+
 test "each note is located in the passage's bytes" {
   expect locate(sample(" אב  c\nd", ["c d] A lac.", "", "אב] B dam."])) == [
     Anchor { line: 1, start: 7, end: 10, base_has_gap: true },
