@@ -415,3 +415,35 @@ test "a word isn't for the base's gap if it follows one that the base has after 
 
   expect_lost_words_are_given(acts, 3, 1)
 }
+
+table Dots | text: Str {
+  one      | "."
+  ellipsis | "…"
+  spaced   | ". "
+}
+
+table LossWord | text: Str {
+  missing      | "lac."
+  damaged      | "DAM."
+  lacuna       | "לקונה"
+  defective    | "פגום"
+  lacking      | "חסר"
+}
+
+test "brackets that open with dots or a word for a loss never give a copy words" (
+  before: Awkward,
+  first: Dots,
+  rest: List<Dots>,
+  word: LossWord,
+  after: Awkward,
+) {
+  dots = ([first] + rest).map(each => each.text).join("")
+  for inside in [dots, copy word.text, "{word.text}, 3 lines"] {
+    text = "{awkward_words[before]}[{inside}]{awkward_words[after]}"
+    expect refusal(sample(text, []))?.reason == :misplaced_gap
+
+    // Not even a backslash before each character makes it into words.
+    escaped = text.char_list().map(char => if char == ' ' { " " } else { "\\{char}" }).join("")
+    expect refusal(sample("a", ["a] B: {escaped}"]))?.reason == :misplaced_gap
+  }
+}
