@@ -19,7 +19,7 @@
 - Occurrences that overlap each count.
 - Notes may overlap, but not for the same copy. A copy can't have two additions on the same side of a word, or two variants of any kind on an empty passage.
 - A note may name the base only to give it a gap, or to repeat the passage's words exactly.
-- `[lac.]` and `[dam.]` are refused in the passage, and `[...]` in the passage or a reading. A blank reading is refused too, and so is an unescaped keyword or ellipsis in one. A keyword counts in any case and with any punctuation, as in `פגום.` or `(Lac.)`, but not with vowel points or a maqaf.
+- A square bracket with dots or a word for a loss right after it, as in `[....]`, `[חסר דף]` or `[Lac.]`, is refused in the passage. So it is in a reading, unless it's exactly a gap's mark. A blank reading is refused too, and so is an unescaped keyword or ellipsis in one. A keyword counts in any case and with any punctuation, as in `פגום.` or `(Lac.)`, but not with vowel points or a maqaf.
 - Where brought-in words are matched with a copy's variant beside them, as README.md describes, what's left of the two places is noted together, apart from any gap. Each such pair is matched by itself, from left to right. A word that fits both ends goes to the first, or to the end that's away from a gap.
 - A word that a replacement keeps at either end of its quotation isn't brought in, and nor is one that it repeats from under the copy's gap. A variant that the new base shares isn't matched with the words beside it.
 - A difference beside a copy's gap, in words that the copy legibly has, gets its own note. What the new base has in the gap, adds at its edge, or has for a word that the copy omits there, goes under the gap, unless it's matched so.

@@ -65,11 +65,15 @@ pub fn marked_loss(word: Str) -> Loss? {
 
 // Such text is never accepted as a word, or other copies would be taken to agree with the gap.
 pub fn looks_like_gap(word: Str) -> Bool {
-  word.has('[')
-    and (ellipses.any(ellipsis => word.contains("[{ellipsis}]"))
-      or Loss.all.any(
-        loss => Language.all.any(language => word.contains(gap_mark(loss, language)))
-      ))
+  opened = word.cut('[').1 else return false
+  opened.split('[').any(rest => marks_gap(rest.cut(']').0))
+}
+
+// Whether these are dots or a word for a loss, which mark a gap if they follow an opening bracket.
+fn marks_gap(inside: Str) -> Bool {
+  if inside.starts_with(".") or inside.starts_with("…") { return true }
+  word = unpunctuated(inside)
+  word == lacking or keyword(word) is some(:missing | :damaged)
 }
 
 pub fn is_siglum(text: Str) -> Bool {

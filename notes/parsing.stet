@@ -100,9 +100,10 @@ fn parse_reading(text: Str) -> List<Token> {
     }
 
     plain = unescape(written) else fail Problem(:unclear_word, written)
-    if notation.looks_like_gap(plain) { fail Problem(:misplaced_gap, written) }
+    found = words.split(plain).map(word => word.text)
+    if found.any(word => notation.looks_like_gap(word)) { fail Problem(:misplaced_gap, written) }
     if could_be_notation(written) { fail Problem(:unclear_word, written) }
-    for word in words.split(plain) { tokens.push(:word(word.text)) }
+    for word in found { tokens.push(:word(word)) }
   }
 
   // A reading that was left blank may have been illegible, so it isn't taken as an omission.
