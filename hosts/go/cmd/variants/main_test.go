@@ -63,3 +63,12 @@ func TestBadInputIsRefused(t *testing.T) {
 		t.Errorf("got %v", err)
 	}
 }
+
+func TestInputIsNeverDroppedOrAltered(t *testing.T) {
+	for _, rest := range []string{`"passage": "a", "notes": "a] B lac.", "notes": ""}`, `"passage": "a\ud800"}`} {
+		input := `{"sigla": ["A", "B"], "base": "A", ` + rest
+		if output, err := run([]string{"reconstruct"}, strings.NewReader(input)); err == nil {
+			t.Errorf("accepted %s as %s", input, output)
+		}
+	}
+}
