@@ -1,9 +1,11 @@
 package main
 
 import (
+	"fmt"
 	"os"
 	"strings"
 	"testing"
+	"unicode/utf16"
 )
 
 func mustRun(t *testing.T, input string, args ...string) string {
@@ -70,5 +72,34 @@ func TestInputIsNeverDroppedOrAltered(t *testing.T) {
 		if output, err := run([]string{"reconstruct"}, strings.NewReader(input)); err == nil {
 			t.Errorf("accepted %s as %s", input, output)
 		}
+	}
+}
+
+func TestNoFieldMayBeGivenTwice(t *testing.T) {
+	fields := map[string]string{"sigla": `["A"]`, "base": `"A"`, "passage": `"a"`, "notes": `""`}
+	for name, value := range fields {
+		escaped := fmt.Sprintf(`\u%04x%s`, name[0], name[1:])
+		for _, again := range []string{name, strings.ToUpper(name), escaped} {
+			input := fmt.Sprintf(`{"%s": %s, "sigla": ["A"], "base": "A", "passage": "a", "notes": ""}`, again, value)
+			if _, err := readEdition(strings.NewReader(input)); err == nil {
+				t.Errorf("accepted %s", input)
+			}
+		}
+	}
+}
+
+func TestEachEscapeIsReadExactlyOrRefused(t *testing.T) {
+	read := func(escapes string) (string, error) {
+		edition, err := readEdition(strings.NewReader(`{"passage": "` + escapes + `"}`))
+		return edition.Passage, err
+	}
+	for unit := range rune(0x10000) {
+		got, err := read(fmt.Sprintf(`\u%04X`, unit))
+		if utf16.IsSurrogate(unit) != (err != nil) || err == nil && got != string(unit) {
+			t.Fatalf("read %04X as %q, %v", unit, got, err)
+		}
+	}
+	if got, err := read(`\ud802\udd00 \\ud800`); err != nil || got != "\U00010900 \\ud800" {
+		t.Errorf("got %q, %v", got, err)
 	}
 }
