@@ -2,11 +2,14 @@
 package main
 
 import (
+	"bytes"
 	"encoding/json"
 	"errors"
 	"fmt"
 	"io"
 	"os"
+	"regexp"
+	"slices"
 	"strings"
 	"unicode/utf8"
 
@@ -50,19 +53,52 @@ func run(args []string, input io.Reader) (string, error) {
 }
 
 // readEdition is strict, since by default Go would alter a word that isn't UTF-8, and a misspelled
-// "notes" would have every copy agree.
+// or repeated "notes" would have every copy agree.
 func readEdition(input io.Reader) (edition apparatus.Edition, err error) {
 	data, err := io.ReadAll(input)
 	if err != nil {
 		return edition, err
 	}
-	if !utf8.Valid(data) || !json.Valid(data) {
+	if !utf8.Valid(data) || !json.Valid(data) || hasLoneSurrogate(data) {
 		return edition, errors.New("the edition has to be one JSON object, in UTF-8")
 	}
-	decoder := json.NewDecoder(strings.NewReader(string(data)))
+	decoder := json.NewDecoder(bytes.NewReader(data))
 	decoder.DisallowUnknownFields()
-	err = decoder.Decode(&edition)
-	return edition, err
+	if err = decoder.Decode(&edition); err != nil {
+		return edition, err
+	}
+	return edition, checkFieldsDiffer(data)
+}
+
+// escape matches a surrogate pair, half of one, which it captures, or the start of any other escape.
+var escape = regexp.MustCompile(`(?i)\\ud[89ab]..\\ud[c-f]..|(\\ud[89a-f]..)|\\.`)
+
+func hasLoneSurrogate(data []byte) bool {
+	return slices.ContainsFunc(escape.FindAllSubmatch(data, -1), func(match [][]byte) bool { return match[1] != nil })
+}
+
+// checkFieldsDiffer ignores the case of an object's field names, as decoding does.
+func checkFieldsDiffer(object []byte) error {
+	decoder := json.NewDecoder(bytes.NewReader(object))
+	if _, err := decoder.Token(); err != nil {
+		return err
+	}
+	var names []string
+	for decoder.More() {
+		token, err := decoder.Token()
+		if err != nil {
+			return err
+		}
+		name := token.(string)
+		if slices.ContainsFunc(names, func(other string) bool { return strings.EqualFold(name, other) }) {
+			return fmt.Errorf("the edition has %q twice", name)
+		}
+		names = append(names, name)
+		if err := decoder.Decode(new(json.RawMessage)); err != nil {
+			return err
+		}
+	}
+	return nil
 }
 
 func reconstruct(edition apparatus.Edition) (string, error) {
