@@ -113,6 +113,9 @@ pub fn Concordance.occurrences(self, quoted: [Spelling]) -> List<Size> {
 
   places = @places.get(quoted[0].letters) else []
   proof index_misses_nothing(@words, quoted, places, @words.size)
+
+  // Comparing a common word again at each of its places would take most of a long passage's time.
+  if quoted.size == 1 and not quoted[0].has_geresh { return places }
   places.filter(at => matches(@words, quoted, at))
 }
 
