@@ -10,12 +10,17 @@ import ./notes/writing { write_edition }
 // Returns each copy's words and gaps, in the order of the edition's sigla.
 export fn reconstruct(edition: Edition) -> List<Wording> fails Problem {
   claim if succeeds { edition.collate().reads(result) }
+  claim if fails Problem(given) { edition.collate() fails problem and problem == given }
 
   edition.collate().wordings()
 }
 
 // Returns where each note belongs in the passage, in the order of the notes.
-export fn locate(edition: Edition) -> List<Anchor> fails Problem { edition.anchors() }
+export fn locate(edition: Edition) -> List<Anchor> fails Problem {
+  claim succeeds == (edition.collate() returns _)
+
+  edition.anchors()
+}
 
 // Returns a passage and fresh notes that have the copy `base` as their base.
 export fn rebase(edition: Edition, base: Str, language: Language) -> Edition fails Problem {
@@ -31,6 +36,9 @@ export fn rebase(edition: Edition, base: Str, language: Language) -> Edition fai
   claim if succeeds and reconstruct(edition) returns before and reconstruct(result) returns after {
     after == before
   }
+
+  // Any copy of a sound edition can be the base.
+  claim succeeds == (edition.collate() returns _ and edition.sigla.has(base))
 
   source = edition.collate()
   index = edition.sigla.find(base) else fail Problem(:unknown_siglum, base)

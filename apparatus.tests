@@ -162,6 +162,10 @@ const awkward_words: List<Text> = [
   "a(2)", "…", "...", "a..", "[", "]", ";", "a:", "\\", "חסר,", "(Lac.)", "חסר;", "(a)", "a—",
 ]
 
+fn escape_all(text: Str) -> Text {
+  text.char_list().map(char => if char == ' ' { " " } else { "\\{char}" }).join("")
+}
+
 type Awkward = Int where 0 <= it < awkward_words.size
 type Base = Int where 0 <= it < 4
 
@@ -180,6 +184,28 @@ test "changing the base never changes a copy's wording" (
     own = source.wordings()[base].tokens
     if own.all(token => token is :word(_)) { expect current.collate().passage == own }
   }
+}
+
+type Pieces = List<(Awkward, Bool)>
+
+// Runs awkward words together, with or without a space after each.
+fn run_together(pieces: Pieces) -> Text {
+  pieces
+    .map(((word, is_spaced)) => "{awkward_words[word]}{if is_spaced { " " } else { "" }}")
+    .join("")
+}
+
+test "whatever text is accepted as a passage and a reading can be rewritten around either copy" (
+  passage: Pieces,
+  reading: Pieces,
+) {
+  source = sample("x {run_together(passage)}", ["x] B: {escape_all(run_together(reading))}"])
+  wordings = reconstruct(source) catch problem {
+    expect problem.reason == :misplaced_gap or reading.is_empty()
+    return
+  }
+
+  expect reconstruct(rebase(rebase(source, "B", :latin), "A", :hebrew)) == wordings
 }
 
 const whole = "In the beginning God created the heaven and the earth"
@@ -441,9 +467,6 @@ test "brackets that open with dots or a word for a loss never give a copy words"
   for inside in [dots, copy word.text, "{word.text}, 3 lines"] {
     text = "{awkward_words[before]}[{inside}]{awkward_words[after]}"
     expect refusal(sample(text, []))?.reason == :misplaced_gap
-
-    // Not even a backslash before each character makes it into words.
-    escaped = text.char_list().map(char => if char == ' ' { " " } else { "\\{char}" }).join("")
-    expect refusal(sample("a", ["a] B: {escaped}"]))?.reason == :misplaced_gap
+    expect refusal(sample("a", ["a] B: {escape_all(text)}"]))?.reason == :misplaced_gap
   }
 }

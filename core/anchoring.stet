@@ -24,6 +24,8 @@ spec fn places_before(words: [Spelling], letters: Str, end: Int) -> [Int] {
 }
 
 pub fn Concordance.new(passage: [Text]) -> Concordance {
+  claim result.words == passage.map(word => spelling(word))
+
   words = passage.map(word => spelling(word))
   var places = Map<Text, List<Size>>()
   for at, word in words {
