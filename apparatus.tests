@@ -63,6 +63,10 @@ test "a word occurs twice though no space sets one of them apart" {
   expect refusal(sample("{first} כי האור", ["האור] B om."]))?.reason == :ambiguous_quotation
 }
 
+test "a word occurs twice though its geresh is typed in two ways" {
+  expect refusal(sample("ה‘ הוא ה׳", ["ה׳] B om."]))?.reason == :ambiguous_quotation
+}
+
 test "a copy has no reading where it's lost" {
   note = each("b] B om.", "b] B: b", "a] B add.: x", "c d] B: x", "a … c] B dam.")
   expect reconstruct(sample("a b c d", [note, "a … c] B lac."])) fails Problem {
