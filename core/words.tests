@@ -24,6 +24,14 @@ test "other letters, other marks and a cut word don't match" {
   expect not quotes("ברא׳", "ברא")
 }
 
+const ways_to_type_geresh = "׳'’‘ʼ′`"
+
+test "every way of typing a geresh is the same mark" {
+  (one, other) = (each(ways_to_type_geresh.char_list()), each(ways_to_type_geresh.char_list()))
+  expect quotes("ה{one}", "ה{other}") and quotes("ה", "ה{other}")
+  expect not quotes("ברא{one}", "ברא")
+}
+
 table Piece | text: Str {
   letter    | "א"
   maqaf     | "־"
