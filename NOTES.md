@@ -15,7 +15,7 @@
 - חסר is refused, since editors use it for both "omitted" and "lost". A quotation is shortened only as `first … last`: cut words (ברא׳) and וכו׳ aren't expanded.
 - A word ends at white space. It also ends after a maqaf, a hyphen, a dash, a sof pasuq, a paseq or one of `, ; : ! ?`, if a letter is next, or brackets or quotation marks and then a letter. A full stop doesn't part two words. Punctuation belongs to its word, and is omitted or replaced with it. A mark that stands alone is a word. A quotation may leave out one that's between its words, and then covers it all the same. One that's quoted has to be there.
 - Invisible direction marks aren't part of any word. A fresh passage doesn't keep them, or the old line breaks.
-- A quoted word with a geresh or an apostrophe only matches a word that has one.
+- A quoted word with a geresh or an apostrophe only matches a word that has one, however either is typed.
 - Occurrences that overlap each count.
 - Notes may overlap, but not for the same copy. A copy can't have two additions on the same side of a word, or two variants of any kind on an empty passage.
 - A note may name the base only to give it a gap, or to repeat the passage's words exactly.

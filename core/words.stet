@@ -98,8 +98,11 @@ pub data Spelling { letters: Text, has_geresh: Bool, is_mark: Bool }
 pub fn spelling(word: Str) -> Spelling {
   var letters = "", has_geresh = false
   for char in unicode.nfkd(word).chars {
-    if is_letter_or_digit(char) { letters.push_char(unicode.fold_char(char)) }
-    if char is '׳' | '\'' | '’' { has_geresh = true }
+    if char is '׳' | '\'' | '’' | '‘' | 'ʼ' | '′' | '`' {
+      has_geresh = true
+    } else if is_letter_or_digit(char) {
+      letters.push_char(unicode.fold_char(char))
+    }
   }
 
   is_mark = letters.is_empty()
