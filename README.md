@@ -61,7 +61,7 @@ Where the new base brings in words, by an addition or a replacement, right besid
 
 This goes by spelling, so it won't always find the editor's first notes. A word that's spelled alike by chance is agreed too, and a word in the middle of the stretch isn't matched. After several changes of base, a copy can then still be said to lack such a word and also to add it, and if it's beside that copy's gap, the copy's passage has it twice. **The surest notes come from changing base straight from the edition that the editor wrote.**
 
-Rebasing one passage of 80,000 words, with 20 copies and 16,000 notes, took 0.6 s. With 300,000 words it took 7 s, and that test used 1.1 GB, so pass a long work a chapter at a time.
+Rebasing one passage of 80,000 words, with 20 copies and 16,000 notes, took 0.2 s. With 300,000 words it took 1.3 s, and that test used 0.8 GB. The time grows with the square of the length if many quotations of several words begin with the same word, or if one reading covers many of another copy's gaps. Each took up to 3 s at 40,000 words, so pass a long work a chapter at a time.
 
 ## The notation
 Each line is one note: a quotation, `]`, and variants with `;` between them. A variant begins with the sigla of its copies. A copy that isn't named agrees with the passage, unless another note covers that place.
@@ -78,7 +78,7 @@ Each line is one note: a quotation, `]`, and variants with `;` between them. A v
 - A reading may have a gap among its words, as in `B: let [dam.] light`.
 - `light (2)` is the second "light" from the start of the passage.
 - `first … last`, or `first ... last`, is a shortened quotation. Each end may have its own number, and exactly one stretch has to fit.
-- Quotations match whatever their vowel points, accents, punctuation and case. Readings are kept as written.
+- Quotations match whatever their vowel points, accents, punctuation and case, so `אלהים את` also occurs in `אלהים ׀ את־האדם`. Readings are kept as written.
 - A backslash makes notation into text, as in `\]`, `\;`, `\:` or `\ליתא`.
 
 ## What's proved, and what's tested
@@ -86,23 +86,25 @@ Proved, for every call that returns:
 - A quotation is anchored when exactly one place fits it, and then at that place. Otherwise it's refused, as not found or as ambiguous, whichever is true.
 - Every line of the notes that isn't blank is parsed and anchored, or else the edition is refused with a line that can't be.
 - Given good sigla, a good passage and lines that can all be read, an edition is refused exactly when a note names an unknown copy, gives the base other words without a gap, or contradicts another. The line that's given has that fault.
+- `Reconstruct`, `Locate` and `Rebase` refuse the same editions. `Rebase` also refuses a base that isn't one of the copies, and nothing else.
 - Each copy's wording is the passage with the changes of the notes that name it, and no others.
 - A change of base leaves every copy's words and gaps the same, and puts no gap in the passage.
 - The fresh passage is the new base's wording without its gaps. Where the base has nothing but gaps, apart from agreed words at a reading's ends, the passage keeps the old words.
 - In the fresh notes, each of these words is under a note that gives the copy a gap, and isn't among the agreed words at that note's ends. So it isn't shown as omitted or agreed. That goes for the new base too, which therefore never seems to have left out the words that are supplied to it.
-  - A word that the given notes call lost, if the new base leaves it alone or has it supplied.
+  - A word that the given notes call lost, if the new base leaves it alone or has it supplied. A note with a gap doesn't call a word lost if its reading has one spelled the same.
   - One that a reading of the new base keeps or moves, if the reading has it once, and the quotation has it only where it's lost.
   - The words that the new base has in a gap with nothing legible, or adds at its edge, if that variant touches no other of the base's or the copy's.
 
 The last three points are proved of the changes that `Rebase` works out, for one change of base at a time. That the notes which it returns say the same is checked on every call: it reads them back, and returns an error unless they give exactly that passage and those changes, and name the base only for its gaps.
 
 Only tested:
-- Splitting text into words, and which spellings count as the same word.
+- Splitting text into words, dropping direction marks, and which spellings count as the same word. The proofs about quotations start from those words.
+- Which marks in the text are refused as gaps or keywords. To the proofs, any other is a word.
 - Parsing one line, with all its variants and sigla, checking the sigla and the passage, and writing notes.
 - That the words for a gap that has nothing supplied share its note, and so don't pass for another copy's addition. This is tried on generated copies.
 - That a gap's note covers no more than it has to. The proofs would allow one that took in the whole passage.
 - That the new base's other words in and beside a gap go under it. This is tried on generated copies too. It can fail for a word that's spelled like one that the copy has nearby, or that an omission and an addition move.
-- That a lost word stays lost through a series of bases. It can fail for a word that an earlier base dropped at the gap's edge, or that fresh notes have come to move. The second is the open question in NOTES.md. It showed in about 1 of 350,000 dense, generated series, and the test has no excuse for it, so a long search may meet it.
+- That a lost word stays lost through a series of bases. It can fail for a word that an earlier base dropped at the gap's edge, or that fresh notes move. The first two open questions in NOTES.md are about those moves. If a scribe moved the word across three or more others, two changes of base are enough. Where no scribe moved one, it showed in about 1 of 350,000 dense, generated series, and the test has no excuse for it, so a long search may meet it.
 - Which brought-in words are agreed. On generated pairs of variants that overlap, going to another base and back has to leave each word agreed, different or lost as it was.
 - That calls don't panic, that fresh notes do read back, what `Locate` returns, and the Go code.
 
