@@ -61,7 +61,7 @@ Where the new base brings in words, by an addition or a replacement, right besid
 
 This goes by spelling, so it won't always find the editor's first notes. A word that's spelled alike by chance is agreed too, and a word in the middle of the stretch isn't matched. After several changes of base, a copy can then still be said to lack such a word and also to add it, and if it's beside that copy's gap, the copy's passage has it twice. **The surest notes come from changing base straight from the edition that the editor wrote.**
 
-Rebasing one passage of 80,000 words, with 20 copies and 16,000 notes, took 0.2 s. With 300,000 words it took 1.3 s, and that test used 0.8 GB. The time grows with the square of the length if many quotations of several words begin with the same word, or if one reading covers many of another copy's gaps. Each took up to 3 s at 40,000 words, so pass a long work a chapter at a time.
+Rebasing one passage of 80,000 words, with 20 copies and 16,000 notes, took 0.2 s. With 300,000 words it took 1.3 s, and that test used 0.8 GB. The time grows with the square of the length if many quotations of several words begin with the same word, or if one reading covers many of another copy's gaps. Tests of those took 1 to 4 s at 40,000 words, so pass a long work a chapter at a time.
 
 ## The notation
 Each line is one note: a quotation, `]`, and variants with `;` between them. A variant begins with the sigla of its copies. A copy that isn't named agrees with the passage, unless another note covers that place.
