@@ -88,6 +88,11 @@ test "a note can't give the base other words, however like the passage's they ar
     == Problem { reason: :base_differs, subject: "A", line: 1 }
 }
 
+test "a note may give the base a partly legible word along with its gap" {
+  expect reconstruct(sample("בראשית ברא", ["בראשית] A: ברא [פגום]"]))[0].tokens
+    == [:word("ברא"), :gap(:damaged), :word("ברא")]
+}
+
 test "two additions in one place conflict" {
   edition = sample("a b", ["b] B add.: x", "a b] B add.: y"])
   expect refusal(edition)?.reason == :conflicting_notes

@@ -298,9 +298,8 @@ test "a lost word is at its gap's edge once those before it have gone under anot
   expect lapses(acts, [2, 1, 3, 0]) == []
 }
 
-// This and the next are NOTES.md's question on the middle of a stretch, and expect no lapse once
-// it's settled. No scribe moves a word, but B's fresh notes come to add one of C's lost words after
-// B's gap.
+// This and the next follow from NOTES.md's rule that the middle of a stretch isn't matched. No
+// scribe moves a word, but B's fresh notes come to add one of C's lost words after B's gap.
 test "a lost word that fresh notes have moved lapses only then, and is never agreed" {
   acts: List<(Act, Act, Act)> = [
     (:lose, :keep, :keep),
