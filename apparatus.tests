@@ -12,6 +12,16 @@ fn reads(edition: Edition, wordings: [Str]) -> Bool {
   reconstruct(edition).map(wording => wording.tokens) == wordings.map(letters => tokens(letters))
 }
 
+// B's words, with a space between each two. It mustn't have a gap.
+fn words_of_b(edition: Edition) -> Text {
+  reconstruct(edition)[1].tokens
+    .map(token => {
+      :word(word) = token else panic("B has no gap")
+      copy word
+    })
+    .join(" ")
+}
+
 fn refusal(edition: Edition) -> Problem? {
   _ = reconstruct(edition) catch problem { return problem }
   none
@@ -65,6 +75,26 @@ test "a word occurs twice though no space sets one of them apart" {
 
 test "a word occurs twice though its geresh is typed in two ways" {
   expect refusal(sample("ה‘ הוא ה׳", ["ה׳] B om."]))?.reason == :ambiguous_quotation
+}
+
+test "an abbreviation isn't anchored at a word that only has its letters" {
+  expect refusal(sample("ויאמר אל משה", [`א"ל] B om.`]))
+    == Problem { reason: :quotation_not_found, subject: `א"ל`, line: 1 }
+
+  passage = "ויאמר אל משה א\u{05f4}ל רבי"
+  expect words_of_b(sample(passage, ["{each(`א"ל`, "א”ל", "א''ל")}] B om."])) == "ויאמר אל משה רבי"
+  expect refusal(sample(passage, [`א"ל (2)] B om.`]))?.reason == :quotation_not_found
+}
+
+test "a quotation without gershayim fits an abbreviation, whose fresh note needs no number" {
+  passage = "ויאמר אל משה א\u{05f4}ל רבי"
+  expect refusal(sample(passage, ["אל] B om."]))?.reason == :ambiguous_quotation
+  expect rebase(sample(passage, ["אל (2)] B: אמר"]), "A", :latin).notes == "א\u{05f4}ל] B: אמר\n"
+}
+
+test "quotation marks around a word aren't gershayim" {
+  edition = sample(`he said "light" and light`, [`"light"] B om.`])
+  expect refusal(edition)?.reason == :ambiguous_quotation
 }
 
 test "a copy has no reading where it's lost" {
