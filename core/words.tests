@@ -32,6 +32,18 @@ test "every way of typing a geresh is the same mark" {
   expect not quotes("ברא{one}", "ברא")
 }
 
+test "any two geresh marks between letters are gershayim, and not a geresh" {
+  marks = "{each(ways_to_type_geresh.char_list())}{each(ways_to_type_geresh.char_list())}"
+  expect quotes("א{marks}ל", `א"ל`) and quotes(`א"ל`, "א{marks}ל")
+  expect not quotes("א{marks}ל", "א׳ל") and not quotes("א׳ל", "א{marks}ל")
+}
+
+test "marks that aren't between two letters aren't gershayim" {
+  word = each(`1"2`, `1"א`, `א"1`, `א."ל`, `א".ל`)
+  expect quotes(word, word.replace(`"`, ""))
+  expect quotes("ה׳", "‘ה׳’") and not quotes("ברא''", "ברא")
+}
+
 table Piece | text: Str {
   letter    | "א"
   maqaf     | "־"
