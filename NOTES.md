@@ -3,7 +3,6 @@
 ## Open questions
 - **May fresh notes split a move whose word another copy has lost?** On `a b c d e`, take `a b c d] B: b c d a` and `a] C lac.` Fresh notes, even around A again, write B's move as an omission and an addition. Making B the base of those gives `a] A C om.`, so C shares an omission of a word that it has lost. That's within "moved words have no mark", but against SPEC.md, and happens every time. Keeping such a move in one note would need no mark. It has a cost, which going straight to B already shows: C's gap grows over "b c d", and C's own passage then has those words twice.
 - **Which other marks in a passage mean that the base is damaged?** A bare `…`, `[ ... ]` with spaces inside, and `[אב...]` are taken as words, so the copies are shown as agreeing with them. They could be refused as `[...]` is, but then no passage could have them as text.
-- **Should gershayim have to match, as a geresh does?** They count as punctuation, so the abbreviation ע״ה is anchored at the word עה if that's all the passage has.
 
 ## Rules that must always hold
 1. No change of base, or series of them, alters any manuscript's words or gaps.
@@ -12,12 +11,14 @@
 4. A copy reads as the passage does, except where a note names it.
 5. A note that can't be read, or that contradicts another, is refused with its line. It's never skipped.
 6. A change of base never presents what the base has lost as something that it left out.
+7. A word quoted with gershayim is never anchored at one without them.
 
 ## Other rules
 - חסר is refused, since editors use it for both "omitted" and "lost". A quotation is shortened only as `first … last`: cut words (ברא׳) and וכו׳ aren't expanded.
 - A word ends at white space. It also ends after a maqaf, a hyphen, a dash, a sof pasuq, a paseq or one of `, ; : ! ?`, if a letter is next, or brackets or quotation marks and then a letter. A full stop doesn't part two words. Punctuation belongs to its word, and is omitted or replaced with it. A mark that stands alone is a word. A quotation may leave out one that's between its words, and then covers it all the same. One that's quoted has to be there.
 - Invisible direction marks aren't part of any word. A fresh passage doesn't keep them, or the old line breaks.
 - A quoted word with a geresh or an apostrophe only matches a word that has one, however either is typed.
+- A word quoted with gershayim only matches a word that has them. They are `״`, `"`, `”`, `“`, `″` or two geresh marks in a row, between two letters, with nothing else there but points, accents or invisible marks. Those match each other, and none is a geresh. Anywhere else the first five are punctuation, and geresh marks are a geresh, as in `‘ה׳’`.
 - Occurrences that overlap each count.
 - Notes may overlap, but not for the same copy. A copy can't have two additions on the same side of a word, or two variants of any kind on an empty passage.
 - A note may name the base only to give it a reading that has a gap, or to repeat the passage's words exactly. The reading may have other words along with the gap, since that's how an editor records a partly legible word: `בראשית] A: ברא [פגום]`.

@@ -79,7 +79,10 @@ Each line is one note: a quotation, `]`, and variants with `;` between them. A v
 - `light (2)` is the second "light" from the start of the passage.
 - `first … last`, or `first ... last`, is a shortened quotation. Each end may have its own number, and exactly one stretch has to fit.
 - Quotations match whatever their vowel points, accents, punctuation and case, so `אלהים את` also occurs in `אלהים ׀ את־האדם`. Readings are kept as written.
+- A geresh or gershayim that's quoted has to be there, so `א"ל` fits `א״ל` and not `אל`. `אל` fits both. An occurrence number counts only the places that fit.
 - A backslash makes notation into text, as in `\]`, `\;`, `\:` or `\ליתא`.
+
+**Check the stored numbers on quotations that have gershayim.** Earlier versions also counted the places without them, so such a number may now point to another place, with no error. So may one on a quotation with a geresh, if the passage has that word with `″` or two geresh marks, which used to count as a geresh.
 
 ## What's proved, and what's tested
 Proved, for every call that returns:

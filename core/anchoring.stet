@@ -117,7 +117,7 @@ pub fn Concordance.occurrences(self, quoted: [Spelling]) -> List<Size> {
   proof index_misses_nothing(@words, quoted, places, @words.size)
 
   // Comparing a common word again at each of its places would take most of a long passage's time.
-  if quoted.size == 1 and not quoted[0].has_geresh { return places }
+  if quoted.size == 1 and quoted[0].is_plain() { return places }
   places.filter(at => matches(@words, quoted, at))
 }
 

@@ -93,23 +93,58 @@ pub fn without_direction_marks(text: Str) -> Text {
 // A word without its vowel points, accents, punctuation and case. Editors quote that loosely, and
 // an exact comparison would miss that "light" occurs twice in "light, and there was light".
 // A mark that stands alone, such as a paseq, keeps its own text as its `letters`.
-pub data Spelling { letters: Text, has_geresh: Bool, is_mark: Bool }
+pub data Spelling { letters: Text, has_geresh: Bool, has_gershayim: Bool, is_mark: Bool }
 
 pub fn spelling(word: Str) -> Spelling {
-  var letters = "", has_geresh = false
-  for char in unicode.nfkd(word).chars {
-    if char is '׳' | '\'' | '’' | '‘' | 'ʼ' | '′' | '`' {
-      has_geresh = true
-    } else if is_letter_or_digit(char) {
-      letters.push_char(unicode.fold_char(char))
+  var letters = "", has_geresh = false, has_gershayim = false
+  var marks = "", is_after_letter = false  // The marks are those since the last letter or digit.
+
+  // Decomposing would make a double prime into two geresh marks, even around a word.
+  for char in unicode.nfkd(word.replace("\u{2033}", "\"")).chars {
+    if is_geresh(char) or not is_letter_or_digit(char) {
+      if not is_point_or_invisible(char) { marks.push_char(char) }
+      continue
     }
+
+    if is_after_letter and are_gershayim(marks) and unicode.is_letter(char) {
+      has_gershayim = true
+    } else if marks.chars.any(is_geresh) {
+      has_geresh = true
+    }
+
+    letters.push_char(unicode.fold_char(char))
+    marks.clear()
+    is_after_letter = unicode.is_letter(char)
   }
 
   is_mark = letters.is_empty()
-  Spelling { letters: if is_mark { copy word } else { letters }, has_geresh, is_mark }
+  Spelling {
+    letters: if is_mark { copy word } else { letters },
+    has_geresh: has_geresh or marks.chars.any(is_geresh),
+    has_gershayim,
+    is_mark,
+  }
 }
 
-// A geresh that's quoted has to be there, or ברא׳, meant for בראשית, would be anchored at ברא.
-pub fn Spelling.quotes(self, word: Spelling) -> Bool {
-  @letters == word.letters and (word.has_geresh or not @has_geresh)
+fn is_geresh(char: Char) -> Bool { char is '׳' | '\'' | '’' | '‘' | 'ʼ' | '′' | '`' }
+
+// Whether these marks are gershayim, if they stand between two letters.
+fn are_gershayim(marks: Str) -> Bool {
+  marks is "\u{05f4}" | "\"" | "”" | "“" or (marks.char_count() == 2 and marks.chars.all(is_geresh))
 }
+
+// Accents count as points.
+fn is_point_or_invisible(char: Char) -> Bool {
+  unicode.category(char) is :nonspacing_mark or unicode.is_default_ignorable(char)
+}
+
+// A geresh that's quoted has to be there, or ברא׳, meant for בראשית, would be anchored at ברא. So
+// do gershayim, or the abbreviation א"ל would be anchored at אל.
+pub fn Spelling.quotes(self, word: Spelling) -> Bool {
+  @letters == word.letters
+    and (word.has_geresh or not @has_geresh)
+    and (word.has_gershayim or not @has_gershayim)
+}
+
+// Whether this quotes every word that has its letters.
+pub fn Spelling.is_plain(self) -> Bool { not @has_geresh and not @has_gershayim }
