@@ -151,6 +151,27 @@ test "a gap that's marked in the passage isn't taken for a word that every copy 
   expect refusal(sample("a {mark} b", []))?.reason == :misplaced_gap
 }
 
+test "an ellipsis, a bare bracket or a bracketed loss in the passage isn't taken for words" {
+  mark = each("…", "...", "(...)", "אב…", "[ ... ]", "[אב...]", "[ חסר ]", "[דף חסר]", "[ ]", "[?]")
+  expect refusal(sample("a {mark} b", []))?.reason == :misplaced_gap
+}
+
+test "other marks in the passage stay words" {
+  word = each("[אב]", "(?)", "חסר")
+  expect words_of_b(sample("a {word} b", [])) == "a {word} b"
+}
+
+test "an ellipsis or a bare bracket in a reading is a misplaced gap, escaped or not" {
+  note = each("b] B: x …", `b] B: x \…`, `b] B: [ x \]`)
+  expect reconstruct(sample("a b c", [note])) fails Problem { reason: :misplaced_gap, line: 1, .. }
+}
+
+test "a gap's exact mark, a bracketed word and a shortened quotation are accepted" {
+  expect reads(sample("a b c", ["b] B: x [dam.]"]), ["abc", "ax?c", "abc"])
+  expect words_of_b(sample("a b c", [`b] B: [אב\]`])) == "a [אב] c"
+  expect reads(sample("a b c", ["a … c] B om."]), ["abc", "", "abc"])
+}
+
 test "each note is located in the passage's bytes" {
   expect locate(sample(" אב  c\nd", ["c d] A lac.", "", "אב] B dam."])) == [
     Anchor { line: 1, start: 7, end: 10, base_has_gap: true },
