@@ -530,3 +530,53 @@ test "brackets that open with dots or a word for a loss never give a copy words"
     expect refusal(sample("a", ["a] B: {escape_all(text)}"]))?.reason == :misplaced_gap
   }
 }
+
+// Whether this text is refused as a gap in the passage, and in a reading with or without escapes.
+fn is_refused_as_gap(text: Str) -> Bool {
+  [
+    sample("a {text} b", []),
+    sample("a", ["a] B: x {text}"]),
+    sample("a", ["a] B: x {escape_all(text)}"]),
+  ].all(edition => refusal(edition)?.reason == :misplaced_gap)
+}
+
+table Sign | text: Str {
+  stop     | "."
+  round    | "("
+  angle    | "⟩"
+  quote    | "”"
+  star     | "*"
+  joiner   | "\u{2060}"
+  opening  | "["
+  closing  | "]"
+}
+
+fn signs(drawn: [Sign]) -> Text { drawn.map(sign => sign.text).join("") }
+
+test "an ellipsis, a bracket with no letter or a loss that ends a bracket never gives a copy words" (
+  before: List<Sign>,
+  after: List<Sign>,
+  word: LossWord,
+) {
+  for mark in ["…", "...", "אב…", "...b", "a…b", "1...2", "[", "]", "[?]"] {
+    expect is_refused_as_gap("{signs(before)}{mark}{signs(after)}")
+  }
+
+  for start in ["", "*{signs(before)}", "[דף ", "[דף־"] {
+    expect is_refused_as_gap("{start}{word.text}]{signs(after)}")
+    expect is_refused_as_gap("{start}{word.text}]{signs(after)}b")
+  }
+}
+
+test "a word with other marks around it is kept, in the passage and in a reading" (
+  before: List<Sign>,
+  after: List<Sign>,
+) {
+  for letters in ["אב", "7", "dam", "Adam", "מחסר", "חָסֵר"] {
+    word = "{signs(before.filter(sign => sign is not :stop))}{letters}"
+      + signs(after.filter(sign => sign is not :stop))
+    for text in [copy word, ".{word}", "{word}x.."] {
+      expect words_of_b(sample("{text} z", ["z] B: {escape_all(text)}"])) == "{text} {text}"
+    }
+  }
+}
