@@ -2,7 +2,6 @@
 
 ## Open questions
 - **May fresh notes split a move whose word another copy has lost?** On `a b c d e`, take `a b c d] B: b c d a` and `a] C lac.` Fresh notes, even around A again, write B's move as an omission and an addition. Making B the base of those gives `a] A C om.`, so C shares an omission of a word that it has lost. That's within "moved words have no mark", but against SPEC.md, and happens every time. Keeping such a move in one note would need no mark. It has a cost, which going straight to B already shows: C's gap grows over "b c d", and C's own passage then has those words twice.
-- **Which other marks in a passage mean that the base is damaged?** A bare `…`, `[ ... ]` with spaces inside, and `[אב...]` are taken as words, so the copies are shown as agreeing with them. They could be refused as `[...]` is, but then no passage could have them as text.
 
 ## Rules that must always hold
 1. No change of base, or series of them, alters any manuscript's words or gaps.
@@ -12,6 +11,7 @@
 5. A note that can't be read, or that contradicts another, is refused with its line. It's never skipped.
 6. A change of base never presents what the base has lost as something that it left out.
 7. A word quoted with gershayim is never anchored at one without them.
+8. Every accepted edition can be rewritten around any copy.
 
 ## Other rules
 - חסר is refused, since editors use it for both "omitted" and "lost". A quotation is shortened only as `first … last`: cut words (ברא׳) and וכו׳ aren't expanded.
@@ -22,7 +22,8 @@
 - Occurrences that overlap each count.
 - Notes may overlap, but not for the same copy. A copy can't have two additions on the same side of a word, or two variants of any kind on an empty passage.
 - A note may name the base only to give it a reading that has a gap, or to repeat the passage's words exactly. The reading may have other words along with the gap, since that's how an editor records a partly legible word: `בראשית] A: ברא [פגום]`.
-- A square bracket with dots or a word for a loss right after it, as in `[....]`, `[חסר דף]` or `[Lac.]`, is refused in the passage. So it is in a reading, unless it's exactly a gap's mark. A blank reading is refused too, and so is an unescaped keyword or ellipsis in one. A keyword counts in any case and with any punctuation, as in `פגום.` or `(Lac.)`, but not with vowel points or a maqaf.
+- A word is refused as a misplaced gap if it has `…` or `...`, has a square bracket and no letter or digit, has an opening square bracket with a dot or a word for a loss right after it (`[.a]`, `[חסר דף]`), or is a word for a loss with a closing one right after it (`[דף חסר]`). The words for a loss are חסר and the keywords for the two gaps, in any case and with any punctuation, as in `[דף חסר?]`. That holds in the passage and in readings, escaped or not, apart from a gap's exact mark in a reading.
+- A blank reading is refused, and so is an unescaped keyword in one. A keyword counts in any case and with any punctuation, as in `פגום.` or `(Lac.)`, but not with vowel points or a maqaf.
 - Where brought-in words are matched with a copy's variant beside them, as README.md describes, what's left of the two places is noted together, apart from any gap. Each such pair is matched by itself, from left to right. A word that fits both ends goes to the first, or to the end that's away from a gap.
 - A word in the middle of a stretch isn't matched. So where one reading of the new base covers a copy's variant, a word that the copy has, and then its gap or another variant, that word is noted as the copy's addition, and again as lost or omitted. It can be printed twice, and after more changes of base, another copy that lost it can be said to omit it.
 - A word that a replacement keeps at either end of its quotation isn't brought in, and nor is one that it repeats from under the copy's gap. A variant that the new base shares isn't matched with the words beside it.

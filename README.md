@@ -81,6 +81,7 @@ Each line is one note: a quotation, `]`, and variants with `;` between them. A v
 - Quotations match whatever their vowel points, accents, punctuation and case, so `אלהים את` also occurs in `אלהים ׀ את־האדם`. Readings are kept as written.
 - A geresh or gershayim that's quoted has to be there, so `א"ל` fits `א״ל` and not `אל`. `אל` fits both. An occurrence number counts only the places that fit.
 - A backslash makes notation into text, as in `\]`, `\;`, `\:` or `\ליתא`.
+- Damage goes in a note. In the passage or a reading, marks such as `…`, `אב...`, `[ ]`, `[?]` and `[דף חסר]` are refused as misplaced gaps, even with a backslash, so an ellipsis is never text. NOTES.md has the exact rule. **Other marks, as in `[אב]` or `(?)`, are words,** and a copy that no note names is shown as agreeing with them.
 
 **Check the stored numbers on quotations that have gershayim.** Earlier versions also counted the places without them, so such a number may now point to another place, with no error. So may one on a quotation with a geresh, if the passage has that word with `″` or two geresh marks, which used to count as a geresh.
 

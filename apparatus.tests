@@ -219,14 +219,19 @@ test "fresh notes read back only if they say just what was meant" {
 // Words that could be taken for notation, for a siglum or for each other.
 const awkward_words: List<Text> = [
   "a", "A", "a,", "אוֹר", "אור׃", "אור׳", "את־", "־", "-", "׀", "om.", "lac.", "חסר", "ליתא", "(1)",
-  "a(2)", "…", "...", "a..", "[", "]", ";", "a:", "\\", "חסר,", "(Lac.)", "חסר;", "(a)", "a—",
+  "a(2)", ".", "..", "a..", "[a", "a]", ";", "a:", "\\", "חסר,", "(Lac.)", "חסר;", "(a)", "a—",
+  "או\"ר", "או''ר", "\"",
 ]
+
+// These aren't words by themselves, but a text may have them.
+const awkward_texts: List<Text> = awkward_words + ["…", "...", "[", "]"]
 
 fn escape_all(text: Str) -> Text {
   text.char_list().map(char => if char == ' ' { " " } else { "\\{char}" }).join("")
 }
 
 type Awkward = Int where 0 <= it < awkward_words.size
+type AwkwardText = Int where 0 <= it < awkward_texts.size
 type Base = Int where 0 <= it < 4
 
 test "changing the base never changes a copy's wording" (
@@ -246,12 +251,12 @@ test "changing the base never changes a copy's wording" (
   }
 }
 
-type Pieces = List<(Awkward, Bool)>
+type Pieces = List<(AwkwardText, Bool)>
 
 // Runs awkward words together, with or without a space after each.
 fn run_together(pieces: Pieces) -> Text {
   pieces
-    .map(((word, is_spaced)) => "{awkward_words[word]}{if is_spaced { " " } else { "" }}")
+    .map(((word, is_spaced)) => "{awkward_texts[word]}{if is_spaced { " " } else { "" }}")
     .join("")
 }
 
@@ -517,15 +522,15 @@ table LossWord | text: Str {
 }
 
 test "brackets that open with dots or a word for a loss never give a copy words" (
-  before: Awkward,
+  before: AwkwardText,
   first: Dots,
   rest: List<Dots>,
   word: LossWord,
-  after: Awkward,
+  after: AwkwardText,
 ) {
   dots = ([first] + rest).map(each => each.text).join("")
   for inside in [dots, copy word.text, "{word.text}, 3 lines"] {
-    text = "{awkward_words[before]}[{inside}]{awkward_words[after]}"
+    text = "{awkward_texts[before]}[{inside}]{awkward_texts[after]}"
     expect refusal(sample(text, []))?.reason == :misplaced_gap
     expect refusal(sample("a", ["a] B: {escape_all(text)}"]))?.reason == :misplaced_gap
   }

@@ -65,14 +65,25 @@ pub fn marked_loss(word: Str) -> Loss? {
 
 // Such text is never accepted as a word, or other copies would be taken to agree with the gap.
 pub fn looks_like_gap(word: Str) -> Bool {
-  opened = word.cut('[').1 else return false
-  opened.split('[').any(rest => marks_gap(rest.cut(']').0))
+  if ellipses.any(ellipsis => word.contains(ellipsis)) { return true }
+  if not word.has('[') and not word.has(']') { return false }
+  from_first_letter = unicode.split_prefix_where(word, char => not words.is_letter_or_digit(char)).1
+  from_first_letter.is_empty() or opens_gap(word) or closes_gap(from_first_letter)
 }
 
-// Whether these are dots or a word for a loss, which mark a gap if they follow an opening bracket.
-fn marks_gap(inside: Str) -> Bool {
-  if inside.starts_with(".") or inside.starts_with("…") { return true }
-  word = unpunctuated(inside)
+// Whether an opening bracket has a dot or a word for a loss right after it.
+fn opens_gap(word: Str) -> Bool {
+  opened = word.cut('[').1 else return false
+  opened.split('[').any(rest => rest.starts_with(".") or is_word_for_loss(rest.cut(']').0))
+}
+
+// Whether this is a word for a loss and then a closing bracket, like the end of [דף חסר].
+fn closes_gap(word: Str) -> Bool {
+  word.cut(']') is (before, some(_)) and is_word_for_loss(before)
+}
+
+fn is_word_for_loss(written: Str) -> Bool {
+  word = unpunctuated(written)
   word == lacking or keyword(word) is some(:missing | :damaged)
 }
 

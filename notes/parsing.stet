@@ -113,10 +113,7 @@ fn parse_reading(text: Str) -> List<Token> {
 
 // Without this, a slip such as `A: lac.` or `A: dark B: dim` would put notation into A's words.
 fn could_be_notation(word: Str) -> Bool {
-  notation.looks_like_keyword(word)
-    or has_mark(word, ":")
-    or has_mark(word, "]")
-    or ellipses.any(ellipsis => has_mark(word, ellipsis))
+  notation.looks_like_keyword(word) or has_mark(word, ":") or has_mark(word, "]")
 }
 
 fn malformed(text: Str) -> Problem { Problem(:malformed_note, unicode.trim(text)) }

@@ -1,4 +1,5 @@
 import ../core/helpers { tokens }
+import ../core/problem { Reason }
 
 fn phrase(text: Str, occurrence: Size? = none) -> Phrase {
   Phrase { words: text.words().map(word => words.spelling(word)), occurrence }
@@ -42,7 +43,7 @@ test "a quotation needs words at both ends, and has one ellipsis" {
 }
 
 test "notation is never taken for a copy's words" {
-  reading = each("lac.", "om.", "חסר", "x B: y", "x b] B", "x … y", `x\`)
+  reading = each("lac.", "om.", "חסר", "x B: y", "x b] B", `x\`)
   expect parse_note("a] A: {reading}") fails Problem { reason: :unclear_word, .. }
 }
 
@@ -52,7 +53,7 @@ test "a keyword is never taken for a copy's words because it has punctuation" {
 }
 
 test "a gap is never taken for a word" {
-  reading = each("[...]", "x[lac.]", `[lac.\]`)
+  reading = each("[...]", "x … y", "x[lac.]", `[lac.\]`)
   expect parse_note("a] A: {reading}") fails Problem { reason: :misplaced_gap, .. }
 }
 
@@ -126,7 +127,8 @@ test "a variant that runs on from a reading is refused, however its keyword is p
 ) {
   text = "{marks(before)}{keyword.text(language)}{marks(after)}"
   word = if is_upper { unicode.upper(text) } else { text }
+  reason: Reason = if word.contains("...") { :misplaced_gap } else { :unclear_word }
   for reading in [copy word, "x B {word}", "x B,{word}"] {
-    expect parse_note("a] A: {reading}") fails Problem { reason: :unclear_word, .. }
+    expect parse_note("a] A: {reading}") fails problem and problem.reason == reason
   }
 }

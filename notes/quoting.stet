@@ -70,12 +70,8 @@ fn written(token: Token, language: Language) -> Text {
 // Escapes what's notation anywhere in a note, and `marks`, which are notation in this part of it.
 fn escape(word: Str, marks: Str) -> Text {
   var text = ""
-  has_dots = word.contains("...")
   for char in word.chars {
-    if char is '\\' | ']' | '…' or (char == '.' and has_dots) or marks.chars.has(char) {
-      text.push('\\')
-    }
-
+    if char is '\\' | ']' or marks.chars.has(char) { text.push('\\') }
     text.push_char(char)
   }
 

@@ -7,7 +7,7 @@ test "a quotation is numbered, shortened and escaped as it needs" {
     ("a ׀ b a b", 3, 5, "a b (2)"),
     ("a b c d e f a b", 0, 6, "a b … e f"),
     ("a b c d e f e f", 0, 6, "a b … e f (1)"),
-    ("[a]; b... (2)", 0, 3, `[a\]; b\.\.\. \(2)`),
+    ("[a]; b.. (2)", 0, 3, `[a\]; b.. \(2)`),
   )
 
   expect quoter(passage).quote(Span { start, end }) == quotation
