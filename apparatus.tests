@@ -73,6 +73,11 @@ test "a word occurs twice though no space sets one of them apart" {
   expect refusal(sample("{first} כי האור", ["האור] B om."]))?.reason == :ambiguous_quotation
 }
 
+test "a word occurs twice though one of them follows a mark that ends a word" {
+  before = each("טוב", "מה") + "{each("׀?׃,;:!־-‐‑‒–—―".char_list())}"
+  expect refusal(sample("{before}אור ויהי אור", ["אור] B om."]))?.reason == :ambiguous_quotation
+}
+
 test "a word occurs twice though its geresh is typed in two ways" {
   expect refusal(sample("ה‘ הוא ה׳", ["ה׳] B om."]))?.reason == :ambiguous_quotation
 }

@@ -11,6 +11,17 @@ expect join(texts("את־(האור) טוב׃ויהי a—b — c")) == "את־(�
 expect split("יהי  אור")[1] == Word { text: "אור", start: 8, end: 14 }
 expect join(texts("וירא  את־האור - כי")) == "וירא את־האור - כי"
 
+test "a word ends after every dash and each mark that NOTES.md lists, and after no other mark" {
+  for code in 0..0x11000 {
+    mark = Char.of(u32(code)) else continue
+    if not unicode.is_punctuation_or_symbol(mark) { continue }
+    is_listed = "׃׀,;:!?".chars.has(mark) or unicode.category(mark) is :dash_punctuation
+    for next in ["ב", "(“b"] {
+      expect texts("א{mark}{next}").join(" ") == "א{mark}{if is_listed { " " } else { "" }}{next}"
+    }
+  }
+}
+
 test "a quotation needn't have the passage's points, punctuation or case" {
   expect quotes("הארץ", "הָאָֽרֶץ׃")
   expect quotes("light", "“Light,”")
