@@ -2,6 +2,7 @@
 
 ## Open questions
 - **May fresh notes split a move whose word another copy has lost?** On `a b c d e`, take `a b c d] B: b c d a` and `a] C lac.` Fresh notes, even around A again, write B's move as an omission and an addition. Making B the base of those gives `a] A C om.`, so C shares an omission of a word that it has lost. That's within "moved words have no mark", but against SPEC.md, and happens every time. Keeping such a move in one note would need no mark. It has a cost, which going straight to B already shows: C's gap grows over "b c d", and C's own passage then has those words twice.
+- **Should the Yiddish ligatures `װ`, `ױ` and `ײ` match `וו`, `וי` and `יי`?** Unicode counts them as letters of their own, as it does `æ` and `œ`, so they don't, and one can hide an occurrence. Matching them would move stored occurrence numbers in a passage that has both spellings.
 
 ## Rules that must always hold
 1. No change of base, or series of them, alters any manuscript's words or gaps.
@@ -16,6 +17,7 @@
 ## Other rules
 - חסר is refused, since editors use it for both "omitted" and "lost". A quotation is shortened only as `first … last`: cut words (ברא׳) and וכו׳ aren't expanded.
 - A word ends at white space. It also ends after a maqaf, a hyphen, a dash, a sof pasuq, a paseq or one of `, ; : ! ?`, if a letter is next, or brackets or quotation marks and then a letter. A full stop doesn't part two words. Punctuation belongs to its word, and is omitted or replaced with it. A mark that stands alone is a word. A quotation may leave out one that's between its words, and then covers it all the same. One that's quoted has to be there.
+- A ligature or a wide letter, such as `ﭏ` or `ﬁ`, matches its plain letters, so it hides no occurrence. The open question has the exceptions.
 - Invisible direction marks aren't part of any word. A fresh passage doesn't keep them, or the old line breaks.
 - A quoted word with a geresh or an apostrophe only matches a word that has one, however either is typed.
 - A word quoted with gershayim only matches a word that has them. They are `״`, `"`, `”`, `“`, `″` or two geresh marks in a row, between two letters, with nothing else there but points, accents or invisible marks. Those match each other, and none is a geresh. Anywhere else the first five are punctuation, and geresh marks are a geresh, as in `‘ה׳’`.

@@ -78,6 +78,11 @@ test "a word occurs twice though one of them follows a mark that ends a word" {
   expect refusal(sample("{before}אור ויהי אור", ["אור] B om."]))?.reason == :ambiguous_quotation
 }
 
+test "a word occurs twice though one of them has a ligature or a wide letter" {
+  first = each("\u{fb4f}", "\u{fb21}ל", "א\u{fb25}")
+  expect refusal(sample("{first} משה אל אהרן", ["אל] B om."]))?.reason == :ambiguous_quotation
+}
+
 test "a word occurs twice though its geresh is typed in two ways" {
   expect refusal(sample("ה‘ הוא ה׳", ["ה׳] B om."]))?.reason == :ambiguous_quotation
 }

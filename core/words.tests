@@ -29,6 +29,19 @@ test "a quotation needn't have the passage's points, punctuation or case" {
   expect quotes("ר'", "ר׳")
 }
 
+test "each ligature and wide letter is spelled as its plain letters are" {
+  hebrew = "\u{fb4f}\u{fb20}\u{fb21}\u{fb22}\u{fb23}\u{fb24}\u{fb25}\u{fb26}\u{fb27}\u{fb28}"
+  expect spelling(hebrew) == spelling("אלעאדהכלםרת")
+  expect spelling("\u{fb00}\u{fb01}\u{fb02}\u{fb03}\u{fb04}\u{fb05}\u{fb06}\u{133}\u{ff21}")
+    == spelling("fffiflffifflststija")
+
+  // These are the ligatures and the wide forms of every script.
+  for code in 0xfb00..0xfff0 {
+    form = Char.of(u32(code)) else continue
+    expect spelling("a{form}") == spelling("a{unicode.nfkc("{form}")}")
+  }
+}
+
 test "other letters, other marks and a cut word don't match" {
   expect not quotes("אור", "אר")
   expect not quotes("׀", "—")
