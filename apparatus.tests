@@ -107,6 +107,16 @@ test "quotation marks around a word aren't gershayim" {
   expect refusal(edition)?.reason == :ambiguous_quotation
 }
 
+const direction_marks = "\u{61c}\u{200e}\u{200f}\u{202a}\u{202b}\u{202c}\u{202d}\u{202e}"
+  + "\u{2066}\u{2067}\u{2068}\u{2069}\u{feff}"
+
+test "no direction mark is part of a word, in a reading or in the passage" {
+  mark = each(direction_marks.char_list())
+  expect reads(sample("a b c", ["b] B: x{mark}"]), ["abc", "axc", "abc"])
+  expect reads(sample("{mark}a {mark} b{mark} c", ["{mark}b] B{mark}: x"]), ["abc", "axc", "abc"])
+  expect words_of_b(sample("a{mark}b c", ["c] B: x{mark}y"])) == "ab xy"
+}
+
 test "a copy has no reading where it's lost" {
   note = each("b] B om.", "b] B: b", "a] B add.: x", "c d] B: x", "a … c] B dam.")
   expect reconstruct(sample("a b c d", [note, "a … c] B lac."])) fails Problem {
