@@ -425,6 +425,37 @@ test "a copy doesn't omit an added word that its next reading begins with" {
   expect shows(fresh, passage, ["alone] A om.", "created] C: made"])
 }
 
+const move = "God … heaven] B: created the heaven God"
+
+// Makes each of these copies the base in turn, where B moves a word that C has lost.
+fn after_move(bases: Str) -> Edition {
+  notes = "{move}\nGod] C dam.\nearth] D: land"
+  var edition = Edition { sigla: ["A", "B", "C", "D"], base: "A", passage: whole, notes }
+  for base in bases.words() { edition = rebase(edition, base, :latin) }
+  edition
+}
+
+test "a move of a word that another copy has lost stays in one note" {
+  notes = ["God] C dam.", "God created the heaven] B: created the heaven God", "earth] D: land"]
+  expect shows(after_move("A"), whole, notes)
+}
+
+test "a lost word that's moved isn't shown as omitted, whichever base came first" {
+  fresh = after_move(each("B", "A B", "C B", "D B"))
+  expect fresh.passage == "In the beginning created the heaven God and the earth"
+  expect fresh.collate().witnesses[2].changes == [
+    Change { span: Span { start: 3, end: 7 }, reading: [:gap(:damaged)] },
+    Change {
+      span: Span { start: 7, end: 7 },
+      reading: [:word("created"), :word("the"), :word("heaven")],
+    },
+  ]
+}
+
+test "a long move of a word that no copy has lost is an omission and an addition" {
+  expect shows(by_way_of("A", [move]), whole, ["God] B om.", "heaven] B add.: God"])
+}
+
 // Whether a change runs across an end of a gap, so that nothing says which of its words are lost.
 fn crosses_gap(change: Change, own: [Change]) -> Bool {
   own.any(
