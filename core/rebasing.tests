@@ -589,3 +589,92 @@ test "no change of base shows as agreed or omitted a word that its notes call lo
     }
   }
 }
+
+type Index = Int where 0 <= it < 12
+type Half = Int where 1 <= it <= 4
+type Scribe = Int where 0 <= it < 3
+
+// The `first` words from `start` change places with the next `second`.
+data Transposition { start: Padding, first: Half, second: Half }
+
+fn Transposition.change(self, passage: [Token]) -> Change {
+  (middle, end) = (@start + @first, @start + @first + @second)
+  Change {
+    span: Span { start: @start, end },
+    reading: passage[middle..end] + passage[@start..middle],
+  }
+}
+
+// Gives a copy this change, in place of those that it would contradict.
+fn Witness.overrule(edit self, take change: Change) {
+  @changes.retain(each => each.span.end <= change.span.start or change.span.end <= each.span.start)
+  @changes.insert(@changes.partition_point(each => each.span.end <= change.span.start), change)
+}
+
+// Twelve words, where the scribes keep all but these.
+fn sparse(slips: [(Index, Scribe, Act)]) -> Collation {
+  var acts = List.filled(12, [Act.keep; 3])
+  for (at, scribe, act) in slips { acts[at][scribe] = act }
+  scribes(acts.map(each => (each[0], each[1], each[2])), number => "{number}")
+}
+
+// Whether the passage has this word, and the copy has a gap for it wherever it stands.
+fn is_lost_throughout(collation: Collation, index: Size, word: Token) -> Bool {
+  witness = collation.witnesses[index]
+  collation.passage.has(word)
+    and List
+      .filled_by(collation.passage.size, at => at)
+      .all(at => collation.passage[at] != word or is_lost(witness, at))
+}
+
+test "trying another base first never makes a copy omit a lost word that one reading moves" (
+  slips: List<(Index, Scribe, Act)>,
+  of_b: Transposition,
+  of_d: Transposition?,
+  lost: Index,
+) {
+  var source = sparse(slips)
+  move = of_b.change(source.passage)
+  source.witnesses[1].overrule(move)
+  if of_d is some(other) { source.witnesses[3].overrule(other.change(source.passage)) }
+
+  at = move.span.start + lost % move.span.size()
+  word = source.passage[at]
+  if not is_lost(source.witnesses[2], at) { source.witnesses[2].overrule(change(at, at + 1, "?")) }
+  for first, own in source.witnesses {
+    between = rebase(source, first)
+    if not between.passage.has(word) { continue }
+    for note in between.witnesses[1].changes.filter(each => each.reading.has(word)) {
+      expect note.span.of(between.passage).has(word)
+    }
+
+    for last, witness in source.witnesses {
+      // The copy's gap may have grown over the word, so that its passage repeats it.
+      may_repeat = last != 1
+        and own.changes.any(each => each.reading.has(word))
+        and witness.changes.any(each => has_gap(each.reading))
+      fresh = rebase(between, last)
+      if fresh.passage.has(word) and not may_repeat { expect is_lost_throughout(fresh, 2, word) }
+    }
+  }
+}
+
+test "a moved word stays lost though the base that's tried first has another that's spelled alike" (
+  of_b: Transposition,
+  lost: Index,
+  before: Length,
+  after: Length,
+  place: Index,
+  replaces: Bool,
+) {
+  var source = sparse([])
+  move = of_b.change(source.passage)
+  at = move.span.start + lost % move.span.size()
+  word = source.passage[at]
+  source.witnesses[1].overrule(move)
+  source.witnesses[2].overrule(change(max(at - before, 0), min(at + 1 + after, 12), "#"))
+
+  span = Span { start: place, end: if replaces { place + 1 } else { place } }
+  source.witnesses[3].overrule(Change { span, reading: [word] })
+  expect is_lost_throughout(rebase(rebase(source, 3), 1), 2, word)
+}
