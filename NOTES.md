@@ -1,7 +1,7 @@
 # Notes
 
 ## Open questions
-- **May fresh notes split a move whose word another copy has lost?** On `a b c d e`, take `a b c d] B: b c d a` and `a] C lac.` Fresh notes, even around A again, write B's move as an omission and an addition. Making B the base of those gives `a] A C om.`, so C shares an omission of a word that it has lost. That's within "moved words have no mark", but against SPEC.md, and happens every time. Keeping such a move in one note would need no mark. It has a cost, which going straight to B already shows: C's gap grows over "b c d", and C's own passage then has those words twice.
+- **May a copy be said to omit the repeat of a word that it has lost?** On `a b c`, take `a b c] B: c a b`, `b] C lac.` and `c] D lac.` Around B, D's gap grows over "a b", and D adds those words. So going on to D prints "b" twice, and C is damaged at one and omits the other. That follows from the accepted cost of a move, but strains rule 9. Noting D's words inside its gap would prevent it, but "c" would then no longer be supplied to D.
 - **Should the Yiddish ligatures `װ`, `ױ` and `ײ` match `וו`, `וי` and `יי`?** Unicode counts them as letters of their own, as it does `æ` and `œ`, so they don't, and one can hide an occurrence. Matching them would move stored occurrence numbers in a passage that has both spellings.
 
 ## Rules that must always hold
@@ -13,6 +13,7 @@
 6. A change of base never presents what the base has lost as something that it left out.
 7. A word quoted with gershayim is never anchored at one without them.
 8. Every accepted edition can be rewritten around any copy.
+9. Trying one other base first never makes a copy omit a lost word that one reading moves, if that base's passage keeps it. README.md gives the two cases where this can still fail.
 
 ## Other rules
 - חסר is refused, since editors use it for both "omitted" and "lost". A quotation is shortened only as `first … last`: cut words (ברא׳) and וכו׳ aren't expanded.
@@ -38,7 +39,11 @@
 - If a copy's variant crosses the edge of the base's unsupplied gap, its words for the gap may stand right beside the gap's note.
 - A word that a reading with a gap gives as legible isn't called lost by that note, wherever the quotation has it.
 - A lost word that one reading of the new base keeps or moves stays under a gap, if the reading has it once and the quotation has it only where it's lost. If need be the copy's nearest gap grows to cover it, and the legible words in between are noted as an addition.
-- Moved words have no mark. Fresh notes write a move across three or more words as an omission and an addition, so a copy that has lost the moved word can be said to omit it in its new place.
+- Moved words have no mark. If one reading moves a word that another copy has lost, fresh notes keep that move in one note, however long, around any base whose passage still has the word. A word is moved if the reading has it once, and the quotation has it only where it's lost. Either half of a transposition may have the lost word, but one that changes places with no other joins no notes.
+- Around the copy that made such a move, the others have the move back in one note, unless it meets a gap of their own.
+- If the new base has another word that's spelled like the moved one, the move's note ends short of it where it can, and the copy is said to omit or replace what's left.
+- If the new base's reading carries the moved word across the moving copy's own gap, the move shares that gap's note, though the gap's words are then not supplied later.
+- Fresh notes write any other move across three or more words as an omission and an addition. An omission and an addition that the editor wrote apart stay apart, so a copy that has lost that word can be said to omit it in its new place.
 - If the new base omits everything, the passage is empty, and its one note quotes nothing.
 - Fresh notes shorten a quotation of more than five words. Going back to the first base restores the wordings, but may word the notes differently.
 - Only the first mistake that's found is reported.

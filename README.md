@@ -57,6 +57,8 @@ Where nothing is supplied for the base's gap, the other copies' words for that p
 
 Each change of base answers for what the notes that it's given call lost. There's no notation for a lost word that the passage has dropped. So if a base drops words at a gap's edge, a later base may bring them back outside the gap, as words that the copy replaces or omits.
 
+If one reading moves a word that another copy has lost, fresh notes keep that move in one note, however long, around any base whose passage still has the word. With `God … heaven] B: created the heaven God` and `God] C dam.`, C isn't said to omit "God" around B, even if another base came first. **The cost is that C's gap grows over the whole move, and C's own passage can then repeat words.** Around B, C is damaged for "created the heaven God" and adds "created the heaven", so going on to C prints those three words twice. A move that has to share the note on its own copy's gap keeps that gap's words from being supplied. Write a move as one reading, since an omission and an addition that are written apart stay apart.
+
 Where the new base brings in words, by an addition or a replacement, right beside a copy's own variant, the two places count as one stretch. A copy's addition at the edge of its gap is such a variant. The brought-in words at either end of the stretch are agreed for as long as the copy has exactly the same words at that end, and the copy's notes and its gap cover only the rest. So with `God] B add.: alone` and `created] C: alone made`, the notes around B are `alone] A om.` and `created] C: made`. A word that the passage already had under a gap stays lost, though the copy has one spelled alike beside it.
 
 This goes by spelling, so it won't always find the editor's first notes. A word that's spelled alike by chance is agreed too, and a word in the middle of the stretch isn't matched. After several changes of base, a copy can then still be said to lack such a word and also to add it, and if it's beside that copy's gap, the copy's passage has it twice. **The surest notes come from changing base straight from the edition that the editor wrote.**
@@ -102,13 +104,14 @@ Proved, for every call that returns:
 The last three points are proved of the changes that `Rebase` works out, for one change of base at a time. That the notes which it returns say the same is checked on every call: it reads them back, and returns an error unless they give exactly that passage and those changes, and name the base only for its gaps.
 
 Only tested:
-- Splitting text into words, dropping direction marks, and which spellings count as the same word. The proofs about quotations start from those words.
+- Splitting text into words, dropping direction marks, and which spellings count as the same word, with their geresh and gershayim. The proofs about quotations start from those words.
 - Which marks in the text are refused as gaps or keywords. To the proofs, any other is a word.
 - Parsing one line, with all its variants and sigla, checking the sigla and the passage, and writing notes.
 - That the words for a gap that has nothing supplied share its note, and so don't pass for another copy's addition. This is tried on generated copies.
 - That a gap's note covers no more than it has to. The proofs would allow one that took in the whole passage.
 - That the new base's other words in and beside a gap go under it. This is tried on generated copies too. It can fail for a word that's spelled like one that the copy has nearby, or that an omission and an addition move.
-- That a lost word stays lost through a series of bases. It can fail for a word that an earlier base dropped at the gap's edge, or that fresh notes move. The first two open questions in NOTES.md are about those moves. If a scribe moved the word across three or more others, two changes of base are enough. Where no scribe moved one, it showed in about 1 of 350,000 dense, generated series, and the test has no excuse for it, so a long search may meet it.
+- That a lost word stays lost through a series of bases. It can fail for a word that an earlier base dropped at the gap's edge, or that fresh notes come to move because the middle of a stretch isn't matched. That showed in about 1 of 350,000 dense, generated series, and the test has no excuse for it, so a long search may meet it.
+- That the move of a lost word stays in one note, and that the word stays lost if one other base is tried first. This is tried on generated transpositions. It can fail in two cases. If the first base's reading has the word and the second base has a gap there too, the second may note the word as its own addition, which the other copy then omits (NOTES.md's first question). And it can fail if the first base has another word that's spelled alike, which the move's note can't be kept clear of.
 - Which brought-in words are agreed. On generated pairs of variants that overlap, going to another base and back has to leave each word agreed, different or lost as it was.
 - That calls don't panic, that fresh notes do read back, what `Locate` returns, and the Go code.
 

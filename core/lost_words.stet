@@ -23,13 +23,13 @@ pub fn find(shift: Shift, edits: [Change], changes: [Change]) -> Losses {
   notes = changes.map(change => gap_notes.trim(shift.source, change))
   is_lost = called_lost(shift.source, notes)
   certain = follow(shift.source, edits, notes, is_lost)
-  carried = shift.carry(is_lost)
+  carried = shift.carry(is_lost, false)
   Losses { certain, likely: List.filled_by(certain.size, at => certain[at] or carried[at]) }
 }
 
 // Says of each word in the passage whether a copy's notes call it lost. A word that can be read in
 // the gap's own note isn't.
-fn called_lost(passage: [Token], notes: [Change]) -> List<Bool> {
+pub fn called_lost(passage: [Token], notes: [Change]) -> List<Bool> {
   claim result.size == passage.size
   claim every at, mark in result { mark == calls_lost(passage, notes, at) }
 
@@ -88,7 +88,7 @@ fn lies_in_gap(span: Span, edits: [Change], notes: [Change]) -> Bool {
 }
 
 // Says of each word in a reading whether its spelling shows it to be a lost word of the quotation.
-fn kept(quoted: [Token], is_lost: [Bool], reading: [Token]) -> List<Bool> {
+pub fn kept(quoted: [Token], is_lost: [Bool], reading: [Token]) -> List<Bool> {
   proved require is_lost.size == quoted.size
   claim result == reading.map(word => keeps_lost_word(quoted, is_lost, reading, word))
 

@@ -7,6 +7,7 @@ import ./fresh_passage { legible, printed }
 import ./gap_edges
 import ./gap_notes
 import ./lost_words { Losses, is_left_alone, is_on_lost_leaf, lost_in_fresh }
+import ./moves
 import ./protection { is_protected, protect, reads_as_lost }
 import ./shifting { Shift }
 import ./wording { Change, Span, Token, apply, has_gap, is_in_order, wording_to }
@@ -74,6 +75,7 @@ pub fn rebase(source: Collation, base: Size) -> Collation {
   // These make the same passage, but keep together the words that a gap's note has to cover.
   noted = gap_notes.narrow(source, source.witnesses[base]).filter_map(legible)
   shift = Shift(source.passage, passage, noted)
+  kept = moves.find(source)
   var witnesses = List<Witness>(), losses = List<Losses>()
   for index, witness in source.witnesses {
     invariant witnesses.size == index and losses.size == index
@@ -90,11 +92,18 @@ pub fn rebase(source: Collation, base: Size) -> Collation {
     lost = lost_words.find(shift, edits, witness.changes)
 
     // The base's own words are never in doubt, even at the edge of its gap.
-    cuts = if index == base {
+    var cuts = if index == base {
       alignment.refine(passage, tokens, coarse)
     } else {
       agreed = brought_in.agreed(shift, changes, tokens, lost.likely)
       gap_edges.cuts(shift, changes, tokens, coarse, agreed)
+    }
+
+    // Widening a gap can split other notes, so that comes before the moves are joined.
+    if not kept[base].is_empty() or not kept[index].is_empty() {
+      own_shift = Shift(source.passage, tokens, changes)
+      protected = protect(passage, tokens, lost, cuts)
+      cuts = moves.join(shift, own_shift, kept[base], kept[index], lost.likely, protected)
     }
 
     witnesses.push(Witness {

@@ -48,7 +48,9 @@ fn between(from: Cut, to: Cut) -> Part {
   }
 }
 
-fn share_a_word(first: [Token], second: [Token]) -> Bool { Set.of(first).has_any(Set.of(second)) }
+pub fn share_a_word(first: [Token], second: [Token]) -> Bool {
+  Set.of(first).has_any(Set.of(second))
+}
 
 // The parts, as changes to the old passage.
 pub fn Shift.changes(self) -> List<Change> {
@@ -88,18 +90,18 @@ pub fn Shift.brings_in(self, at: Size) -> Bool {
     and part.passage.start <= at
 }
 
-// Given a mark for each old word, returns one for each new word. In a replacement, a word is marked
-// if it's spelled like a marked one that's replaced.
-pub fn Shift.carry(self, marks: [Bool]) -> List<Bool> {
-  var carried = List<Bool>(), done = 0
+// Given a mark for each old word, returns one for each new word. In a replacement, a word gets the
+// mark of one that's replaced and spelled like it, or else `blank`.
+pub fn Shift.carry<Mark: Plain + Equal>(self, marks: [Mark], blank: Mark) -> List<Mark> {
+  var carried = List<Mark>(), done = 0
   for part in @parts {
-    var marked = Set<Token>()
+    var marked = Map<Token, Mark>()
     for at in part.source.start..part.source.end {
-      if marks[at] { marked.add(@source[at]) }
+      if marks[at] != blank { marked[@source[at]] = marks[at] }
     }
 
     carried.extend(marks[done..part.source.start])
-    carried.append(part.passage.of(@passage).map(word => marked.has(word)))
+    carried.append(part.passage.of(@passage).map(word => marked.get(word) else blank))
     done = part.source.end
   }
 

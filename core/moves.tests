@@ -1,0 +1,119 @@
+import ./collation { Witness }
+import ./helpers { change, tokens }
+import ./rebasing { rebase }
+
+// Returns each copy's changes, once each of `bases` has been the base. A reads as the passage does.
+fn after(
+  bases: Str,
+  passage: Str,
+  b: List<Change>,
+  c: List<Change>,
+  d: List<Change> = [],
+) -> List<List<Change>> {
+  require bases.bytes.all(base => base is 'A'..='D')
+  require (b + c + d).all(each => each.span.end <= passage.char_count())
+
+  var current = Collation {
+    passage: tokens(passage),
+    witnesses: [
+      Witness { siglum: "A", changes: [] },
+      Witness { siglum: "B", changes: b },
+      Witness { siglum: "C", changes: c },
+      Witness { siglum: "D", changes: d },
+    ],
+  }
+
+  for base in bases.bytes { current = rebase(current, Int(base - 'A')) }
+  current.witnesses.map(witness => witness.changes)
+}
+
+test "a move stays in one note whichever of its words is lost, and whichever way it goes" {
+  (move, lost) = (change(0, 6, each("bcdefa", "fabcde", "defabc")), each(0..6))
+  expect after(each("A", "C", "CDA"), "abcdef", [move], [change(lost, lost + 1, "?")])[1] == [move]
+}
+
+test "around the copy that moves a lost word, the others have the move in one note" {
+  copies = after("B", "abcd", [change(0, 4, "bcda")], [change(0, 1, "?")])
+  expect copies[0] == [change(0, 4, "abcd")]
+  expect copies[2] == [change(0, 4, "?"), change(4, 4, "bcd")]
+}
+
+test "a move's note takes in the new base's differences" {
+  copies = after("D", "abcde", [change(0, 5, "bcdea")], [change(0, 1, "?")], [change(4, 5, "xy")])
+  expect copies[1] == [change(0, 6, "bcdea")]
+}
+
+test "a move is split if the new base has dropped the lost word" {
+  copies = after("D", "abcd", [change(0, 4, "bcda")], [change(0, 1, "?")], [change(0, 1, "x")])
+  expect copies[1] == [change(0, 1, ""), change(4, 4, "a")]
+}
+
+test "an omission and an addition that were written apart stay apart" {
+  apart = [change(0, 1, ""), change(5, 5, "a")]
+  expect after("A", "abcde", apart, [change(0, 1, "?")])[1] == apart
+  expect after("D", "abcde", apart, [change(0, 1, "?")], [change(0, 5, "abcdx")])[1]
+    == [change(0, 1, ""), change(4, 5, "e"), change(5, 5, "a")]
+}
+
+test "a lost word that stays in its place joins no notes" {
+  lost = [change(4, 5, "?")]
+  expect after("A", "abcdefg", [change(0, 7, "xbcdefy")], lost)[1]
+    == [change(0, 1, "x"), change(6, 7, "y")]
+  expect after("A", "abcde", [change(0, 5, "bcdae")], lost)[1]
+    == [change(0, 1, ""), change(4, 4, "a")]
+}
+
+test "a word isn't moved if the reading has it twice, or the quotation has it where it's legible" {
+  lost = [change(0, 1, "?")]
+  expect after("A", "abcd", [change(0, 4, "bcdaa")], lost)[1]
+    == [change(0, 1, ""), change(4, 4, "aa")]
+  expect after("A", "aabcd", [change(0, 5, "bcda")], lost)[1]
+    == [change(0, 2, ""), change(5, 5, "a")]
+}
+
+test "a word that's lost in several places is moved from the nearest" {
+  lost = [change(0, 1, "?"), change(8, 9, "?")]
+  expect after("A", "abcdefgha", [change(0, 9, "bcdaefgh")], lost)[1]
+    == [change(0, 4, "bcda"), change(8, 9, "")]
+  expect after("A", "abcda", [change(0, 5, "bcda")], [change(0, 5, "?")])[1] == [change(0, 1, "")]
+}
+
+test "a move stays whole though one of the copy's gaps grows elsewhere" {
+  b = [change(0, 4, "bcda"), change(6, 7, "#"), change(7, 8, "?")]
+  copies = after("D", "abcdefgh", b, [change(0, 1, "?")], [change(5, 8, "hfg")])
+  expect copies[1][0] == b[0]
+}
+
+test "a move beside the copy's own gap stays out of the gap's note" {
+  (b, c) = ([change(0, 5, "eabcd"), change(5, 6, "#")], [change(4, 5, "?")])
+  expect after("D", "abcdef", b, c, [change(0, 1, "x")])[1] == b
+
+  (b_after, c_after) = ([change(0, 1, "#"), change(1, 6, "cdefb")], [change(1, 2, "?")])
+  expect after("D", "abcdef", b_after, c_after, [change(5, 6, "x")])[1] == b_after
+}
+
+test "a move shares the note on the copy's own gap if the new base moves a word across both" {
+  b = [change(0, 1, "#"), change(1, 3, "cb")]
+  expect after("D", "abc", b, [change(1, 2, "?")], [change(0, 3, "bca")])[1]
+    == [change(0, 3, "#cb")]
+}
+
+test "a move's note ends short of a word that's only spelled like the lost one" {
+  (b, c) = ([change(0, 4, "bcda")], [change(0, 1, "?")])
+  expect after("D", "abcd", b, c, [change(4, 4, "a")])[1] == [b[0], change(4, 5, "")]
+  expect after("D", "abcd", b, c, [change(3, 3, "a")])[1]
+    == [change(0, 3, "bcda"), change(3, 5, "")]
+}
+
+test "a lookalike is kept out of a note that two lost words' moves make together" {
+  among = after("DB", "abcdef", [change(0, 6, "defabc")], [change(2, 4, "#")], [change(5, 5, "d")])
+  expect among[2].has(change(0, 6, "#"))
+
+  before = after("DB", "abcdef", [change(0, 6, "efabcd")], [change(3, 5, "#")], [change(0, 1, "d")])
+  expect before[2].has(change(0, 6, "#"))
+}
+
+test "the words that a copy's passage repeats after a move are omitted in one note" {
+  copies = after("BC", "abcd", [change(0, 4, "bcda")], [change(0, 1, "?")])
+  expect copies[0] == [change(0, 4, "abcd"), change(4, 7, "")]
+}
