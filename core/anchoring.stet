@@ -80,6 +80,18 @@ pub fn Concordance.anchor(self, quotation: Quotation) -> Span fails Unanchored {
       head_end = @end(head, start)
       ends = tails.filter(at => head_end <= at).map(at => @end(tail, at))
       prove every end in ends { @fits(quotation, start, end) }
+      prove every at in tails {
+        if head_end <= at { ends.has(end_of(@words, tail.words, at)) }
+      }
+
+      prove every from: Int, to: Int {
+        if @fits(quotation, from, to) { from == start }
+      }
+
+      prove every to: Int {
+        if @fits(quotation, start, to) { ends.has(to) }
+      }
+
       Span { start, end: only(ends) }
     }
   }
