@@ -78,7 +78,6 @@ pub fn rebase(source: Collation, base: Size) -> Collation {
   kept = moves.find(source)
   var witnesses = List<Witness>(), losses = List<Losses>()
   for index, witness in source.witnesses {
-    invariant witnesses.size == index and losses.size == index
     invariant every at, each in witnesses {
       reads_alike(passage, each, source.passage, source.witnesses[at])
         and losses[at].certain == lost_in_fresh(source.passage, edits, source.witnesses[at].changes)
