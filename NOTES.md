@@ -1,24 +1,24 @@
 # Notes
 
 ## Open questions
-- **May a copy be said to omit the repeat of a word that it has lost?** On `a b c`, take `a b c] B: c a b`, `b] C lac.` and `c] D lac.` Around B, D's gap grows over "a b", and D adds those words. So going on to D prints "b" twice, and C is damaged at one and omits the other. That follows from the accepted cost of a move, but strains rule 9. Noting D's words inside its gap would prevent it, but "c" would then no longer be supplied to D.
-- **Should the Yiddish ligatures `װ`, `ױ` and `ײ` match `וו`, `וי` and `יי`?** Unicode counts them as letters of their own, as it does `æ` and `œ`, so they don't, and one can hide an occurrence. Matching them would move stored occurrence numbers in a passage that has both spellings.
+- **May fresh notes repeat a variant for a hand, if only that can set an addition aside?** With `earth] B: land; B add.: below; B2: land` at the end of a passage, B2 has struck out "below". Nothing but a variant on a word beside it can say so, and `txt.` would bring "earth" back. So the fresh notes name B2 for "land", though it would take that over anyway, since rules 1 and 8 come first. A keyword for a struck addition would avoid it.
 
 ## Rules that must always hold
 1. No change of base, or series of them, alters any manuscript's words or gaps.
 2. A quotation that occurs twice is never anchored without an occurrence number.
 3. A damaged or missing leaf is never reported as an omission, or as agreement. Each change of base answers for the words that the notes it's given call lost.
-4. A copy reads as the passage does, except where a note names it.
+4. A copy reads as the passage does, except where a note names it. A hand differs from what it corrects only where a note names it, so it's never shown as agreeing with, or omitting, a lost stretch that it didn't touch.
 5. A note that can't be read, or that contradicts another, is refused with its line. It's never skipped.
 6. A change of base never presents what the base has lost as something that it left out.
 7. A word quoted with gershayim is never anchored at one without them.
-8. Every accepted edition can be rewritten around any copy.
+8. Every accepted edition can be rewritten around any copy or hand, with every wording unchanged.
 9. Trying one other base first never makes a copy omit a lost word that one reading moves, if that base's passage keeps it. README.md gives the two cases where this can still fail.
+10. A hand that no note names is never named by fresh notes, around any base.
 
 ## Other rules
 - חסר is refused, since editors use it for both "omitted" and "lost". A quotation is shortened only as `first … last`: cut words (ברא׳) and וכו׳ aren't expanded.
 - A word ends at white space. It also ends after a maqaf, a hyphen, a dash, a sof pasuq, a paseq or one of `, ; : ! ?`, if a letter is next, or brackets or quotation marks and then a letter. A full stop doesn't part two words. Punctuation belongs to its word, and is omitted or replaced with it. A mark that stands alone is a word. A quotation may leave out one that's between its words, and then covers it all the same. One that's quoted has to be there.
-- A ligature or a wide letter, such as `ﭏ` or `ﬁ`, matches its plain letters, so it hides no occurrence. The open question has the exceptions.
+- A ligature or a wide letter, such as `ﭏ` or `ﬁ`, matches its plain letters, so it hides no occurrence. So do `װ`, `ױ` and `ײ`, but not `æ` or `œ`.
 - Invisible direction marks aren't part of any word. A fresh passage doesn't keep them, or the old line breaks.
 - A quoted word with a geresh or an apostrophe only matches a word that has one, however either is typed.
 - A word quoted with gershayim only matches a word that has them. They are `״`, `"`, `”`, `“`, `″` or two geresh marks in a row, between two letters, with nothing else there but points, accents or invisible marks. Those match each other, and none is a geresh. Anywhere else the first five are punctuation, and geresh marks are a geresh, as in `‘ה׳’`.
@@ -44,6 +44,11 @@
 - If the new base has another word that's spelled like the moved one, the move's note ends short of it where it can, and the copy is said to omit or replace what's left.
 - If the new base's reading carries the moved word across the moving copy's own gap, the move shares that gap's note, though the gap's words are then not supplied later.
 - Fresh notes write any other move across three or more words as an omission and an addition. An omission and an addition that the editor wrote apart stay apart, so a copy that has lost that word can be said to omit it in its new place.
+- A copy may be said to omit the repeat of a lost word that a move has doubled. This is an accepted limit. On `a b c`, take `a b c] B: c a b`, `b] C lac.` and `c] D lac.` Going to B and then D prints "b" twice, and C is damaged at one and omits the other.
 - If the new base omits everything, the passage is empty, and its one note quotes nothing.
 - Fresh notes shorten a quotation of more than five words. Going back to the first base restores the wordings, but may word the notes differently.
+- A `txt.` or a repeat of the passage's words is a variant like any other, so a later hand that covers only some of its words conflicts with it. Fresh notes divide a `txt.` where a later hand's variants begin and end.
+- On an empty passage, a hand's addition sets aside only an addition, and conflicts with any other variant. Its other variants set aside whatever is there.
+- In fresh notes, the `txt.` that sets an addition aside stands in that addition's note. An addition quotes the word before it, or the one after it if that saves naming a hand for a variant that it shares with what it corrects.
+- Fresh notes don't name a hand for legible words that it has just as what it corrects does, however the given notes divided them, unless it moves a lost word there.
 - Only the first mistake that's found is reported.
