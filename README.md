@@ -85,7 +85,7 @@ Each line is one note: a quotation, `]`, and variants with `;` between them. A v
 - A backslash makes notation into text, as in `\]`, `\;`, `\:` or `\ליתא`.
 - Damage goes in a note. In the passage or a reading, marks such as `…`, `אב...`, `[ ]`, `[?]` and `[דף חסר]` are refused as misplaced gaps, even with a backslash, so an ellipsis is never text. NOTES.md has the exact rule. **Other marks, as in `[אב]` or `(?)`, are words,** and a copy that no note names is shown as agreeing with them.
 
-**Check the stored numbers on quotations that have gershayim.** Earlier versions also counted the places without them, so such a number may now point to another place, with no error. So may one on a quotation with a geresh, if the passage has that word with `″` or two geresh marks, which used to count as a geresh.
+**Check the stored numbers on quotations that have gershayim or a Yiddish ligature's letters.** Earlier versions also counted the places without the gershayim, so such a number may now point to another place, with no error. So may one on a quotation with a geresh, if the passage has that word with `″` or two geresh marks, which used to count as a geresh. And `װ`, `ױ` and `ײ` now match `וו`, `וי` and `יי`. If a passage spells a word both ways, a number on it may have moved, and a quotation with no number may now be ambiguous.
 
 ## What's proved, and what's tested
 Proved, for every call that returns:

@@ -83,6 +83,12 @@ test "a word occurs twice though one of them has a ligature or a wide letter" {
   expect refusal(sample("{first} משה אל אהרן", ["אל] B om."]))?.reason == :ambiguous_quotation
 }
 
+test "a word occurs twice though one of them has a Yiddish ligature" {
+  passage = "\u{5f0}אס איז וואס"
+  expect refusal(sample(passage, ["וואס] B ליתא"]))?.reason == :ambiguous_quotation
+  expect words_of_b(sample(passage, ["\u{5f0}אס (2)] B ליתא"])) == "\u{5f0}אס איז"
+}
+
 test "a word occurs twice though its geresh is typed in two ways" {
   expect refusal(sample("ה‘ הוא ה׳", ["ה׳] B om."]))?.reason == :ambiguous_quotation
 }

@@ -112,7 +112,15 @@ pub fn spelling(word: Str) -> Spelling {
       has_geresh = true
     }
 
-    letters.push_char(unicode.fold_char(char))
+    // Unicode doesn't decompose the Yiddish ligatures, but an editor can't tell them from two
+    // letters.
+    match char {
+      '\u{5f0}' => letters.add("וו")
+      '\u{5f1}' => letters.add("וי")
+      '\u{5f2}' => letters.add("יי")
+      else => letters.push_char(unicode.fold_char(char))
+    }
+
     marks.clear()
     is_after_letter = unicode.is_letter(char)
   }

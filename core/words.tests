@@ -42,6 +42,14 @@ test "each ligature and wide letter is spelled as its plain letters are" {
   }
 }
 
+test "a Yiddish ligature is spelled as its two letters, but æ and œ aren't" {
+  (ligature, plain) =
+    each(("\u{5f0}", "וו"), ("\u{5f1}", "וי"), ("\u{5f2}", "יי"), ("\u{fb1f}", "יי"))
+  expect spelling("א{ligature}ן") == spelling("א{plain}ן")
+  expect spelling("{ligature}\"{ligature}") == spelling("{plain}\"{plain}")
+  expect not quotes("ae", "æ") and not quotes("oe", "œ")
+}
+
 test "other letters, other marks and a cut word don't match" {
   expect not quotes("אור", "אר")
   expect not quotes("׀", "—")
