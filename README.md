@@ -76,6 +76,7 @@ Each line is one note: a quotation, `]`, and variants with `;` between them. A v
 | `B praem.: words` | הוקדם | add words before it |
 | `B lac.` | לקונה | are missing the leaf |
 | `B dam.` | פגום | are too damaged to read |
+| `B txt.` | כבפנים | have the quoted words as the passage does |
 
 - A reading may have a gap among its words, as in `B: let [dam.] light`.
 - `light (2)` is the second "light" from the start of the passage.
@@ -84,6 +85,8 @@ Each line is one note: a quotation, `]`, and variants with `;` between them. A v
 - A geresh or gershayim that's quoted has to be there, so `א"ל` fits `א״ל` and not `אל`. `אל` fits both. An occurrence number counts only the places that fit.
 - A backslash makes notation into text, as in `\]`, `\;`, `\:` or `\ליתא`.
 - Damage goes in a note. In the passage or a reading, marks such as `…`, `אב...`, `[ ]`, `[?]` and `[דף חסר]` are refused as misplaced gaps, even with a backslash, so an ellipsis is never text. NOTES.md has the exact rule. **Other marks, as in `[אב]` or `(?)`, are words,** and a copy that no note names is shown as agreeing with them.
+
+**Check stored readings for `txt.` and `כבפנים`.** They're keywords now, so a reading with either word needs a backslash, as in `\כבפנים`, or its note is refused. Neither can be a siglum.
 
 **Check the stored numbers on quotations that have gershayim or a Yiddish ligature's letters.** Earlier versions also counted the places without the gershayim, so such a number may now point to another place, with no error. So may one on a quotation with a geresh, if the passage has that word with `″` or two geresh marks, which used to count as a geresh. And `װ`, `ױ` and `ײ` now match `וו`, `וי` and `יי`. If a passage spells a word both ways, a number on it may have moved, and a quotation with no number may now be ambiguous.
 

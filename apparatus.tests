@@ -44,6 +44,24 @@ test "a note may say that copies agree" {
   expect reads(sample("a b", ["a] A B: a; C: x"]), ["ab", "ab", "xb"])
 }
 
+test "txt. says what repeating the quoted words would, and leaves no fresh note" {
+  source = sample("a b, c", ["a b] A C {each("txt.", "כבפנים")}", "c] B: x"])
+  expect source.collate() == sample("a b, c", ["a b] A C: a b,", "c] B: x"]).collate()
+  expect rebase(source, "A", :latin).notes == "c] B: x\n"
+  expect refusal(sample("a b", ["a b] C txt.", "b] C om."]))?.reason == :conflicting_notes
+}
+
+test "txt. takes no reading, and is reserved like the other keywords" {
+  keyword = each("txt.", "כבפנים")
+  expect refusal(sample("a", ["a] B {keyword}: x"]))?.reason == :malformed_note
+  expect refusal(sample("a", ["a] B: {keyword}"]))?.reason == :unclear_word
+  expect refusal(Edition { ..sample("a", []), sigla: ["A", keyword] })?.reason == :invalid_siglum
+
+  escaped = sample("a", ["a] B: \\{keyword}"])
+  expect words_of_b(escaped) == keyword
+  expect rebase(escaped, "A", :latin).notes == "{escaped.notes}\n"
+}
+
 test "only a note on an empty passage may quote nothing" {
   expect reads(sample("", ["] B add.: x"]), ["", "x", ""])
   expect refusal(sample("a", ["] B add.: x"]))?.reason == :malformed_note
@@ -246,7 +264,7 @@ test "fresh notes read back only if they say just what was meant" {
 const awkward_words: List<Text> = [
   "a", "A", "a,", "אוֹר", "אור׃", "אור׳", "את־", "־", "-", "׀", "om.", "lac.", "חסר", "ליתא", "(1)",
   "a(2)", ".", "..", "a..", "[a", "a]", ";", "a:", "\\", "חסר,", "(Lac.)", "חסר;", "(a)", "a—",
-  "או\"ר", "או''ר", "\"",
+  "או\"ר", "או''ר", "\"", "txt.", "כבפנים",
 ]
 
 // These aren't words by themselves, but a text may have them.

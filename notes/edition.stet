@@ -33,18 +33,24 @@ pub fn Edition.collate(self) -> Collation fails Problem {
       and @passage_words() returns found
       and @anchored_notes(found) returns notes {
     spec passage = found.map(word => Token.word(word.text))
-    succeeds == are_sound(@sigla, @base, passage, said_in(notes))
+    succeeds == are_sound(@sigla, @base, passage, said_in(passage, notes))
       and if succeeds {
-        result.passage == passage and are_sorted_out(result.witnesses, @sigla, said_in(notes))
+        result.passage == passage
+          and are_sorted_out(result.witnesses, @sigla, said_in(passage, notes))
       }
-      and if fails Problem(problem) { is_to_blame(problem, @sigla, @base, passage, said_in(notes)) }
+      and if fails Problem(problem) {
+        is_to_blame(problem, @sigla, @base, passage, said_in(passage, notes))
+      }
   }
 
   @check_sigla()
   passage_words = @passage_words()
   notes = @anchored_notes(passage_words)
   passage = passage_words.map(word => Token.word(word.text))
-  Collation { passage, witnesses: mentions.sort_out(@sigla, @base, passage, mentions_in(notes)) }
+  Collation {
+    passage,
+    witnesses: mentions.sort_out(@sigla, @base, passage, mentions_in(passage, notes)),
+  }
 }
 
 pub fn Edition.anchors(self) -> List<Anchor> fails Problem {
@@ -151,13 +157,16 @@ fn quoted_span(note: Note, concordance: Concordance) -> Span fails Problem {
   }
 }
 
-fn mentions_in(notes: [AnchoredNote]) -> List<Mention> {
-  claim result == said_in(notes)
+fn mentions_in(passage: [Token], notes: [AnchoredNote]) -> List<Mention> {
+  claim result == said_in(passage, notes)
 
   notes.flat_map(note => note.variants.flat_map(variant => variant.sigla.map(siglum => Mention {
     line: note.line,
     siglum,
-    change: Change { span: changed_span(note.span, variant.place), reading: variant.reading },
+    change: Change {
+      span: changed_span(note.span, variant.place),
+      reading: if variant.is_as_quoted { note.span.of(passage) } else { variant.reading },
+    },
     leads: variant.place is :before and note.span.size() > 0,
   })))
 }
@@ -171,21 +180,27 @@ fn changed_span(quoted: Span, place: Place) -> Span {
 }
 
 // What each variant of each note says of each copy that it names.
-spec fn said_in(notes: [AnchoredNote]) -> [Mention] {
+spec fn said_in(passage: [Token], notes: [AnchoredNote]) -> [Mention] {
   notes.flat_map(
     note => note.variants.flat_map(
-      variant => variant.sigla.map(siglum => said(note, variant, siglum))
+      variant => variant.sigla.map(siglum => said(passage, note, variant, siglum))
     )
   )
 }
 
-spec fn said(note: AnchoredNote, variant: Variant, siglum: Text) -> Mention {
+spec fn said(passage: [Token], note: AnchoredNote, variant: Variant, siglum: Text) -> Mention {
   start = if variant.place is :after { note.span.end } else { note.span.start }
   end = if variant.place is :before { note.span.start } else { note.span.end }
+  reading = if variant.is_as_quoted {
+    wording.stretch(passage, start, end)
+  } else {
+    variant.reading
+  }
+
   Mention {
     line: note.line,
     siglum,
-    change: Change { span: Span { start, end }, reading: variant.reading },
+    change: Change { span: Span { start, end }, reading },
     leads: variant.place is :before and note.span.start < note.span.end,
   }
 }

@@ -13,6 +13,7 @@ pub table Keyword | latin: Str | hebrew: Str {
   adds_before     | "praem."   | "הוקדם"
   missing         | "lac."     | "לקונה"
   damaged         | "dam."     | "פגום"
+  as_quoted       | "txt."     | "כבפנים"
 }
 
 // Where a reading stands, with respect to the quoted words.

@@ -10,7 +10,13 @@ import ./notation { Place, cut, ellipses, has_mark, unescape }
 // `quoted` is the quotation as it was written. Only a note on an empty passage quotes nothing.
 pub data Note { quoted: Text, quotation: Quotation?, variants: List<Variant> }
 
-pub data Variant { sigla: List<Text>, place: Place, reading: List<Token> }
+// If `is_as_quoted`, the copies have the quoted words, and the note gives no reading.
+pub data Variant {
+  sigla: List<Text>,
+  place: Place,
+  reading: List<Token>,
+  is_as_quoted: Bool = false,
+}
 
 pub fn parse_note(line: Str) -> Note fails Problem {
   (quoted, some(rest)) = cut(line, "]") else fail malformed(line)
@@ -87,6 +93,7 @@ fn parse_variant(text: Str) -> Variant {
     (some(:omits), none) => Variant { sigla, place: :instead, reading: [] }
     (some(:missing), none) => Variant { sigla, place: :instead, reading: [:gap(:missing)] }
     (some(:damaged), none) => Variant { sigla, place: :instead, reading: [:gap(:damaged)] }
+    (some(:as_quoted), none) => Variant { sigla, place: :instead, reading: [], is_as_quoted: true }
     else => fail malformed(text)
   }
 }
