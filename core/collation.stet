@@ -2,7 +2,9 @@
 
 import ./wording { Change, Token, apply, wording_to }
 
-pub data Witness { siglum: Text, changes: List<Change> }
+// A copy, or a hand that `corrects` the witness at an earlier index. A hand's changes include those
+// that it takes over.
+pub data Witness { siglum: Text, changes: List<Change>, corrects: Size? = none }
 
 // The passage has only words. If the base is damaged, its gaps are among its own changes.
 pub data Collation { passage: List<Token>, witnesses: List<Witness> }

@@ -14,14 +14,20 @@ pub table Reason      | advice: Str {
 }
 
 // `subject` is the text at fault. `line` counts the notes' lines from 1, and is 0 if the problem
-// isn't in the notes.
-pub data Problem { reason: Reason, subject: Text, line: Size = 0 }
+// isn't in the notes. `is_listed_early` is true of a hand whose siglum is invalid for that reason.
+pub data Problem { reason: Reason, subject: Text, line: Size = 0, is_listed_early: Bool = false }
 
 pub fn Problem.new(reason: Reason, subject: Str) -> Problem { Problem { reason, subject } }
 
 pub Problem is Shown {
   fn text(self) -> Text {
-    message = "\"{@subject}\": {@reason.advice}"
+    advice = if @is_listed_early {
+      "a hand has to be listed after what it corrects"
+    } else {
+      @reason.advice
+    }
+
+    message = "\"{@subject}\": {advice}"
     if @line == 0 { message } else { "line {@line}: {message}" }
   }
 }

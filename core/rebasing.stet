@@ -108,6 +108,7 @@ pub fn rebase(source: Collation, base: Size) -> Collation {
     witnesses.push(Witness {
       siglum: witness.siglum,
       changes: notes_for(passage, tokens, lost, cuts),
+      corrects: witness.corrects,
     })
 
     losses.push(lost)
@@ -156,6 +157,7 @@ spec fn reads_alike(
   other: Witness,
 ) -> Bool {
   witness.siglum == other.siglum
+    and witness.corrects == other.corrects
     and wording_to(passage, witness.changes, passage.size)
       == wording_to(other_passage, other.changes, other_passage.size)
 }

@@ -6,12 +6,19 @@ import ../core/collation { Collation }
 import ../core/problem { Problem }
 import ../core/wording { Change, Span, Token, has_gap }
 import ../core/words { Word }
-import ./mentions { Mention, are_sorted_out, are_sound, is_to_blame }
+import ./hands { Hand }
+import ./mentions { Copies, Mention, are_sorted_out, are_sound, is_to_blame }
 import ./notation { Place }
 import ./parsing { Note, Variant, parse_note }
 
-// `sigla` names every copy, including the base. `notes` has one note on each line.
-pub data Edition { sigla: List<Text>, base: Text, passage: Text, notes: Text }
+// `sigla` names every copy and hand, including the base. `notes` has one note on each line.
+pub data Edition {
+  sigla: List<Text>,
+  base: Text,
+  passage: Text,
+  notes: Text,
+  hands: List<Hand> = [],
+}
 
 // Where the note on `line` is anchored, in bytes of the passage. If it gives the base a gap, the
 // page shouldn't show that stretch as if the base were whole there.
@@ -23,41 +30,40 @@ pub fn Edition.collate(self) -> Collation fails Problem {
   claim if succeeds { not has_gap(result.passage) }
 
   // A line that can't be read or anchored stops it, with that line's problem.
-  claim if @check_sigla() returns _ and @passage_words() returns found {
+  claim if @copies() returns _ and @passage_words() returns found {
     if @anchored_notes(found) fails problem { fails Problem(given) and given == problem }
   }
 
   // Once each note is read and anchored, the edition is accepted just if the notes are sound. Each
   // copy then has the changes of the notes that name it, and otherwise the line at fault is given.
-  claim if @check_sigla() returns _
+  claim if @copies() returns listed
       and @passage_words() returns found
       and @anchored_notes(found) returns notes {
     spec passage = found.map(word => Token.word(word.text))
-    succeeds == are_sound(@sigla, @base, passage, said_in(passage, notes))
+    succeeds == are_sound(listed, passage, said_in(passage, notes))
       and if succeeds {
         result.passage == passage
-          and are_sorted_out(result.witnesses, @sigla, said_in(passage, notes))
+          and are_sorted_out(result.witnesses, listed, passage, said_in(passage, notes))
       }
       and if fails Problem(problem) {
-        is_to_blame(problem, @sigla, @base, passage, said_in(passage, notes))
+        is_to_blame(problem, listed, passage, said_in(passage, notes))
       }
   }
 
-  @check_sigla()
+  copies = @copies()
   passage_words = @passage_words()
   notes = @anchored_notes(passage_words)
   passage = passage_words.map(word => Token.word(word.text))
-  Collation {
-    passage,
-    witnesses: mentions.sort_out(@sigla, @base, passage, mentions_in(passage, notes)),
-  }
+  Collation { passage, witnesses: mentions.sort_out(copies, passage, mentions_in(passage, notes)) }
 }
 
 pub fn Edition.anchors(self) -> List<Anchor> fails Problem {
-  _ = @collate()  // Notes that contradict each other mustn't reach the page.
+  collation = @collate()  // Notes that contradict each other mustn't reach the page.
 
   passage = @passage_words()
-  @anchored_notes(passage).map(note => {
+  notes = @anchored_notes(passage)
+  gap_lines = mentions.base_gap_lines(@copies(), mentions_in(collation.passage, notes))
+  notes.map(note => {
     quoted = passage[note.span.start..note.span.end]
     (start, end) = if quoted.is_empty() {
       (0, 0)
@@ -65,12 +71,11 @@ pub fn Edition.anchors(self) -> List<Anchor> fails Problem {
       (quoted[0].start, quoted[quoted.size - 1].end)
     }
 
-    base_has_gap = note.variants.any(each => each.sigla.has(@base) and has_gap(each.reading))
-    Anchor { line: note.line, start, end, base_has_gap }
+    Anchor { line: note.line, start, end, base_has_gap: gap_lines.has(note.line) }
   })
 }
 
-fn Edition.check_sigla(self) {
+fn Edition.copies(self) -> Copies {
   claim if succeeds { @sigla.all_distinct(siglum => siglum) }
 
   var seen = Set<Text>()
@@ -81,6 +86,7 @@ fn Edition.check_sigla(self) {
   }
 
   if not seen.has(@base) { fail Problem(:unknown_siglum, @base) }
+  Copies { sigla: @sigla, corrects: hands.corrected(@sigla, @hands), base: @base }
 }
 
 fn Edition.passage_words(self) -> List<Word> {
@@ -167,6 +173,7 @@ fn mentions_in(passage: [Token], notes: [AnchoredNote]) -> List<Mention> {
       span: changed_span(note.span, variant.place),
       reading: if variant.is_as_quoted { note.span.of(passage) } else { variant.reading },
     },
+    adds: variant.place is not :instead,
     leads: variant.place is :before and note.span.size() > 0,
   })))
 }
@@ -201,6 +208,7 @@ spec fn said(passage: [Token], note: AnchoredNote, variant: Variant, siglum: Tex
     line: note.line,
     siglum,
     change: Change { span: Span { start, end }, reading },
+    adds: variant.place is :before | :after,
     leads: variant.place is :before and note.span.start < note.span.end,
   }
 }

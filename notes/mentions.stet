@@ -3,24 +3,30 @@
 import ../core/collation { Witness }
 import ../core/problem { Problem }
 import ../core/wording { Change, Token, has_gap, is_in_order }
+import ./hands { is_set_aside }
 
 // What one line says of one copy. `leads` is true of an addition that goes with the word after it.
-pub data Mention { line: Size, siglum: Text, change: Change, leads: Bool }
+pub data Mention { line: Size, siglum: Text, change: Change, adds: Bool, leads: Bool }
+
+// An edition's copies and hands. For each hand, `corrects` has the index of what it corrects.
+pub data Copies { sigla: [Text], corrects: List<Size?>, base: Str }
 
 // Returns each copy's changes, in the order of the sigla.
-pub fn sort_out(sigla: [Text], base: Str, passage: [Token], mentions: [Mention]) -> List<Witness>
+pub fn sort_out(copies: Copies, passage: [Token], mentions: [Mention]) -> List<Witness>
     fails Problem {
-  proved require sigla.all_distinct(siglum => siglum)
-  claim succeeds == are_sound(sigla, base, passage, mentions)
-  claim if succeeds { are_sorted_out(result, sigla, mentions) }
-  claim if fails Problem(problem) { is_to_blame(problem, sigla, base, passage, mentions) }
+  proved require copies.sigla.all_distinct(siglum => siglum)
+  proved require hands.are_listed_in_order(copies.sigla, copies.corrects)
+  claim succeeds == are_sound(copies, passage, mentions)
+  claim if succeeds { are_sorted_out(result, copies, passage, mentions) }
+  claim if fails Problem(problem) { is_to_blame(problem, copies, passage, mentions) }
 
+  Copies { sigla, corrects, base } = copies
   var by_copy = Map.of(sigla, siglum => (siglum, List<Mention>()))
   for at, mention in mentions {
     invariant every siglum: Text { by_copy.has(siglum) == sigla.has(siglum) }
     invariant every siglum in sigla { by_copy.get(siglum) == about(mentions[..at], siglum) }
     invariant every each in mentions[..at] {
-      sigla.has(each.siglum) and not misquotes(each, base, passage)
+      sigla.has(each.siglum) and not (each.siglum == base and misquotes(each, passage))
     }
 
     Mention { line, siglum, change, .. } = mention
@@ -35,13 +41,61 @@ pub fn sort_out(sigla: [Text], base: Str, passage: [Token], mentions: [Mention])
 
   var witnesses = List<Witness>()
   for at, siglum in sigla {
-    invariant are_sorted_out(witnesses, sigla[..at], mentions)
-    invariant every each in sigla[..at] { agree(about(mentions, each)) }
+    earlier = corrects[at] else {
+      witnesses.push(Witness { siglum, changes: in_order(siglum, by_copy[siglum]) })
+      continue
+    }
 
-    witnesses.push(Witness { siglum, changes: in_order(siglum, by_copy[siglum]) })
+    all = hands.take_over(by_copy[sigla[earlier]], by_copy[siglum])
+    witnesses.push(Witness {
+      siglum,
+      changes: hand_changes(copies, passage, siglum, all),
+      corrects: earlier,
+    })
+
+    by_copy[siglum] = all
   }
 
   witnesses
+}
+
+// Returns a hand's changes, given `all` the variants that it has or takes over.
+fn hand_changes(copies: Copies, passage: [Token], siglum: Str, all: [Mention]) -> List<Change>
+    fails Problem {
+  _ = in_order(siglum, all)
+  if siglum == copies.base {
+    unsuited = all.filter(each => not suits_base(passage, each.change))
+    if unsuited.min_by(each => each.line) is some(first) {
+      fail Problem { reason: :base_differs, subject: siglum, line: first.line }
+    }
+  }
+
+  // A hand's `txt.` has done its work by now. Left in, it would run other notes together.
+  in_order(siglum, all.filter(each => not goes_back(copies, passage, each)))
+}
+
+fn goes_back(copies: Copies, passage: [Token], mention: Mention) -> Bool {
+  claim result == is_hands_repeat(copies, passage, mention)
+
+  mention.change.reading == mention.change.span.of(passage)
+    and copies.sigla.find(mention.siglum) is some(at)
+    and copies.corrects[at] is not none
+}
+
+// Returns the lines that give the base a gap, whether they name it or it takes the gap over.
+pub fn base_gap_lines(copies: Copies, mentions: [Mention]) -> Set<Size> {
+  var lineage = List<Size>(), next = copies.sigla.find(copies.base)
+  while next is some(at) {
+    lineage.push(at)
+    next = copies.corrects[at]
+  }
+
+  var all = List<Mention>()
+  for at in reverse lineage {
+    all = hands.take_over(all, mentions.filter(each => each.siglum == copies.sigla[at]))
+  }
+
+  Set.of(all.filter(each => has_gap(each.change.reading)).map(each => each.line))
 }
 
 fn suits_base(passage: [Token], change: Change) -> Bool {
@@ -56,7 +110,7 @@ fn in_order(siglum: Str, own: [Mention]) -> List<Change> fails Problem {
   claim if fails Problem(problem) {
     problem.reason == :conflicting_notes
       and problem.subject == siglum
-      and clash_at(own, problem.line)
+      and clash_at(own, siglum, problem.line)
   }
 
   sorted = own.sorted_by(each => (each.change.span.start, each.change.span.end, each.leads))
@@ -64,12 +118,17 @@ fn in_order(siglum: Str, own: [Mention]) -> List<Change> fails Problem {
     invariant every j in 0..min(at, sorted.size), i in 0..j { precedes(sorted[i], sorted[j]) }
 
     if conflict(sorted[at - 1], sorted[at]) {
-      line = max(sorted[at - 1].line, sorted[at].line)
+      line = max(own_line(sorted[at - 1], siglum), own_line(sorted[at], siglum))
       fail Problem { reason: :conflicting_notes, subject: siglum, line }
     }
   }
 
   sorted.map(mention => mention.change)
+}
+
+// A hand isn't blamed at a line that it only takes over.
+fn own_line(mention: Mention, siglum: Str) -> Size {
+  if mention.siglum == siglum { mention.line } else { 0 }
 }
 
 // Two additions on the same side of a word conflict too, since their order would be a guess.
@@ -78,11 +137,54 @@ fn conflict(first: Mention, second: Mention) -> Bool {
     or (first.change.span == second.change.span and first.leads == second.leads)
 }
 
-// Each copy has the changes of the notes that name it, and no others.
-pub spec fn are_sorted_out(witnesses: [Witness], sigla: [Text], mentions: [Mention]) -> Bool {
-  witnesses.size == sigla.size and every at, witness in witnesses {
-    witness.siglum == sigla[at] and are_changes_of(witness.changes, about(mentions, sigla[at]))
+// Each copy has the changes of the notes that name it, and no others. A hand also has those that it
+// takes over, and has no change where it or an earlier hand goes back to the passage's words.
+pub spec fn are_sorted_out(
+  witnesses: [Witness],
+  copies: Copies,
+  passage: [Token],
+  mentions: [Mention],
+) -> Bool {
+  witnesses.size == copies.sigla.size
+    and every at, witness in witnesses { is_sorted_out(witness, copies, passage, mentions, at) }
+}
+
+spec fn is_sorted_out(
+  witness: Witness,
+  copies: Copies,
+  passage: [Token],
+  mentions: [Mention],
+  at: Int,
+) -> Bool {
+  all = held(copies, mentions, at)
+  copies.sigla.get(at) == witness.siglum
+    and copies.corrects.get(at) == some(witness.corrects)
+    and are_changes_of(
+      witness.changes,
+      if witness.corrects is none {
+        all
+      } else {
+        all.filter(each => not is_hands_repeat(copies, passage, each))
+      },
+    )
+}
+
+// The variants of the copy or hand at this index: those that it takes over, and those that name it.
+spec fn held(copies: Copies, mentions: [Mention], at: Int) -> [Mention] {
+  siglum = copies.sigla.get(at) else return []
+  own = about(mentions, siglum)
+  if copies.corrects.get(at) is some(some(earlier)) and earlier < at {
+    held(copies, mentions, earlier).filter(each => not is_set_aside(each, own)) + own
+  } else {
+    own
   }
+}
+
+spec fn is_hands_repeat(copies: Copies, passage: [Token], mention: Mention) -> Bool {
+  Change { span, reading } = mention.change
+  reading == wording.stretch(passage, span.start, span.end)
+    and copies.sigla.find(mention.siglum) is some(at)
+    and copies.corrects.get(at) is some(some(_))
 }
 
 spec fn about(mentions: [Mention], siglum: Str) -> [Mention] {
@@ -107,16 +209,19 @@ spec fn precedes(first: Mention, second: Mention) -> Bool {
 }
 
 // No note names an unknown copy, gives the base other words or contradicts another.
-pub spec fn are_sound(sigla: [Text], base: Str, passage: [Token], mentions: [Mention]) -> Bool {
-  (every each in mentions {
-    sigla.has(each.siglum) and not misquotes(each, base, passage)
-  }) and every siglum in sigla { agree(about(mentions, siglum)) }
+pub spec fn are_sound(copies: Copies, passage: [Token], mentions: [Mention]) -> Bool {
+  (every each in mentions { copies.sigla.has(each.siglum) }) and every at, siglum in copies.sigla {
+    is_sound(held(copies, mentions, at), siglum == copies.base, passage)
+  }
 }
 
-spec fn misquotes(mention: Mention, base: Str, passage: [Token]) -> Bool {
+spec fn is_sound(all: [Mention], is_base: Bool, passage: [Token]) -> Bool {
+  agree(all) and every each in all { not (is_base and misquotes(each, passage)) }
+}
+
+spec fn misquotes(mention: Mention, passage: [Token]) -> Bool {
   Change { span, reading } = mention.change
-  mention.siglum == base
-    and (every token in reading { token is :word(_) })
+  (every token in reading { token is :word(_) })
     and reading != wording.stretch(passage, span.start, span.end)
 }
 
@@ -130,29 +235,32 @@ spec fn contradict(first: Mention, second: Mention) -> Bool {
   (a.start < b.end and b.start < a.end) or (a == b and first.leads == second.leads)
 }
 
-// Whether this is the later line of two that contradict each other.
-spec fn clash_at(own: [Mention], line: Int) -> Bool {
-  any j in 0..own.size, i in 0..j {
-    contradict(own[i], own[j]) and line == max(own[i].line, own[j].line)
+// Whether this is the later line of two that contradict each other, counting only one that names
+// this copy or hand.
+spec fn clash_at(all: [Mention], siglum: Str, line: Int) -> Bool {
+  any j in 0..all.size, i in 0..j {
+    contradict(all[i], all[j])
+      and line == max(
+        if all[i].siglum == siglum { all[i].line } else { 0 },
+        if all[j].siglum == siglum { all[j].line } else { 0 },
+      )
   }
 }
 
 // Whether the line that a problem gives really has that fault, for the copy that it names.
 pub spec fn is_to_blame(
   problem: Problem,
-  sigla: [Text],
-  base: Str,
+  copies: Copies,
   passage: [Token],
   mentions: [Mention],
 ) -> Bool {
-  own = about(mentions, problem.subject)
+  is_named = any each in about(mentions, problem.subject) { each.line == problem.line }
+  at = copies.sigla.find(problem.subject) else return problem.reason == :unknown_siglum and is_named
+  all = held(copies, mentions, at)
   match problem.reason {
-    :unknown_siglum => not sigla.has(problem.subject)
-      and any each in own { each.line == problem.line }
-    :base_differs => any each in own {
-      each.line == problem.line and misquotes(each, base, passage)
-    }
-    :conflicting_notes => clash_at(own, problem.line)
+    :base_differs => problem.subject == copies.base
+      and any each in all { each.line == problem.line and misquotes(each, passage) }
+    :conflicting_notes => is_named and clash_at(all, problem.subject, problem.line)
     else => false
   }
 }
