@@ -1,11 +1,13 @@
 // Compares drawn editions that have hands with a plain model of the owner's rules.
 
-import ../apparatus { locate, reconstruct }
+import ../apparatus { locate, rebase, reconstruct }
 import ../core/helpers { tokens }
 import ../core/problem { Reason }
 import ../core/wording { Token }
 import ../notes/edition { Edition }
 import ../notes/hands { Hand }
+import ../notes/notation { Language }
+import ../notes/parsing { parse_note }
 
 const letters = "abcdef"
 
@@ -145,5 +147,67 @@ test "an edition with hands is refused at a line with a fault, or reads as the m
       == Scribe.all.map(scribe => plain_wording(notes, scribe))
     expect locate(source).map(anchor => anchor.base_has_gap)
       == List.filled_by(notes.size, at => notes[at].has_gap() and held(notes, base).notes.has(at))
+  }
+}
+
+fn sound(drawn: [Drawn]) -> List<Drawn> {
+  var notes = List<Drawn>()
+  for note in drawn {
+    if faults(notes + [note], :a).is_empty() { notes.push(note) }
+  }
+
+  notes
+}
+
+// Each way to leave one hand out of one variant. The drawn notes have nothing escaped.
+fn with_one_name_less(source: Edition) -> List<Edition> {
+  var found = List<Edition>()
+  lines = source.notes.lines()
+  for at, line in lines {
+    (quoted, some(rest)) = line.cut_text("] ") else panic("a note has a bracket")
+    variants = rest.split_text("; ").list()
+    for index, variant in variants {
+      sigla = parse_note("] {variant}").variants[0].sigla
+      said = variant[sigla.join(" ").size..]
+      for hand in source.hands.filter(each => sigla.has(each.siglum)) {
+        var fewer = variants.map(each => copy each), notes = lines.map(each => copy each)
+        others = sigla.filter(siglum => siglum != hand.siglum)
+        if others.is_empty() {
+          _ = fewer.remove(index)
+        } else {
+          fewer[index] = "{others.join(" ")}{said}"
+        }
+
+        notes[at] = if fewer.is_empty() { "" } else { "{quoted}] {fewer.join("; ")}" }
+        found.push(Edition { ..source, notes: notes.join("\n") })
+      }
+    }
+  }
+
+  found
+}
+
+type Bases = List<Scribe> where it.size <= 3
+
+test "an edition can be rewritten around any copy or hand, and names a hand only where it has to" (
+  drawn: List<Drawn>,
+  first: Scribe,
+  rest: Bases,
+  language: Language,
+) {
+  notes = sound(drawn)
+  var current = edition(notes, :a)
+  for base in [first].list() + rest {
+    current = rebase(current, base.siglum, language)
+    expect reconstruct(current).map(wording => wording.tokens)
+      == Scribe.all.map(scribe => plain_wording(notes, scribe))
+
+    for variant in current.notes.lines().flat_map(line => parse_note(line).variants) {
+      expect not variant.is_as_quoted or not variant.sigla.any(siglum => siglum is "A" | "B" | "C")
+    }
+
+    for shorter in with_one_name_less(current) {
+      expect (shorter.collate() catch _ { continue }) != current.collate()
+    }
   }
 }

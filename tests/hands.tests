@@ -1,6 +1,6 @@
 // The owner's cases for correctors' hands, through the library's exports.
 
-import ../apparatus { explain, locate, reconstruct }
+import ../apparatus { explain, locate, rebase, reconstruct }
 import ../core/problem { Problem }
 import ../notes/edition { Edition }
 import ../notes/hands { Hand }
@@ -135,4 +135,77 @@ test "on an empty passage, a hand's addition sets aside only an addition" {
 
   expect wordings(on_empty_passage(variants))[2] == reading
   expect refusal(on_empty_passage("B lac.; B2 add.: x"))?.reason == :conflicting_notes
+}
+
+fn fresh_notes(edition: Edition, base: Str) -> List<Text> {
+  rebase(edition, base, :latin).notes.lines().map(line => copy line)
+}
+
+test "fresh notes show what each corrector did, around any base" {
+  source = sample(corrected.join("\n"))
+  expect fresh_notes(source, "A") == corrected[..3] + ["and the earth] B lac."]
+
+  around_b2 = rebase(source, "B2", :latin)
+  expect around_b2.hands == source.hands
+  expect around_b2.passage == "In the start God formed the and the earth"
+  expect around_b2.notes.lines() == [
+    "start] A C: beginning",
+    "formed] A C: created; B: made; B2 txt.",
+    "the (2)] A B3 C add.: heaven",
+    "and the earth] B lac.",
+  ]
+
+  expect marks(around_b2) == [false, false, false, true]
+
+  around_b = rebase(source, "B", :latin)
+  expect around_b.passage == around_b2.passage.replace("formed", "made")
+  expect around_b.notes
+    == around_b2.notes.replace(around_b2.notes.lines()[1], "made] A C: created; B2: formed")
+}
+
+test "the txt. that sets an addition aside stands in the addition's note" {
+  note = "God] B add.: alone; B2 txt."
+  expect fresh_notes(sample(note), "A") == [note]
+  expect fresh_notes(sample(note), "B") == ["alone] A B2 C om."]
+}
+
+test "a gap that the base sets aside isn't marked as its own" {
+  source = sample("created] B dam.; B2: made\n")
+  expect rebase(source, "B", :latin) == Edition { ..source, base: "B" }
+
+  fresh = rebase(source, "B2", :latin)
+  expect fresh.passage == for_created("made")
+  expect fresh.notes == "made] A C: created; B dam.; B2 txt.\n"
+  expect marks(fresh) == [false]
+}
+
+test "fresh notes say txt. in the chosen language, and never for a plain copy" {
+  source = Edition {
+    sigla: ["א", "ב", "ב2"],
+    base: "א",
+    passage: "ויאמר אלהים יהי אור",
+    notes: "אלהים] ב ליתא; ב2 כבפנים\n",
+    hands: [hand("ב2", "ב")],
+  }
+
+  expect rebase(source, "א", :hebrew) == source
+  expect rebase(source, "ב", :hebrew).notes == "ויאמר] א ב2 נוסף: אלהים\n"
+  expect wordings(sample("created] C txt.")) == wordings(sample(""))
+  expect fresh_notes(sample("created] C txt."), each("A", "C")).is_empty()
+}
+
+test "a hand isn't named for a variant that the editor repeated for it" {
+  expect fresh_notes(sample("created] B B2 B3: made\nearth] B B3 lac."), "A")
+    == ["created] B: made", "earth] B lac."]
+}
+
+test "a txt. is divided so that a later hand isn't named for the rest of it" {
+  source = sample("God created] B: he made; B2 txt.\nGod] B3 txt.\ncreated] B3: formed")
+  expect fresh_notes(source, "A")
+    == ["God] B2 txt.", "God created] B: he made", "created] B2 txt.; B3: formed"]
+}
+
+test "a hand may go back to an empty passage" {
+  source = sample("In … earth] B: x; B2 om.")
+  expect fresh_notes(source, "B2") == ["] A C: {whole}; B: x; B2 txt."]
 }
