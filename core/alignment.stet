@@ -54,6 +54,28 @@ pub fn cuts(passage_changes: [Change], copy_changes: [Change]) -> List<Cut> {
   found
 }
 
+// What lies between two of those cuts, with the changes that each side has there.
+pub data Stretch { from: Cut, to: Cut, first: [Change], second: [Change] }
+
+// Returns each stretch where two copies may differ. The `first` one stands as the passage in its
+// cuts.
+pub fn stretches(first: [Change], second: [Change]) -> List<Stretch> {
+  var one = Side { changes: first }, other = Side { changes: second }
+  var found = List<Stretch>()
+  while earlier(one.next(), other.next()) is some(next) {
+    (from, in_first, in_second) = (cut_at(next.start, one, other), one.taken, other.taken)
+    end = take_stretch(edit one, edit other, next)
+    found.push(Stretch {
+      from,
+      to: cut_at(end, one, other),
+      first: first[in_first..one.taken],
+      second: second[in_second..other.taken],
+    })
+  }
+
+  found
+}
+
 fn earlier(a: Span?, b: Span?) -> Span? {
   first = a else return b
   second = b else return first

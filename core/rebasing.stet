@@ -10,6 +10,7 @@ import ./lost_words { Losses, is_left_alone, is_on_lost_leaf, lost_in_fresh }
 import ./moves
 import ./protection { is_protected, protect, reads_as_lost }
 import ./shifting { Shift }
+import ./uncorrected
 import ./wording { Change, Span, Token, apply, has_gap, is_in_order, wording_to }
 
 // Returns the same copies, as changes to the words of the one at index `base`.
@@ -114,9 +115,19 @@ pub fn rebase(source: Collation, base: Size) -> Collation {
     losses.push(lost)
   }
 
-  fresh = Collation { passage, witnesses }
+  // This comes first, so that a gap's note doesn't grow for changes that a hand won't be given.
+  var fresh = Collation { passage, witnesses }
+  if source.witnesses.any(witness => witness.corrects is not none) {
+    var changes = fresh.witnesses.map(witness => witness.changes)
+    uncorrected.share_notes(source, kept, base, edit changes)
+    fresh = regroup(fresh, changes, losses)
+  }
+
   var proposals = fresh.witnesses.map(witness => gap_notes.narrow(fresh, witness))
   gap_notes.gather(fresh.passage, edit proposals, base)
+
+  // Gathering sets the base apart again.
+  uncorrected.share_notes(source, kept, base, edit proposals)
   regroup(fresh, proposals, losses)
 }
 

@@ -211,3 +211,56 @@ test "an edition can be rewritten around any copy or hand, and names a hand only
     }
   }
 }
+
+fn names(source: Edition, scribe: Scribe) -> Bool {
+  source.notes.lines()
+    .any(line => parse_note(line).variants.any(each => each.sigla.has(scribe.siglum)))
+}
+
+test "a hand that no note names is never named by fresh notes" (
+  drawn: List<Drawn>,
+  is_named: [Bool; 6],
+  bases: Bases,
+) {
+  silent = Scribe.all.filter(each => each.corrects != "" and not is_named[Int(each)])
+  var current = edition(sound(drawn.filter(note => not silent.has(note.scribe))), :a)
+  for base in bases { current = rebase(current, base.siglum, :latin) }
+  for base in Scribe.all {
+    fresh = rebase(current, base.siglum, :latin)
+    expect not silent.any(hand => names(fresh, hand))
+  }
+}
+
+fn expect_hands_change_nothing(drawn: [Drawn], base: Scribe) {
+  source = edition(sound(drawn.filter(note => note.scribe.corrects == "")), :a)
+  plain = rebase(Edition { ..source, sigla: ["A", "B", "C"], hands: [] }, base.siglum[..1], :latin)
+  fresh = rebase(source, base.siglum, :latin)
+  expect (fresh.passage, fresh.notes) == (plain.passage, plain.notes)
+}
+
+test "declaring hands that no note names changes no fresh note" (drawn: List<Drawn>, base: Scribe) {
+  expect_hands_change_nothing(drawn, base)
+}
+
+// Each of these has notes that were once divided differently for the base and for its hand.
+test "a hand beside the base's gap changes no fresh note" {
+  expect_hands_change_nothing(
+    each(
+      [
+        Drawn { first: 0, extra: 0, scribe: :c, kind: :transpose },
+        Drawn { first: 0, extra: 0, scribe: :b, kind: :tear },
+      ].list(),
+      [
+        Drawn { first: 0, extra: 1, scribe: :b, kind: :transpose },
+        Drawn { first: 1, extra: 0, scribe: :b, kind: :tear },
+      ].list(),
+      [
+        Drawn { first: 1, extra: 0, scribe: :b, kind: :transpose },
+        Drawn { first: 0, extra: 1, scribe: :b, kind: :tear },
+        Drawn { first: 0, extra: 0, scribe: :b, kind: :tear },
+        Drawn { first: 1, extra: 0, scribe: :b, kind: :prefix },
+      ].list(),
+    ),
+    each(Scribe.all),
+  )
+}

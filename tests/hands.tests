@@ -209,3 +209,28 @@ test "a hand may go back to an empty passage" {
   source = sample("In … earth] B: x; B2 om.")
   expect fresh_notes(source, "B2") == ["] A C: {whole}; B: x; B2 txt."]
 }
+
+test "a hand isn't named for a gap that it takes over, though the base's notes are divided differently" {
+  source = sample("God] B add.: [dam.]\nGod] C: the Lord\nearth] B2: land")
+  expect fresh_notes(source, "B") == ["God] B: God [dam.]; C: the Lord", "earth] B2: land"]
+}
+
+test "a hand isn't named for the same words in other notes" {
+  notes = each(
+    "God created] B2: he made\nGod] B: he\ncreated] B: made",
+    "created] B2: made\nGod] B2: he\nGod] B: he made\ncreated] B om.",
+    "God] B: he; B add.: made; B2: he made\ncreated] B om.",
+  )
+
+  expect not rebase(sample(notes), each("A", "B", "B2"), :latin).notes.contains("B2")
+}
+
+test "a hand's move of a lost word stays in one note, though its copy has the same words" {
+  notes = "God] B om.; C dam.\nheaven] B: heaven God\nGod … heaven] B2: created the heaven God"
+  expect fresh_notes(sample(notes), "A").has("God created the heaven] B2: created the heaven God")
+}
+
+test "a hand that calls other words lost is named, though it reads the same" {
+  notes = ["God] B lac.", "God created] B2 lac.", "created] B om."]
+  expect fresh_notes(sample(notes.join("\n")), "A").join("\n") == notes.join("\n")
+}
