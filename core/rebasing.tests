@@ -252,7 +252,10 @@ test "only the words that were dropped at a gap's edges are excused below" {
 data Lapse { step: Int, siglum: Text, word: Token }
 
 fn lapses(acts: [(Act, Act, Act)], bases: [Base]) -> List<Lapse> {
-  source = scribes(acts, number => "{number}")
+  lapses_in(scribes(acts, number => "{number}"), bases)
+}
+
+fn lapses_in(source: Collation, bases: [Base]) -> List<Lapse> {
   var current = source, unplaced = List.filled(4, Set<Token>()), found = List<Lapse>()
   for done, base in bases {
     current = rebase(current, base)
@@ -425,7 +428,10 @@ test "lost words are supplied to their copy, if each passage on the way kept the
   acts: List<(Act, Act, Act)>,
   bases: List<Base>,
 ) {
-  source = scribes(acts, number => "{number}")
+  expect_lost_words_are_supplied(scribes(acts, number => "{number}"), bases)
+}
+
+fn expect_lost_words_are_supplied(source: Collation, bases: [Base]) {
   var current = source, owed = List.filled_by(4, index => lost_words(source, index))
   for base in bases {
     current = rebase(current, base)
@@ -677,4 +683,51 @@ test "a moved word stays lost though the base that's tried first has another tha
   span = Span { start: place, end: if replaces { place + 1 } else { place } }
   source.witnesses[3].overrule(Change { span, reading: [word] })
   expect is_lost_throughout(rebase(rebase(source, 3), 1), 2, word)
+}
+
+// Makes C a hand that corrects B, with those of its changes that start at these words.
+fn with_hand(take source: Collation, corrects_at: fn(Int) -> Bool) -> Collation {
+  var hand = Witness { ..source.witnesses[1], siglum: "C", corrects: 1 }
+  for own in source.witnesses[2].changes.filter(each => corrects_at(each.span.start)) {
+    hand.changes.retain(each => each.span != own.span)
+    hand.overrule(own)
+  }
+
+  source.witnesses[2] = hand
+  source
+}
+
+test "a hand's lost words stay lost and are supplied, whether its gaps are its own or taken over" (
+  acts: List<(Act, Act, Act)>,
+  places: List<Index>,
+  bases: [Base; 2],
+) {
+  source = with_hand(scribes(acts, number => "{number}"), at => places.has(at % 12))
+  expect lapses_in(source, bases) == []
+  expect_lost_words_are_supplied(source, bases)
+}
+
+test "a hand gets the notes of what it corrects in a part of the passage that it didn't touch" (
+  touched: List<(Act, Act, Act)>,
+  untouched: List<(Act, Act, Act)>,
+  is_touched_first: Bool,
+  bases: [Base; 2],
+) {
+  (before, after) = if is_touched_first { (touched, untouched) } else { (untouched, touched) }
+
+  // Every scribe has the middle one of these words, unless a change goes on over all three.
+  acts = before + List.filled(3, (Act.keep, Act.keep, Act.keep)) + after
+  var current =
+    with_hand(scribes(acts, number => "{number}"), at => (at <= before.size) == is_touched_first)
+  middle = current.passage[before.size + 1]
+  if current.witnesses.any(each => change_at(each, before.size + 1) is not none) { return }
+  for base in bases {
+    current = rebase(current, base)
+    border = current.passage.find(middle) else panic("every scribe has it")
+    parts = current.witnesses[1..3].map(
+      witness => witness.changes.filter(each => (each.span.start <= border) != is_touched_first)
+    )
+
+    expect parts[0] == parts[1]
+  }
 }
