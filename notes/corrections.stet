@@ -29,6 +29,21 @@ pub fn find(source: Collation, word_for: fn(Span) -> Span) -> List<List<Correcti
   found
 }
 
+// Returns the words of each variant that a hand has to be named for, though what it corrects has
+// the same one.
+pub fn repeats(source: Collation, word_for: fn(Span) -> Span) -> List<Span> {
+  var words = List<Span>()
+  for at, own in find(source, word_for) {
+    earlier = source.witnesses[at].corrects else continue
+    for Correction { change, .. } in own {
+      if not has(source.witnesses[earlier].changes, change) { continue }
+      words.push(if change.span.size() > 0 { change.span } else { word_for(change.span) })
+    }
+  }
+
+  words
+}
+
 fn of_hand(
   passage: [Token],
   earlier: [Change],

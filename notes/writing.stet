@@ -23,9 +23,10 @@ pub fn write_edition(source: Collation, base: Str, language: Language) -> Editio
   })
 
   quoter = Quoter(passage)
+  layout = Layout(source, base)
   var notes = ""
-  for (span, readings) in readings_by_span(source, base) {
-    quoted = quoted_for(span, passage.size)
+  for (span, readings) in readings_by_span(source, layout) {
+    quoted = layout.quoted_for(span)
     variants = readings.map((change, sigla) => {
       if change.reading == change.span.of(source.passage) {
         "{sigla.join(" ")} {Keyword.as_quoted.text(language)}"
@@ -46,20 +47,40 @@ pub fn write_edition(source: Collation, base: Str, language: Language) -> Editio
   Edition { sigla, base, passage: words.join(passage), notes, hands }
 }
 
-fn readings_by_span(source: Collation, base: Str) -> List<(Span, Readings)> {
+// Decides where additions are noted. `own` are the base's changes, and `leading` has the places
+// whose additions quote the word after them.
+type Layout { own: [Change], passage_size: Size, leading: Set<Size> }
+
+// A hand's variant sets aside the additions that belong to its words. So an addition goes with the
+// word after it, if that saves naming a hand for a variant that it shares with what it corrects.
+fn Layout.new(source: Collation, base: Str) -> Layout {
   own = source.witnesses.first_where(witness => witness.siglum == base)
     else panic("the base is one of the copies")
-  corrected = corrections.find(source, place => word_for(place, own.changes, source.passage.size))
+  var layout = Layout { own: own.changes, passage_size: source.passage.size, leading: Set() }
+  layout.leading = Set.of(layout.repeats(source).map(words => words.end))
+  if not layout.leading.is_empty() {
+    for words in layout.repeats(source) { layout.leading.swap_remove(words.start) }
+  }
+
+  layout
+}
+
+fn Layout.repeats(self, source: Collation) -> List<Span> {
+  corrections.repeats(source, place => @word_for(place))
+}
+
+fn readings_by_span(source: Collation, layout: Layout) -> List<(Span, Readings)> {
+  corrected = corrections.find(source, place => layout.word_for(place))
   var spans = Map<Span, Readings>()
   for at, witness in source.witnesses {
     if witness.corrects is none {
       for change in witness.changes {
-        add(edit spans, note_span(change.span, own.changes), change, witness.siglum)
+        add(edit spans, layout.note_span(change.span), change, witness.siglum)
       }
     }
 
     for each in corrected[at] {
-      add(edit spans, correction_span(each, own.changes), each.change, witness.siglum)
+      add(edit spans, layout.correction_span(each), each.change, witness.siglum)
     }
   }
 
@@ -73,16 +94,16 @@ fn add(edit spans: Map<Span, Readings>, span: Span, change: Change, siglum: Str)
 }
 
 // A `txt.` stands in the note on the addition that it undoes, unless that's the note on a gap.
-fn correction_span(correction: Correction, own: [Change]) -> Span {
-  if correction.undoes is some(place) and note_span(place, own) == place { return place }
-  note_span(correction.change.span, own)
+fn Layout.correction_span(self, correction: Correction) -> Span {
+  if correction.undoes is some(place) and @note_span(place) == place { return place }
+  @note_span(correction.change.span)
 }
 
 // What a copy adds at either end of the base's partly legible reading may be what the base has
 // lost, so it goes in that note.
-fn note_span(span: Span, own: [Change]) -> Span {
+fn Layout.note_span(self, span: Span) -> Span {
   if span.size() > 0 { return span }
-  for each in touching(own, span) {
+  for each in touching(@own, span) {
     if has_gap(each.reading) and has_word(each.reading) and span.is_end_of(each.span) {
       return each.span
     }
@@ -92,19 +113,19 @@ fn note_span(span: Span, own: [Change]) -> Span {
 }
 
 // The word that an addition in this place belongs to, as its note is written.
-fn word_for(place: Span, own: [Change], passage_size: Size) -> Span {
-  match place_of(place, quoted_for(note_span(place, own), passage_size)) {
+fn Layout.word_for(self, place: Span) -> Span {
+  match place_of(place, @quoted_for(@note_span(place))) {
     :before => Span { ..place, end: place.end + 1 }
     :after => Span { ..place, start: place.start - 1 }
     :instead => place
   }
 }
 
-// An addition quotes the word before it, or at the start of the passage, the word after it.
-fn quoted_for(span: Span, passage_size: Size) -> Span {
-  if span.size() > 0 or passage_size == 0 { return span }
-  if span.start == 0 { return Span { start: 0, end: 1 } }
-  Span { start: span.start - 1, end: span.start }
+// An addition quotes the word before it, or if it leads or starts the passage, the word after it.
+fn Layout.quoted_for(self, span: Span) -> Span {
+  if span.size() > 0 or @passage_size == 0 { return span }
+  leads = span.start == 0 or (span.start < @passage_size and @leading.has(span.start))
+  if leads { Span { ..span, end: span.end + 1 } } else { Span { ..span, start: span.start - 1 } }
 }
 
 fn place_of(span: Span, quoted: Span) -> Place {

@@ -234,3 +234,21 @@ test "a hand that calls other words lost is named, though it reads the same" {
   notes = ["God] B lac.", "God created] B2 lac.", "created] B om."]
   expect fresh_notes(sample(notes.join("\n")), "A").join("\n") == notes.join("\n")
 }
+
+test "an addition quotes the next word, if that saves naming a hand for what it shares" {
+  kept = ["God] B2: Lord", "created] B praem.: then"].join("\n")
+  expect fresh_notes(sample(kept), "A").join("\n") == kept
+
+  expect fresh_notes(sample("God] B add.: alone; B2 txt.; C: Lord"), "C")
+    == ["Lord] A B: God", "created] B praem.: alone; B2 txt."]
+  expect fresh_notes(sample("In] B praem.: And; B add.: truth; B2 txt.; B2 praem.: And"), "A")
+    == ["In] B praem.: And", "the (1)] B praem.: truth; B2 txt."]
+}
+
+// This is NOTES.md's open question.
+test "a hand repeats a variant if nothing else can set an addition aside" {
+  expect fresh_notes(sample("earth] B: land; B add.: below; B2: land"), "A")
+    == ["earth] B B2: land", "earth] B add.: below"]
+  expect fresh_notes(sample("God] B: he; B add.: alone; B2: he\ncreated] B lac."), "A")
+    == ["God] B B2: he", "God] B add.: alone", "created] B lac."]
+}
