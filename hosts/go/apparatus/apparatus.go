@@ -12,6 +12,7 @@ import (
 	_ "embed"
 	"fmt"
 	"runtime"
+	"slices"
 	"unsafe"
 )
 
@@ -130,7 +131,23 @@ func (c *call) edition(edition Edition) *C.apparatus_Edition {
 		base:    c.text(edition.Base),
 		passage: c.text(edition.Passage),
 		notes:   c.text(edition.Notes),
+		hands:   c.hands(edition.Corrects),
 	}
+}
+
+// hands are sorted, so that an edition with two mistakes always gets the same problem.
+func (c *call) hands(corrects map[string]string) C.apparatus_HandList {
+	var sigla []string
+	for siglum := range corrects {
+		sigla = append(sigla, siglum)
+	}
+	slices.Sort(sigla)
+	hands := make([]C.apparatus_Hand, len(sigla))
+	for i, siglum := range sigla {
+		hands[i] = C.apparatus_Hand{siglum: c.text(siglum), corrects: c.text(corrects[siglum])}
+	}
+	c.pinner.Pin(unsafe.SliceData(hands))
+	return C.apparatus_HandList{data: unsafe.SliceData(hands), size: C.size_t(len(hands))}
 }
 
 // member reads a member of a C union, which cgo shows as bytes.
@@ -152,11 +169,23 @@ func goList[From, To any](data *From, size C.size_t, convert func(From) To) []To
 
 func goEdition(edition C.apparatus_Edition) Edition {
 	return Edition{
-		Sigla:   goList(edition.sigla.data, edition.sigla.size, goText),
-		Base:    goText(edition.base),
-		Passage: goText(edition.passage),
-		Notes:   goText(edition.notes),
+		Sigla:    goList(edition.sigla.data, edition.sigla.size, goText),
+		Base:     goText(edition.base),
+		Passage:  goText(edition.passage),
+		Notes:    goText(edition.notes),
+		Corrects: goCorrects(edition.hands),
 	}
+}
+
+func goCorrects(hands C.apparatus_HandList) map[string]string {
+	if hands.size == 0 {
+		return nil
+	}
+	corrects := map[string]string{}
+	for _, hand := range unsafe.Slice(hands.data, hands.size) {
+		corrects[goText(hand.siglum)] = goText(hand.corrects)
+	}
+	return corrects
 }
 
 func goAnchor(anchor C.apparatus_Anchor) Anchor {

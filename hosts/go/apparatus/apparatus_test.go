@@ -78,6 +78,29 @@ func TestProblem(t *testing.T) {
 	}
 }
 
+func TestHands(t *testing.T) {
+	edition := Edition{
+		Sigla:    []string{"A", "B", "B2"},
+		Corrects: map[string]string{"B2": "B"},
+		Base:     "B2",
+		Passage:  "a b",
+		Notes:    "a] B dam.\nb] B dam.; B2 txt.\n",
+	}
+	if got, err := Locate(edition); err != nil || !reflect.DeepEqual(got, []Anchor{{1, 0, 1, true}, {2, 2, 3, false}}) {
+		t.Errorf("got %v, %v", got, err)
+	}
+	if got, err := Rebase(edition, "B2", Latin); err != nil || !reflect.DeepEqual(got, edition) {
+		t.Errorf("got %v, %v", got, err)
+	}
+
+	edition.Corrects = map[string]string{"B": "B2", "B2": "D"}
+	want := Problem{InvalidSiglum, "B", 0, `"B": a hand has to be listed after what it corrects`}
+	var got *Problem
+	if _, err := Reconstruct(edition); !errors.As(err, &got) || *got != want {
+		t.Errorf("got %#v", err)
+	}
+}
+
 func TestInvalidUTF8EndsOnlyItsOwnCall(t *testing.T) {
 	edition := sample
 	edition.Passage += " \xff"

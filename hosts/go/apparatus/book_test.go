@@ -63,3 +63,34 @@ func TestWholeBook(t *testing.T) {
 		}
 	}
 }
+
+// Each odd copy from M3 on becomes a hand of the one before it. A word has a note for one copy at most, so a
+// hand's variants never meet those that it takes over.
+func TestWholeBookWithHands(t *testing.T) {
+	edition, _ := book(*bookWords)
+	edition.Corrects = map[string]string{}
+	for i := 3; i < len(edition.Sigla); i += 2 {
+		edition.Corrects[edition.Sigla[i]] = edition.Sigla[i-1]
+	}
+	want, err := Reconstruct(edition)
+	if err != nil {
+		t.Fatal(err)
+	}
+	start := time.Now()
+	fresh, err := Rebase(edition, "M7", Hebrew)
+	if err != nil {
+		t.Fatal(err)
+	}
+	t.Log("rebase took", time.Since(start))
+
+	got, err := Reconstruct(fresh)
+	if !slices.EqualFunc(got, want, func(a, b Wording) bool { return slices.Equal(a.Tokens, b.Tokens) }) {
+		t.Errorf("wrong wordings; error: %v", err)
+	}
+	// A hand is named for its own variants, and not for the base's or for those that it takes over.
+	for _, hand := range []string{"M3", "M19"} {
+		if given, kept := strings.Count(edition.Notes, " "+hand), strings.Count(fresh.Notes, " "+hand); kept != given {
+			t.Errorf("%s was named %d times, and now %d", hand, given, kept)
+		}
+	}
+}

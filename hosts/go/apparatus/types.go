@@ -5,10 +5,13 @@ import "C"
 
 // An Edition is a passage with its notes. All of its text has to be UTF-8.
 type Edition struct {
-	Sigla   []string `json:"sigla"` // Every copy, including the base.
+	Sigla   []string `json:"sigla"` // Every copy and hand, including the base.
 	Base    string   `json:"base"`
 	Passage string   `json:"passage"`
 	Notes   string   `json:"notes"` // One note on each line.
+
+	// Corrects gives each hand's siglum the copy or hand that it corrects, which is listed before it.
+	Corrects map[string]string `json:"corrects,omitempty"`
 }
 
 // A Language is that of the keywords in fresh notes.

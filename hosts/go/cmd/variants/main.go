@@ -67,7 +67,7 @@ func readEdition(input io.Reader) (edition apparatus.Edition, err error) {
 	if err = decoder.Decode(&edition); err != nil {
 		return edition, err
 	}
-	return edition, checkFieldsDiffer(data)
+	return edition, checkNamesDiffer(data, strings.EqualFold) // Decoding ignores the case of a field.
 }
 
 // escape matches a surrogate pair, half of one, which it captures, or the start of any other escape.
@@ -77,8 +77,9 @@ func hasLoneSurrogate(data []byte) bool {
 	return slices.ContainsFunc(escape.FindAllSubmatch(data, -1), func(match [][]byte) bool { return match[1] != nil })
 }
 
-// checkFieldsDiffer ignores the case of an object's field names, as decoding does.
-func checkFieldsDiffer(object []byte) error {
+// checkNamesDiffer refuses an object that has the same name twice. It also checks the objects inside
+// it, whose names are sigla, and so are compared exactly.
+func checkNamesDiffer(object []byte, same func(a, b string) bool) error {
 	decoder := json.NewDecoder(bytes.NewReader(object))
 	if _, err := decoder.Token(); err != nil {
 		return err
@@ -90,12 +91,18 @@ func checkFieldsDiffer(object []byte) error {
 			return err
 		}
 		name := token.(string)
-		if slices.ContainsFunc(names, func(other string) bool { return strings.EqualFold(name, other) }) {
+		if slices.ContainsFunc(names, func(other string) bool { return same(name, other) }) {
 			return fmt.Errorf("the edition has %q twice", name)
 		}
 		names = append(names, name)
-		if err := decoder.Decode(new(json.RawMessage)); err != nil {
+		var value json.RawMessage
+		if err := decoder.Decode(&value); err != nil {
 			return err
+		}
+		if value[0] == '{' {
+			if err := checkNamesDiffer(value, func(a, b string) bool { return a == b }); err != nil {
+				return err
+			}
 		}
 	}
 	return nil

@@ -54,6 +54,38 @@ func TestEachBaseInTurn(t *testing.T) {
 	}
 }
 
+func TestHandsAreReadAndKept(t *testing.T) {
+	want := `A: In the beginning God created the heaven and the earth
+B: In the start God made the [lac.]
+B2: In the start God formed the [lac.]
+B3: In the start God formed the heaven [lac.]
+C: In the beginning God created the heaven and the earth
+`
+	edition := sample(t, "corrector.json")
+	for _, base := range []string{"B2", "B", "C", "B3", "A"} {
+		edition = mustRun(t, edition, "rebase", base)
+		if got := mustRun(t, edition, "reconstruct"); got != want {
+			t.Errorf("got %s from %s", got, edition)
+		}
+	}
+	if got := mustRun(t, sample(t, "light.json"), "rebase", "B"); strings.Contains(got, "corrects") {
+		t.Errorf("got %s", got)
+	}
+}
+
+func TestNoHandMayBeDeclaredTwice(t *testing.T) {
+	for corrects, isGood := range map[string]bool{
+		`{"B2": "B", "B2": "A"}`:      false,
+		`{"B2": "B", "\u00422": "A"}`: false,
+		`{"B2": "B", "b2": "A"}`:      true,
+		`null`:                        true,
+	} {
+		if _, err := readEdition(strings.NewReader(`{"corrects": ` + corrects + `}`)); (err == nil) != isGood {
+			t.Errorf("got %v for %s", err, corrects)
+		}
+	}
+}
+
 func TestBadInputIsRefused(t *testing.T) {
 	for _, rest := range []string{`"note": ""}`, "\"passage\": \"\xff\"}", `"notes": "x"}`, `"notes": ""} {}`} {
 		input := `{"sigla": ["A"], "base": "A", ` + rest
