@@ -76,7 +76,12 @@ pub fn Edition.anchors(self) -> List<Anchor> fails Problem {
 }
 
 fn Edition.copies(self) -> Copies {
-  claim if succeeds { @sigla.all_distinct(siglum => siglum) }
+  claim if succeeds { @sigla.all_distinct(siglum => siglum) and @sigla.has(@base) }
+  claim if succeeds {
+    result.sigla == @sigla
+      and result.base == @base
+      and result.corrects == hands.corrected(@sigla, @hands)
+  }
 
   var seen = Set<Text>()
   for siglum in @sigla {
@@ -85,7 +90,7 @@ fn Edition.copies(self) -> Copies {
     seen.add(siglum)
   }
 
-  if not seen.has(@base) { fail Problem(:unknown_siglum, @base) }
+  if not @sigla.has(@base) { fail Problem(:unknown_siglum, @base) }
   Copies { sigla: @sigla, corrects: hands.corrected(@sigla, @hands), base: @base }
 }
 
@@ -188,6 +193,8 @@ fn changed_span(quoted: Span, place: Place) -> Span {
 
 // What each variant of each note says of each copy that it names.
 spec fn said_in(passage: [Token], notes: [AnchoredNote]) -> [Mention] {
+  require passage.size <= Size.max_items()
+
   notes.flat_map(
     note => note.variants.flat_map(
       variant => variant.sigla.map(siglum => said(passage, note, variant, siglum))
@@ -196,10 +203,12 @@ spec fn said_in(passage: [Token], notes: [AnchoredNote]) -> [Mention] {
 }
 
 spec fn said(passage: [Token], note: AnchoredNote, variant: Variant, siglum: Text) -> Mention {
+  require passage.size <= Size.max_items()
+
   start = if variant.place is :after { note.span.end } else { note.span.start }
   end = if variant.place is :before { note.span.start } else { note.span.end }
   reading = if variant.is_as_quoted {
-    wording.stretch(passage, start, end)
+    wording.stretch(passage, note.span.start, note.span.end)
   } else {
     variant.reading
   }

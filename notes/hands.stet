@@ -50,57 +50,75 @@ pub spec fn are_listed_in_order(sigla: [Text], corrects: [Size?]) -> Bool {
 pub fn take_over(earlier: [Mention], own: [Mention]) -> List<Mention> {
   claim result == earlier.filter(each => not is_set_aside(each, own)) + own
 
-  var covered = Set<Int>(), additions = Set<(Span, Bool)>()
-  for each in own {
-    if each.adds { additions.add((each.change.span, each.leads)) }
-    for at in each.change.span.start..each.change.span.end { covered.add(at) }
+  var covered = Set<Int>()
+  for index, each in own {
+    invariant every word: Int { covered.has(word) == is_corrected(own[..index], word) }
+
+    span = each.change.span
+    for at in span.start..span.end {
+      invariant every word: Int {
+        covered.has(word) == (is_corrected(own[..index], word) or span.start <= word < at)
+      }
+
+      covered.add(at)
+    }
   }
 
-  replaces = own.any(each => not each.adds)
-  earlier.filter(each => {
-    is_added_over = each.adds and additions.has((each.change.span, each.leads))
-    not is_added_over and not (replaces and covers(covered, words_of(each)))
-  }) + own
+  places = Set.of(own.map(each => (each.change.span, each.leads, each.adds)))
+  prove every each in earlier {
+    is_set_aside(each, own) == (covers(covered, each) or stands_in(places, each))
+  }
+
+  earlier.filter(each => not covers(covered, each) and not stands_in(places, each)) + own
 }
 
-// The words that a variant belongs to. On an empty passage there are none.
-fn words_of(mention: Mention) -> Span {
-  span = mention.change.span
-  if span.size() > 0 { return span }
-  if mention.leads { return Span { ..span, end: span.end + 1 } }
-  Span { ..span, start: max(span.start - 1, 0) }
+// Whether one of the hand's variants takes the very place of an earlier one. `places` has the span
+// of each, whether it leads and whether it adds.
+fn stands_in(places: Set<(Span, Bool, Bool)>, earlier: Mention) -> Bool {
+  (span, leads) = (earlier.change.span, earlier.leads)
+  places.has((span, leads, false)) or places.has((span, leads, earlier.adds))
 }
 
-fn covers(covered: Set<Int>, words: Span) -> Bool {
-  for at in words.start..words.end {
-    if not covered.has(at) { return false }
+// Whether these are all the words that a variant belongs to.
+fn covers(words: Set<Int>, mention: Mention) -> Bool {
+  spec span = mention.change.span
+  claim if span.start < span.end {
+    result == every at in span.start..span.end { words.has(at) }
+  }
+
+  claim if span.start == span.end {
+    result == words.has(if mention.leads { span.start } else { span.start - 1 })
+  }
+
+  Span { start, end } = mention.change.span
+  if start == end {
+    return words.has(if mention.leads { start } else { start - 1 })
+  }
+
+  for at in start..end {
+    if not words.has(at) { return false }
   }
 
   true
 }
 
-// The hand adds on the same side of the same word, or its other variants cover all the words that
-// the earlier one belongs to.
+// The hand's variants cover all the words that the earlier one belongs to, or one of them stands in
+// the very same place. An addition does that only to another, even on an empty passage.
 pub spec fn is_set_aside(earlier: Mention, own: [Mention]) -> Bool {
   Span { start, end } = earlier.change.span
-  is_added_over = any each in own {
-    each.adds
-      and earlier.adds
-      and each.change.span == earlier.change.span
-      and each.leads == earlier.leads
-  }
-
   is_covered = if start < end {
     every at in start..end { is_corrected(own, at) }
-  } else if earlier.leads {
-    is_corrected(own, start)
   } else {
-    start == 0 or is_corrected(own, start - 1)
+    is_corrected(own, if earlier.leads { start } else { start - 1 })
   }
 
-  is_added_over or (is_covered and any each in own { not each.adds })
+  is_covered or any each in own {
+    each.change.span == earlier.change.span
+      and each.leads == earlier.leads
+      and (earlier.adds or not each.adds)
+  }
 }
 
-spec fn is_corrected(own: [Mention], at: Int) -> Bool {
+pub spec fn is_corrected(own: [Mention], at: Int) -> Bool {
   any each in own { each.change.span.start <= at < each.change.span.end }
 }

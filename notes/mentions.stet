@@ -2,8 +2,8 @@
 
 import ../core/collation { Witness }
 import ../core/problem { Problem }
-import ../core/wording { Change, Token, has_gap, is_in_order }
-import ./hands { is_set_aside }
+import ../core/wording { Change, Token, has_gap, is_in_order, touches }
+import ./hands { is_corrected, is_set_aside }
 
 // What one line says of one copy. `leads` is true of an addition that goes with the word after it.
 pub data Mention { line: Size, siglum: Text, change: Change, adds: Bool, leads: Bool }
@@ -14,7 +14,7 @@ pub data Copies { sigla: [Text], corrects: List<Size?>, base: Str }
 // Returns each copy's changes, in the order of the sigla.
 pub fn sort_out(copies: Copies, passage: [Token], mentions: [Mention]) -> List<Witness>
     fails Problem {
-  proved require copies.sigla.all_distinct(siglum => siglum)
+  proved require copies.sigla.all_distinct(siglum => siglum) and copies.sigla.has(copies.base)
   proved require hands.are_listed_in_order(copies.sigla, copies.corrects)
   claim succeeds == are_sound(copies, passage, mentions)
   claim if succeeds { are_sorted_out(result, copies, passage, mentions) }
@@ -41,12 +41,27 @@ pub fn sort_out(copies: Copies, passage: [Token], mentions: [Mention]) -> List<W
 
   var witnesses = List<Witness>()
   for at, siglum in sigla {
+    invariant witnesses.size == at
+    invariant every index, witness in witnesses {
+      is_sorted_out(witness, copies, passage, mentions, index)
+    }
+
+    invariant every index in 0..at {
+      is_sound(held(copies, mentions, index), sigla[index] == base, passage)
+    }
+
+    invariant every index in 0..at { by_copy.get(sigla[index]) == held(copies, mentions, index) }
+    invariant every index in at..sigla.size {
+      by_copy.get(sigla[index]) == about(mentions, sigla[index])
+    }
+
     earlier = corrects[at] else {
       witnesses.push(Witness { siglum, changes: in_order(siglum, by_copy[siglum]) })
       continue
     }
 
     all = hands.take_over(by_copy[sigla[earlier]], by_copy[siglum])
+    proof clash_is_at_own_line(held(copies, mentions, earlier), about(mentions, siglum), siglum)
     witnesses.push(Witness {
       siglum,
       changes: hand_changes(copies, passage, siglum, all),
@@ -62,6 +77,15 @@ pub fn sort_out(copies: Copies, passage: [Token], mentions: [Mention]) -> List<W
 // Returns a hand's changes, given `all` the variants that it has or takes over.
 fn hand_changes(copies: Copies, passage: [Token], siglum: Str, all: [Mention]) -> List<Change>
     fails Problem {
+  claim succeeds == is_sound(all, siglum == copies.base, passage)
+  claim if succeeds {
+    are_changes_of(result, all.filter(each => not is_hands_repeat(copies, passage, each)))
+  }
+
+  claim if fails Problem(problem) {
+    problem.subject == siglum and is_at_fault(problem, all, siglum == copies.base, passage)
+  }
+
   _ = in_order(siglum, all)
   if siglum == copies.base {
     unsuited = all.filter(each => not suits_base(passage, each.change))
@@ -171,6 +195,13 @@ spec fn is_sorted_out(
 
 // The variants of the copy or hand at this index: those that it takes over, and those that name it.
 spec fn held(copies: Copies, mentions: [Mention], at: Int) -> [Mention] {
+  decreases max(at, 0)
+  claim every each in result {
+    any index in 0..at + 1 { copies.sigla.get(index) == each.siglum }
+  }
+
+  claim every each in mentions { copies.sigla.get(at) != each.siglum or result.has(each) }
+
   siglum = copies.sigla.get(at) else return []
   own = about(mentions, siglum)
   if copies.corrects.get(at) is some(some(earlier)) and earlier < at {
@@ -178,6 +209,62 @@ spec fn held(copies: Copies, mentions: [Mention], at: Int) -> [Mention] {
   } else {
     own
   }
+}
+
+// Whatever `sort_out` returns, a hand differs from what it corrects only where a note names it.
+pub proof fn hand_differs_only_where_named(
+  witnesses: [Witness],
+  copies: Copies,
+  passage: [Token],
+  mentions: [Mention],
+  at: Size,
+  earlier: Size,
+) {
+  require copies.sigla.all_distinct(siglum => siglum)
+    and are_sorted_out(witnesses, copies, passage, mentions)
+  require earlier < at < witnesses.size and witnesses[at].corrects == earlier
+  claim differs_only_at(
+    about(mentions, witnesses[at].siglum),
+    witnesses[at].changes,
+    witnesses[earlier].changes,
+  )
+
+  own = about(mentions, witnesses[at].siglum)
+  before = held(copies, mentions, earlier)
+  all = held(copies, mentions, at)
+  prove all == before.filter(each => not is_set_aside(each, own)) + own
+  prove every change in witnesses[earlier].changes {
+    any each in before {
+      each.change == change and not is_hands_repeat(copies, passage, each)
+    }
+  }
+
+  prove every change in witnesses[at].changes {
+    any each in all {
+      each.change == change and not is_hands_repeat(copies, passage, each)
+    }
+  }
+
+  prove every each in before {
+    is_hands_repeat(copies, passage, each) or witnesses[earlier].changes.has(each.change)
+  }
+
+  prove every each in all {
+    is_hands_repeat(copies, passage, each) or witnesses[at].changes.has(each.change)
+  }
+}
+
+// Each of a hand's changes is an `earlier` one or its `own`. It lacks an earlier one, such as a
+// gap, only if its own variants cover every word of that. For an addition, one has to be beside it.
+spec fn differs_only_at(own: [Mention], changes: [Change], earlier: [Change]) -> Bool {
+  (every change in changes {
+    earlier.has(change) or any each in own { each.change == change }
+  })
+    and every change in earlier {
+      changes.has(change)
+        or ((every at in change.span.start..change.span.end { is_corrected(own, at) })
+          and any each in own { touches(each.change.span, change.span) })
+    }
 }
 
 spec fn is_hands_repeat(copies: Copies, passage: [Token], mention: Mention) -> Bool {
@@ -247,6 +334,23 @@ spec fn clash_at(all: [Mention], siglum: Str, line: Int) -> Bool {
   }
 }
 
+// The variants that a hand takes over don't contradict each other, so it's blamed at one of its
+// own.
+proof fn clash_is_at_own_line(earlier: [Mention], own: [Mention], siglum: Str) {
+  spec taken = earlier.filter(each => not is_set_aside(each, own))
+
+  require agree(earlier) and every each in earlier { each.siglum != siglum }
+  require every each in own { each.siglum == siglum }
+
+  claim every line: Int {
+    if clash_at(taken + own, siglum, line) {
+      any each in own { each.line == line }
+    }
+  }
+
+  prove agree(taken)
+}
+
 // Whether the line that a problem gives really has that fault, for the copy that it names.
 pub spec fn is_to_blame(
   problem: Problem,
@@ -256,11 +360,15 @@ pub spec fn is_to_blame(
 ) -> Bool {
   is_named = any each in about(mentions, problem.subject) { each.line == problem.line }
   at = copies.sigla.find(problem.subject) else return problem.reason == :unknown_siglum and is_named
-  all = held(copies, mentions, at)
+  is_at_fault(problem, held(copies, mentions, at), problem.subject == copies.base, passage)
+    and (is_named or problem.reason == :base_differs)
+}
+
+spec fn is_at_fault(problem: Problem, all: [Mention], is_base: Bool, passage: [Token]) -> Bool {
   match problem.reason {
-    :base_differs => problem.subject == copies.base
+    :base_differs => is_base
       and any each in all { each.line == problem.line and misquotes(each, passage) }
-    :conflicting_notes => is_named and clash_at(all, problem.subject, problem.line)
+    :conflicting_notes => clash_at(all, problem.subject, problem.line)
     else => false
   }
 }
