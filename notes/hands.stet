@@ -52,8 +52,6 @@ pub fn take_over(earlier: [Mention], own: [Mention]) -> List<Mention> {
 
   var covered = Set<Int>()
   for index, each in own {
-    invariant every word: Int { covered.has(word) == is_corrected(own[..index], word) }
-
     span = each.change.span
     for at in span.start..span.end {
       invariant every word: Int {

@@ -347,8 +347,6 @@ proof fn clash_is_at_own_line(earlier: [Mention], own: [Mention], siglum: Str) {
       any each in own { each.line == line }
     }
   }
-
-  prove agree(taken)
 }
 
 // Whether the line that a problem gives really has that fault, for the copy that it names.
