@@ -1,7 +1,7 @@
 # Notes
 
 ## Open questions
-- **May fresh notes repeat a variant for a hand, if only that can set an addition aside?** With `earth] B: land; B add.: below; B2: land` at the end of a passage, B2 has struck out "below". Nothing but a variant on a word beside it can say so, and `txt.` would bring "earth" back. So the fresh notes name B2 for "land", though it would take that over anyway, since rules 1 and 8 come first. A keyword for a struck addition would avoid it.
+- **May fresh notes repeat a variant for a hand, if only that can set an addition aside?** With `earth] B: land; B add.: below; B2: land` at the end of a passage, B2 has struck out "below". Nothing but a variant on a word beside it can say so, and `txt.` would bring "earth" back. The same goes for an addition between two variants that the hand shares. The fresh notes name B2 for "land", though it would take that over anyway, since rules 1 and 8 come first. A keyword for a struck addition would avoid it.
 
 ## Rules that must always hold
 1. No change of base, or series of them, alters any manuscript's words or gaps.
@@ -24,7 +24,7 @@
 - A word quoted with gershayim only matches a word that has them. They are `״`, `"`, `”`, `“`, `″` or two geresh marks in a row, between two letters, with nothing else there but points, accents or invisible marks. Those match each other, and none is a geresh. Anywhere else the first five are punctuation, and geresh marks are a geresh, as in `‘ה׳’`.
 - Occurrences that overlap each count.
 - Notes may overlap, but not for the same copy. A copy can't have two additions on the same side of a word, or two variants of any kind on an empty passage.
-- A note may name the base only to give it a reading that has a gap, or to repeat the passage's words exactly. The reading may have other words along with the gap, since that's how an editor records a partly legible word: `בראשית] A: ברא [פגום]`.
+- A note may name the base only to give it a reading that has a gap, or to repeat the passage's words exactly, as `txt.` does. The reading may have other words along with the gap, since that's how an editor records a partly legible word: `בראשית] A: ברא [פגום]`.
 - A word is refused as a misplaced gap if it has `…` or `...`, has a square bracket and no letter or digit, has an opening square bracket with a dot or a word for a loss right after it (`[.a]`, `[חסר דף]`), or is a word for a loss with a closing one right after it (`[דף חסר]`). The words for a loss are חסר and the keywords for the two gaps, in any case and with any punctuation, as in `[דף חסר?]`. That holds in the passage and in readings, escaped or not, apart from a gap's exact mark in a reading.
 - A blank reading is refused, and so is an unescaped keyword in one. A keyword counts in any case and with any punctuation, as in `פגום.` or `(Lac.)`, but not with vowel points or a maqaf.
 - Where brought-in words are matched with a copy's variant beside them, as README.md describes, what's left of the two places is noted together, apart from any gap. Each such pair is matched by itself, from left to right. A word that fits both ends goes to the first, or to the end that's away from a gap.
@@ -47,8 +47,10 @@
 - A copy may be said to omit the repeat of a lost word that a move has doubled. This is an accepted limit. On `a b c`, take `a b c] B: c a b`, `b] C lac.` and `c] D lac.` Going to B and then D prints "b" twice, and C is damaged at one and omits the other.
 - If the new base omits everything, the passage is empty, and its one note quotes nothing.
 - Fresh notes shorten a quotation of more than five words. Going back to the first base restores the wordings, but may word the notes differently.
+- The caller's JSON can't declare a hand twice.
 - A `txt.` or a repeat of the passage's words is a variant like any other, so a later hand that covers only some of its words conflicts with it. Fresh notes divide a `txt.` where a later hand's variants begin and end.
 - On an empty passage, a hand's addition sets aside only an addition, and conflicts with any other variant. Its other variants set aside whatever is there.
-- In fresh notes, the `txt.` that sets an addition aside stands in that addition's note. An addition quotes the word before it, or the one after it if that saves naming a hand for a variant that it shares with what it corrects.
+- In fresh notes, the `txt.` that sets an addition aside stands in that addition's note. An addition quotes the word before it, or the one after it if that saves naming a hand for a variant that it shares with what it corrects. Where neither word does, or the addition is in the note on the base's gap, the hand is named for that variant.
+- Where the new base's words make a gap's note longer or shorter for a hand than for what it corrects, fresh notes name the hand for its gap. That happens beside the hand's own corrections.
 - Fresh notes don't name a hand for legible words that it has just as what it corrects does, however the given notes divided them, unless it moves a lost word there.
 - Only the first mistake that's found is reported.

@@ -9,6 +9,7 @@ cd hosts/go
 go run ./cmd/variants reconstruct < light.json
 go run ./cmd/variants rebase B < light.json
 go run ./cmd/variants rebase ב hebrew < genesis.json
+go run ./cmd/variants rebase B2 < corrector.json
 go test ./...
 ```
 light.json has the copies A, B and C, with A as the base, and these notes:
@@ -65,8 +66,43 @@ This goes by spelling, so it won't always find the editor's first notes. A word 
 
 Rebasing one passage of 80,000 words, with 20 copies and 16,000 notes, took 0.2 s. With 300,000 words it took 1.3 s, and that test used 0.8 GB. The time grows with the square of the length if many quotations of several words begin with the same word, or if one reading covers many of another copy's gaps. Tests of those took 1 to 4 s at 40,000 words, so pass a long work a chapter at a time.
 
+## Correctors' hands
+An edition may say which sigla are hands, and what each corrects: a copy, or another hand. In Go that's `Edition.Corrects`. A hand is listed after what it corrects. It's reconstructed like any copy, and can be the base. corrector.json has A as its base, and these hands and notes:
+```json
+"sigla": ["A", "B", "B2", "B3", "C"],
+"corrects": {"B2": "B", "B3": "B2"},
+```
+```text
+beginning] B: start
+created] B: made; B2: formed
+heaven] B om.; B3 txt.
+and … earth] B lac.
+```
+A hand takes over every variant of what it corrects, gaps included, apart from those that its own set aside:
+```text
+A: In the beginning God created the heaven and the earth
+B: In the start God made the [lac.]
+B2: In the start God formed the [lac.]
+B3: In the start God formed the heaven [lac.]
+```
+- A hand's replacements, omissions, gaps and `txt.` set aside an earlier variant if together they cover all its quoted words. If they cover only some, the notes conflict, at the hand's line.
+- An addition belongs to the last word that it quotes, or the first if it goes before. Those same variants set aside the earlier additions that belong to their words, as in `God] B add.: alone; B2 txt.`
+- A hand's addition sets aside only an earlier addition on the same side of the same word. It conflicts if it's between two words of a variant that the hand takes over.
+- If the base is a hand, what it takes over counts as if the note named it, also for `Anchor.BaseHasGap`.
+
+Fresh notes keep the declarations, and show what each corrector did. With B2 as the base, they are:
+```text
+start] A C: beginning
+formed] A C: created; B: made; B2 txt.
+the (2)] A B3 C add.: heaven
+and the earth] B lac.
+```
+They don't name a hand for a variant that it would take over anyway, **unless that's the only way to set an addition aside,** as in `earth] B B2: land` and `earth] B add.: below`, where B2 has struck out "below" at the end of the passage. That's NOTES.md's open question.
+
+With 300,000 words and 20 sigla, rebasing took 2 s when nine were hands, and 7 s when 18 were, each correcting the last.
+
 ## The notation
-Each line is one note: a quotation, `]`, and variants with `;` between them. A variant begins with the sigla of its copies. A copy that isn't named agrees with the passage, unless another note covers that place.
+Each line is one note: a quotation, `]`, and variants with `;` between them. A variant begins with the sigla of its copies. A copy that isn't named agrees with the passage, unless another note covers that place. A hand that isn't named reads as what it corrects does.
 
 | Variant | In Hebrew | The copies |
 |-|-|-|
@@ -94,29 +130,31 @@ Each line is one note: a quotation, `]`, and variants with `;` between them. A v
 Proved, for every call that returns:
 - A quotation is anchored when exactly one place fits it, and then at that place. Otherwise it's refused, as not found or as ambiguous, whichever is true.
 - Every line of the notes that isn't blank is parsed and anchored, or else the edition is refused with a line that can't be.
-- Given good sigla, a good passage and lines that can all be read, an edition is refused exactly when a note names an unknown copy, gives the base other words without a gap, or contradicts another. The line that's given has that fault.
+- Given good sigla, a good passage and lines that can all be read, an edition is refused exactly when a note names an unknown copy, gives the base other words without a gap, or contradicts another. For a hand, that counts the variants that it takes over. The line that's given has that fault, and for a conflict it names the copy or hand.
 - `Reconstruct`, `Locate` and `Rebase` refuse the same editions. `Rebase` also refuses a base that isn't one of the copies, and nothing else.
-- Each copy's wording is the passage with the changes of the notes that name it, and no others.
-- A change of base leaves every copy's words and gaps the same, and puts no gap in the passage.
+- Each copy's wording is the passage with the changes of the notes that name it, and no others. A hand also has those that it takes over, by the rules above.
+- A hand has no change but its own and those of what it corrects. It has each gap or other variant of that one's, unless its own variants cover all of those words, or for an addition, unless one of its own is right beside it or in its place.
+- A change of base leaves every copy's words and gaps the same, and puts no gap in the passage. Here and below, a hand counts as a copy, with the gaps that it takes over.
 - The fresh passage is the new base's wording without its gaps. Where the base has nothing but gaps, apart from agreed words at a reading's ends, the passage keeps the old words.
 - In the fresh notes, each of these words is under a note that gives the copy a gap, and isn't among the agreed words at that note's ends. So it isn't shown as omitted or agreed. That goes for the new base too, which therefore never seems to have left out the words that are supplied to it.
   - A word that the given notes call lost, if the new base leaves it alone or has it supplied. A note with a gap doesn't call a word lost if its reading has one spelled the same.
   - One that a reading of the new base keeps or moves, if the reading has it once, and the quotation has it only where it's lost.
   - The words that the new base has in a gap with nothing legible, or adds at its edge, if that variant touches no other of the base's or the copy's.
 
-The last three points are proved of the changes that `Rebase` works out, for one change of base at a time. That the notes which it returns say the same is checked on every call: it reads them back, and returns an error unless they give exactly that passage and those changes, and name the base only for its gaps.
+The last three points are proved of the changes that `Rebase` works out, for one change of base at a time. That the notes which it returns say the same is checked on every call: it reads them back, and returns an error unless they give exactly that passage and those changes, and give the base nothing but its gaps and the passage's words.
 
 Only tested:
 - Splitting text into words, dropping direction marks, and which spellings count as the same word, with their geresh and gershayim. The proofs about quotations start from those words.
 - Which marks in the text are refused as gaps or keywords. To the proofs, any other is a word.
-- Parsing one line, with all its variants and sigla, checking the sigla and the passage, and writing notes.
+- Parsing one line, with all its variants and sigla, checking the sigla, the declared hands and the passage, and writing notes.
+- That fresh notes name a hand only where they have to, never name one that no note named, and never say `txt.` for a plain copy. This is tried on generated editions, around every base.
 - That the words for a gap that has nothing supplied share its note, and so don't pass for another copy's addition. This is tried on generated copies.
 - That a gap's note covers no more than it has to. The proofs would allow one that took in the whole passage.
 - That the new base's other words in and beside a gap go under it. This is tried on generated copies too. It can fail for a word that's spelled like one that the copy has nearby, or that an omission and an addition move.
 - That a lost word stays lost through a series of bases. It can fail for a word that an earlier base dropped at the gap's edge, or that fresh notes come to move because the middle of a stretch isn't matched. That showed in about 1 of 350,000 dense, generated series, and the test has no excuse for it, so a long search may meet it.
-- That the move of a lost word stays in one note, and that the word stays lost if one other base is tried first. This is tried on generated transpositions. It can fail in two cases. If the first base's reading has the word and the second base has a gap there too, the second may note the word as its own addition, which the other copy then omits (NOTES.md's first question). And it can fail if the first base has another word that's spelled alike, which the move's note can't be kept clear of.
+- That the move of a lost word stays in one note, and that the word stays lost if one other base is tried first. This is tried on generated transpositions. It can fail in two cases. If the first base's reading has the word and the second base has a gap there too, the second may note the word as its own addition, which the other copy then omits. That's an accepted limit, and NOTES.md has an example. And it can fail if the first base has another word that's spelled alike, which the move's note can't be kept clear of.
 - Which brought-in words are agreed. On generated pairs of variants that overlap, going to another base and back has to leave each word agreed, different or lost as it was.
 - That calls don't panic, that fresh notes do read back, what `Locate` returns, and the Go code.
 
 ## Where things are
-apparatus.stet has the exports. core/ works on words and changes, notes/ reads and writes the notation, and hosts/go/ has the Go package, the caller and their tests. `stet prove --list-claims` prints the claims, and Stet keeps the slower proofs in proofs/.
+apparatus.stet has the exports. core/ works on words and changes, notes/ reads and writes the notation, tests/ has the tests of hands, and hosts/go/ has the Go package, the caller and their tests. `stet prove --list-claims` prints the claims, and Stet keeps the slower proofs in proofs/.
