@@ -1,7 +1,7 @@
 # Notes
 
 ## Open questions
-- **May fresh notes repeat a variant for a hand, if only that can set an addition aside?** With `earth] B: land; B add.: below; B2: land` at the end of a passage, B2 has struck out "below". Nothing but a variant on a word beside it can say so, and `txt.` would bring "earth" back. The same goes for an addition between two variants that the hand shares. The fresh notes name B2 for "land", though it would take that over anyway, since rules 1 and 8 come first. A keyword for a struck addition would avoid it.
+- **What should become of a hand that stays, when what it corrects is left out?** The ticket doesn't say. It becomes a plain copy, and is named for all that it reads, so `created] B: made` without B gives `created] B2: made`. Dropping the variant would break rule 1. B3 becomes a plain copy without B2 even if B stays, since declaring that it corrects B would credit it with B2's corrections, against rule 10. That rule is taken to be about the hands that the fresh edition declares. The cost is that the fresh edition no longer shows which manuscript such a hand wrote in. The other way to keep both rules is to refuse the request.
 
 ## Rules that must always hold
 1. No change of base, or series of them, alters any manuscript's words or gaps.
@@ -14,6 +14,8 @@
 8. Every accepted edition can be rewritten around any copy or hand, with every wording unchanged.
 9. Trying one other base first never makes a copy omit a lost word that one reading moves, if that base's passage keeps it. README.md gives the two cases where this can still fail.
 10. A hand that no note names is never named by fresh notes, around any base.
+11. A fresh edition never lists, declares or names a siglum that was left out, and it's accepted as it stands.
+12. Leaving sigla out never changes the fresh passage, and an empty list of them changes no answer.
 
 ## Other rules
 - חסר is refused, since editors use it for both "omitted" and "lost". A quotation is shortened only as `first … last`: cut words (ברא׳) and וכו׳ aren't expanded.
@@ -51,6 +53,9 @@
 - A `txt.` or a repeat of the passage's words is a variant like any other, so a later hand that covers only some of its words conflicts with it. Fresh notes divide a `txt.` where a later hand's variants begin and end.
 - On an empty passage, a hand's addition sets aside only an addition, and conflicts with any other variant. Its other variants set aside whatever is there.
 - In fresh notes, the `txt.` that sets an addition aside stands in that addition's note. An addition quotes the word before it, or the one after it if that saves naming a hand for a variant that it shares with what it corrects. Where neither word does, or the addition is in the note on the base's gap, the hand is named for that variant.
+- Fresh notes may repeat a variant for a hand where only that can set an addition aside. This is an accepted limit, and there's no keyword for it. With `earth] B: land; B add.: below; B2: land` at the end of a passage, they name B2 for "land", since `txt.` would bring "earth" back. The same goes for an addition between two variants that the hand shares.
 - Where the new base's words make a gap's note longer or shorter for a hand than for what it corrects, fresh notes name the hand for its gap. That happens beside the hand's own corrections.
 - Fresh notes don't name a hand for legible words that it has just as what it corrects does, however the given notes divided them, unless it moves a lost word there.
-- Only the first mistake that's found is reported.
+- Sigla are left out after the base is changed, so the others' variants cover the same words as in the full fresh edition. A gap's note may still take in words that only a left-out copy differs in, and a move stays in one note though only a left-out copy lost its word.
+- In the caller, every argument after `without` is a siglum, even `hebrew` or `without`.
+- Only the first mistake that's found is reported. A change of base looks at the edition, then the new base, then for an unknown siglum to leave out, and last for the base among those. Of several unknown ones it gives the first in Unicode order, so the list's order doesn't matter there either.

@@ -97,7 +97,7 @@ formed] A C: created; B: made; B2 txt.
 the (2)] A B3 C add.: heaven
 and the earth] B lac.
 ```
-They don't name a hand for a variant that it would take over anyway, **unless that's the only way to set an addition aside,** as in `earth] B B2: land` and `earth] B add.: below`, where B2 has struck out "below" at the end of the passage. That's NOTES.md's open question.
+They don't name a hand for a variant that it would take over anyway, **unless that's the only way to set an addition aside,** as in `earth] B B2: land` and `earth] B add.: below`, where B2 has struck out "below" at the end of the passage. That's an accepted limit.
 
 With 300,000 words and 20 sigla, rebasing took 2 s when nine were hands, and 7 s when 18 were, each correcting the last.
 

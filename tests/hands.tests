@@ -245,7 +245,7 @@ test "an addition quotes the next word, if that saves naming a hand for what it 
     == ["In] B praem.: And", "the (1)] B praem.: truth; B2 txt."]
 }
 
-// This is NOTES.md's open question.
+// NOTES.md records this as an accepted limit.
 test "a hand repeats a variant if nothing else can set an addition aside" {
   expect fresh_notes(sample("earth] B: land; B add.: below; B2: land"), "A")
     == ["earth] B B2: land", "earth] B add.: below"]
