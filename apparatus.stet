@@ -22,27 +22,41 @@ export fn locate(edition: Edition) -> List<Anchor> fails Problem {
   edition.anchors()
 }
 
-// Returns a passage and fresh notes that have the copy `base` as their base.
-export fn rebase(edition: Edition, base: Str, language: Language) -> Edition fails Problem {
-  // The notes that are published mean just what `rebasing.rebase` returned, so its claims hold of
-  // them too.
+// Returns a passage and fresh notes that have the copy `base` as their base, and leave out the
+// sigla in `without`.
+export fn rebase(edition: Edition, base: Str, language: Language, without: [Text] = []) -> Edition
+    fails Problem {
+  // The notes that are published mean just what `rebasing.rebase` returned for the copies that
+  // stay, so its claims hold of them too.
   claim if succeeds {
     result.base == base
       and edition.sigla.find(base) is some(index)
-      and result.collate() == rebasing.rebase(edition.collate(), index)
+      and result.collate() == rebasing.rebase(edition.collate(), index).without(without)
   }
 
-  // Every copy keeps its words and its gaps.
+  // Every copy that stays keeps its words and its gaps.
   claim if succeeds and reconstruct(edition) returns before and reconstruct(result) returns after {
-    after == before
+    after == before.filter(wording => not without.has(wording.siglum))
   }
 
-  // Any copy of a sound edition can be the base.
-  claim succeeds == (edition.collate() returns _ and edition.sigla.has(base))
+  // Any copy of a sound edition can be the base, and any of the others can be left out.
+  claim succeeds
+    == (edition.collate() returns _
+      and edition.sigla.has(base)
+      and every siglum in without { edition.sigla.has(siglum) and siglum != base })
 
   source = edition.collate()
   index = edition.sigla.find(base) else fail Problem(:unknown_siglum, base)
-  restated = rebasing.rebase(source, index)
+
+  // The least is reported, so that the order of the list doesn't matter.
+  unknown = without.filter(siglum => not edition.sigla.has(siglum))
+  if unknown.min() is some(siglum) { fail Problem(:unknown_siglum, siglum) }
+  if without.has(base) {
+    fail Problem { reason: :invalid_siglum, subject: base, misuse: :base_left_out }
+  }
+
+  // Sigla go last, so that the others' variants are just those of the full edition.
+  restated = rebasing.rebase(source, index).without(without)
   fresh = write_edition(restated, base, language)
 
   // Writing and parsing aren't proved, so the notes are read back before anyone can publish them.

@@ -21,6 +21,25 @@ pub fn Collation.wordings(self) -> List<Wording> {
   })
 }
 
+// Returns the witnesses that aren't among these sigla. A hand whose copy or earlier hand goes
+// becomes a plain copy. Were it to correct a still earlier one, it would be credited with another
+// hand's corrections.
+pub fn Collation.without(take self, sigla: [Text]) -> Collation {
+  var kept = List<Witness>(), new_indexes = List<Size?>()
+  for witness in take @witnesses {
+    if sigla.has(witness.siglum) {
+      new_indexes.push(none)
+      continue
+    }
+
+    corrects = if witness.corrects is some(earlier) { new_indexes[earlier] } else { none }
+    new_indexes.push(kept.size)
+    kept.push(Witness { ..witness, corrects })
+  }
+
+  Collation { passage: take @passage, witnesses: kept }
+}
+
 // Whether each copy's wording is the passage with just that copy's changes.
 pub spec fn Collation.reads(self, wordings: [Wording]) -> Bool {
   wordings.size == @witnesses.size and every at, witness in @witnesses {

@@ -13,20 +13,21 @@ pub table Reason      | advice: Str {
   base_differs        | "the base reads as the passage does, except where it has a gap"
 }
 
+// Why a siglum is invalid, if that isn't for its spelling.
+pub table Misuse | advice: Str {
+  listed_early   | "a hand has to be listed after what it corrects"
+  base_left_out  | "the new base can't be left out"
+}
+
 // `subject` is the text at fault. `line` counts the notes' lines from 1, and is 0 if the problem
-// isn't in the notes. `is_listed_early` is true of a hand whose siglum is invalid for that reason.
-pub data Problem { reason: Reason, subject: Text, line: Size = 0, is_listed_early: Bool = false }
+// isn't in the notes.
+pub data Problem { reason: Reason, subject: Text, line: Size = 0, misuse: Misuse? = none }
 
 pub fn Problem.new(reason: Reason, subject: Str) -> Problem { Problem { reason, subject } }
 
 pub Problem is Shown {
   fn text(self) -> Text {
-    advice = if @is_listed_early {
-      "a hand has to be listed after what it corrects"
-    } else {
-      @reason.advice
-    }
-
+    advice = if @misuse is some(misuse) { misuse.advice } else { @reason.advice }
     message = "\"{@subject}\": {advice}"
     if @line == 0 { message } else { "line {@line}: {message}" }
   }

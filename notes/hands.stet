@@ -29,7 +29,7 @@ pub fn corrected(sigla: [Text], hands: [Hand]) -> List<Size?> fails Problem {
     at = sigla.find(hand.siglum) else fail Problem(:unknown_siglum, hand.siglum)
     earlier = sigla.find(hand.corrects) else fail Problem(:unknown_siglum, hand.corrects)
     if earlier >= at {
-      fail Problem { reason: :invalid_siglum, subject: hand.siglum, is_listed_early: true }
+      fail Problem { reason: :invalid_siglum, subject: hand.siglum, misuse: :listed_early }
     }
 
     if corrects[at] is not none { fail Problem(:duplicate_siglum, hand.siglum) }

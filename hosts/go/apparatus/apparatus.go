@@ -64,7 +64,7 @@ func Rebase(edition Edition, base string, language Language) (Edition, error) {
 	text := c.text(base)
 	siglum := C.apparatus_Str{data: text.data, size: text.size}
 	var result C.apparatus_EditionOrProblem
-	status := C.apparatus_try_rebase(c.heap, c.edition(edition), siglum, C.apparatus_Language(language), &result)
+	status := C.apparatus_try_rebase(c.heap, c.edition(edition), siglum, C.apparatus_Language(language), C.apparatus_TextSlice{}, &result)
 	if status != C.apparatus_RETURNED {
 		return Edition{}, stopped()
 	}

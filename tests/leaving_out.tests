@@ -1,0 +1,110 @@
+// The owner's cases for leaving sigla out of a fresh edition, through the library's exports.
+
+import ../apparatus { explain, locate, rebase }
+import ../core/problem { Problem }
+import ../notes/edition { Edition }
+import ../notes/hands { Hand }
+
+const whole = "In the beginning God created the heaven and the earth"
+
+const variants: List<Text> = [
+  "beginning] B C: start",
+  "created] C: made; D: formed",
+  "heaven] C om.",
+  "and … earth] D lac.",
+]
+
+fn listed(sigla: Str) -> List<Text> { sigla.words().map(siglum => copy siglum) }
+
+// The first of the sigla is the base.
+fn edition(sigla: Str, passage: Str, notes: [Str]) -> Edition {
+  Edition {
+    sigla: listed(sigla),
+    base: listed(sigla)[0],
+    passage,
+    notes: notes.map(note => "{note}\n").join(""),
+  }
+}
+
+fn sample() -> Edition {
+  Edition { ..edition("A B C D", whole, []), notes: variants.join("\n") }
+}
+
+fn around(source: Edition, base: Str, without: Str) -> Edition {
+  rebase(source, base, :latin, listed(without))
+}
+
+test "a variant that only left-out sigla had goes, and so does a note with none left" {
+  expect around(sample(), "A", "C") == edition("A B D", whole, [
+    "beginning] B: start",
+    "created] D: formed",
+    "and the earth] D lac.",
+  ])
+}
+
+test "the old base may be left out" {
+  notes = [
+    "start] D: beginning",
+    "created] C: made; D: formed",
+    "heaven] C om.",
+    "and the earth] D lac.",
+  ]
+  expect around(sample(), "B", "A") == edition("B C D", whole.replace("beginning", "start"), notes)
+}
+
+test "the order of the list doesn't matter, and a siglum that's given twice counts once" {
+  expect around(sample(), "B", each("A D", "D A D"))
+    == edition("B C", whole.replace("beginning", "start"), ["created] C: made", "heaven] C om."])
+}
+
+test "a base that's left alone has only the notes on its own gaps" {
+  fresh = around(sample(), "D", "A B C")
+  expect fresh == edition("D", whole.replace("created", "formed"), ["and the earth] D lac."])
+  expect locate(fresh)[0].base_has_gap
+  expect around(sample(), "A", "B C D") == edition("A", whole, [])
+}
+
+test "the new base can't be left out" {
+  expect around(sample(), "B", each("B", "A B")) fails problem
+    and problem.reason == :invalid_siglum
+    and explain(problem) == "\"B\": the new base can't be left out"
+}
+
+test "an unknown siglum is refused in the same words, whatever the list's order" {
+  expect around(sample(), "B", each("E", "A E", "E F", "F E", "B E", "E B")) fails problem
+    and problem == Problem(:unknown_siglum, "E")
+  expect around(sample(), "F", "E F") fails problem and problem == Problem(:unknown_siglum, "F")
+}
+
+test "a mistake is refused though it's in a note that would go" {
+  source = Edition { ..sample(), notes: "{sample().notes}\nmoon] C om." }
+  expect around(source, "A", each("C", "A", "E")) fails problem
+    and problem == Problem { reason: :quotation_not_found, subject: "moon", line: 5 }
+}
+
+test "a hand may be left out, and its declaration goes with it" {
+  source = Edition {
+    ..edition("A B B2", whole, ["created] B: made; B2: formed"]),
+    hands: [Hand { siglum: "B2", corrects: "B" }],
+  }
+
+  expect around(source, "A", "B2") == edition("A B", whole, ["created] B: made"])
+}
+
+test "sigla may be left out of Hebrew notes" {
+  source = edition("א ב ג", "ויאמר אלהים יהי אור", ["אלהים] ב ג ליתא", "אור] ג: אורה"])
+  expect rebase(source, "ב", :hebrew, listed("ג"))
+    == Edition { ..edition("א ב", "ויאמר יהי אור", ["ויאמר] א נוסף: אלהים"]), base: "ב" }
+}
+
+test "a gap's note and a move's cover the same words as in the full edition" {
+  gap = edition("A B C", whole, [
+    "created … earth] B: made [lac.]",
+    "God created] C: Elohim formed",
+  ])
+  expect around(gap, "B", "C").notes
+    == "God made] A: God created the heaven and the earth; B: God made [lac.]\n"
+
+  move = edition("A B C", whole, ["God … heaven] B: created the heaven God", "God] C dam."])
+  expect around(move, "A", "C").notes == "God created the heaven] B: created the heaven God\n"
+}
