@@ -82,13 +82,50 @@ test "a mistake is refused though it's in a note that would go" {
     and problem == Problem { reason: :quotation_not_found, subject: "moon", line: 5 }
 }
 
+fn hand(siglum: Str, corrects: Str) -> Hand { Hand { siglum, corrects } }
+
 test "a hand may be left out, and its declaration goes with it" {
   source = Edition {
     ..edition("A B B2", whole, ["created] B: made; B2: formed"]),
-    hands: [Hand { siglum: "B2", corrects: "B" }],
+    hands: [hand("B2", "B")],
   }
 
   expect around(source, "A", "B2") == edition("A B", whole, ["created] B: made"])
+}
+
+fn corrected(notes: [Str]) -> Edition {
+  Edition { ..edition("A B B2 B3", whole, notes), hands: [hand("B2", "B"), hand("B3", "B2")] }
+}
+
+const corrections: List<Text> = [
+  "beginning] B: start",
+  "created] B: made; B2: formed",
+  "heaven] B om.; B3 txt.",
+  "and … earth] B lac.",
+]
+
+// This and the next two are NOTES.md's open question.
+test "a hand whose copy is left out becomes a plain copy, with all that it took over" {
+  notes = [
+    "beginning] B2: start",
+    "created] B2: formed",
+    "heaven] B2 om.; B3 txt.",
+    "and the earth] B2 lac.",
+  ]
+  expect around(corrected(corrections), "A", "B")
+    == Edition { ..edition("A B2 B3", whole, notes), hands: [hand("B3", "B2")] }
+}
+
+test "a hand isn't credited with the corrections of one that's left out" {
+  expect around(corrected(["beginning] B: start", "created] B2: formed"]), "A", "B2")
+    == edition("A B B3", whole, ["beginning] B B3: start", "created] B3: formed"])
+}
+
+test "a gap that the new base took over from a left-out copy is still marked as its own" {
+  fresh = around(corrected(corrections), "B3", "A B B2")
+  passage = "In the start God formed the heaven and the earth"
+  expect fresh == edition("B3", passage, ["and the earth] B3 lac."])
+  expect locate(fresh)[0].base_has_gap
 }
 
 test "sigla may be left out of Hebrew notes" {
