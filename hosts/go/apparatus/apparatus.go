@@ -58,13 +58,22 @@ func Locate(edition Edition) ([]Anchor, error) {
 // Rebase returns a passage and fresh notes that have the named copy as their base.
 // If the edition has a mistake, or no such copy, the error is a *Problem.
 func Rebase(edition Edition, base string, language Language) (Edition, error) {
+	return RebaseWithout(edition, base, language, nil)
+}
+
+// RebaseWithout is like Rebase, but the fresh edition leaves out the sigla in without. A hand that
+// stays, when what it corrects goes, becomes a plain copy.
+// If one of them is unknown, or is the new base, the error is a *Problem.
+func RebaseWithout(edition Edition, base string, language Language, without []string) (Edition, error) {
 	c := begin()
 	defer c.end()
 
 	text := c.text(base)
 	siglum := C.apparatus_Str{data: text.data, size: text.size}
+	list := c.texts(without)
+	leftOut := C.apparatus_TextSlice{data: list.data, size: list.size}
 	var result C.apparatus_EditionOrProblem
-	status := C.apparatus_try_rebase(c.heap, c.edition(edition), siglum, C.apparatus_Language(language), C.apparatus_TextSlice{}, &result)
+	status := C.apparatus_try_rebase(c.heap, c.edition(edition), siglum, C.apparatus_Language(language), leftOut, &result)
 	if status != C.apparatus_RETURNED {
 		return Edition{}, stopped()
 	}
@@ -120,14 +129,18 @@ func (c *call) text(s string) C.apparatus_Text {
 	return C.apparatus_Text{data: (*C.char)(unsafe.Pointer(data)), size: C.size_t(len(s))}
 }
 
-func (c *call) edition(edition Edition) *C.apparatus_Edition {
-	sigla := make([]C.apparatus_Text, len(edition.Sigla))
-	for i, siglum := range edition.Sigla {
-		sigla[i] = c.text(siglum)
+func (c *call) texts(strings []string) C.apparatus_TextList {
+	texts := make([]C.apparatus_Text, len(strings))
+	for i, s := range strings {
+		texts[i] = c.text(s)
 	}
-	c.pinner.Pin(unsafe.SliceData(sigla))
+	c.pinner.Pin(unsafe.SliceData(texts))
+	return C.apparatus_TextList{data: unsafe.SliceData(texts), size: C.size_t(len(texts))}
+}
+
+func (c *call) edition(edition Edition) *C.apparatus_Edition {
 	return &C.apparatus_Edition{
-		sigla:   C.apparatus_TextList{data: unsafe.SliceData(sigla), size: C.size_t(len(sigla))},
+		sigla:   c.texts(edition.Sigla),
 		base:    c.text(edition.Base),
 		passage: c.text(edition.Passage),
 		notes:   c.text(edition.Notes),

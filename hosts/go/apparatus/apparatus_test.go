@@ -63,6 +63,27 @@ func TestRebaseRefusesBadArguments(t *testing.T) {
 	}
 }
 
+func TestRebaseWithout(t *testing.T) {
+	want := Edition{Sigla: []string{"ב"}, Base: "ב", Passage: "יהי מאור"}
+	if got, err := RebaseWithout(sample, "ב", Hebrew, []string{"ג", "א", "ג"}); err != nil || !reflect.DeepEqual(got, want) {
+		t.Errorf("got %v, %v", got, err)
+	}
+
+	for siglum, want := range map[string]Problem{
+		"ב": {InvalidSiglum, "ב", 0, `"ב": the new base can't be left out`},
+		"ד": {UnknownSiglum, "ד", 0, `"ד": this isn't one of the edition's copies`},
+		"":  {UnknownSiglum, "", 0, `"": this isn't one of the edition's copies`},
+	} {
+		var got *Problem
+		if _, err := RebaseWithout(sample, "ב", Latin, []string{siglum}); !errors.As(err, &got) || *got != want {
+			t.Errorf("got %#v", err)
+		}
+	}
+	if _, err := RebaseWithout(sample, "ב", Latin, []string{"\xff"}); err == nil {
+		t.Error("a siglum that isn't UTF-8 was accepted")
+	}
+}
+
 func TestProblem(t *testing.T) {
 	edition := sample
 	edition.Notes = "\nאור] ב ליתא"

@@ -94,3 +94,29 @@ func TestWholeBookWithHands(t *testing.T) {
 		}
 	}
 }
+
+// The old base goes, and so do a hand, a copy with its hand, and a copy whose hand stays.
+func TestWholeBookWithout(t *testing.T) {
+	edition, _ := book(*bookWords)
+	edition.Corrects = map[string]string{"M3": "M2", "M5": "M4", "M7": "M6", "M9": "M8"}
+	without := []string{"M0", "M3", "M4", "M5", "M6"}
+	want, err := Reconstruct(edition)
+	if err != nil {
+		t.Fatal(err)
+	}
+	want = slices.DeleteFunc(want, func(each Wording) bool { return slices.Contains(without, each.Siglum) })
+	start := time.Now()
+	fresh, err := RebaseWithout(edition, "M7", Hebrew, without)
+	if err != nil {
+		t.Fatal(err)
+	}
+	t.Log("rebase took", time.Since(start))
+
+	got, err := Reconstruct(fresh)
+	if !slices.EqualFunc(got, want, func(a, b Wording) bool { return a.Siglum == b.Siglum && slices.Equal(a.Tokens, b.Tokens) }) {
+		t.Errorf("wrong wordings; error: %v", err)
+	}
+	if len(fresh.Corrects) != 1 || fresh.Corrects["M9"] != "M8" {
+		t.Errorf("got the hands %v", fresh.Corrects)
+	}
+}
