@@ -16,7 +16,7 @@ import (
 	"variantnotes/apparatus"
 )
 
-var errUsage = errors.New("usage: variants (reconstruct | locate | rebase SIGLUM [hebrew]) < edition.json")
+var errUsage = errors.New("usage: variants (reconstruct | locate | rebase SIGLUM [hebrew] [without SIGLUM...]) < edition.json")
 
 func main() {
 	output, err := run(os.Args[1:], os.Stdin)
@@ -38,11 +38,10 @@ func run(args []string, input io.Reader) (string, error) {
 		chosen = reconstruct
 	case len(args) == 1 && args[0] == "locate":
 		chosen = locate
-	case len(args) == 2 && args[0] == "rebase":
-		chosen = rebaseOn(args[1], apparatus.Latin)
-	case len(args) == 3 && args[0] == "rebase" && args[2] == "hebrew":
-		chosen = rebaseOn(args[1], apparatus.Hebrew)
-	default:
+	case len(args) >= 2 && args[0] == "rebase":
+		chosen = parseRebase(args[1], args[2:])
+	}
+	if chosen == nil {
 		return "", errUsage
 	}
 	edition, err := readEdition(input)
@@ -148,9 +147,26 @@ func locate(edition apparatus.Edition) (string, error) {
 	return output.String(), nil
 }
 
-func rebaseOn(base string, language apparatus.Language) command {
+// parseRebase returns nil if the options are wrong. It goes by their position, since "hebrew" and
+// "without" can be sigla too.
+func parseRebase(base string, options []string) command {
+	language := apparatus.Latin
+	if len(options) > 0 && options[0] == "hebrew" {
+		language, options = apparatus.Hebrew, options[1:]
+	}
+	switch {
+	case len(options) == 0:
+		return rebaseOn(base, language, nil)
+	case len(options) > 1 && options[0] == "without":
+		return rebaseOn(base, language, options[1:])
+	default:
+		return nil
+	}
+}
+
+func rebaseOn(base string, language apparatus.Language, without []string) command {
 	return func(edition apparatus.Edition) (string, error) {
-		fresh, err := apparatus.Rebase(edition, base, language)
+		fresh, err := apparatus.RebaseWithout(edition, base, language, without)
 		if err != nil {
 			return "", err
 		}

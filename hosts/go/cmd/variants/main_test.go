@@ -73,6 +73,49 @@ C: In the beginning God created the heaven and the earth
 	}
 }
 
+func TestSiglaAreLeftOut(t *testing.T) {
+	for args, want := range map[string]string{
+		"rebase B without A":            `B C: God] C praem.: And|and there was great light] C lac.|`,
+		"rebase A hebrew without B B":   `A C: light (1)] C: a lamp|and there was light] C לקונה|`,
+		"rebase C without B A":          `C: and there was light] C lac.|`,
+		"rebase A hebrew without C B C": `A: `,
+	} {
+		fresh, err := readEdition(strings.NewReader(mustRun(t, sample(t, "light.json"), strings.Fields(args)...)))
+		got := strings.Join(fresh.Sigla, " ") + ": " + strings.ReplaceAll(fresh.Notes, "\n", "|")
+		if err != nil || got != want {
+			t.Errorf("%s gave %s, %v", args, got, err)
+		}
+	}
+	if got := mustRun(t, sample(t, "corrector.json"), "rebase", "A", "without", "B2", "B3"); strings.Contains(got, "corrects") {
+		t.Errorf("got %s", got)
+	}
+}
+
+func TestOptionsCanBeSiglaToo(t *testing.T) {
+	edition := `{"sigla": ["A", "hebrew", "without"], "base": "A"}`
+	for args, want := range map[string]string{
+		"rebase without":                       "A hebrew without",
+		"rebase without without hebrew":        "A without",
+		"rebase hebrew hebrew without without": "A hebrew",
+	} {
+		fresh, err := readEdition(strings.NewReader(mustRun(t, edition, strings.Fields(args)...)))
+		if err != nil || strings.Join(fresh.Sigla, " ") != want {
+			t.Errorf("%s gave %v, %v", args, fresh, err)
+		}
+	}
+}
+
+func TestWrongOptionsGetTheUsageLine(t *testing.T) {
+	for _, args := range []string{
+		"", "rebase B without", "rebase B hebrew without", "rebase B A", "rebase without A",
+		"rebase B hebrew A", "rebase B hebrew hebrew", "reconstruct without A", "locate without A",
+	} {
+		if _, err := run(strings.Fields(args), nil); err != errUsage {
+			t.Errorf("got %v for %q", err, args)
+		}
+	}
+}
+
 func TestNoHandMayBeDeclaredTwice(t *testing.T) {
 	for corrects, isGood := range map[string]bool{
 		`{"B2": "B", "B2": "A"}`:      false,
