@@ -1,6 +1,6 @@
 // Reads an edition's notes on how its manuscripts differ. README.md has the notation.
 
-import ./core/collation { Collation, Wording }
+import ./core/collation { Collation, Wording, sigla_of }
 import ./core/problem { Problem }
 import ./core/rebasing
 import ./notes/edition { Anchor, Edition }
@@ -34,6 +34,13 @@ export fn rebase(edition: Edition, base: Str, language: Language, without: [Text
       and result.collate() == rebasing.rebase(edition.collate(), index).without(without)
   }
 
+  // The fresh edition is accepted as it stands, and has the other sigla in their old order. An
+  // edition that's accepted can't declare or name a siglum that it doesn't list.
+  claim if succeeds {
+    result.collate() returns _
+      and result.sigla == edition.sigla.filter(siglum => not without.has(siglum))
+  }
+
   // Every copy that stays keeps its words and its gaps.
   claim if succeeds and reconstruct(edition) returns before and reconstruct(result) returns after {
     after == before.filter(wording => not without.has(wording.siglum))
@@ -44,6 +51,9 @@ export fn rebase(edition: Edition, base: Str, language: Language, without: [Text
     == (edition.collate() returns _
       and edition.sigla.has(base)
       and every siglum in without { edition.sigla.has(siglum) and siglum != base })
+
+  // A mistake in the edition is reported whatever is left out.
+  claim if edition.collate() fails problem { fails Problem(given) and given == problem }
 
   source = edition.collate()
   index = edition.sigla.find(base) else fail Problem(:unknown_siglum, base)
@@ -56,11 +66,28 @@ export fn rebase(edition: Edition, base: Str, language: Language, without: [Text
   }
 
   // Sigla go last, so that the others' variants are just those of the full edition.
-  restated = rebasing.rebase(source, index).without(without)
+  full = rebasing.rebase(source, index)
+  prove sigla_of(full.witnesses) == edition.sigla
+  spec everyone = full.witnesses
+  restated = full.without(without)
   fresh = write_edition(restated, base, language)
 
   // Writing and parsing aren't proved, so the notes are read back before anyone can publish them.
   if not reads_back(fresh, restated) { panic("the fresh notes don't read back as they were meant") }
+  prove if reconstruct(edition) returns before and reconstruct(fresh) returns after {
+    after == before.filter(wording => not without.has(wording.siglum))
+  } by {
+    collation.others_read_alike(
+      restated.passage,
+      everyone,
+      restated.witnesses,
+      without,
+      reconstruct(edition),
+      reconstruct(fresh),
+    )
+  }
+
+  prove fresh.sigla == sigla_of(restated.witnesses)
   fresh
 }
 
