@@ -56,6 +56,6 @@
 - Fresh notes may repeat a variant for a hand where only that can set an addition aside. This is an accepted limit, and there's no keyword for it. With `earth] B: land; B add.: below; B2: land` at the end of a passage, they name B2 for "land", since `txt.` would bring "earth" back. The same goes for an addition between two variants that the hand shares.
 - Where the new base's words make a gap's note longer or shorter for a hand than for what it corrects, fresh notes name the hand for its gap. That happens beside the hand's own corrections.
 - Fresh notes don't name a hand for legible words that it has just as what it corrects does, however the given notes divided them, unless it moves a lost word there.
-- Sigla are left out after the base is changed, so the others' variants cover the same words as in the full fresh edition. A gap's note may still take in words that only a left-out copy differs in, and a move stays in one note though only a left-out copy lost its word.
+- Sigla are left out after the base is changed, so the others' variants cover the same words as in the full fresh edition. A gap's note may still take in words that only a left-out copy differs in, and a move stays in one note though only a left-out copy lost its word. A note's variants are put in the order of the sigla that stay.
 - In the caller, every argument after `without` is a siglum, even `hebrew` or `without`.
 - Only the first mistake that's found is reported. A change of base looks at the edition, then the new base, then for an unknown siglum to leave out, and last for the base among those. Of several unknown ones it gives the first in Unicode order, so the list's order doesn't matter there either.

@@ -317,7 +317,8 @@ test "whichever sigla are left out, a declared hand is named only where it has t
   }
 }
 
-// Each note's quotation and variants, as an editor would have them after deleting these sigla.
+// Each note's quotation and variants, as an editor would have them after deleting these sigla. The
+// variants are sorted, since fresh notes order them by the sigla that stay.
 fn struck_out(source: Edition, without: [Text]) -> List<(Text, List<Variant>)> {
   var notes = List<(Text, List<Variant>)>()
   for line in source.notes.lines() {
@@ -326,7 +327,7 @@ fn struck_out(source: Edition, without: [Text]) -> List<(Text, List<Variant>)> {
       .map(each => Variant { ..each, sigla: each.sigla.filter(siglum => not without.has(siglum)) })
       .filter(each => not each.sigla.is_empty())
     if not variants.is_empty() {
-      notes.push((note.quoted, variants.sorted_by(each => each.sigla[0])))
+      notes.push((note.quoted, variants.sorted_by(each => (each.sigla[0][..], each.place.name))))
     }
   }
 

@@ -134,6 +134,15 @@ test "sigla may be left out of Hebrew notes" {
     == Edition { ..edition("א ב", "ויאמר יהי אור", ["ויאמר] א נוסף: אלהים"]), base: "ב" }
 }
 
+test "a note's variants are in the order of the sigla that stay" {
+  source = edition("A B C D", whole, ["created] B D: made; C: formed"])
+  expect around(source, "A", "B").notes == "created] C: formed; D: made\n"
+
+  tied = edition("A B C D", "a b c d e f", ["d] C: d b c", "e] B C lac.; D: w [dam.]"])
+  expect around(tied, "D", "").notes == "w] A: e; B C lac.; C praem.: b c; D: w [dam.]\n"
+  expect around(tied, "D", "B").notes == "w] A: e; C praem.: b c; C lac.; D: w [dam.]\n"
+}
+
 test "a gap's note and a move's cover the same words as in the full edition" {
   gap = edition("A B C", whole, [
     "created … earth] B: made [lac.]",
