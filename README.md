@@ -8,6 +8,7 @@ stet release apparatus.stet --lib c -o hosts/go/apparatus/native
 cd hosts/go
 go run ./cmd/variants reconstruct < light.json
 go run ./cmd/variants rebase B < light.json
+go run ./cmd/variants rebase B without A < light.json
 go run ./cmd/variants rebase ב hebrew < genesis.json
 go run ./cmd/variants rebase B2 < corrector.json
 go test ./...
@@ -101,6 +102,26 @@ They don't name a hand for a variant that it would take over anyway, **unless th
 
 With 300,000 words and 20 sigla, rebasing took 2 s when nine were hands, and 7 s when 18 were, each correcting the last.
 
+## Leaving copies out
+A change of base may be given sigla to leave out, as for a reader's edition. The new base may be the present one. In the caller they come last, as in `rebase B without A D` or `rebase ב hebrew without ג`. In Go:
+```go
+fresh, err := apparatus.RebaseWithout(edition, "B", apparatus.Latin, []string{"A"})
+```
+For light.json, that lists B and C. The passage is the same as if nothing were left out, and the notes are:
+```text
+God] C praem.: And
+and there was great light] C lac.
+```
+A variant that only left-out sigla had goes, and so does a note with no variant left. The list's order doesn't matter, nor does a repeat. A siglum that the edition doesn't list is refused as unknown, and the new base as invalid. A mistake in the edition is refused even if its note would go.
+
+A hand can be left out too, and its declaration goes with it. **A hand that stays, when what it corrects is left out, becomes a plain copy,** and is named for all that it took over. That's NOTES.md's open question. For corrector.json around A without B, only B3 is still declared a hand, and the notes are:
+```text
+beginning] B2: start
+created] B2: formed
+heaven] B2 om.; B3 txt.
+and the earth] B2 lac.
+```
+
 ## The notation
 Each line is one note: a quotation, `]`, and variants with `;` between them. A variant begins with the sigla of its copies. A copy that isn't named agrees with the passage, unless another note covers that place. A hand that isn't named reads as what it corrects does.
 
@@ -131,23 +152,25 @@ Proved, for every call that returns:
 - A quotation is anchored when exactly one place fits it, and then at that place. Otherwise it's refused, as not found or as ambiguous, whichever is true.
 - Every line of the notes that isn't blank is parsed and anchored, or else the edition is refused with a line that can't be.
 - Given good sigla, a good passage and lines that can all be read, an edition is refused exactly when a note names an unknown copy, gives the base other words without a gap, or contradicts another. For a hand, that counts the variants that it takes over. The line that's given has that fault, and for a conflict it names the copy or hand.
-- `Reconstruct`, `Locate` and `Rebase` refuse the same editions. `Rebase` also refuses a base that isn't one of the copies, and nothing else.
+- `Reconstruct`, `Locate` and `Rebase` refuse the same editions. `Rebase` also refuses a base that isn't one of the copies, and `RebaseWithout` a siglum to leave out that's unknown or is the new base. They refuse nothing else.
 - Each copy's wording is the passage with the changes of the notes that name it, and no others. A hand also has those that it takes over, by the rules above.
 - A hand has no change but its own and those of what it corrects. It has each gap or other variant of that one's, unless its own variants cover all of those words, or for an addition, unless one of its own is right beside it or in its place.
-- A change of base leaves every copy's words and gaps the same, and puts no gap in the passage. Here and below, a hand counts as a copy, with the gaps that it takes over.
+- A fresh edition lists just the sigla that weren't left out, in their old order. Leaving some out changes neither the fresh passage nor the changes that the others have to it, and an empty list changes nothing.
+- A change of base leaves the words and gaps of every copy that stays the same, and puts no gap in the passage. Here and below, a hand counts as a copy, with the gaps that it takes over.
 - The fresh passage is the new base's wording without its gaps. Where the base has nothing but gaps, apart from agreed words at a reading's ends, the passage keeps the old words.
 - In the fresh notes, each of these words is under a note that gives the copy a gap, and isn't among the agreed words at that note's ends. So it isn't shown as omitted or agreed. That goes for the new base too, which therefore never seems to have left out the words that are supplied to it.
   - A word that the given notes call lost, if the new base leaves it alone or has it supplied. A note with a gap doesn't call a word lost if its reading has one spelled the same.
   - One that a reading of the new base keeps or moves, if the reading has it once, and the quotation has it only where it's lost.
   - The words that the new base has in a gap with nothing legible, or adds at its edge, if that variant touches no other of the base's or the copy's.
 
-The last three points are proved of the changes that `Rebase` works out, for one change of base at a time. That the notes which it returns say the same is checked on every call: it reads them back, and returns an error unless they give exactly that passage and those changes, and give the base nothing but its gaps and the passage's words.
+The last four points are proved of the changes that `Rebase` works out, for one change of base at a time. That the notes which it returns say the same is checked on every call: it reads them back, and returns an error unless they give exactly that passage and those changes, and give the base nothing but its gaps and the passage's words. The same check shows that the fresh edition is accepted as it stands, and so declares and names no siglum that was left out.
 
 Only tested:
 - Splitting text into words, dropping direction marks, and which spellings count as the same word, with their geresh and gershayim. The proofs about quotations start from those words.
 - Which marks in the text are refused as gaps or keywords. To the proofs, any other is a word.
 - Parsing one line, with all its variants and sigla, checking the sigla, the declared hands and the passage, and writing notes.
-- That fresh notes name a hand only where they have to, never name one that no note named, and never say `txt.` for a plain copy. This is tried on generated editions, around every base.
+- That fresh notes name a hand only where they have to, never name one that no note named, and never say `txt.` for a plain copy. This is tried on generated editions, around every base, and for the hands that are still declared when sigla are left out.
+- Which hands are still declared then, which refusal a bad list gets, and that among plain copies the notes are those of the full edition with the sigla deleted.
 - That the words for a gap that has nothing supplied share its note, and so don't pass for another copy's addition. This is tried on generated copies.
 - That a gap's note covers no more than it has to. The proofs would allow one that took in the whole passage.
 - That the new base's other words in and beside a gap go under it. This is tried on generated copies too. It can fail for a word that's spelled like one that the copy has nearby, or that an omission and an addition move.
@@ -157,4 +180,4 @@ Only tested:
 - That calls don't panic, that fresh notes do read back, what `Locate` returns, and the Go code.
 
 ## Where things are
-apparatus.stet has the exports. core/ works on words and changes, notes/ reads and writes the notation, tests/ has the tests of hands, and hosts/go/ has the Go package, the caller and their tests. `stet prove --list-claims` prints the claims, and Stet keeps the slower proofs in proofs/.
+apparatus.stet has the exports. core/ works on words and changes, notes/ reads and writes the notation, tests/ has the tests of hands and of leaving sigla out, and hosts/go/ has the Go package, the caller and their tests. `stet prove --list-claims` prints the claims, and Stet keeps the slower proofs in proofs/.
