@@ -148,34 +148,40 @@ Each line is one note: a quotation, `]`, and variants with `;` between them. A v
 **Check the stored numbers on quotations that have gershayim or a Yiddish ligature's letters.** Earlier versions also counted the places without the gershayim, so such a number may now point to another place, with no error. So may one on a quotation with a geresh, if the passage has that word with `″` or two geresh marks, which used to count as a geresh. And `װ`, `ױ` and `ײ` now match `וו`, `וי` and `יי`. If a passage spells a word both ways, a number on it may have moved, and a quotation with no number may now be ambiguous.
 
 ## What's proved, and what's tested
-Proved, for every call that returns:
-- A quotation is anchored when exactly one place fits it, and then at that place. Otherwise it's refused, as not found or as ambiguous, whichever is true.
-- Every line of the notes that isn't blank is parsed and anchored, or else the edition is refused with a line that can't be.
-- Given good sigla, a good passage and lines that can all be read, an edition is refused exactly when a note names an unknown copy, gives the base other words without a gap, or contradicts another. For a hand, that counts the variants that it takes over. The line that's given has that fault, and for a conflict it names the copy or hand.
-- `Reconstruct`, `Locate` and `Rebase` refuse the same editions. `Rebase` also refuses a base that isn't one of the copies, and `RebaseWithout` a siglum to leave out that's unknown or is the new base. They refuse nothing else.
-- Each copy's wording is the passage with the changes of the notes that name it, and no others. A hand also has those that it takes over, by the rules above.
-- A hand has no change but its own and those of what it corrects. It has each gap or other variant of that one's, unless its own variants cover all of those words, or for an addition, unless one of its own is right beside it or in its place.
-- A fresh edition lists just the sigla that weren't left out, in their old order. Leaving some out changes neither the fresh passage nor the changes that the others have to it, and an empty list changes nothing.
-- A change of base leaves the words and gaps of every copy that stays the same, and puts no gap in the passage. Here and below, a hand counts as a copy, with the gaps that it takes over.
-- The fresh passage is the new base's wording without its gaps. Where the base has nothing but gaps, apart from agreed words at a reading's ends, the passage keeps the old words.
-- In the fresh notes, each of these words is under a note that gives the copy a gap, and isn't among the agreed words at that note's ends. So it isn't shown as omitted or agreed. That goes for the new base too, which therefore never seems to have left out the words that are supplied to it.
-  - A word that the given notes call lost, if the new base leaves it alone or has it supplied. A note with a gap doesn't call a word lost if its reading has one spelled the same.
-  - One that a reading of the new base keeps or moves, if the reading has it once, and the quotation has it only where it's lost.
-  - The words that the new base has in a gap with nothing legible, or adds at its edge, if that variant touches no other of the base's or the copy's.
+The proofs cover the Stet library, for every call that doesn't panic. In Go, a panic is an error that isn't a `*Problem`.
 
-The last four points are proved of the changes that `Rebase` works out, for one change of base at a time. That the notes which it returns say the same is checked on every call: it reads them back, and returns an error unless they give exactly that passage and those changes, and give the base nothing but its gaps and the passage's words. The same check shows that the fresh edition is accepted as it stands, and so declares and names no siglum that was left out.
+Proved of reading an edition:
+- A quotation is anchored when exactly one place fits it, and then at that place. Otherwise it's refused, as not found or as ambiguous, whichever is true.
+- No note is skipped. Every line that isn't blank is parsed and anchored, or else the edition is refused.
+- If the sigla and the passage are good, and every note is anchored, an edition is refused exactly when a note names an unknown copy, gives the base other words without a gap, or contradicts another. For a hand, that counts the variants that it takes over. The refusal gives a line that has that fault, and for a conflict it names the copy or hand.
+- `Reconstruct`, `Locate` and `Rebase` refuse the same editions. `Rebase` also refuses a base that isn't one of the copies, and `RebaseWithout` a siglum to leave out that's unknown or is the new base. They refuse nothing else.
+- Each copy's wording is the passage with the variants that name it, and no others. A hand also has those that it takes over, by the rules above.
+- A hand has no variants but its own and those of what it corrects. It takes over each of those, gaps included, unless its own cover all the same words. It takes over an addition unless one of its own variants is right beside it or in its place.
+
+Proved of one change of base, where a hand counts as a copy:
+- The fresh edition lists just the sigla that weren't left out, in their old order. Leaving some out changes neither the fresh passage nor how the others differ from it, and an empty list changes nothing.
+- Every copy that stays has the same words and gaps, in the same order. Its gaps may come to cover other words of the passage.
+- The fresh passage is the new base's wording, and has no gap in it. Where the base has nothing but gaps, apart from agreed words at a reading's ends, the passage keeps the old words.
+- These words of the fresh passage are shown as lost in a copy that has a gap, and never as omitted or agreed. That goes for the new base too, so it never seems to have left out the words that are supplied to it.
+  - A word that the given notes call lost, if the new base leaves it alone or has it supplied. A note with a gap doesn't call a word lost if its reading has the same word.
+  - A lost word that a reading of the new base keeps or moves, if the reading has it once, and the quotation has it only where it's lost.
+  - What the new base has inside a wholly illegible gap, or adds at its edge, if that variant touches no other of the base's or the copy's.
+
+**In a change of base, two words are the same only if they're written exactly alike,** with the same points, punctuation and case. So a lost word that leaves a full stop or a sof pasuq behind when it moves isn't covered, and the copy can be said to omit it (bug 1 in REVIEWS.md).
+
+Writing the fresh notes isn't proved, but is checked on every call. `Rebase` reads them back, and returns an error unless they're accepted as they stand and mean exactly what it worked out. So they never declare or name a siglum that was left out.
 
 Only tested:
 - Splitting text into words, dropping direction marks, and which spellings count as the same word, with their geresh and gershayim. The proofs about quotations start from those words.
 - Which marks in the text are refused as gaps or keywords. To the proofs, any other is a word.
 - Parsing one line, with all its variants and sigla, checking the sigla, the declared hands and the passage, and writing notes.
 - That fresh notes name a hand only where they have to, never name one that no note named, and never say `txt.` for a plain copy. This is tried on generated editions, around every base, and for the hands that are still declared when sigla are left out.
-- Which hands are still declared then, which refusal a bad list gets, and that among plain copies the notes are those of the full edition with the sigla deleted.
+- When sigla are left out: which hands are still declared, which refusal a bad list gets, and that among plain copies the notes are those of the full edition with the sigla deleted.
 - That the words for a gap that has nothing supplied share its note, and so don't pass for another copy's addition. This is tried on generated copies.
-- That a gap's note covers no more than it has to. The proofs would allow one that took in the whole passage.
+- That a gap's note covers no more than it has to. The proofs would allow one that took in the whole passage. **It can fail: an omission beside a gap may become part of the gap** (bug 2 in REVIEWS.md).
 - That the new base's other words in and beside a gap go under it. This is tried on generated copies too. It can fail for a word that's spelled like one that the copy has nearby, or that an omission and an addition move.
 - That a lost word stays lost through a series of bases. It can fail for a word that an earlier base dropped at the gap's edge, or that fresh notes come to move because the middle of a stretch isn't matched. That showed in about 1 of 350,000 dense, generated series, and the test has no excuse for it, so a long search may meet it.
-- That the move of a lost word stays in one note, and that the word stays lost if one other base is tried first. This is tried on generated transpositions. It can fail in two cases. If the first base's reading has the word and the second base has a gap there too, the second may note the word as its own addition, which the other copy then omits. That's an accepted limit, and NOTES.md has an example. And it can fail if the first base has another word that's spelled alike, which the move's note can't be kept clear of.
+- That the move of a lost word stays in one note, and that the word stays lost if one other base is tried first. This is tried on generated transpositions. Even for a word that's written exactly alike in both places, it can fail in two cases. If the first base's reading has the word and the second base has a gap there too, the second may note the word as its own addition, which the other copy then omits. That's an accepted limit, and NOTES.md has an example. And it can fail if the first base has another word that's spelled alike, which the move's note can't be kept clear of.
 - Which brought-in words are agreed. On generated pairs of variants that overlap, going to another base and back has to leave each word agreed, different or lost as it was.
 - That calls don't panic, that fresh notes do read back, what `Locate` returns, and the Go code.
 
