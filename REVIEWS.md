@@ -44,3 +44,50 @@ README.md or NOTES.md gives each of these. Each was tried, and gives no warning.
 - **Some marks of damage are words,** which the other copies are shown as agreeing with. In a passage, that goes for `. . .`, `[lacuna]`, `(חסר דף)` and `]אב`. In a reading, it goes for `lac` without its full stop.
 - **Punctuation can hide a second occurrence.** With no number, `light] B om.` is accepted on `light.And light`. So is `'light'] B om.` on `'light' and light`, since single quotation marks count as a geresh.
 - **`Anchor.BaseHasGap` marks a note's whole quotation.** For `God] B add.: [lac.]` with B as the base, a page that brackets the anchor brackets "God", which B legibly has.
+
+## 2027-01-09, a second review, of commit fdcd016
+The code is the same as above, so bugs 1 to 3 stand, and the numbers go on from there. Tried, through the Go package and the caller:
+- About 560,000 small generated editions, following words through up to three changes of base. They looked at what a hand is named for, whether omissions stay omissions, partly legible readings, and notes that say which copies agree. No call panicked.
+- 13,000 editions around every base, against the library as it was before sigla could be left out. Every answer was the same.
+- Other line endings, invisible characters, verse numbers, odd occurrence numbers, spacing, and odd JSON.
+- From Go: text that isn't UTF-8, an unknown `Language`, and 400,000 calls and 10,000 short-lived threads under Go's strict pointer checks. Bad values gave errors, and memory stayed level.
+- At 20,000 words, a wholly different recension, shuffled chapters and a note on every word took under 1 s, and a chain of overlapping damaged readings took 5 s. 99 fragments of 80,000 words took 2.4 s.
+
+### Bugs
+The passage is `In the beginning God created the heaven and the earth`, unless it's given, and A is the base.
+
+**4. A deliberate omission becomes a gap, though the new base replaces none of its words.** The harm is bug 2's, but that needed a replacement, so mending it may leave this. The sigla are A, B and C:
+```text
+beginning] B lac.
+God … heaven] B om.
+beginning God] C om.
+```
+- Right: around C, B still omits `created the heaven`, which C leaves alone. NOTES.md says that a difference beside a gap gets its own note. With `beginning] C om.` or `God] C om.` as the third note, the omission is kept.
+- Seen: `rebase C` gives `created the heaven] B lac.` The lacuna now covers only words that B left out, and no note says that B omits anything. Going on to B prints `In the created the heaven and the earth`, where going straight there prints `In the beginning and the earth`. Nearly 2,000 omitted words went the same way.
+- It also happens when the new base has a partly legible reading. With a fourth copy D, take `God] B C: Lord [dam.]`, `created the heaven] B om.` and `God created the heaven] D: He made the sky`. `rebase C` gives B `Lord [dam.]` for `Lord created the heaven`. Going on to B prints those four words, with `created the heaven] B dam.` Going straight to B prints only "Lord" there.
+
+**5. Saying that the base agrees credits a corrector with the scribe's variant.** The sigla are A, B, B2 and C, and B2 corrects B:
+```text
+God … heaven] C lac.; A txt.
+God] B: Lord
+heaven] B2: sky
+```
+- Right: `rebase A` gives `heaven] B2: sky`, as it does without `A txt.`, which says nothing new. README.md says that fresh notes don't name a hand for a variant that it would take over anyway. NOTES.md says the same of legible words that it has just as its copy does. No addition is set aside here.
+- Seen: it gives `God created the heaven] B2: Lord created the sky; C lac.`, so the corrector is named for "Lord", which the scribe wrote. `rebase A without C` keeps that variant. Repeating the words in place of `txt.` does the same.
+- The same `A txt.` can turn an omission into damage. With `created] B om.` and `created] B add.: [dam.]` after that first note, `rebase A` gives `created] B dam.`, and going on to B prints "created". Without `A txt.`, both notes are kept, and B's passage lacks the word.
+
+**6. A fresh passage joins two words that stood apart.** The passage is `the first- and second-born sons`, with no notes. This one is minor.
+- Right: `rebase A` gives the same passage. NOTES.md says only that direction marks and line breaks aren't kept.
+- Seen: it gives `the first-and second-born sons`. Likewise `ואמר- ליה` becomes `ואמר-ליה`, which reads as one compound.
+
+**7. A reading that looks blank is accepted.** The note is `created] B:` and then a zero-width space, U+200B. A zero-width joiner, a word joiner or a soft hyphen does the same. This one is minor too.
+- Right: it's refused, as NOTES.md says a blank reading is, and as it is with only a direction mark. The editor can't see a difference.
+- Seen: B has an invisible word. `rebase B` prints a passage that seems to omit "created", and a note that seems to quote nothing.
+
+### More known limits, for the owner to decide
+Each follows from a rule in README.md or NOTES.md, or from a test. Each was tried, and gives no warning.
+- **Going to a copy and back turns its omission beside a gap into part of the gap.** With `God] B lac.` and `created the heaven] B om.`, going to B and back to A gives `God created the heaven] B lac.` Going to B again then prints the three omitted words. The second change sees them as added at the gap's edge.
+- **A hand can be named for its scribe's gap when a third copy's variant stretches the note.** On `a b c d`, take `a b] B: x [lac.]`, `d] B2 om.` and `b c d] C om.` Around B, B2 is given `x [lac.] c`, though it only struck out "d".
+- **The usual marks for lost letters are words, if they touch a letter.** `אב[ ]גד` and `אב[?]` are accepted, though README.md lists `[ ]` and `[?]` as refused. So are `[חסר־דף]` and `[דף חסר כאן]`, though `[דף־חסר]` isn't. In a passage, every copy is shown as agreeing with them.
+- **A verse number or a zero-width space can hide a second occurrence.** With no number, `And] B om.` is accepted on `And God said ²And there was`, and `אור] B om.` on `יהי אור׃2 ויהי אור`.
+- **A fresh passage puts a space after a comma or a colon between letters,** so the reference `ברכות ב,א` becomes `ברכות ב, א`.
