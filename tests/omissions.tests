@@ -1,0 +1,42 @@
+// The owner's cases for omissions beside a gap, through the library's exports.
+
+import ./samples { by_way_of, sample }
+
+test "only what the new base has for the omitted word at a gap's edge goes under the gap" {
+  source = sample(["beginning … heaven] B om.", "and] B dam.", "heaven] C: sky"])
+  expect by_way_of("C", source).notes.lines()
+    == ["beginning God created the] B om.", "sky] A D: heaven", "sky and] B dam."]
+  expect by_way_of("C B", source).passage == "In the sky and the earth"
+}
+
+test "an omission stays one though a reading crosses from its end into a gap" {
+  source = sample(["beginning … heaven] B om.", "and] B dam.", "heaven and] C: sky"])
+  expect by_way_of("C", source).notes.lines()
+    == ["beginning God created the] B om.", "sky] A D: heaven and; B dam."]
+  expect by_way_of("C A", source).notes.lines().has("beginning God created the] B om.")
+}
+
+test "an omission after a gap stays one too" {
+  source = sample(["beginning] B dam.", "God … heaven] B om.", "God] C: Lord"])
+  expect by_way_of("C", source).notes.lines()
+    == ["beginning Lord] B dam.", "Lord] A D: God", "created the heaven] B om."]
+}
+
+test "a gap whose words the new base omits doesn't move onto the copy's omission" {
+  source = sample(["beginning] B lac.", "God … heaven] B om.", "beginning God] C om."])
+  expect by_way_of("C", source).notes.lines()
+    == ["the (1)] A D add.: beginning God; B add.: [lac.]", "created the heaven] B om."]
+  expect by_way_of("C B", source).passage == "In the and the earth"
+}
+
+test "an omission isn't gathered into the note on a partly legible reading" {
+  source = sample([
+    "God] B C: Lord [dam.]",
+    "created the heaven] B om.",
+    "God created the heaven] D: He made the sky",
+  ])
+
+  expect by_way_of(each("C", "C C"), source).notes.lines().has("created the heaven] B om.")
+  expect by_way_of(each("B", "C B", "C C B"), source).passage
+    == "In the beginning Lord and the earth"
+}
