@@ -731,3 +731,63 @@ test "a hand gets the notes of what it corrects in a part of the passage that it
     expect parts[0] == parts[1]
   }
 }
+
+// Where the fresh passage has an old word, unless one of the base's `edits` covers it.
+fn left_alone_at(edits: [Change], at: Int) -> Int? {
+  if edits.any(each => each.span.start <= at < each.span.end) { return none }
+  at + edits.filter(each => each.span.end <= at).sum(each => each.reading.size - each.span.size())
+}
+
+// Goes to each of these bases in turn, and holds each change to the notes that it's given.
+fn expect_omissions_stay_out_of_gaps(source: Collation, bases: [Base]) {
+  var given = source
+  for base in bases {
+    fresh = rebase(given, base)
+    edits = fresh_passage.edits(given.passage, given.witnesses[base].changes)
+    for index, witness in given.witnesses {
+      for omission in witness.changes.filter(each => each.reading.is_empty()) {
+        for at in omission.span.start..omission.span.end {
+          place = left_alone_at(edits, at) else continue
+          expect fresh.passage[place] == given.passage[at]
+          expect not is_lost(fresh.witnesses[index], place)
+        }
+      }
+    }
+
+    given = fresh
+  }
+}
+
+test "an omitted word that the new base leaves alone never goes under the copy's gap" (
+  acts: List<(Act, Act, Act)>,
+  move: Transposition?,
+  corrected: List<Index>?,
+  bases: [Base; 3],
+) {
+  var source = scribes(acts, number => "{number}")
+  if move is some(of_d) and of_d.start + of_d.first + of_d.second <= acts.size {
+    source.witnesses[3].overrule(of_d.change(source.passage))
+  }
+
+  if corrected is some(places) { source = with_hand(source, at => places.has(at % 12)) }
+  expect_omissions_stay_out_of_gaps(source, bases)
+}
+
+type Kind = Act where it is :omit | :alter | :lose | :half_lose | :lose_between
+
+test "nor does it, wherever a reading of the new base lies across a gap and an omission" (
+  kinds: [Kind; 2],
+  omitted: Half,
+  of_b: Variant,
+  of_d: Variant,
+) {
+  acts = [kinds[0], Act.omit].list() + List.filled(omitted - 1, Act.go_on) + [kinds[1]]
+  var source = scribes(
+    List.filled_by(6, at => (Act.keep, acts.get(at) else Act.keep, Act.keep)),
+    number => "{number}",
+  )
+
+  source.witnesses[1].overrule(of_b.change(0, "b"))
+  source.witnesses[3].overrule(of_d.change(0, "d"))
+  for first in 0..4 { expect_omissions_stay_out_of_gaps(source, [first, 1]) }
+}
