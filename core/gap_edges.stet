@@ -4,6 +4,7 @@
 // later base gets no words supplied for a note that mixes them with the gap.
 
 import ./alignment { Cut, Run, add_cut, agreements }
+import ./omissions { Omission }
 import ./shifting { Part, Shift }
 import ./wording { Change, Span, Token, has_gap, touching }
 
@@ -12,11 +13,18 @@ import ./wording { Change, Span, Token, has_gap, touching }
 type Gap { start: Cut, end: Cut, core: Span?, before: Edge, after: Edge }
 
 // On one side of a gap, the copy has `spare` words that the passage has no place for but the gap's
-// edge, and isn't to be shown as omitting the words `in_doubt`.
-type Edge { spare: Size, in_doubt: Span? }
+// edge, and isn't to be shown as omitting the words `in_doubt`. The gap stops at the nearest
+// `omission`. If that parts it from more of the copy's words, the omission is `set_off` from those.
+type Edge { spare: Size, in_doubt: Span?, omission: Omission?, set_off: Cut? = none }
 
 // Returns the gaps of a copy that has these changes to the old passage.
-fn find(shift: Shift, changes: [Change], coarse: [Cut], agreed: [Run]) -> List<Gap> {
+fn find(
+  shift: Shift,
+  changes: [Change],
+  coarse: [Cut],
+  agreed: [Run],
+  omitted: [Omission],
+) -> List<Gap> {
   var gaps = List<Gap>(), growth = 0
   for change in changes {
     start = change.span.start + growth
@@ -25,6 +33,7 @@ fn find(shift: Shift, changes: [Change], coarse: [Cut], agreed: [Run]) -> List<G
 
     lost = change.span
     (first, last) = (shift.at(lost.start), shift.at(lost.end))
+    earlier = omitted.partition_point(each => each.in_wording <= start)
     var gap = Gap {
       start: Cut { in_passage: first.passage.start, in_wording: start },
       end: Cut { in_passage: last.passage.end, in_wording: start + change.reading.size },
@@ -32,10 +41,12 @@ fn find(shift: Shift, changes: [Change], coarse: [Cut], agreed: [Run]) -> List<G
       before: Edge {
         spare: count_words(changes, Span { start: first.source.start, end: lost.start }),
         in_doubt: in_doubt(shift, changes, lost.start - 1),
+        omission: omitted.get(earlier - 1),
       },
       after: Edge {
         spare: count_words(changes, Span { start: lost.end, end: last.source.end }),
         in_doubt: in_doubt(shift, changes, lost.end),
+        omission: omitted.get(earlier),
       },
     }
 
@@ -45,6 +56,7 @@ fn find(shift: Shift, changes: [Change], coarse: [Cut], agreed: [Run]) -> List<G
       gap.end = coarse[coarse.partition_point(cut => not gap.end.is_up_to(cut))]
       gap.before.spare = 0
       gap.after.spare = 0
+      gap.stop_at_omissions()
     }
 
     next = agreed.partition_point(run => run.start.in_wording < start + offset)
@@ -54,6 +66,19 @@ fn find(shift: Shift, changes: [Change], coarse: [Cut], agreed: [Run]) -> List<G
   }
 
   gaps
+}
+
+// Takes the omission on each side out of the gap, along with all that's beyond it.
+fn Gap.stop_at_omissions(edit self) {
+  if @before.omission is some(omission) and @start.in_passage < omission.span.end {
+    if @start.in_wording < omission.in_wording { @before.set_off = omission.start() }
+    @start = omission.end()
+  }
+
+  if @after.omission is some(omission) and omission.span.start < @end.in_passage {
+    if omission.in_wording < @end.in_wording { @after.set_off = omission.end() }
+    @end = omission.start()
+  }
 }
 
 // Takes the agreed words that end at this cut out of the gap, and out of its spare words.
@@ -150,17 +175,21 @@ fn add_gap(edit gaps: List<Gap>, take gap: Gap) {
 
 // Returns cuts that set each of a copy's gaps apart, and keep the notes between them short.
 // `changes` made its `tokens` from the old passage, and `coarse` lines them up with the new one,
-// except where the `agreed` words say otherwise.
+// except where the `agreed` words say otherwise. No gap takes in the words that are `omitted`.
 pub fn cuts(
   shift: Shift,
   changes: [Change],
   tokens: [Token],
   coarse: [Cut],
   agreed: [Run],
+  omitted: [Omission],
 ) -> List<Cut> {
   passage = shift.passage
-  gaps = find(shift, changes, coarse, agreed)
-  matched = alignment.with_runs(coarse, agreed)
+  gaps = find(shift, changes, coarse, agreed, omitted)
+  var parted =
+    coarse + gaps.filter_map(gap => gap.before.set_off) + gaps.filter_map(gap => gap.after.set_off)
+  parted.sort_by(cut => (cut.in_passage, cut.in_wording))
+  matched = alignment.with_runs(parted, agreed)
   var fine = List<Cut>()
   for at in 0..=gaps.size {
     from = gaps.get(at - 1)?.end else Cut { in_passage: 0, in_wording: 0 }
@@ -190,11 +219,15 @@ pub fn cuts(
 }
 
 // Moves the last of `cuts`, which is where the gap starts. New words that the copy would seem to
-// omit there go under the gap, and those that the copy adds too come out from under it.
+// omit there go under the gap, as far as the first that it does omit. Those that the copy adds too
+// come out from under it.
 fn Gap.settle_start(self, passage: [Token], tokens: [Token], edit cuts: List<Cut>) {
   [.., last, edge] = cuts else return
   if omits(last, edge, @before.in_doubt) {
     _ = cuts.pop()
+    if @before.omission is some(omission) and last.in_passage < omission.span.end {
+      cuts.push(Cut { ..edge, in_passage: omission.span.end })
+    }
   } else if last.in_passage == edge.in_passage and @core is some(core) {
     _ = cuts.pop()
     cuts.append(agreements(passage, tokens, last, Cut { ..edge, in_passage: core.start }))
@@ -207,6 +240,9 @@ fn Gap.settle_end(self, passage: [Token], tokens: [Token], edit cuts: List<Cut>)
   [edge, next, ..] = cuts else return
   if omits(edge, next, @after.in_doubt) {
     _ = cuts.remove(0)
+    if @after.omission is some(omission) and omission.span.start < next.in_passage {
+      cuts.insert(0, Cut { ..edge, in_passage: omission.span.start })
+    }
   } else if next.in_passage == edge.in_passage and @core is some(core) {
     _ = cuts.remove(0)
     cuts = agreements(passage, tokens, Cut { ..edge, in_passage: core.end }, next) + cuts

@@ -301,8 +301,8 @@ test "a lost word is at its gap's edge once those before it have gone under anot
   expect lapses(acts, [2, 1, 3, 0]) == []
 }
 
-// This and the next follow from NOTES.md's rule that the middle of a stretch isn't matched. No
-// scribe moves a word, but B's fresh notes come to add one of C's lost words after B's gap.
+// This follows from NOTES.md's rule that the middle of a stretch isn't matched. No scribe moves a
+// word, but B's fresh notes come to add one of C's lost words after B's gap.
 test "a lost word that fresh notes have moved lapses only then, and is never agreed" {
   acts: List<(Act, Act, Act)> = [
     (:lose, :keep, :keep),
@@ -321,7 +321,7 @@ test "a lost word that fresh notes have moved lapses only then, and is never agr
     == ["C", "D"].map(siglum => Lapse { step: 6, siglum, word: :word("28") })
 }
 
-test "three changes of base can be enough for fresh notes to move a lost word" {
+test "no lost word lapses where an omission keeps two gaps' notes apart" {
   acts: List<(Act, Act, Act)> = [
     (:keep, :keep, :omit),
     (:lose_between, :keep, :expand),
@@ -332,7 +332,7 @@ test "three changes of base can be enough for fresh notes to move a lost word" {
     (:keep, :keep, :go_on),
   ]
 
-  expect lapses(acts, [3, 0, 3]) == [Lapse { step: 3, siglum: "B", word: :word("14") }]
+  expect lapses(acts, [3, 0, 3]) == []
 }
 
 type Fault = Act where it is :keep | :omit | :alter | :add

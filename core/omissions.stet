@@ -1,0 +1,36 @@
+// Follows the words that a copy omits into a new passage.
+//
+// Those that the new base leaves alone have to stay out of every note on the copy's gaps. Under a
+// gap they would pass for lost, and be supplied to the copy when it's next the base.
+
+import ./alignment { Cut }
+import ./shifting { Shift }
+import ./wording { Change, Span }
+
+// The words of the new passage that one omission covers, from the first that the new base leaves
+// alone to the last. `in_wording` is the place that they would have in the copy.
+pub data Omission { span: Span, in_wording: Size }
+
+pub fn Omission.start(self) -> Cut { Cut { in_passage: @span.start, in_wording: @in_wording } }
+
+pub fn Omission.end(self) -> Cut { Cut { in_passage: @span.end, in_wording: @in_wording } }
+
+// Returns the omissions, in order, of a copy that has these changes to the old passage.
+pub fn find(shift: Shift, changes: [Change]) -> List<Omission> {
+  var found = List<Omission>(), growth = 0
+  for change in changes {
+    in_wording = change.span.start + growth
+    growth += change.reading.size - change.span.size()
+    if not change.reading.is_empty() { continue }
+
+    var start = shift.at(change.span.start).passage.end
+    var end = shift.at(change.span.end).passage.start
+    while start < end and shift.brings_in(start) { start += 1 }
+    while start < end and shift.brings_in(end - 1) { end -= 1 }
+    if start < end {
+      found.push(Omission { span: Span { start, end }, in_wording })
+    }
+  }
+
+  found
+}
