@@ -535,6 +535,23 @@ fn words_beside(changes: [Change], span: Span) -> List<Token> {
   wording.touching(changes, span).flat_map(each => each.reading.filter(token => token is :word(_)))
 }
 
+// Whether a copy's change is inside a note on a gap of the base's, which the copy can't share since
+// it has a gap there too, and one reading would have to cover words that are `omitted`.
+fn is_kept_apart(
+  change: Change,
+  changes: [Change],
+  note: Span,
+  omitted: [Token],
+  passage: [Token],
+) -> Bool {
+  own = wording.touching(changes, note)
+  change.span.within(note) == change.span
+    and own.any(each => has_gap(each.reading))
+    and own.any(
+      each => each.span.meets(note) and each.span.of(passage).any(word => omitted.has(word))
+    )
+}
+
 fn expect_lost_words_are_given(acts: [(Act, Act, Act)], first: Base, second: Base) {
   var current = write_edition(rebasing.rebase(scribes(acts, number => "w{number}"), 0), "A", :latin)
   for base in [first, second] {
@@ -552,12 +569,20 @@ fn expect_lost_words_are_given(acts: [(Act, Act, Act)], first: Base, second: Bas
       )
       past = words_past_gaps(source.witnesses[base].changes, source.witnesses[index].changes)
       owed = lost.filter(word => not past.has(word))
+      omitted = source.witnesses[index].changes
+        .filter(each => each.reading.is_empty())
+        .flat_map(each => each.span.of(source.passage).list())
       for change in witness.changes.filter(each => each.reading.any(word => owed.has(word))) {
         is_with_gap = notes.any(note => note.variants.any(each => each.reading == change.reading))
 
-        // It may stand by words that are supplied instead. NOTES.md explains the last exception.
+        // It may stand by words that are supplied instead. NOTES.md explains the other two
+        // exceptions.
         expect is_with_gap
-          or wording.touching(gaps, change.span).any(gap => gap.is_supplied() or crosses)
+          or wording.touching(gaps, change.span).any(
+            gap => gap.is_supplied()
+              or crosses
+              or is_kept_apart(change, witness.changes, gap.span, omitted, fresh.passage)
+          )
       }
     }
   }

@@ -117,3 +117,10 @@ test "the words that a copy's passage repeats after a move are omitted in one no
   copies = after("BC", "abcd", [change(0, 4, "bcda")], [change(0, 1, "?")])
   expect copies[0] == [change(0, 4, "abcd"), change(4, 7, "")]
 }
+
+test "a move that shares the note on the copy's gap doesn't bring an omission with it" {
+  b = [change(0, 1, "#"), change(1, 4, "dbc"), change(4, 6, "")]
+  d = [change(0, 3, "bca"), change(3, 5, "")]
+  expect after("D", "abcdef", b, [change(1, 2, "?")], d)[1]
+    == [change(0, 3, "#dbc"), change(3, 4, "")]
+}

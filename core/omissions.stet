@@ -5,7 +5,7 @@
 
 import ./alignment { Cut }
 import ./shifting { Shift }
-import ./wording { Change, Span }
+import ./wording { Change, Span, Token, has_gap }
 
 // The words of the new passage that one omission covers, from the first that the new base leaves
 // alone to the last. `in_wording` is the place that they would have in the copy.
@@ -14,6 +14,37 @@ pub data Omission { span: Span, in_wording: Size }
 pub fn Omission.start(self) -> Cut { Cut { in_passage: @span.start, in_wording: @in_wording } }
 
 pub fn Omission.end(self) -> Cut { Cut { in_passage: @span.end, in_wording: @in_wording } }
+
+// The omissions that have a word in a span.
+pub fn inside(omitted: [Omission], span: Span) -> [Omission] {
+  if span.size() == 0 { return [] }
+  later = omitted[omitted.partition_point(each => each.span.end <= span.start)..]
+  later[..later.partition_point(each => each.span.start < span.end)]
+}
+
+// Adds cuts that take each omission out of a stretch that has a gap.
+pub fn set_apart(tokens: [Token], omitted: [Omission], cuts: [Cut]) -> List<Cut> {
+  var parted = List<Cut>()
+  for to in cuts {
+    from = parted.last() else to
+    if has_gap(tokens[from.in_wording..to.in_wording]) {
+      for omission in inside(omitted, Span { start: from.in_passage, end: to.in_passage }) {
+        // If the copy has nothing more on one side, the omission runs on to the end there.
+        if from.in_wording < omission.in_wording {
+          parted.push(omission.start().at_least(from).at_most(to))
+        }
+
+        if omission.in_wording < to.in_wording {
+          parted.push(omission.end().at_least(from).at_most(to))
+        }
+      }
+    }
+
+    parted.push(to)
+  }
+
+  parted
+}
 
 // Returns the omissions, in order, of a copy that has these changes to the old passage.
 pub fn find(shift: Shift, changes: [Change]) -> List<Omission> {

@@ -1,7 +1,9 @@
-// Keeps a copy's lost words under its gaps, whatever cuts are proposed for its notes.
+// Keeps a copy's lost words under its gaps, and its omitted words out of them, whatever cuts are
+// proposed for its notes.
 
 import ./alignment { Cut, add_cut }
 import ./lost_words { Losses }
+import ./omissions
 import ./wording { Span, Token, has_gap, stretch }
 
 // Returns cuts under which no word that's lost for certain counts as omitted, replaced or agreed.
@@ -11,7 +13,7 @@ pub fn protect(passage: [Token], tokens: [Token], losses: Losses, cuts: [Cut]) -
     every at, is_lost in losses.certain { not is_lost or is_protected(passage, tokens, result, at) }
   }
 
-  whole = with_ends(passage, tokens, cuts)
+  whole = with_ends(passage, tokens, omissions.set_apart(tokens, losses.omitted, cuts))
   var covering = widen_gaps(tokens, losses.certain, whole)
   if covering != whole {
     // What's left beside a wider gap may still be mostly agreed.

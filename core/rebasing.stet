@@ -8,7 +8,6 @@ import ./gap_edges
 import ./gap_notes
 import ./lost_words { Losses, is_left_alone, is_on_lost_leaf, lost_in_fresh }
 import ./moves
-import ./omissions
 import ./protection { is_protected, protect, reads_as_lost }
 import ./shifting { Shift }
 import ./uncorrected
@@ -97,7 +96,7 @@ pub fn rebase(source: Collation, base: Size) -> Collation {
       alignment.refine(passage, tokens, coarse)
     } else {
       agreed = brought_in.agreed(shift, changes, tokens, lost.likely)
-      gap_edges.cuts(shift, changes, tokens, coarse, agreed, omissions.find(shift, changes))
+      gap_edges.cuts(shift, changes, tokens, coarse, agreed, lost.omitted)
     }
 
     // Widening a gap can split other notes, so that comes before the moves are joined.

@@ -252,3 +252,16 @@ test "a hand repeats a variant if nothing else can set an addition aside" {
   expect fresh_notes(sample("God] B: he; B add.: alone; B2: he\ncreated] B lac."), "A")
     == ["God] B B2: he", "God] B add.: alone", "created] B lac."]
 }
+
+test "a hand's omission doesn't go under the gap of a copy that has the same words in one variant" {
+  notes = [
+    "beginning] B lac.",
+    "God created the] B: he",
+    "God] B2: he",
+    "created the] B2 om.",
+    "beginning God] C om.",
+  ]
+
+  expect fresh_notes(sample(notes.join("\n")), "C")
+    == ["the (1)] A add.: beginning God; B2 add.: [lac.] he", "created the] B: [lac.] he; B2 om."]
+}

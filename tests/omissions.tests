@@ -40,3 +40,19 @@ test "an omission isn't gathered into the note on a partly legible reading" {
   expect by_way_of(each("B", "C B", "C C B"), source).passage
     == "In the beginning Lord and the earth"
 }
+
+test "a copy that omits some words of the base's gap note has one reading for the rest" {
+  source = sample([
+    "God] C: Lord [dam.]",
+    "God] B add.: alone [lac.]",
+    "created the heaven] B om.",
+    "God created] D: He made",
+  ])
+
+  expect by_way_of("C", source).notes.lines() == [
+    "Lord] B: God alone [lac.]",
+    "Lord created the heaven] A: God created the heaven; C: Lord [dam.] created the heaven; "
+      + "D: He made the heaven",
+    "created the heaven] B om.",
+  ]
+}
