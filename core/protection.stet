@@ -3,7 +3,7 @@
 
 import ./alignment { Cut, add_cut }
 import ./lost_words { Losses }
-import ./omissions
+import ./omissions { Omission }
 import ./wording { Span, Token, has_gap, stretch }
 
 // Returns cuts under which no word that's lost for certain counts as omitted, replaced or agreed.
@@ -14,11 +14,12 @@ pub fn protect(passage: [Token], tokens: [Token], losses: Losses, cuts: [Cut]) -
   }
 
   whole = with_ends(passage, tokens, omissions.set_apart(tokens, losses.omitted, cuts))
-  var covering = widen_gaps(tokens, losses.certain, whole)
+  var covering = widen_gaps(tokens, losses.certain, losses.omitted, whole)
   if covering != whole {
     // What's left beside a wider gap may still be mostly agreed.
     refined = alignment.refine(passage, tokens, covering)
-    covering = widen_gaps(tokens, losses.certain, with_ends(passage, tokens, refined))
+    covering =
+      widen_gaps(tokens, losses.certain, losses.omitted, with_ends(passage, tokens, refined))
   }
 
   cut_off_lookalikes(passage, tokens, losses.likely, covering)
@@ -32,7 +33,7 @@ fn with_ends(passage: [Token], tokens: [Token], cuts: [Cut]) -> List<Cut> {
 
 // Stretches the nearest gap over each lost word that isn't under one. The copy's words that the gap
 // passes over become an addition at its edge.
-fn widen_gaps(tokens: [Token], is_lost: [Bool], cuts: [Cut]) -> List<Cut> {
+fn widen_gaps(tokens: [Token], is_lost: [Bool], omitted: [Omission], cuts: [Cut]) -> List<Cut> {
   proved require cuts.size > 0 and cuts[0].in_passage == 0 and cuts[0].in_wording == 0
   proved require cuts[cuts.size - 1].in_passage == is_lost.size
     and cuts[cuts.size - 1].in_wording == tokens.size
@@ -62,9 +63,16 @@ fn widen_gaps(tokens: [Token], is_lost: [Bool], cuts: [Cut]) -> List<Cut> {
     if next is some(to) and not has_gap(tokens[cut.in_wording..to.in_wording]) { continue }
 
     // The copy is legible from the first cut to the last. The gap on each side takes a share.
-    (start, end) = (cuts[first].in_passage, cut.in_passage)
-    border = if first == 0 { start } else if next is none { end } else { (start + end) / 2 }
-    clear = clear_around(is_lost, Span { start, end }, border)
+    legible = Span { start: cuts[first].in_passage, end: cut.in_passage }
+    border = if first == 0 {
+      legible.start
+    } else if next is none {
+      legible.end
+    } else {
+      border_in(legible, omitted)
+    }
+
+    clear = clear_around(is_lost, legible, border)
     covering.append(cuts[first..last + 1].map(each => Cut {
       ..each,
       in_passage: each.in_passage.clamp(clear.start, clear.end),
@@ -74,6 +82,13 @@ fn widen_gaps(tokens: [Token], is_lost: [Bool], cuts: [Cut]) -> List<Cut> {
   }
 
   covering
+}
+
+// Where the shares of the gaps on both sides of a span meet. That's at an omission if there is one,
+// so that neither grows over it.
+fn border_in(span: Span, omitted: [Omission]) -> Size {
+  omission = omissions.inside(omitted, span).first() else return (span.start + span.end) / 2
+  omission.span.within(span).start
 }
 
 // The longest span around a place that has no lost word, and stays within the bounds.

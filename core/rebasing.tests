@@ -212,6 +212,12 @@ test "a lost word that one reading moves past another gap doesn't agree with an 
     == [change(0, 0, "ac"), change(0, 2, "#"), change(2, 2, "?")]
 }
 
+test "the gap that grows over a moved word is one that needn't pass an omission" {
+  own = [change(0, 1, "?"), change(1, 2, ""), change(4, 5, "#"), change(5, 6, "?")]
+  expect onto_b("abcdef", [change(2, 6, "fcde")], own).witnesses[2].changes
+    == own[..2] + [change(2, 2, "cd"), change(2, 6, "#"), change(6, 6, "?")]
+}
+
 test "an addition at a gap's edge may agree with several of the new base's notes" {
   own = [change(0, 3, "#"), change(3, 3, "xy")]
   expect onto_b("abc", [change(1, 2, "x"), change(2, 3, "y")], own).witnesses[2].changes
