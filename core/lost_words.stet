@@ -167,7 +167,10 @@ spec fn lost_to(
   is_lost = lost_between(passage, notes, span.start, span.end)
   lost_to(passage, edits, notes, count - 1, span.start)
     + reading.map(
-      word => is_alone_in_gap(span, edits, notes) or keeps_lost_word(quoted, is_lost, reading, word)
+      word => is_alone_in_gap(span, edits, notes)
+        or keeps_lost_word(quoted, is_lost, reading, word)
+        or (keeps_lost_word(bare_words(quoted), is_lost, bare_words(reading), word.bare())
+          and not has_legibly(passage, notes, span, word))
     )
     + lost_between(passage, notes, span.end, end)
 }
@@ -201,6 +204,15 @@ spec fn keeps_lost_word(quoted: [Token], is_lost: [Bool], reading: [Token], word
   reading.count_of(word) == 1
     and quoted.has(word)
     and every at, each in quoted { each != word or is_lost.get(at) == true }
+}
+
+spec fn bare_words(tokens: [Token]) -> [Token] { tokens.map(token => token.bare()) }
+
+// Where the span has this word in another spelling, the copy's note gives it in this very one.
+spec fn has_legibly(passage: [Token], notes: [Change], span: Span, word: Token) -> Bool {
+  any note in notes, at in max(span.start, note.span.start)..min(span.end, note.span.end) {
+    note.reading.has(word) and passage.get(at) is some(each) and each.bare() == word.bare()
+  }
 }
 
 // The fresh passage has the old one's word at this index, in a place that's marked as lost.

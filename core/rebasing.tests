@@ -1,3 +1,4 @@
+import unicode
 import ./helpers { Act, change, scribes, tokens }
 
 // Makes B the base, in a collation where A reads as the passage does.
@@ -639,11 +640,45 @@ fn is_lost_throughout(collation: Collation, index: Size, word: Token) -> Bool {
       .all(at => collation.passage[at] != word or is_lost(witness, at))
 }
 
-test "trying another base first never makes a copy omit a lost word that one reading moves" (
-  slips: List<(Index, Scribe, Act)>,
+// The ways to write the word that has a number between these.
+table Style | before: Str        | after: Str {
+  plain     | "wא"               | ""
+  capital   | "Wא"               | ""
+  pointed   | "wא\u{5b8}\u{591}" | ""
+  stopped   | "wא"               | "."
+  verse_end | "wא"               | "׃"
+  quoted    | "“wא"              | ",”"
+}
+
+// Rewrites each word of the passage and of the readings, given how many came before it.
+fn rewritten(take source: Collation, write: fn(Str, Int) -> Text) -> Collation {
+  var count = 0
+  rewrite(edit source.passage, edit count, write)
+  for edit witness in source.witnesses {
+    for edit each in witness.changes { rewrite(edit each.reading, edit count, write) }
+  }
+
+  source
+}
+
+fn rewrite(edit words: List<Token>, edit count: Int, write: fn(Str, Int) -> Text) {
+  for edit token in words {
+    if token is :word(text) { token = :word(write(text, count)) }
+    count += 1
+  }
+}
+
+fn as_numbers(source: Collation) -> Collation {
+  rewritten(source, (word, _) => unicode.trim_where(word, char => not char.is_digit()))
+}
+
+// The words are written in each of the `styles` in turn.
+fn expect_moved_word_stays_lost(
+  slips: [(Index, Scribe, Act)],
   of_b: Transposition,
   of_d: Transposition?,
   lost: Index,
+  styles: [Style],
 ) {
   var source = sparse(slips)
   move = of_b.change(source.passage)
@@ -653,8 +688,14 @@ test "trying another base first never makes a copy omit a lost word that one rea
   at = move.span.start + lost % move.span.size()
   word = source.passage[at]
   if not is_lost(source.witnesses[2], at) { source.witnesses[2].overrule(change(at, at + 1, "?")) }
+  written = rewritten(source, (number, count) => {
+    style = styles[count % styles.size]
+    "{style.before}{number}{style.after}"
+  })
+
   for first, own in source.witnesses {
-    between = rebase(source, first)
+    halfway = rebase(written, first)
+    between = as_numbers(halfway)
     if not between.passage.has(word) { continue }
     for note in between.witnesses[1].changes.filter(each => each.reading.has(word)) {
       expect note.span.of(between.passage).has(word)
@@ -665,10 +706,29 @@ test "trying another base first never makes a copy omit a lost word that one rea
       may_repeat = last != 1
         and own.changes.any(each => each.reading.has(word))
         and witness.changes.any(each => has_gap(each.reading))
-      fresh = rebase(between, last)
+      fresh = as_numbers(rebase(halfway, last))
       if fresh.passage.has(word) and not may_repeat { expect is_lost_throughout(fresh, 2, word) }
     }
   }
+}
+
+test "trying another base first never makes a copy omit a lost word that one reading moves" (
+  slips: List<(Index, Scribe, Act)>,
+  of_b: Transposition,
+  of_d: Transposition?,
+  lost: Index,
+) {
+  expect_moved_word_stays_lost(slips, of_b, of_d, lost, [Style.plain])
+}
+
+test "a lost word that one reading moves stays lost, whatever its points, punctuation or case" (
+  slips: List<(Index, Scribe, Act)>,
+  of_b: Transposition,
+  of_d: Transposition?,
+  lost: Index,
+  styles: [Style; 17],
+) {
+  expect_moved_word_stays_lost(slips, of_b, of_d, lost, styles)
 }
 
 test "a moved word stays lost though the base that's tried first has another that's spelled alike" (

@@ -1,5 +1,7 @@
 // A copy's wording, and how it follows from a passage and the copy's changes to it.
 
+import ./words
+
 // Why part of a copy can't be read.
 pub type Loss = damaged | missing
 
@@ -12,6 +14,11 @@ pub data Span { start: Size, end: Size } where start <= end
 // A copy has `reading` in place of a span. An omission has an empty reading, an addition has an
 // empty span, and a lost stretch has a gap for its reading.
 pub data Change { span: Span, reading: List<Token> }
+
+// What's compared to tell whether a lost word is kept or moved, though it's written differently.
+pub fn Token.bare(self) -> Token {
+  if self is :word(text) { :word(words.bare(text)) } else { self }
+}
 
 pub fn Span.size(self) -> Size { @end - @start }
 

@@ -134,6 +134,15 @@ pub fn spelling(word: Str) -> Spelling {
   }
 }
 
+// Writes a word's spelling, so that two words come out the same just if they differ only in points,
+// accents, punctuation and case. A geresh or gershayim still tells them apart.
+pub fn bare(word: Str) -> Text {
+  var found = spelling(word)
+  if found.has_geresh { found.letters.push('\'') }
+  if found.has_gershayim { found.letters.push('"') }
+  found.letters
+}
+
 fn is_geresh(char: Char) -> Bool { char is '׳' | '\'' | '’' | '‘' | 'ʼ' | '′' | '`' }
 
 // Whether these marks are gershayim, if they stand between two letters.

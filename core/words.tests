@@ -93,3 +93,22 @@ test "joined words split into the same words" (pieces: List<Piece>) {
   words = texts(pieces.map(piece => piece.text).join(""))
   expect texts(join(words)) == words
 }
+
+test "words are alike when bare just if they have the same letters, geresh and gershayim" {
+  kinds: List<List<Text>> = [
+    ["אל", "אֵ֥ל", "אל׃", "(אל),", "\"אל\"", "אל־"],
+    ["אל׳", "אֵל'", "אל’."],
+    ["א\u{05f4}ל", "א\"ל׃", "א''ל"],
+    ["א\"ל׳"],
+    ["god", "God.", "GOD!"],
+    ["׀"],
+    ["—"],
+    ["—,"],
+  ]
+
+  for index, kind in kinds {
+    for at, others in kinds {
+      expect kind.all(word => others.all(other => (bare(word) == bare(other)) == (index == at)))
+    }
+  }
+}
