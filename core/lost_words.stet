@@ -67,9 +67,7 @@ fn follow(passage: [Token], edits: [Change], notes: [Change], is_lost: [Bool]) -
     if lies_in_gap(change.span, edits, notes) {
       marks.grow_by(change.reading.size, true)
     } else {
-      marks.append(
-        kept(change.span.of(passage), is_lost[change.span.start..change.span.end], change.reading)
-      )
+      marks.append(kept_by(passage, notes, is_lost, change))
     }
 
     done = change.span.end
@@ -91,6 +89,38 @@ fn lies_in_gap(span: Span, edits: [Change], notes: [Change]) -> Bool {
     and has_gap(note.reading)
     and span.within(note.span) == span
     and touching(edits, span).size == 1
+}
+
+// Says of each word in one of the new base's readings whether it's a lost word that's kept or
+// moved, going by how it's written or else by its bare spelling.
+fn kept_by(passage: [Token], notes: [Change], is_lost: [Bool], change: Change) -> List<Bool> {
+  proved require is_in_order(notes) and is_lost.size == passage.size
+  claim result == change.reading.map(
+    word => is_kept(passage, notes, is_lost[change.span.start..change.span.end], change, word)
+  )
+
+  Change { span, reading } = change
+  (quoted, marks) = (span.of(passage), is_lost[span.start..span.end])
+  as_written = kept(quoted, marks, reading)
+  if reading.is_empty() or not marks.has(true) { return as_written }
+
+  when_bare = kept(quoted.map(word => word.bare()), marks, reading.map(word => word.bare()))
+  near = touching(notes, span)
+  List.filled_by(
+    reading.size,
+    at => as_written[at] or (when_bare[at] and not is_legible(passage, near, span, reading[at])),
+  )
+}
+
+// A partly legible reading may have the new base's word, where the passage spells it another way.
+// Taken for lost, that word would be added beside the gap, and printed twice.
+fn is_legible(passage: [Token], notes: [Change], span: Span, word: Token) -> Bool {
+  claim result == has_legibly(passage, notes, span, word)
+
+  notes.any(
+    note => note.reading.has(word)
+      and note.span.within(span).of(passage).any(each => each.bare() == word.bare())
+  )
 }
 
 // Says of each word in a reading whether its spelling shows it to be a lost word of the quotation.
@@ -162,15 +192,12 @@ spec fn lost_to(
     any note in notes, token in note.reading { token is :gap(_) }
   }
 
-  Change { span, reading } = edits.get(count - 1) else return lost_between(passage, notes, 0, end)
-  quoted = stretch(passage, span.start, span.end)
+  change = edits.get(count - 1) else return lost_between(passage, notes, 0, end)
+  Change { span, reading } = change
   is_lost = lost_between(passage, notes, span.start, span.end)
   lost_to(passage, edits, notes, count - 1, span.start)
     + reading.map(
-      word => is_alone_in_gap(span, edits, notes)
-        or keeps_lost_word(quoted, is_lost, reading, word)
-        or (keeps_lost_word(bare_words(quoted), is_lost, bare_words(reading), word.bare())
-          and not has_legibly(passage, notes, span, word))
+      word => is_alone_in_gap(span, edits, notes) or is_kept(passage, notes, is_lost, change, word)
     )
     + lost_between(passage, notes, span.end, end)
 }
@@ -197,6 +224,21 @@ spec fn is_alone_in_gap(span: Span, edits: [Change], notes: [Change]) -> Bool {
     and note.span.start <= span.start
     and span.end <= note.span.end
     and is_illegible(note.reading)
+}
+
+// A reading keeps or moves this lost word, as it's written or when words are compared bare.
+spec fn is_kept(
+  passage: [Token],
+  notes: [Change],
+  is_lost: [Bool],
+  change: Change,
+  word: Token,
+) -> Bool {
+  Change { span, reading } = change
+  quoted = stretch(passage, span.start, span.end)
+  keeps_lost_word(quoted, is_lost, reading, word)
+    or (keeps_lost_word(bare_words(quoted), is_lost, bare_words(reading), word.bare())
+      and not has_legibly(passage, notes, span, word))
 }
 
 // A reading has this word once, and its quotation has it too, but only where it's lost.

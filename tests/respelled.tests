@@ -49,3 +49,18 @@ test "such a move stays in one note only if the word is lost" {
   expect by_way_of("A", sample([move], moses)).notes.lines()
     == ["And] B add.: today", "people today.] B: people."]
 }
+
+test "a word that the copy legibly has just as the new base does isn't taken for lost" {
+  source = sample(["בראשית ברא] B: בראשית ברא; C: בראשית [dam.]"], "בְּרֵאשִׁית בָּרָא")
+  expect by_way_of("B", source).notes.lines().has("ברא] C dam.")
+  expect by_way_of("B C", source).passage == "בראשית ברא"
+}
+
+test "a word isn't a lost one if only one of the two has a geresh or gershayim" {
+  (lost, added) = each(("אל", "א\"ל"), ("אל׳", "אל"), ("א\"ל", "אל׳"))
+  source = sample(
+    ["ויאמר … {lost}] B: {added} ויאמר משה לבני ישראל", "{lost}] C dam."],
+    "ויאמר משה לבני ישראל {lost}",
+  )
+  expect by_way_of("A B", source).notes.lines()[0] == "{added}] A C D om."
+}
