@@ -108,9 +108,9 @@ fn core(shift: Shift, lost: Span, first: Part, last: Part) -> Span? {
 fn lost_places(shift: Shift, lost: Span, part: Part) -> List<Size> {
   if part.passage.size() == 0 { return [] }
   inside = part.source.within(lost)
-  var words = Set.of(inside.of(shift.source))
+  var words = Set.of(inside.of(shift.respelled))
   for at in part.source.start..part.source.end {
-    if not inside.start <= at < inside.end { words.swap_remove(shift.source[at]) }
+    if not inside.start <= at < inside.end { words.swap_remove(shift.respelled[at]) }
   }
 
   var places = List<Size>()

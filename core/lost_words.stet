@@ -25,7 +25,7 @@ pub fn find(shift: Shift, edits: [Change], changes: [Change]) -> Losses {
   notes = changes.map(change => gap_notes.trim(shift.source, change))
   is_lost = called_lost(shift.source, notes)
   certain = follow(shift.source, edits, notes, is_lost)
-  carried = shift.carry(is_lost, false)
+  carried = shift.carry(shift.source, is_lost, false)
   Losses {
     certain,
     likely: List.filled_by(certain.size, at => certain[at] or carried[at]),
@@ -124,7 +124,7 @@ fn is_legible(passage: [Token], notes: [Change], span: Span, word: Token) -> Boo
 }
 
 // Says of each word in a reading whether its spelling shows it to be a lost word of the quotation.
-pub fn kept(quoted: [Token], is_lost: [Bool], reading: [Token]) -> List<Bool> {
+fn kept(quoted: [Token], is_lost: [Bool], reading: [Token]) -> List<Bool> {
   proved require is_lost.size == quoted.size
   claim result == reading.map(word => keeps_lost_word(quoted, is_lost, reading, word))
 

@@ -6,13 +6,13 @@
 import ./alignment { Cut }
 import ./collation { Collation }
 import ./gap_notes { trim }
-import ./lost_words { called_lost, kept }
+import ./lost_words { called_lost }
 import ./shifting { Shift, share_a_word }
-import ./wording { Change, Span, Token, has_gap }
+import ./wording { Change, Span, Token, has_gap, has_word }
 
-// A word that a reading has once, and its places in the quotation. It's lost if one copy has lost
-// it in all of those.
-pub data Kept { places: List<Size>, is_lost: Bool }
+// A word that a reading has once, and its places in the quotation, which may spell it another way.
+// It's lost if one copy has lost it in all of those.
+pub data Kept { word: Token, places: List<Size>, is_lost: Bool }
 
 // Returns for each copy the words that its readings keep or move, where one of those is lost.
 pub fn find(source: Collation) -> List<List<Kept>> {
@@ -25,21 +25,39 @@ pub fn find(source: Collation) -> List<List<Kept>> {
 fn kept_by(passage: [Token], change: Change, losses: [List<Bool>]) -> List<Kept> {
   Change { span, reading } = change
   quoted = span.of(passage)
-  if quoted == reading or not share_a_word(quoted, reading) { return [] }
+  if quoted == reading or not has_word(reading) { return [] }
+  (bare_quoted, bare_reading) = (quoted.map(word => word.bare()), reading.map(word => word.bare()))
+  if not share_a_word(bare_quoted, bare_reading) { return [] }
 
-  var lost = Set<Token>()
-  for is_lost in losses {
-    for at, mark in kept(quoted, is_lost[span.start..span.end], reading) {
-      if mark { lost.add(reading[at]) }
-    }
+  // A word is only compared bare if the quotation doesn't have it as it's written.
+  when_bare = origins(bare_quoted, bare_reading, span.start)
+  var words = List<Kept>()
+  for at, as_written in origins(quoted, reading, span.start) {
+    places = if as_written.is_empty() { when_bare[at] } else { as_written }
+    if places.is_empty() { continue }
+    is_lost = losses.any(marks => places.all(place => marks[place]))
+    words.push(Kept { word: reading[at], places, is_lost })
   }
 
-  if lost.is_empty() { return [] }
+  if words.any(word => word.is_lost) { words } else { [] }
+}
+
+// Returns, for each word that a reading has once, its places in a quotation that begins at `start`.
+fn origins(quoted: [Token], reading: [Token], start: Size) -> List<List<Size>> {
   var places = Map<Token, List<Size>>(), counts = Map<Token, Int>()
-  for at in span.start..span.end { places.get_or_insert(passage[at], []).push(at) }
+  for at, word in quoted { places.get_or_insert(word, []).push(start + at) }
   for word in reading { counts.increment(word) }
-  places.retain((word, _) => counts.get(word) == 1)
-  places.map((word, own) => Kept { places: own, is_lost: lost.has(word) })
+  reading.map(word => if counts[word] == 1 { places.swap_remove(word) else [] } else { [] })
+}
+
+// Returns the old passage, with each of these words written as its reading has it.
+pub fn respell(passage: [Token], words: [Kept]) -> List<Token> {
+  var respelled = copy passage
+  for Kept { word, places, .. } in words {
+    for at in places { respelled[at] = word }
+  }
+
+  respelled
 }
 
 // The new passage and a copy each have the same old word right after `at`. `places` are all that
@@ -110,7 +128,7 @@ fn carried(shift: Shift, words: [Kept]) -> List<List<Size>> {
     for at in word.places { marks[at] = index }
   }
 
-  for at, index in shift.carry(marks, -1) {
+  for at, index in shift.carry(shift.respelled, marks, -1) {
     if index >= 0 { places[index].push(at) }
   }
 
@@ -169,7 +187,7 @@ fn part_lookalikes(
     span = Span { start: from.in_passage, end: to.in_passage }
     reading = tokens[from.in_wording..to.in_wording]
     if not here.is_empty() and not has_gap(reading) and reading != span.of(passage) {
-      ends = lookalike_cuts(passage, span, here, lost)
+      ends = lookalike_cuts(passage, tokens, span, here, lost)
       if not ends.is_empty() {
         pieces = join_omissions([from] + ends + [to])
         parted.append(lost.filter(alignment.refine(passage, tokens, pieces)))
@@ -183,11 +201,20 @@ fn part_lookalikes(
 }
 
 // Returns a cut beside each word in a span that's only spelled like a tied one, on that one's side.
-fn lookalike_cuts(passage: [Token], span: Span, ties: [Tie], lost: Limits) -> List<Cut> {
+// If the copy writes the tied word differently, that goes by their bare spelling.
+fn lookalike_cuts(
+  passage: [Token],
+  tokens: [Token],
+  span: Span,
+  ties: [Tie],
+  lost: Limits,
+) -> List<Cut> {
   by_word = Map.of(ties, tie => (passage[tie.at.in_passage], tie))
+  respelled = ties.filter(tie => passage[tie.at.in_passage] != tokens[tie.at.in_wording])
+  by_bare = Map.of(respelled, tie => (passage[tie.at.in_passage].bare(), tie))
   var cuts = List<Cut>()
   for at in span.start..span.end {
-    tie = by_word.get(passage[at]) else continue
+    tie = by_word.get(passage[at]) else by_bare.get(passage[at].bare()) else continue
     if tie.places.has(at) { continue }
     if tie.at.in_passage < at {
       cuts.push(Cut { in_passage: at, in_wording: lost.first[at] })

@@ -75,8 +75,9 @@ pub fn rebase(source: Collation, base: Size) -> Collation {
 
   // These make the same passage, but keep together the words that a gap's note has to cover.
   noted = gap_notes.narrow(source, source.witnesses[base]).filter_map(legible)
-  shift = Shift(source.passage, passage, noted)
   kept = moves.find(source)
+  respelled = moves.respell(source.passage, kept[base])
+  shift = Shift(source.passage, respelled, passage, noted)
   var witnesses = List<Witness>(), losses = List<Losses>()
   for index, witness in source.witnesses {
     invariant every at, each in witnesses {
@@ -101,7 +102,8 @@ pub fn rebase(source: Collation, base: Size) -> Collation {
 
     // Widening a gap can split other notes, so that comes before the moves are joined.
     if not kept[base].is_empty() or not kept[index].is_empty() {
-      own_shift = Shift(source.passage, tokens, changes)
+      own_respelled = moves.respell(source.passage, kept[index])
+      own_shift = Shift(source.passage, own_respelled, tokens, changes)
       protected = protect(passage, tokens, lost, cuts)
       cuts = moves.join(shift, own_shift, kept[base], kept[index], lost.likely, protected)
     }

@@ -672,7 +672,14 @@ fn as_numbers(source: Collation) -> Collation {
   rewritten(source, (word, _) => unicode.trim_where(word, char => not char.is_digit()))
 }
 
-// The words are written in each of the `styles` in turn.
+// Writes the words in each of these styles in turn.
+fn in_styles(source: Collation, styles: [Style]) -> Collation {
+  rewritten(source, (number, count) => {
+    style = styles[count % styles.size]
+    "{style.before}{number}{style.after}"
+  })
+}
+
 fn expect_moved_word_stays_lost(
   slips: [(Index, Scribe, Act)],
   of_b: Transposition,
@@ -688,11 +695,7 @@ fn expect_moved_word_stays_lost(
   at = move.span.start + lost % move.span.size()
   word = source.passage[at]
   if not is_lost(source.witnesses[2], at) { source.witnesses[2].overrule(change(at, at + 1, "?")) }
-  written = rewritten(source, (number, count) => {
-    style = styles[count % styles.size]
-    "{style.before}{number}{style.after}"
-  })
-
+  written = in_styles(source, styles)
   for first, own in source.witnesses {
     halfway = rebase(written, first)
     between = as_numbers(halfway)
@@ -738,6 +741,7 @@ test "a moved word stays lost though the base that's tried first has another tha
   after: Length,
   place: Index,
   replaces: Bool,
+  styles: [Style; 17],
 ) {
   var source = sparse([])
   move = of_b.change(source.passage)
@@ -748,7 +752,9 @@ test "a moved word stays lost though the base that's tried first has another tha
 
   span = Span { start: place, end: if replaces { place + 1 } else { place } }
   source.witnesses[3].overrule(Change { span, reading: [word] })
-  expect is_lost_throughout(rebase(rebase(source, 3), 1), 2, word)
+  for written in [source, in_styles(source, styles)] {
+    expect is_lost_throughout(as_numbers(rebase(rebase(written, 3), 1)), 2, word)
+  }
 }
 
 // Makes C a hand that corrects B, with those of its changes that start at these words.

@@ -6,32 +6,43 @@ import ./wording { Change, Span, Token }
 // Words of the old passage, and those that the new one has for them.
 pub data Part { source: Span, passage: Span }
 
-// `parts` are where the two passages differ, in order.
-pub type Shift { pub readonly source: [Token], pub readonly passage: [Token], parts: List<Part> }
+// `parts` are where the two passages differ, in order. `respelled` is the source, but where a
+// reading keeps or moves a lost word, it has that reading's words as the new passage writes them.
+pub type Shift {
+  pub readonly source: [Token],
+  pub readonly respelled: [Token],
+  pub readonly passage: [Token],
+  parts: List<Part>,
+}
 
 // `changes` are those that made `passage` from `source`.
-pub fn Shift.new(source: [Token], passage: [Token], changes: [Change]) -> Shift {
+pub fn Shift.new(
+  source: [Token],
+  respelled: [Token],
+  passage: [Token],
+  changes: [Change],
+) -> Shift {
   var parts = List<Part>(), growth = 0
   for change in changes {
     from = Cut { in_passage: change.span.start + growth, in_wording: change.span.start }
     growth += change.reading.size - change.span.size()
     to = Cut { in_passage: change.span.end + growth, in_wording: change.span.end }
-    parts.append(split(source, passage, from, to))
+    parts.append(split(source, respelled, passage, from, to))
   }
 
-  Shift { source, passage, parts }
+  Shift { source, respelled, passage, parts }
 }
 
 // Takes out the words that a change keeps from either end of its quotation, so that `God] God
 // Almighty` counts as an addition. A transposition is left whole.
-fn split(source: [Token], passage: [Token], from: Cut, to: Cut) -> List<Part> {
+fn split(source: [Token], respelled: [Token], passage: [Token], from: Cut, to: Cut) -> List<Part> {
   var parts = List<Part>(), done = from
   for Run { start, end } in alignment.shared_runs(passage, source, from, to) {
     (before, after) = (between(from, start), between(end, to))
     keeps_first = before.source.size() == 0
-      and not share_a_word(before.passage.of(passage), after.source.of(source))
+      and not share_a_word(before.passage.of(passage), after.source.of(respelled))
     keeps_last = after.source.size() == 0
-      and not share_a_word(after.passage.of(passage), before.source.of(source))
+      and not share_a_word(after.passage.of(passage), before.source.of(respelled))
     if keeps_first or keeps_last {
       parts.push(between(done, start))
       done = end
@@ -91,13 +102,18 @@ pub fn Shift.brings_in(self, at: Size) -> Bool {
 }
 
 // Given a mark for each old word, returns one for each new word. In a replacement, a word gets the
-// mark of one that's replaced and spelled like it, or else `blank`.
-pub fn Shift.carry<Mark: Plain + Equal>(self, marks: [Mark], blank: Mark) -> List<Mark> {
+// mark of one that's replaced and spelled like it in `source`, or else `blank`.
+pub fn Shift.carry<Mark: Plain + Equal>(
+  self,
+  source: [Token],
+  marks: [Mark],
+  blank: Mark,
+) -> List<Mark> {
   var carried = List<Mark>(), done = 0
   for part in @parts {
     var marked = Map<Token, Mark>()
     for at in part.source.start..part.source.end {
-      if marks[at] != blank { marked[@source[at]] = marks[at] }
+      if marks[at] != blank { marked[source[at]] = marks[at] }
     }
 
     carried.extend(marks[done..part.source.start])

@@ -18,7 +18,7 @@ pub fn share_notes(
   edit fresh: List<List<Change>>,
 ) {
   for (guide, follower) in pairs(source, base) {
-    moved = Set.of(kept[follower].map(word => source.passage[word.places[0]]))
+    moved = Set.of(kept[follower].map(each => each.word))
     (first, second) = (source.witnesses[guide], source.witnesses[follower])
     runs = alike(source.passage, narrow(source, first), narrow(source, second), moved)
     fresh[follower] = follow(fresh[guide], fresh[follower], runs)
