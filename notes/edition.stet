@@ -29,6 +29,13 @@ data AnchoredNote { line: Size, span: Span, variants: List<Variant> }
 pub fn Edition.collate(self) -> Collation fails Problem {
   claim if succeeds { not has_gap(result.passage) }
 
+  // A note that says a copy agrees leaves no trace, which could run the others' notes together.
+  claim if succeeds {
+    every witness in result.witnesses, change in witness.changes {
+      change.reading != wording.stretch(result.passage, change.span.start, change.span.end)
+    }
+  }
+
   // A line that can't be read or anchored stops it, with that line's problem.
   claim if @copies() returns _ and @passage_words() returns found {
     if @anchored_notes(found) fails problem { fails Problem(given) and given == problem }

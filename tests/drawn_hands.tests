@@ -265,6 +265,31 @@ test "a hand beside the base's gap changes no fresh note" {
   )
 }
 
+test "saying that a plain copy agrees with the passage never changes a fresh edition" (
+  drawn: List<Drawn>,
+  agreeing: List<(First, First, Scribe)>,
+  is_spelled_out: Bool,
+) {
+  notes = sound(drawn.filter(note => note.kind is not :as_quoted or note.scribe.corrects != ""))
+  source = edition(notes, :a)
+  var longer = source
+  for (first, last, scribe) in agreeing.filter(each => each.2.corrects == "") {
+    quoted = spaced(letters[min(first, last)..max(first, last) + 1])
+    variant = if is_spelled_out { ": {quoted}" } else { " txt." }
+    tried = Edition { ..longer, notes: "{quoted}] {scribe.siglum}{variant}\n{longer.notes}" }
+    _ = reconstruct(tried) catch problem {
+      expect problem.reason == :conflicting_notes
+      continue
+    }
+
+    longer = tried
+  }
+
+  for base in Scribe.all {
+    expect rebase(longer, base.siglum, :latin) == rebase(source, base.siglum, :latin)
+  }
+}
+
 // The sigla of the scribes that are marked, apart from the base.
 fn left_out(goes: [Bool; 6], base: Scribe) -> List<Text> {
   Scribe.all.filter(each => goes[Int(each)] and each != base).map(each => copy each.siglum)
