@@ -56,7 +56,11 @@ pub fn sort_out(copies: Copies, passage: [Token], mentions: [Mention]) -> List<W
     }
 
     earlier = corrects[at] else {
-      witnesses.push(Witness { siglum, changes: in_order(siglum, by_copy[siglum]) })
+      witnesses.push(Witness {
+        siglum,
+        changes: changes_of(copies, passage, siglum, by_copy[siglum]),
+      })
+
       continue
     }
 
@@ -64,7 +68,7 @@ pub fn sort_out(copies: Copies, passage: [Token], mentions: [Mention]) -> List<W
     proof clash_is_at_own_line(held(copies, mentions, earlier), about(mentions, siglum), siglum)
     witnesses.push(Witness {
       siglum,
-      changes: hand_changes(copies, passage, siglum, all),
+      changes: changes_of(copies, passage, siglum, all),
       corrects: earlier,
     })
 
@@ -74,12 +78,12 @@ pub fn sort_out(copies: Copies, passage: [Token], mentions: [Mention]) -> List<W
   witnesses
 }
 
-// Returns a hand's changes, given `all` the variants that it has or takes over.
-fn hand_changes(copies: Copies, passage: [Token], siglum: Str, all: [Mention]) -> List<Change>
+// Returns the changes of a copy or hand, given `all` the variants that it has or takes over.
+fn changes_of(copies: Copies, passage: [Token], siglum: Str, all: [Mention]) -> List<Change>
     fails Problem {
   claim succeeds == is_sound(all, siglum == copies.base, passage)
   claim if succeeds {
-    are_changes_of(result, all.filter(each => not is_hands_repeat(copies, passage, each)))
+    are_changes_of(result, all.filter(each => not is_repeat(passage, each)))
   }
 
   claim if fails Problem(problem) {
@@ -94,16 +98,14 @@ fn hand_changes(copies: Copies, passage: [Token], siglum: Str, all: [Mention]) -
     }
   }
 
-  // A hand's `txt.` has done its work by now. Left in, it would run other notes together.
-  in_order(siglum, all.filter(each => not goes_back(copies, passage, each)))
+  // A `txt.` has done its work by now. Left in, it would run other notes together.
+  in_order(siglum, all.filter(each => not repeats(passage, each)))
 }
 
-fn goes_back(copies: Copies, passage: [Token], mention: Mention) -> Bool {
-  claim result == is_hands_repeat(copies, passage, mention)
+fn repeats(passage: [Token], mention: Mention) -> Bool {
+  claim result == is_repeat(passage, mention)
 
   mention.change.reading == mention.change.span.of(passage)
-    and copies.sigla.find(mention.siglum) is some(at)
-    and copies.corrects[at] is not none
 }
 
 // Returns the lines that give the base a gap, whether they name it or it takes the gap over.
@@ -162,7 +164,7 @@ fn conflict(first: Mention, second: Mention) -> Bool {
 }
 
 // Each copy has the changes of the notes that name it, and no others. A hand also has those that it
-// takes over, and has no change where it or an earlier hand goes back to the passage's words.
+// takes over. A variant that only repeats the passage's words is no change.
 pub spec fn are_sorted_out(
   witnesses: [Witness],
   copies: Copies,
@@ -183,14 +185,7 @@ spec fn is_sorted_out(
   all = held(copies, mentions, at)
   copies.sigla.get(at) == witness.siglum
     and copies.corrects.get(at) == some(witness.corrects)
-    and are_changes_of(
-      witness.changes,
-      if witness.corrects is none {
-        all
-      } else {
-        all.filter(each => not is_hands_repeat(copies, passage, each))
-      },
-    )
+    and are_changes_of(witness.changes, all.filter(each => not is_repeat(passage, each)))
 }
 
 // The variants of the copy or hand at this index: those that it takes over, and those that name it.
@@ -234,23 +229,19 @@ pub proof fn hand_differs_only_where_named(
   all = held(copies, mentions, at)
   prove all == before.filter(each => not is_set_aside(each, own)) + own
   prove every change in witnesses[earlier].changes {
-    any each in before {
-      each.change == change and not is_hands_repeat(copies, passage, each)
-    }
+    any each in before { each.change == change and not is_repeat(passage, each) }
   }
 
   prove every change in witnesses[at].changes {
-    any each in all {
-      each.change == change and not is_hands_repeat(copies, passage, each)
-    }
+    any each in all { each.change == change and not is_repeat(passage, each) }
   }
 
   prove every each in before {
-    is_hands_repeat(copies, passage, each) or witnesses[earlier].changes.has(each.change)
+    is_repeat(passage, each) or witnesses[earlier].changes.has(each.change)
   }
 
   prove every each in all {
-    is_hands_repeat(copies, passage, each) or witnesses[at].changes.has(each.change)
+    is_repeat(passage, each) or witnesses[at].changes.has(each.change)
   }
 }
 
@@ -267,11 +258,9 @@ spec fn differs_only_at(own: [Mention], changes: [Change], earlier: [Change]) ->
     }
 }
 
-spec fn is_hands_repeat(copies: Copies, passage: [Token], mention: Mention) -> Bool {
+spec fn is_repeat(passage: [Token], mention: Mention) -> Bool {
   Change { span, reading } = mention.change
   reading == wording.stretch(passage, span.start, span.end)
-    and copies.sigla.find(mention.siglum) is some(at)
-    and copies.corrects.get(at) is some(some(_))
 }
 
 spec fn about(mentions: [Mention], siglum: Str) -> [Mention] {
