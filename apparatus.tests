@@ -685,3 +685,21 @@ test "a word with other marks around it is kept, in the passage and in a reading
     }
   }
 }
+
+test "a keyword that's joined to a word is refused as an unclear word" {
+  reading = each("made—lac.", "lac.—made", "made-om.", "made!lac.", "ברא–פגום", "ברא׃פגום")
+  expect refusal(sample("a b c", ["b] B: {reading}"]))
+    == Problem { reason: :unclear_word, subject: reading, line: 1 }
+}
+
+test "a backslash or a maqaf makes a joined keyword text" {
+  expect words_of_b(sample("a b c", [`b] B: made—\lac.`])) == "a made— lac. c"
+  expect words_of_b(sample("a b c", ["b] B: ברא־פגום"])) == "a ברא־ פגום c"
+}
+
+test "a passage may have a joined keyword, and be rewritten around any copy" {
+  source = sample("a made—lac. c", ["made lac] B: x"])
+  around_b = rebase(source, "B", :latin)
+  expect reconstruct(around_b) == reconstruct(source)
+  expect reconstruct(rebase(around_b, "A", :latin)) == reconstruct(source)
+}
