@@ -264,7 +264,7 @@ test "fresh notes read back only if they say just what was meant" {
 const awkward_words: List<Text> = [
   "a", "A", "a,", "אוֹר", "אור׃", "אור׳", "את־", "־", "-", "׀", "om.", "lac.", "חסר", "ליתא", "(1)",
   "a(2)", ".", "..", "a..", "[a", "a]", ";", "a:", "\\", "חסר,", "(Lac.)", "חסר;", "(a)", "a—",
-  "או\"ר", "או''ר", "\"", "txt.", "כבפנים",
+  "או\"ר", "או''ר", "\"", "txt.", "כבפנים", "lac.-1", "חסר—",
 ]
 
 // These aren't words by themselves, but a text may have them.

@@ -132,3 +132,27 @@ test "a variant that runs on from a reading is refused, however its keyword is p
     expect parse_note("a] A: {reading}") fails problem and problem.reason == reason
   }
 }
+
+// The marks that end a word, apart from the maqaf, and from those that are notation themselves.
+const dividers = "-‐‑‒–—―⸺׃׀,!?"
+
+type Divider = Int where 0 <= it < dividers.char_count()
+
+test "a keyword is refused on either side of any mark that ends a word, unless it's escaped" (
+  before: List<Mark>,
+  keyword: notation.Keyword?,
+  language: notation.Language,
+  after: List<Mark>,
+  divider: Divider,
+) {
+  word = "{marks(before)}{keyword?.text(language) else "חסר"}{marks(after)}"
+  mark = dividers.char_list()[divider]
+  for (head, tail) in [("x{mark}", Text()), (Text(), "{mark}x"), ("א{mark}", "{mark}ב")] {
+    if word.contains("...") {
+      expect parse_note("a] A: {head}{word}{tail}") fails Problem { reason: :misplaced_gap, .. }
+    } else {
+      expect parse_note("a] A: {head}{word}{tail}") fails Problem { reason: :unclear_word, .. }
+      expect parse_note("a] A: {head}\\{word}{tail}").variants.size == 1
+    }
+  }
+}
