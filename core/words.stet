@@ -53,7 +53,7 @@ fn needs_space(before: Str, after: Str) -> Bool {
 
 // Whether a mark parts two words even with no space after it. A full stop or a quotation mark
 // doesn't, since abbreviations have them between their letters.
-fn is_divider(char: Char) -> Bool {
+pub fn is_divider(char: Char) -> Bool {
   char is '׃' | '׀' | ',' | ';' | ':' | '!' | '?' or is_dash(char)
 }
 

@@ -42,17 +42,21 @@ const lacking = "חסר"
 
 fn is_reserved(word: Str) -> Bool { keyword(word) is not none or word == lacking }
 
-// Whether a reading's word, as it's written, could be a keyword. A comma may come between a siglum
-// and its keyword.
+// A maqaf shows that a word belongs with the next, so neither is a keyword.
+const maqaf: Char = '־'
+
+// Whether a reading's word, as it's written, could be a keyword, or has one joined to it by a mark
+// that ends a word.
 pub fn looks_like_keyword(written: Str) -> Bool {
-  not written.has('\\') and written.split(',').any(part => is_reserved(unpunctuated(part)))
+  parts = unicode.split_where(written, char => words.is_divider(char) and char != maqaf)
+  not written.has('\\') and parts.any(part => is_reserved(unpunctuated(part)))
 }
 
 // Returns a word in lowercase, without the marks around it. A Latin keyword keeps its full stop,
-// and a maqaf stays, since it shows that the word belongs with the next.
+// and a maqaf stays.
 fn unpunctuated(word: Str) -> Text {
   text = unicode.lower(word)
-  bare = unicode.trim_where(text, char => not words.is_letter_or_digit(char) and char != '־')
+  bare = unicode.trim_where(text, char => not words.is_letter_or_digit(char) and char != maqaf)
   stopped = "{bare}."
   if is_reserved(stopped) and text.contains(stopped) { stopped } else { copy bare }
 }
