@@ -219,8 +219,8 @@ pub fn cuts(
 }
 
 // Moves the last of `cuts`, which is where the gap starts. New words that the copy would seem to
-// omit there go under the gap, as far as the first that it does omit. Those that the copy adds too
-// come out from under it.
+// omit there go under the gap, as far as the first old one that it omits. Those that the copy adds
+// too come out from under it.
 fn Gap.settle_start(self, passage: [Token], tokens: [Token], edit cuts: List<Cut>) {
   [.., last, edge] = cuts else return
   if omits(last, edge, @before.in_doubt) {

@@ -15,6 +15,26 @@ pub fn Omission.start(self) -> Cut { Cut { in_passage: @span.start, in_wording: 
 
 pub fn Omission.end(self) -> Cut { Cut { in_passage: @span.end, in_wording: @in_wording } }
 
+// Returns the omissions, in order, of a copy that has these changes to the old passage.
+pub fn find(shift: Shift, changes: [Change]) -> List<Omission> {
+  var found = List<Omission>(), growth = 0
+  for change in changes {
+    in_wording = change.span.start + growth
+    growth += change.reading.size - change.span.size()
+    if not change.reading.is_empty() { continue }
+
+    var start = shift.at(change.span.start).passage.end
+    var end = shift.at(change.span.end).passage.start
+    while start < end and shift.brings_in(start) { start += 1 }
+    while start < end and shift.brings_in(end - 1) { end -= 1 }
+    if start < end {
+      found.push(Omission { span: Span { start, end }, in_wording })
+    }
+  }
+
+  found
+}
+
 // The omissions that have a word in a span.
 pub fn inside(omitted: [Omission], span: Span) -> [Omission] {
   if span.size() == 0 { return [] }
@@ -44,24 +64,4 @@ pub fn set_apart(tokens: [Token], omitted: [Omission], cuts: [Cut]) -> List<Cut>
   }
 
   parted
-}
-
-// Returns the omissions, in order, of a copy that has these changes to the old passage.
-pub fn find(shift: Shift, changes: [Change]) -> List<Omission> {
-  var found = List<Omission>(), growth = 0
-  for change in changes {
-    in_wording = change.span.start + growth
-    growth += change.reading.size - change.span.size()
-    if not change.reading.is_empty() { continue }
-
-    var start = shift.at(change.span.start).passage.end
-    var end = shift.at(change.span.end).passage.start
-    while start < end and shift.brings_in(start) { start += 1 }
-    while start < end and shift.brings_in(end - 1) { end -= 1 }
-    if start < end {
-      found.push(Omission { span: Span { start, end }, in_wording })
-    }
-  }
-
-  found
 }

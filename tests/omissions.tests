@@ -56,3 +56,17 @@ test "a copy that omits some words of the base's gap note has one reading for th
     "created the heaven] B om.",
   ]
 }
+
+test "a word that a reading keeps at its end is left alone, and one in its middle isn't" {
+  own = ["God] B dam.", "created the heaven] B om."].list()
+  expect by_way_of("C", sample(own + ["created the heaven] C: made the heaven"])).notes.lines()
+    == ["God made] B dam.", "made] A D: created", "the heaven] B om."]
+  expect by_way_of("C", sample(own + ["God … heaven] C: Lord created the sky"])).notes.lines()
+    == ["Lord created the sky] A D: God created the heaven; B dam."]
+}
+
+// README.md gives this as an accepted limit.
+test "going to a copy and back puts its omission beside a gap under the gap" {
+  source = sample(["God] B lac.", "created the heaven] B om."])
+  expect by_way_of("B A", source).notes.lines() == ["God created the heaven] B lac."]
+}
