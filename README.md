@@ -57,15 +57,19 @@ There's a limit. If other legible words remain with the gap, as in `created … 
 
 Where nothing is supplied for the base's gap, the other copies' words for that place stand in the gap's note, as in `made] A C: created the heaven and the earth; B: made [lac.]`. If a long variant stretches that note over other lost words, those may not be supplied afterward.
 
+A word that a copy or hand omits, and that the new base leaves alone, never goes under its gap or its partly legible reading. What the new base adds at a gap's edge, or has for an omitted word there, does. So with `beginning … heaven] B om.`, `and] B dam.` and `heaven] C: sky`, B omits "beginning God created the" around C, and is damaged for "sky and". **Going to the copy itself and back can put its omission under its gap.** With `God] B lac.` and `created the heaven] B om.`, going to B and then A gives `God created the heaven] B lac.`, since A adds those words at the gap's edge. Going to B again then prints them. That's an accepted limit.
+
 Each change of base answers for what the notes that it's given call lost. There's no notation for a lost word that the passage has dropped. So if a base drops words at a gap's edge, a later base may bring them back outside the gap, as words that the copy replaces or omits.
 
 If one reading moves a word that another copy has lost, fresh notes keep that move in one note, however long, around any base whose passage still has the word. With `God … heaven] B: created the heaven God` and `God] C dam.`, C isn't said to omit "God" around B, even if another base came first. **The cost is that C's gap grows over the whole move, and C's own passage can then repeat words.** Around B, C is damaged for "created the heaven God" and adds "created the heaven", so going on to C prints those three words twice. A move that has to share the note on its own copy's gap keeps that gap's words from being supplied. Write a move as one reading, since an omission and an addition that are written apart stay apart.
+
+A lost word also counts as kept or moved if it's the same without its vowel points, accents, punctuation and case, as when `today.` leaves its full stop behind. A geresh or gershayim has to be in both or neither, and a mark that stands alone is compared as it's written. Only words that are written exactly alike are agreed, and readings stay as written.
 
 Where the new base brings in words, by an addition or a replacement, right beside a copy's own variant, the two places count as one stretch. A copy's addition at the edge of its gap is such a variant. The brought-in words at either end of the stretch are agreed for as long as the copy has exactly the same words at that end, and the copy's notes and its gap cover only the rest. So with `God] B add.: alone` and `created] C: alone made`, the notes around B are `alone] A om.` and `created] C: made`. A word that the passage already had under a gap stays lost, though the copy has one spelled alike beside it.
 
 This goes by spelling, so it won't always find the editor's first notes. A word that's spelled alike by chance is agreed too, and a word in the middle of the stretch isn't matched. After several changes of base, a copy can then still be said to lack such a word and also to add it, and if it's beside that copy's gap, the copy's passage has it twice. **The surest notes come from changing base straight from the edition that the editor wrote.**
 
-Rebasing one passage of 80,000 words, with 20 copies and 16,000 notes, took 0.2 s. With 300,000 words it took 1.3 s, and that test used 0.8 GB. The time grows with the square of the length if many quotations of several words begin with the same word, or if one reading covers many of another copy's gaps. Tests of those took 1 to 4 s at 40,000 words, so pass a long work a chapter at a time.
+Rebasing one passage of 80,000 words, with 20 copies and 16,000 notes, took 0.2 s. With 300,000 words it took 1.3 s, and that test used 0.8 GB. The time grows with the square of the length if many quotations of several words begin with the same word, or if one reading covers many of another copy's gaps, or respells a long stretch that's partly legible in another copy. Tests of those took 1 to 4 s at 40,000 words, so pass a long work a chapter at a time.
 
 ## Correctors' hands
 An edition may say which sigla are hands, and what each corrects: a copy, or another hand. In Go that's `Edition.Corrects`. A hand is listed after what it corrects. It's reconstructed like any copy, and can be the base. corrector.json has A as its base, and these hands and notes:
@@ -114,7 +118,7 @@ and there was great light] C lac.
 ```
 A variant that only left-out sigla had goes, and so does a note with no variant left. The list's order doesn't matter, nor does a repeat. A siglum that the edition doesn't list is refused as unknown, and the new base as invalid. A mistake in the edition is refused even if its note would go.
 
-A hand can be left out too, and its declaration goes with it. **A hand that stays, when what it corrects is left out, becomes a plain copy,** and is named for all that it took over. That's NOTES.md's open question. For corrector.json around A without B, only B3 is still declared a hand, and the notes are:
+A hand can be left out too, and its declaration goes with it. **A hand that stays, when what it corrects is left out, becomes a plain copy,** and is named for all that it took over. That goes even if an earlier one stays. For corrector.json around A without B, only B3 is still declared a hand, and the notes are:
 ```text
 beginning] B2: start
 created] B2: formed
@@ -136,12 +140,17 @@ Each line is one note: a quotation, `]`, and variants with `;` between them. A v
 | `B txt.` | כבפנים | have the quoted words as the passage does |
 
 - A reading may have a gap among its words, as in `B: let [dam.] light`.
+- For a copy that isn't a hand, `txt.` or an exact repeat of the quoted words changes no fresh edition. It still conflicts with that copy's other variants there.
 - `light (2)` is the second "light" from the start of the passage.
 - `first … last`, or `first ... last`, is a shortened quotation. Each end may have its own number, and exactly one stretch has to fit.
 - Quotations match whatever their vowel points, accents, punctuation and case, so `אלהים את` also occurs in `אלהים ׀ את־האדם`. Readings are kept as written.
 - A geresh or gershayim that's quoted has to be there, so `א"ל` fits `א״ל` and not `אל`. `אל` fits both. An occurrence number counts only the places that fit.
-- A backslash makes notation into text, as in `\]`, `\;`, `\:` or `\ליתא`.
+- A backslash makes notation into text, as in `\]`, `\;`, `\:` or `\ליתא`. A keyword in a reading is refused without one, even if a dash or another mark joins it to a word, as in `made—lac.` A maqaf makes it text.
 - Damage goes in a note. In the passage or a reading, marks such as `…`, `אב...`, `[ ]`, `[?]` and `[דף חסר]` are refused as misplaced gaps, even with a backslash, so an ellipsis is never text. NOTES.md has the exact rule. **Other marks, as in `[אב]` or `(?)`, are words,** and a copy that no note names is shown as agreeing with them.
+
+There are two small limits. A fresh passage drops the space after a hyphen or a dash that ends a word, so `first- and` becomes `first-and`. And a reading of only a zero-width character or a soft hyphen is accepted as a word, though it looks blank.
+
+**Check stored readings for a keyword that's joined to a word,** such as `חסר-לב` with a hyphen. It needs a backslash now, or its note is refused.
 
 **Check stored readings for `txt.` and `כבפנים`.** They're keywords now, so a reading with either word needs a backslash, as in `\כבפנים`, or its note is refused. Neither can be a siglum.
 
@@ -155,7 +164,7 @@ Proved of reading an edition:
 - No note is skipped. Every line that isn't blank is parsed and anchored, or else the edition is refused.
 - If the sigla and the passage are good, and every note is anchored, an edition is refused exactly when a note names an unknown copy, gives the base other words without a gap, or contradicts another. For a hand, that counts the variants that it takes over. The refusal gives a line that has that fault, and for a conflict it names the copy or hand.
 - `Reconstruct`, `Locate` and `Rebase` refuse the same editions. `Rebase` also refuses a base that isn't one of the copies, and `RebaseWithout` a siglum to leave out that's unknown or is the new base. They refuse nothing else.
-- Each copy's wording is the passage with the variants that name it, and no others. A hand also has those that it takes over, by the rules above.
+- Each copy's wording is the passage with the variants that name it, and no others. A hand also has those that it takes over, by the rules above. A `txt.` or a repeat of the passage's words leaves nothing for a change of base to see, apart from what it sets aside for a hand.
 - A hand has no variants but its own and those of what it corrects. It takes over each of those, gaps included, unless its own cover all the same words. It takes over an addition unless one of its own variants is right beside it or in its place.
 
 Proved of one change of base, where a hand counts as a copy:
@@ -164,26 +173,26 @@ Proved of one change of base, where a hand counts as a copy:
 - The fresh passage is the new base's wording, and has no gap in it. Where the base has nothing but gaps, apart from agreed words at a reading's ends, the passage keeps the old words.
 - These words of the fresh passage are shown as lost in a copy that has a gap, and never as omitted or agreed. That goes for the new base too, so it never seems to have left out the words that are supplied to it.
   - A word that the given notes call lost, if the new base leaves it alone or has it supplied. A note with a gap doesn't call a word lost if its reading has the same word.
-  - A lost word that a reading of the new base keeps or moves, if the reading has it once, and the quotation has it only where it's lost.
+  - A lost word that a reading of the new base keeps or moves, if the reading has it once, and the quotation has it only where it's lost. That holds if it does so as words are written. It also holds if it does so without their points, punctuation and case, unless the copy's note on that place gives the new base's very spelling as legible.
   - What the new base has inside a wholly illegible gap, or adds at its edge, if that variant touches no other of the base's or the copy's.
-
-**In a change of base, two words are the same only if they're written exactly alike,** with the same points, punctuation and case. So a lost word that leaves a full stop or a sof pasuq behind when it moves isn't covered, and the copy can be said to omit it (bug 1 in REVIEWS.md).
 
 Writing the fresh notes isn't proved, but is checked on every call. `Rebase` reads them back, and returns an error unless they're accepted as they stand and mean exactly what it worked out. So they never declare or name a siglum that was left out.
 
 Only tested:
-- Splitting text into words, dropping direction marks, and which spellings count as the same word, with their geresh and gershayim. The proofs about quotations start from those words.
+- Splitting text into words, dropping direction marks, and which spellings count as the same word, with their geresh and gershayim. The proofs about quotations and moved words start from those words.
+- That saying a plain copy agrees gives the very same fresh edition. This is tried on generated editions, around every base.
 - Which marks in the text are refused as gaps or keywords. To the proofs, any other is a word.
 - Parsing one line, with all its variants and sigla, checking the sigla, the declared hands and the passage, and writing notes.
 - That fresh notes name a hand only where they have to, never name one that no note named, and never say `txt.` for a plain copy. This is tried on generated editions, around every base, and for the hands that are still declared when sigla are left out.
 - When sigla are left out: which hands are still declared, which refusal a bad list gets, and that among plain copies the notes are those of the full edition with the sigla deleted.
-- That the words for a gap that has nothing supplied share its note, and so don't pass for another copy's addition. This is tried on generated copies.
-- That a gap's note covers no more than it has to. The proofs would allow one that took in the whole passage. **It can fail: an omission beside a gap may become part of the gap** (bug 2 in REVIEWS.md).
+- That the words for a gap that has nothing supplied share its note, and so don't pass for another copy's addition. This is tried on generated copies. A copy that has both a gap and an omission there gets notes of its own inside that quotation.
+- That a gap's note covers no more than it has to. The proofs would allow one that took in the whole passage.
+- That an omitted word which the new base leaves alone stays out of the copy's gaps. This is tried on generated editions with moves and hands. A word in the middle of one of the new base's readings isn't left alone, and can go under the gap with it.
 - That the new base's other words in and beside a gap go under it. This is tried on generated copies too. It can fail for a word that's spelled like one that the copy has nearby, or that an omission and an addition move.
 - That a lost word stays lost through a series of bases. It can fail for a word that an earlier base dropped at the gap's edge, or that fresh notes come to move because the middle of a stretch isn't matched. That showed in about 1 of 350,000 dense, generated series, and the test has no excuse for it, so a long search may meet it.
-- That the move of a lost word stays in one note, and that the word stays lost if one other base is tried first. This is tried on generated transpositions. Even for a word that's written exactly alike in both places, it can fail in two cases. If the first base's reading has the word and the second base has a gap there too, the second may note the word as its own addition, which the other copy then omits. That's an accepted limit, and NOTES.md has an example. And it can fail if the first base has another word that's spelled alike, which the move's note can't be kept clear of.
+- That the move of a lost word stays in one note, and that the word stays lost if one other base is tried first. This is tried on generated transpositions, with the words written in several ways. It can fail in two cases. If the first base's reading has the word and the second base has a gap there too, the second may note the word as its own addition, which the other copy then omits. That's an accepted limit, and NOTES.md has an example. And it can fail if the first base has another word that's spelled alike, which the move's note can't be kept clear of.
 - Which brought-in words are agreed. On generated pairs of variants that overlap, going to another base and back has to leave each word agreed, different or lost as it was.
 - That calls don't panic, that fresh notes do read back, what `Locate` returns, and the Go code.
 
 ## Where things are
-apparatus.stet has the exports. core/ works on words and changes, notes/ reads and writes the notation, tests/ has the tests of hands and of leaving sigla out, and hosts/go/ has the Go package, the caller and their tests. `stet prove --list-claims` prints the claims, and Stet keeps the slower proofs in proofs/.
+apparatus.stet has the exports. core/ works on words and changes, notes/ reads and writes the notation, tests/ has more tests through the exports, and hosts/go/ has the Go package, the caller and their tests. `stet prove --list-claims` prints the claims, and Stet keeps the slower proofs in proofs/.

@@ -1,4 +1,5 @@
 # Reviews
+Bugs 1 to 5 have been fixed since. The owner has accepted bugs 6 and 7, which README.md gives as limits.
 
 ## 2027-01-09, of commit 21e3552
 Tried, through the Go package and the caller:

@@ -104,7 +104,6 @@ const corrections: List<Text> = [
   "and … earth] B lac.",
 ]
 
-// This and the next two are NOTES.md's open question.
 test "a hand whose copy is left out becomes a plain copy, with all that it took over" {
   notes = [
     "beginning] B2: start",
