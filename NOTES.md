@@ -1,9 +1,5 @@
 # Notes
 
-## Open questions
-- **Does the new base leave alone a word in the middle of one of its readings?** It's taken not to, since the middle of a stretch isn't matched. So with `God] B dam.` and `created the heaven] B om.`, all of `God … heaven] C: Lord created the sky` goes under B's gap around C. A word that a reading keeps at either end is left alone, unless the reading moves words across it.
-- **Is a word lost if the copy's partly legible reading has it in another spelling?** It is, unless the new base spells it just as that reading does. On a pointed passage, `בראשית ברא] B: בראשית ברא; C: בראשית [dam.]` leaves C agreeing in בראשית around B. Taken for lost, the word would be printed twice in C's passage.
-
 ## Rules that must always hold
 1. No change of base, or series of them, alters any manuscript's words or gaps.
 2. A quotation that occurs twice is never anchored without an occurrence number.
@@ -37,6 +33,7 @@
 - A word in the middle of a stretch isn't matched. So where one reading of the new base covers a copy's variant, a word that the copy has, and then its gap or another variant, that word is noted as the copy's addition, and again as lost or omitted. It can be printed twice, and after more changes of base, another copy that lost it can be said to omit it.
 - A word that a replacement keeps at either end of its quotation isn't brought in, and nor is one that it repeats from under the copy's gap. A variant that the new base shares isn't matched with the words beside it.
 - A difference beside a copy's gap, in words that the copy legibly has, gets its own note. What the new base has in the gap, adds at its edge, or has for a word that the copy omits there, goes under the gap, unless it's matched so. The gap stops at the first omitted word that the new base leaves alone, and what's beyond that stays omitted.
+- The new base leaves alone a word that one of its readings keeps at either end, unless the reading moves words across it. It doesn't leave alone a word in the middle.
 - Where one reading of the new base crosses a gap's edge, it goes under the gap, and the copy's legible words there are noted as an addition. If it covers the gap and keeps no lost word, one note shows the gap among what can be read.
 - Fresh notes leave agreed words off both ends of a reading that has a gap. If the gap then has no words under it, its note keeps those that other copies differ in.
 - A fresh reading with a gap never repeats a lost word among the agreed ones at its ends. Enough of the copy's words are noted as an addition there to prevent it.
@@ -46,6 +43,7 @@
 - A copy doesn't share the note on the base's unsupplied gap if its one reading there would cover both a gap of its own and words that it omits. It has a variant on each side of the omission instead, inside that note's quotation.
 - A word that a reading with a gap gives as legible isn't called lost by that note, wherever the quotation has it.
 - A lost word that one reading of the new base keeps or moves stays under a gap, if the reading has it once and the quotation has it only where it's lost, as written or bare. Bare words have no vowel points, accents, punctuation or case, and have plain letters for a ligature. If need be the copy's nearest gap on this side of any omission grows to cover it, and the legible words in between are noted as an addition.
+- A word isn't taken for lost if the copy's partly legible reading spells it just as the new base does. In any other spelling, it is.
 - Moved words have no mark. If one reading moves a word that another copy has lost, fresh notes keep that move in one note, however long, around any base whose passage still has the word. A word is moved if the reading has it once, and the quotation has it only where it's lost, whether words are compared as they're written or bare. Either half of a transposition may have the lost word, but one that changes places with no other joins no notes.
 - Around the copy that made such a move, the others have the move back in one note, unless it meets a gap of their own.
 - If the new base has another word that's spelled like the moved one, or is the same when bare if the move respells it, the move's note ends short of it where it can, and the copy is said to omit or replace what's left.
