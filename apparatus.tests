@@ -703,3 +703,57 @@ test "a passage may have a joined keyword, and be rewritten around any copy" {
   expect reconstruct(around_b) == reconstruct(source)
   expect reconstruct(rebase(around_b, "A", :latin)) == reconstruct(source)
 }
+
+test "lines may end in a carriage return and a line feed, which a fresh edition doesn't keep" {
+  source = sample("let there\r\nbe light", ["there be] B om.\r", "\r", "light] C: day\r", ""])
+  expect locate(source) == [
+    Anchor { line: 1, start: 4, end: 13, base_has_gap: false },
+    Anchor { line: 3, start: 14, end: 19, base_has_gap: false },
+  ]
+
+  fresh = rebase(source, "A", :latin)
+  expect fresh.passage == "let there be light"
+  expect fresh.notes == "there be] B om.\nlight] C: day\n"
+}
+
+test "a note that adds a gap to the base marks its whole quotation, though that's legible" {
+  expect locate(Edition { ..sample(whole, ["God] B add.: [lac.]"]), base: "B" })
+    == [Anchor { line: 1, start: 17, end: 20, base_has_gap: true }]
+}
+
+test "a fresh passage has no space after a hyphen, and has one after a comma between letters" {
+  (given, fresh) = each(
+    ("the first- and second-born sons", "the first-and second-born sons"),
+    ("ברכות ב,א", "ברכות ב, א"),
+    ("see 1:3", "see 1:3"),
+  )
+
+  expect rebase(sample(given, []), "A", :latin).passage == fresh
+}
+
+test "a full stop or a verse number with no space after it hides an occurrence" {
+  expect words_of_b(sample("light.And light", ["light] B om."])) == "light.And"
+  expect words_of_b(sample("And God said ²And there was", ["And] B om."]))
+    == "God said ²And there was"
+  expect refusal(sample("And God said 2 And there was", ["And] B om."]))
+    == Problem { reason: :ambiguous_quotation, subject: "And", line: 1 }
+}
+
+test "a bracket that touches a letter is part of a word, which every copy has" {
+  passage = each("a אב[ ]גד b", "a אב[?] b", "a [lacuna] b")
+  expect reconstruct(sample(passage, [])).map(wording => wording.tokens)
+    == List.filled(3, passage.words().map(word => Token.word(word)))
+}
+
+test "a reading of only a zero-width space is a word" {
+  expect reconstruct(sample("a b c", ["b] B: \u{200b}"]))[1].tokens == tokens("a\u{200b}c")
+}
+
+test "a keyword before a hyphen needs a backslash in a reading, and none in a quotation" {
+  expect refusal(sample("a b c", ["b] B: חסר-לב"]))
+    == Problem { reason: :unclear_word, subject: "חסר-לב", line: 1 }
+
+  source = sample("a b c", [`b] B: \חסר-לב`])
+  expect shows(rebase(source, "A", :latin), "a b c", [`b] B: \חסר-לב`])
+  expect shows(rebase(source, "B", :latin), "a חסר-לב c", ["חסר-לב] A C: b"])
+}

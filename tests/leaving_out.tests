@@ -153,3 +153,30 @@ test "a gap's note and a move's cover the same words as in the full edition" {
   move = edition("A B C", whole, ["God … heaven] B: created the heaven God", "God] C dam."])
   expect around(move, "A", "C").notes == "God created the heaven] B: created the heaven God\n"
 }
+
+test "a hand that stays without its copy keeps an omission apart from a gap, as the copy does" {
+  source = Edition {
+    ..edition("A B B2 C", whole, ["beginning … heaven] B om.", "and] B dam.", "heaven] C: sky"]),
+    hands: [hand("B2", "B")],
+  }
+
+  fresh = around(source, "C", "B")
+  expect fresh.hands.is_empty()
+  expect fresh.notes.lines()
+    == ["beginning God created the] B2 om.", "sky] A: heaven", "sky and] B2 dam."]
+  expect around(source, "C", "").notes == fresh.notes.replace("B2", "B")
+}
+
+test "a hand that stays without its copy has lost a moved word, as the copy has" {
+  notes = ["Moses … today] B: today Moses spoke to all the people.", "today] C dam."]
+  source = Edition {
+    ..edition("A B C C2", "And Moses spoke to all the people today.", notes),
+    hands: [hand("C2", "C")],
+  }
+
+  (without, siglum) = each(("", "C"), ("C", "C2"))
+  expect around(source, "B", without).notes.lines() == [
+    "And] {siglum} add.: Moses spoke to all the people",
+    "today Moses … the people.] A: Moses spoke to all the people today.; {siglum} dam.",
+  ]
+}
