@@ -54,6 +54,9 @@ pub fn cuts(passage_changes: [Change], copy_changes: [Change]) -> List<Cut> {
   found
 }
 
+// Returns a cut at each end of each change that a copy has to the passage.
+pub fn cuts_around(changes: [Change]) -> List<Cut> { cuts([], changes) }
+
 // What lies between two of those cuts, with the changes that each side has there.
 pub data Stretch { from: Cut, to: Cut, first: [Change], second: [Change] }
 

@@ -1,5 +1,6 @@
 import unicode
 import ./helpers { Act, change, scribes, tokens }
+import ./wording { Span, Token }
 
 // Makes B the base, in a collation where A reads as the passage does.
 fn onto_b(passage: Str, b: List<Change>, c: List<Change>) -> Collation {

@@ -10,7 +10,7 @@ pub data Part { source: Span, passage: Span }
 // reading keeps or moves a lost word, it has that reading's words as the new passage writes them.
 pub type Shift {
   pub readonly source: [Token],
-  pub readonly respelled: [Token],
+  pub readonly respelled: List<Token>,
   pub readonly passage: [Token],
   parts: List<Part>,
 }
@@ -18,16 +18,18 @@ pub type Shift {
 // `changes` are those that made `passage` from `source`.
 pub fn Shift.new(
   source: [Token],
-  respelled: [Token],
+  take respelled: List<Token>,
   passage: [Token],
   changes: [Change],
 ) -> Shift {
+  from source, passage
+
   var parts = List<Part>(), growth = 0
   for change in changes {
-    from = Cut { in_passage: change.span.start + growth, in_wording: change.span.start }
+    start = Cut { in_passage: change.span.start + growth, in_wording: change.span.start }
     growth += change.reading.size - change.span.size()
-    to = Cut { in_passage: change.span.end + growth, in_wording: change.span.end }
-    parts.append(split(source, respelled, passage, from, to))
+    end = Cut { in_passage: change.span.end + growth, in_wording: change.span.end }
+    parts.append(split(source, respelled, passage, start, end))
   }
 
   Shift { source, respelled, passage, parts }
