@@ -4,6 +4,7 @@ part lost_words_proof
 
 import ./fresh_passage { printed }
 import ./gap_notes { disputed }
+import ./kept_words { bare_words }
 import ./omissions { Omission }
 import ./shifting { Shift }
 import ./wording {
@@ -67,7 +68,7 @@ fn follow(passage: [Token], edits: [Change], notes: [Change], is_lost: [Bool]) -
     if lies_in_gap(change.span, edits, notes) {
       marks.grow_by(change.reading.size, true)
     } else {
-      marks.append(kept_by(passage, notes, is_lost, change))
+      marks.append(lost_in_reading(passage, notes, is_lost, change))
     }
 
     done = change.span.end
@@ -92,23 +93,27 @@ fn lies_in_gap(span: Span, edits: [Change], notes: [Change]) -> Bool {
 }
 
 // Says of each word in one of the new base's readings whether it's a lost word that's kept or
-// moved, going by how it's written or else by its bare spelling.
-fn kept_by(passage: [Token], notes: [Change], is_lost: [Bool], change: Change) -> List<Bool> {
+// moved.
+fn lost_in_reading(
+  passage: [Token],
+  notes: [Change],
+  is_lost: [Bool],
+  change: Change,
+) -> List<Bool> {
   proved require is_in_order(notes) and is_lost.size == passage.size
   claim result == change.reading.map(
     word => is_kept(passage, notes, is_lost[change.span.start..change.span.end], change, word)
   )
 
   Change { span, reading } = change
-  (quoted, marks) = (span.of(passage), is_lost[span.start..span.end])
-  as_written = kept(quoted, marks, reading)
-  if reading.is_empty() or not marks.has(true) { return as_written }
+  if not is_lost[span.start..span.end].has(true) { return List.filled(reading.size, false) }
 
-  when_bare = kept(quoted.map(word => word.bare()), marks, reading.map(word => word.bare()))
+  origins = kept_words.origins(passage, change)
   near = touching(notes, span)
   List.filled_by(
     reading.size,
-    at => as_written[at] or (when_bare[at] and not is_legible(passage, near, span, reading[at])),
+    at => origins[at].is_lost(is_lost)
+      and not (origins[at].is_respelled and is_legible(passage, near, span, reading[at])),
   )
 }
 
@@ -121,31 +126,6 @@ fn is_legible(passage: [Token], notes: [Change], span: Span, word: Token) -> Boo
     note => note.reading.has(word)
       and note.span.within(span).of(passage).any(each => each.bare() == word.bare())
   )
-}
-
-// Says of each word in a reading whether its spelling shows it to be a lost word of the quotation.
-fn kept(quoted: [Token], is_lost: [Bool], reading: [Token]) -> List<Bool> {
-  proved require is_lost.size == quoted.size
-  claim result == reading.map(word => keeps_lost_word(quoted, is_lost, reading, word))
-
-  if not is_lost.has(true) { return List.filled(reading.size, false) }
-  var is_always_lost = Map<Token, Bool>(), counts = Map<Token, Int>()
-  for at, word in quoted {
-    invariant every each: Token { is_always_lost.has(each) == quoted[..at].has(each) }
-    invariant every each, is_always in is_always_lost {
-      is_always == every i in 0..at { quoted[i] != each or is_lost[i] }
-    }
-
-    is_always_lost[word] = is_lost[at] and (is_always_lost.get(word) else true)
-  }
-
-  for at, word in reading {
-    invariant every each: Token { (counts.get(each) else 0) == reading[..at].count_of(each) }
-
-    counts.increment(word)
-  }
-
-  reading.map(word => counts[word] == 1 and (is_always_lost.get(word) else false))
 }
 
 // Whether these could be the losses of a copy that has `tokens` for this passage.
@@ -247,8 +227,6 @@ spec fn keeps_lost_word(quoted: [Token], is_lost: [Bool], reading: [Token], word
     and quoted.has(word)
     and every at, each in quoted { each != word or is_lost.get(at) == true }
 }
-
-spec fn bare_words(tokens: [Token]) -> [Token] { tokens.map(token => token.bare()) }
 
 // Where the span has this word in another spelling, the copy's note gives it in this very one.
 spec fn has_legibly(passage: [Token], notes: [Change], span: Span, word: Token) -> Bool {

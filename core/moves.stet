@@ -6,8 +6,9 @@
 import ./alignment { Cut }
 import ./collation { Collation }
 import ./gap_notes { trim }
+import ./kept_words
 import ./lost_words { called_lost }
-import ./shifting { Shift, share_a_word }
+import ./shifting { Shift }
 import ./wording { Change, Span, Token, has_gap, has_word }
 
 // A word that a reading has once, and its places in the quotation, which may spell it another way.
@@ -19,35 +20,24 @@ pub fn find(source: Collation) -> List<List<Kept>> {
   passage = source.passage
   notes = source.witnesses.map(witness => witness.changes.map(change => trim(passage, change)))
   losses = notes.map(own => called_lost(passage, own))
-  notes.map(own => own.flat_map(change => kept_by(passage, change, losses)))
+  is_lost_in_any = List.filled_by(passage.size, at => losses.any(marks => marks[at]))
+  notes.map(own => own.flat_map(change => {
+    may_keep_lost_word = is_lost_in_any[change.span.start..change.span.end].has(true)
+    if may_keep_lost_word { kept_by(passage, change, losses) } else { [] }
+  }))
 }
 
 fn kept_by(passage: [Token], change: Change, losses: [List<Bool>]) -> List<Kept> {
-  Change { span, reading } = change
-  quoted = span.of(passage)
-  if quoted == reading or not has_word(reading) { return [] }
-  (bare_quoted, bare_reading) = (quoted.map(word => word.bare()), reading.map(word => word.bare()))
-  if not share_a_word(bare_quoted, bare_reading) { return [] }
+  if not has_word(change.reading) or change.reading == change.span.of(passage) { return [] }
 
-  // A word is only compared bare if the quotation doesn't have it as it's written.
-  when_bare = origins(bare_quoted, bare_reading, span.start)
   var words = List<Kept>()
-  for at, as_written in origins(quoted, reading, span.start) {
-    places = if as_written.is_empty() { when_bare[at] } else { as_written }
-    if places.is_empty() { continue }
-    is_lost = losses.any(marks => places.all(place => marks[place]))
-    words.push(Kept { word: reading[at], places, is_lost })
+  for at, origin in take kept_words.origins(passage, change) {
+    if origin.places.is_empty() { continue }
+    is_lost = losses.any(marks => origin.is_lost(marks))
+    words.push(Kept { word: change.reading[at], places: take origin.places, is_lost })
   }
 
   if words.any(word => word.is_lost) { words } else { [] }
-}
-
-// Returns, for each word that a reading has once, its places in a quotation that begins at `start`.
-fn origins(quoted: [Token], reading: [Token], start: Size) -> List<List<Size>> {
-  var places = Map<Token, List<Size>>(), counts = Map<Token, Int>()
-  for at, word in quoted { places.get_or_insert(word, []).push(start + at) }
-  for word in reading { counts.increment(word) }
-  reading.map(word => if counts[word] == 1 { places.swap_remove(word) else [] } else { [] })
 }
 
 // Returns the old passage, with each of these words written as its reading has it.

@@ -61,9 +61,7 @@ fn between(from: Cut, to: Cut) -> Part {
   }
 }
 
-pub fn share_a_word(first: [Token], second: [Token]) -> Bool {
-  Set.of(first).has_any(Set.of(second))
-}
+fn share_a_word(first: [Token], second: [Token]) -> Bool { Set.of(first).has_any(Set.of(second)) }
 
 // The parts, as changes to the old passage.
 pub fn Shift.changes(self) -> List<Change> {
