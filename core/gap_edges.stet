@@ -108,9 +108,9 @@ fn core(shift: Shift, lost: Span, first: Part, last: Part) -> Span? {
 fn lost_places(shift: Shift, lost: Span, part: Part) -> List<Size> {
   if part.passage.size() == 0 { return [] }
   inside = part.source.within(lost)
-  var words = Set.of(inside.of(shift.respelled))
+  var words = shift.respelled(inside)
   for at in part.source.start..part.source.end {
-    if not inside.start <= at < inside.end { words.swap_remove(shift.respelled[at]) }
+    if not inside.start <= at < inside.end { words.swap_remove(shift.old_word(at, :respelled)) }
   }
 
   var places = List<Size>()

@@ -9,6 +9,10 @@ import ./wording { Change, Span, Token, stretch }
 // reading has it twice. It `is_respelled` unless the quotation has it just as it's written.
 pub data Origin { places: List<Size>, is_respelled: Bool }
 
+// A word that a reading has once, and its places in the quotation, which may spell it another way.
+// It's lost if one copy has lost it in all of those.
+pub data Kept { word: Token, places: List<Size>, is_lost: Bool }
+
 // Returns the origin of each word in a change's reading.
 pub fn origins(passage: [Token], change: Change) -> List<Origin> {
   claim result.size == change.reading.size and change.span.end <= passage.size

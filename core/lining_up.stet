@@ -6,8 +6,9 @@ import ./collation { Collation }
 import ./fresh_passage { legible }
 import ./gap_edges
 import ./gap_notes { narrow }
+import ./kept_words { Kept }
 import ./lost_words { Losses }
-import ./moves { Kept }
+import ./moves
 import ./protection { protect }
 import ./shifting { Shift }
 import ./wording { Change, Token }
@@ -33,7 +34,7 @@ pub fn NewBase.new(
   // These make the same passage as `fresh_passage.edits`, but keep together the words that a gap's
   // note has to cover.
   changes = narrow(source, source.witnesses[index]).filter_map(legible)
-  shift = Shift(source.passage, moves.respell(source.passage, kept[index]), passage, changes)
+  shift = Shift(source.passage, passage, changes, kept[index])
   NewBase { source, index, kept, changes, shift }
 }
 
@@ -71,6 +72,6 @@ fn NewBase.join_moves(self, witness: Subject, take cuts: List<Cut>) -> List<Cut>
 
   // Widening a gap can split other notes, so that comes before the moves are joined.
   protected = protect(@shift.passage, tokens, losses, cuts)
-  own = Shift(@source.passage, moves.respell(@source.passage, kept_by_copy), tokens, changes)
+  own = Shift(@source.passage, tokens, changes, kept_by_copy)
   moves.join(@shift, own, kept_by_base, kept_by_copy, losses.likely, protected)
 }

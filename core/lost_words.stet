@@ -26,7 +26,9 @@ pub fn find(shift: Shift, edits: [Change], changes: [Change]) -> Losses {
   notes = changes.map(change => gap_notes.trim(shift.source, change))
   is_lost = called_lost(shift.source, notes)
   certain = follow(shift.source, edits, notes, is_lost)
-  carried = shift.carry(shift.source, is_lost, false)
+
+  // Respelled words are left to `certain`, which excepts those that the copy legibly has.
+  carried = shift.carry(is_lost, false, :as_written)
   Losses {
     certain,
     likely: List.filled_by(certain.size, at => certain[at] or carried[at]),

@@ -6,14 +6,10 @@
 import ./alignment { Cut }
 import ./collation { Collation }
 import ./gap_notes { trim }
-import ./kept_words
+import ./kept_words { Kept }
 import ./lost_words { called_lost }
 import ./shifting { Shift }
 import ./wording { Change, Span, Token, has_gap, has_word }
-
-// A word that a reading has once, and its places in the quotation, which may spell it another way.
-// It's lost if one copy has lost it in all of those.
-pub data Kept { word: Token, places: List<Size>, is_lost: Bool }
 
 // Returns for each copy the words that its readings keep or move, where one of those is lost.
 pub fn find(source: Collation) -> List<List<Kept>> {
@@ -40,16 +36,6 @@ fn kept_by(passage: [Token], change: Change, losses: [List<Bool>]) -> List<Kept>
   if words.any(word => word.is_lost) { words } else { [] }
 }
 
-// Returns the old passage, with each of these words written as its reading has it.
-pub fn respell(passage: [Token], words: [Kept]) -> List<Token> {
-  var respelled = copy passage
-  for Kept { word, places, .. } in words {
-    for at in places { respelled[at] = word }
-  }
-
-  respelled
-}
-
 // The new passage and a copy each have the same old word right after `at`. `places` are all that
 // the passage has for it.
 data Tie { at: Cut, places: List<Size>, is_lost: Bool }
@@ -67,19 +53,22 @@ pub fn join(
 ) -> List<Cut> {
   lineup = Lineup(own.passage, cuts)
   own_ties = lineup.ties(kept_by_copy, shift, own)
-  legible = (own_ties + lineup.ties(kept_by_base, shift, own)).filter(tie => lineup.is_legible(tie))
+  base_ties = lineup.ties(kept_by_base, shift, own)
 
   // A note that mixes words with a gap gets nothing supplied, so only the copy's own move of a lost
   // word may join one.
-  firm = own_ties.filter(tie => tie.is_lost)
-  lost = Limits(shift.passage.size, firm + legible.filter(tie => tie.is_lost))
+  own_lost_ties = own_ties.filter(tie => tie.is_lost)
+  legible_ties = (own_ties + base_ties).filter(tie => lineup.is_legible(tie))
+  lost_limits = Limits(shift.passage.size, own_lost_ties + legible_ties.filter(tie => tie.is_lost))
 
   // Either half of a transposition can be seen as the one that moves, so the words that change
   // places with a lost one stay in its note too.
-  passed = Limits(shift.passage.size, legible.filter(tie => not lost.allow(tie.at)))
-  off_gaps = firm.filter_map(tie => lineup.off_gap(tie, is_lost))
-  joined = lost.filter(cuts.filter(cut => passed.allow(cut)) + off_gaps)
-  part_lookalikes(shift.passage, own.passage, firm, lost, joined)
+  swapped_ties = legible_ties.filter(tie => not lost_limits.allow(tie.at))
+  swapped_limits = Limits(shift.passage.size, swapped_ties)
+
+  off_gaps = own_lost_ties.filter_map(tie => lineup.off_gap(tie, is_lost))
+  joined = lost_limits.filter(cuts.filter(cut => swapped_limits.allow(cut)) + off_gaps)
+  part_lookalikes(shift.passage, own.passage, own_lost_ties, lost_limits, joined)
 }
 
 // Cuts that line a copy up with the new passage, from start to end. `gaps_before` counts the
@@ -118,7 +107,8 @@ fn carried(shift: Shift, words: [Kept]) -> List<List<Size>> {
     for at in word.places { marks[at] = index }
   }
 
-  for at, index in shift.carry(shift.respelled, marks, -1) {
+  // A move is followed even if it writes its word differently.
+  for at, index in shift.carry(marks, -1, :respelled) {
     if index >= 0 { places[index].push(at) }
   }
 
@@ -164,7 +154,7 @@ fn part_lookalikes(
   passage: [Token],
   tokens: [Token],
   take ties: List<Tie>,
-  lost: Limits,
+  limits: Limits,
   cuts: [Cut],
 ) -> List<Cut> {
   ties.sort_by(tie => tie.at.in_passage)
@@ -177,10 +167,10 @@ fn part_lookalikes(
     span = Span { start: from.in_passage, end: to.in_passage }
     reading = tokens[from.in_wording..to.in_wording]
     if not here.is_empty() and not has_gap(reading) and reading != span.of(passage) {
-      ends = lookalike_cuts(passage, tokens, span, here, lost)
+      ends = lookalike_cuts(passage, tokens, span, here, limits)
       if not ends.is_empty() {
         pieces = join_omissions([from] + ends + [to])
-        parted.append(lost.filter(alignment.refine(passage, tokens, pieces)))
+        parted.append(limits.filter(alignment.refine(passage, tokens, pieces)))
       }
     }
 
@@ -197,7 +187,7 @@ fn lookalike_cuts(
   tokens: [Token],
   span: Span,
   ties: [Tie],
-  lost: Limits,
+  limits: Limits,
 ) -> List<Cut> {
   by_word = Map.of(ties, tie => (passage[tie.at.in_passage], tie))
   respelled = ties.filter(tie => passage[tie.at.in_passage] != tokens[tie.at.in_wording])
@@ -207,13 +197,13 @@ fn lookalike_cuts(
     tie = by_word.get(passage[at]) else by_bare.get(passage[at].bare()) else continue
     if tie.places.has(at) { continue }
     if tie.at.in_passage < at {
-      cuts.push(Cut { in_passage: at, in_wording: lost.first[at] })
+      cuts.push(Cut { in_passage: at, in_wording: limits.first[at] })
     } else {
-      cuts.push(Cut { in_passage: at + 1, in_wording: lost.last[at + 1] })
+      cuts.push(Cut { in_passage: at + 1, in_wording: limits.last[at + 1] })
     }
   }
 
-  lost.filter(cuts)
+  limits.filter(cuts)
 }
 
 // Drops each cut that has an omission on both sides.

@@ -4,9 +4,10 @@ import ./collation { Collation, Witness }
 import ./drafts { Draft, is_shown_lost, notes_for, reads_alike, shows_losses, suits }
 import ./fresh_passage { printed }
 import ./gap_notes
+import ./kept_words { Kept }
 import ./lining_up { NewBase }
 import ./lost_words { Losses, is_left_alone, is_on_lost_leaf, lost_in_fresh }
-import ./moves { Kept }
+import ./moves
 import ./uncorrected
 import ./wording { Change, apply, has_gap, is_in_order, wording_to }
 

@@ -1,50 +1,54 @@
 // Says what a new passage has at each place between two words of the old one.
 
 import ./alignment { Cut, Run }
+import ./kept_words { Kept }
 import ./wording { Change, Span, Token }
 
 // Words of the old passage, and those that the new one has for them.
 pub data Part { source: Span, passage: Span }
 
-// `parts` are where the two passages differ, in order. `respelled` is the source, but where a
-// reading keeps or moves a lost word, it has that reading's words as the new passage writes them.
+// `parts` are where the two passages differ, in order. `respellings` has, by its old index, each
+// word that a reading writes differently as it keeps or moves a lost word.
 pub type Shift {
   pub readonly source: [Token],
-  pub readonly respelled: List<Token>,
   pub readonly passage: [Token],
+  respellings: Map<Size, Token>,
   parts: List<Part>,
 }
 
-// `changes` are those that made `passage` from `source`.
-pub fn Shift.new(
-  source: [Token],
-  take respelled: List<Token>,
-  passage: [Token],
-  changes: [Change],
-) -> Shift {
+// Whether an old word is taken as the old passage writes it, or as the new one does.
+pub type Spelling = as_written | respelled
+
+// `changes` are those that made `passage` from `source`, and `kept` are the words of their readings
+// that `moves.find` gives.
+pub fn Shift.new(source: [Token], passage: [Token], changes: [Change], kept: [Kept]) -> Shift {
   from source, passage
 
-  var parts = List<Part>(), growth = 0
+  var shift = Shift { source, passage, respellings: Map(), parts: [] }, growth = 0
+  for Kept { word, places, .. } in kept {
+    for at in places {
+      if source[at] != word { shift.respellings[at] = word }
+    }
+  }
+
   for change in changes {
     start = Cut { in_passage: change.span.start + growth, in_wording: change.span.start }
     growth += change.reading.size - change.span.size()
     end = Cut { in_passage: change.span.end + growth, in_wording: change.span.end }
-    parts.append(split(source, respelled, passage, start, end))
+    shift.parts.append(shift.split(start, end))
   }
 
-  Shift { source, respelled, passage, parts }
+  shift
 }
 
 // Takes out the words that a change keeps from either end of its quotation, so that `God] God
 // Almighty` counts as an addition. A transposition is left whole.
-fn split(source: [Token], respelled: [Token], passage: [Token], from: Cut, to: Cut) -> List<Part> {
+fn Shift.split(self, from: Cut, to: Cut) -> List<Part> {
   var parts = List<Part>(), done = from
-  for Run { start, end } in alignment.shared_runs(passage, source, from, to) {
+  for Run { start, end } in alignment.shared_runs(@passage, @source, from, to) {
     (before, after) = (between(from, start), between(end, to))
-    keeps_first = before.source.size() == 0
-      and not share_a_word(before.passage.of(passage), after.source.of(respelled))
-    keeps_last = after.source.size() == 0
-      and not share_a_word(after.passage.of(passage), before.source.of(respelled))
+    keeps_first = before.source.size() == 0 and not @moves_word(after.source, before.passage)
+    keeps_last = after.source.size() == 0 and not @moves_word(before.source, after.passage)
     if keeps_first or keeps_last {
       parts.push(between(done, start))
       done = end
@@ -54,6 +58,11 @@ fn split(source: [Token], respelled: [Token], passage: [Token], from: Cut, to: C
   parts + [between(done, to)]
 }
 
+// Whether one of these old words is among these new ones.
+fn Shift.moves_word(self, source: Span, passage: Span) -> Bool {
+  @respelled(source).has_any(Set.of(passage.of(@passage)))
+}
+
 fn between(from: Cut, to: Cut) -> Part {
   Part {
     source: Span { start: from.in_wording, end: to.in_wording },
@@ -61,7 +70,16 @@ fn between(from: Cut, to: Cut) -> Part {
   }
 }
 
-fn share_a_word(first: [Token], second: [Token]) -> Bool { Set.of(first).has_any(Set.of(second)) }
+pub fn Shift.old_word(self, at: Size, spelling: Spelling) -> read Token {
+  if spelling is :respelled and @respellings.get(at) is some(word) { word } else { @source[at] }
+}
+
+// The words in a span of the old passage, as the new one writes them.
+pub fn Shift.respelled(self, span: Span) -> Set<Token> {
+  var words = Set<Token>()
+  for at in span.start..span.end { words.add(@old_word(at, :respelled)) }
+  words
+}
 
 // The parts, as changes to the old passage.
 pub fn Shift.changes(self) -> List<Change> {
@@ -102,18 +120,18 @@ pub fn Shift.brings_in(self, at: Size) -> Bool {
 }
 
 // Given a mark for each old word, returns one for each new word. In a replacement, a word gets the
-// mark of one that's replaced and spelled like it in `source`, or else `blank`.
+// mark of one that's replaced and has the same `spelling`, or else `blank`.
 pub fn Shift.carry<Mark: Plain + Equal>(
   self,
-  source: [Token],
   marks: [Mark],
   blank: Mark,
+  spelling: Spelling,
 ) -> List<Mark> {
   var carried = List<Mark>(), done = 0
   for part in @parts {
     var marked = Map<Token, Mark>()
     for at in part.source.start..part.source.end {
-      if marks[at] != blank { marked[source[at]] = marks[at] }
+      if marks[at] != blank { marked[@old_word(at, spelling)] = marks[at] }
     }
 
     carried.extend(marks[done..part.source.start])

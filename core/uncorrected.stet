@@ -7,7 +7,7 @@
 import ./alignment { Cut, Run }
 import ./collation { Collation }
 import ./gap_notes { narrow }
-import ./moves { Kept }
+import ./kept_words { Kept }
 import ./wording { Change, Token, apply }
 
 // `fresh` has each witness's changes to the new passage, and `kept` is as `moves.find` gives it.
