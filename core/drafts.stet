@@ -6,13 +6,14 @@
 import ./alignment { Cut }
 import ./collation { Collation, Witness }
 import ./lost_words { Losses }
+import ./omissions { Omission }
 import ./protection { is_protected, protect, reads_as_lost }
 import ./wording { Change, Span, Token, apply, has_gap, is_in_order, wording_to }
 
-// `losses` says which words of the passage each witness has lost.
-pub data Draft { collation: Collation, losses: List<Losses> }
+// `losses` says which words of the passage each witness has lost, and `omitted` which it omits.
+pub data Draft { collation: Collation, losses: List<Losses>, omitted: List<List<Omission>> }
 
-// Divides each copy's changes as proposed, as far as its lost words allow.
+// Divides each copy's changes as proposed, as far as its lost and omitted words allow.
 pub fn Draft.regroup(edit self, proposals: [List<Change>]) {
   proved require @is_sound()
 
@@ -28,17 +29,23 @@ pub fn Draft.regroup(edit self, proposals: [List<Change>]) {
     if proposal == witness.changes { continue }
     tokens = apply(@collation.passage, witness.changes)
     cuts = alignment.cuts_around(proposal)
-    witness.changes = notes_for(@collation.passage, tokens, @losses[at], cuts)
+    witness.changes = notes_for(@collation.passage, tokens, @losses[at], @omitted[at], cuts)
   }
 }
 
-// Returns a copy's changes, divided at these cuts as far as its lost words allow.
-pub fn notes_for(passage: [Token], tokens: [Token], losses: Losses, cuts: [Cut]) -> List<Change> {
+// Returns a copy's changes, divided at these cuts as far as its lost and omitted words allow.
+pub fn notes_for(
+  passage: [Token],
+  tokens: [Token],
+  losses: Losses,
+  omitted: [Omission],
+  cuts: [Cut],
+) -> List<Change> {
   proved require losses.fits(passage, tokens)
   claim wording_to(passage, result, passage.size) == tokens
   claim if not has_gap(passage) { shows_losses(passage, result, losses.certain) }
 
-  differences(passage, tokens, protect(passage, tokens, losses, cuts))
+  differences(passage, tokens, protect(passage, tokens, losses, omitted, cuts))
 }
 
 // Returns a change for each stretch between cuts where the two differ.

@@ -13,19 +13,20 @@ import ./wording { Change, Span, Token, has_gap, touching }
 type Gap { start: Cut, end: Cut, core: Span?, before: Edge, after: Edge }
 
 // On one side of a gap, the copy has `spare` words that the passage has no place for but the gap's
-// edge, and isn't to be shown as omitting the words `in_doubt`. The gap stops at the nearest
-// `omission`. If that parts it from more of the copy's words, the omission is `set_off` from those.
-type Edge { spare: Size, in_doubt: Span?, omission: Omission?, set_off: Cut? = none }
+// edge, and isn't to be shown as omitting the words `in_doubt`. The gap may take those in as far as
+// `limit` in the passage.
+type Edge { spare: Size, in_doubt: Span?, limit: Size }
 
-// Returns the gaps of a copy that has these changes to the old passage.
+// Returns the gaps of a copy that has these changes to the old passage, and the `coarse` cuts with
+// any more that the gaps call for.
 fn find(
   shift: Shift,
   changes: [Change],
   coarse: [Cut],
   agreed: [Run],
   omitted: [Omission],
-) -> List<Gap> {
-  var gaps = List<Gap>(), growth = 0
+) -> (List<Gap>, List<Cut>) {
+  var gaps = List<Gap>(), parted = copy coarse, growth = 0
   for change in changes {
     start = change.span.start + growth
     growth += change.reading.size - change.span.size()
@@ -33,7 +34,7 @@ fn find(
 
     lost = change.span
     (first, last) = (shift.at(lost.start), shift.at(lost.end))
-    earlier = omitted.partition_point(each => each.in_wording <= start)
+    reach = omissions.reach(omitted, shift.passage.size, start)
     var gap = Gap {
       start: Cut { in_passage: first.passage.start, in_wording: start },
       end: Cut { in_passage: last.passage.end, in_wording: start + change.reading.size },
@@ -41,22 +42,25 @@ fn find(
       before: Edge {
         spare: count_words(changes, Span { start: first.source.start, end: lost.start }),
         in_doubt: in_doubt(shift, changes, lost.start - 1),
-        omission: omitted.get(earlier - 1),
+        limit: reach.start,
       },
       after: Edge {
         spare: count_words(changes, Span { start: lost.end, end: last.source.end }),
         in_doubt: in_doubt(shift, changes, lost.end),
-        omission: omitted.get(earlier),
+        limit: reach.end,
       },
     }
 
-    // With no core there's nothing to supply later, so the stretch around the gap is left whole.
+    // With no core there's nothing to supply later, so the gap takes all the room that it has.
     if gap.core is none {
-      gap.start = coarse[coarse.partition_point(cut => cut.is_up_to(gap.start)) - 1]
-      gap.end = coarse[coarse.partition_point(cut => not gap.end.is_up_to(cut))]
+      from = coarse[coarse.partition_point(cut => cut.is_up_to(gap.start)) - 1]
+      to = coarse[coarse.partition_point(cut => not gap.end.is_up_to(cut))]
+      room = omissions.room(omitted, from, to, start)
+      gap.start = room.start
+      gap.end = room.end
       gap.before.spare = 0
       gap.after.spare = 0
-      gap.stop_at_omissions()
+      parted.extend(room.outer_cuts)
     }
 
     next = agreed.partition_point(run => run.start.in_wording < start + offset)
@@ -65,20 +69,8 @@ fn find(
     add_gap(edit gaps, gap)
   }
 
-  gaps
-}
-
-// Takes the omission on each side out of the gap, along with all that's beyond it.
-fn Gap.stop_at_omissions(edit self) {
-  if @before.omission is some(omission) and @start.in_passage < omission.span.end {
-    if @start.in_wording < omission.in_wording { @before.set_off = omission.start() }
-    @start = omission.end()
-  }
-
-  if @after.omission is some(omission) and omission.span.start < @end.in_passage {
-    if omission.in_wording < @end.in_wording { @after.set_off = omission.end() }
-    @end = omission.start()
-  }
+  parted.sort_by(cut => (cut.in_passage, cut.in_wording))
+  (gaps, parted)
 }
 
 // Takes the agreed words that end at this cut out of the gap, and out of its spare words.
@@ -175,7 +167,7 @@ fn add_gap(edit gaps: List<Gap>, take gap: Gap) {
 
 // Returns cuts that set each of a copy's gaps apart, and keep the notes between them short.
 // `changes` made its `tokens` from the old passage, and `coarse` lines them up with the new one,
-// except where the `agreed` words say otherwise. No gap takes in the words that are `omitted`.
+// except where the `agreed` words say otherwise. A gap stops short of the words that are `omitted`.
 pub fn cuts(
   shift: Shift,
   changes: [Change],
@@ -185,10 +177,7 @@ pub fn cuts(
   omitted: [Omission],
 ) -> List<Cut> {
   passage = shift.passage
-  gaps = find(shift, changes, coarse, agreed, omitted)
-  var parted =
-    coarse + gaps.filter_map(gap => gap.before.set_off) + gaps.filter_map(gap => gap.after.set_off)
-  parted.sort_by(cut => (cut.in_passage, cut.in_wording))
+  (gaps, parted) = find(shift, changes, coarse, agreed, omitted)
   matched = alignment.with_runs(parted, agreed)
   var fine = List<Cut>()
   for at in 0..=gaps.size {
@@ -219,15 +208,13 @@ pub fn cuts(
 }
 
 // Moves the last of `cuts`, which is where the gap starts. New words that the copy would seem to
-// omit there go under the gap, as far as the first old one that it omits. Those that the copy adds
+// omit there go under the gap, as far as its limit. Those that the copy adds
 // too come out from under it.
 fn Gap.settle_start(self, passage: [Token], tokens: [Token], edit cuts: List<Cut>) {
   [.., last, edge] = cuts else return
   if omits(last, edge, @before.in_doubt) {
     _ = cuts.pop()
-    if @before.omission is some(omission) and last.in_passage < omission.span.end {
-      cuts.push(Cut { ..edge, in_passage: omission.span.end })
-    }
+    if last.in_passage < @before.limit { cuts.push(Cut { ..edge, in_passage: @before.limit }) }
   } else if last.in_passage == edge.in_passage and @core is some(core) {
     _ = cuts.pop()
     cuts.append(agreements(passage, tokens, last, Cut { ..edge, in_passage: core.start }))
@@ -240,9 +227,7 @@ fn Gap.settle_end(self, passage: [Token], tokens: [Token], edit cuts: List<Cut>)
   [edge, next, ..] = cuts else return
   if omits(edge, next, @after.in_doubt) {
     _ = cuts.remove(0)
-    if @after.omission is some(omission) and omission.span.start < next.in_passage {
-      cuts.insert(0, Cut { ..edge, in_passage: omission.span.start })
-    }
+    if @after.limit < next.in_passage { cuts.insert(0, Cut { ..edge, in_passage: @after.limit }) }
   } else if next.in_passage == edge.in_passage and @core is some(core) {
     _ = cuts.remove(0)
     cuts = agreements(passage, tokens, Cut { ..edge, in_passage: core.end }, next) + cuts

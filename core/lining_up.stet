@@ -9,6 +9,7 @@ import ./gap_notes { narrow }
 import ./kept_words { Kept }
 import ./lost_words { Losses }
 import ./moves
+import ./omissions { Omission }
 import ./protection { protect }
 import ./shifting { Shift }
 import ./wording { Change, Token }
@@ -39,39 +40,51 @@ pub fn NewBase.new(
 }
 
 // One witness, with the `changes` to the old passage that give it its `tokens`.
-type Subject { index: Size, changes: List<Change>, tokens: [Token], losses: read Losses }
+type Subject {
+  index: Size,
+  changes: List<Change>,
+  tokens: [Token],
+  losses: read Losses,
+  omitted: [Omission],
+}
 
 // Returns cuts for the witness at `index`, which reads `tokens`.
-pub fn NewBase.line_up(self, index: Size, tokens: [Token], losses: Losses) -> List<Cut> {
+pub fn NewBase.line_up(
+  self,
+  index: Size,
+  tokens: [Token],
+  losses: Losses,
+  omitted: [Omission],
+) -> List<Cut> {
   proved require losses.fits(@shift.passage, tokens)
 
   changes = narrow(@source, @source.witnesses[index])
-  witness = Subject { index, changes, tokens, losses }
+  witness = Subject { index, changes, tokens, losses, omitted }
   @join_moves(witness, @set_gaps_apart(witness))
 }
 
 // Cuts where either side changes the old passage, and then again around agreed words and gaps.
 fn NewBase.set_gaps_apart(self, witness: Subject) -> List<Cut> {
-  Subject { index, changes, tokens, losses } = witness
+  Subject { index, changes, tokens, losses, omitted } = witness
   coarse = alignment.cuts(@changes, changes)
 
   // The base's own words are never in doubt, even at the edge of its gap.
   if index == @index { return alignment.refine(@shift.passage, tokens, coarse) }
 
   agreed = brought_in.agreed(@shift, changes, tokens, losses.likely)
-  gap_edges.cuts(@shift, changes, tokens, coarse, agreed, losses.omitted)
+  gap_edges.cuts(@shift, changes, tokens, coarse, agreed, omitted)
 }
 
 // Drops the cuts that would split the move of a lost word.
 fn NewBase.join_moves(self, witness: Subject, take cuts: List<Cut>) -> List<Cut> {
   proved require witness.losses.fits(@shift.passage, witness.tokens)
 
-  Subject { index, changes, tokens, losses } = witness
+  Subject { index, changes, tokens, losses, omitted } = witness
   (kept_by_base, kept_by_copy) = (@kept[@index], @kept[index])
   if kept_by_base.is_empty() and kept_by_copy.is_empty() { return cuts }
 
   // Widening a gap can split other notes, so that comes before the moves are joined.
-  protected = protect(@shift.passage, tokens, losses, cuts)
+  protected = protect(@shift.passage, tokens, losses, omitted, cuts)
   own = Shift(@source.passage, tokens, changes, kept_by_copy)
   moves.join(@shift, own, kept_by_base, kept_by_copy, losses.likely, protected)
 }

@@ -5,7 +5,6 @@ part lost_words_proof
 import ./fresh_passage { printed }
 import ./gap_notes { disputed }
 import ./kept_words { bare_words }
-import ./omissions { Omission }
 import ./shifting { Shift }
 import ./wording {
   Change, Span, Token, has_gap, has_word, is_illegible, is_in_order, stretch, touches, touching,
@@ -13,9 +12,8 @@ import ./wording {
 }
 
 // A mark for each word of the new passage. The notes leave no doubt about the `certain` ones, and
-// `likely` adds those that are only spelled like a lost word that the new base replaces. The copy
-// hasn't lost the words that are `omitted`.
-pub data Losses { certain: List<Bool>, likely: List<Bool>, omitted: List<Omission> = [] }
+// `likely` adds those that are only spelled like a lost word that the new base replaces.
+pub data Losses { certain: List<Bool>, likely: List<Bool> }
 
 // `edits` made the new passage from the old one, and `changes` are the copy's to the old one.
 pub fn find(shift: Shift, edits: [Change], changes: [Change]) -> Losses {
@@ -29,11 +27,7 @@ pub fn find(shift: Shift, edits: [Change], changes: [Change]) -> Losses {
 
   // Respelled words are left to `certain`, which excepts those that the copy legibly has.
   carried = shift.carry(is_lost, false, :as_written)
-  Losses {
-    certain,
-    likely: List.filled_by(certain.size, at => certain[at] or carried[at]),
-    omitted: omissions.find(shift, changes),
-  }
+  Losses { certain, likely: List.filled_by(certain.size, at => certain[at] or carried[at]) }
 }
 
 // Says of each word in the passage whether a copy's notes call it lost. A word that can be read in

@@ -6,20 +6,26 @@ import ./lost_words { Losses }
 import ./omissions { Omission }
 import ./wording { Span, Token, has_gap, stretch }
 
-// Returns cuts under which no word that's lost for certain counts as omitted, replaced or agreed.
-pub fn protect(passage: [Token], tokens: [Token], losses: Losses, cuts: [Cut]) -> List<Cut> {
+// Returns cuts under which no word that's lost for certain counts as omitted, replaced or agreed,
+// and no word that's `omitted` is under a gap, unless that has to grow over a move.
+pub fn protect(
+  passage: [Token],
+  tokens: [Token],
+  losses: Losses,
+  omitted: [Omission],
+  cuts: [Cut],
+) -> List<Cut> {
   proved require losses.fits(passage, tokens)
   claim if not has_gap(passage) {
     every at, is_lost in losses.certain { not is_lost or is_protected(passage, tokens, result, at) }
   }
 
-  whole = with_ends(passage, tokens, omissions.set_apart(tokens, losses.omitted, cuts))
-  var covering = widen_gaps(tokens, losses.certain, losses.omitted, whole)
+  whole = with_ends(passage, tokens, omissions.set_apart(tokens, omitted, cuts))
+  var covering = widen_gaps(tokens, losses.certain, omitted, whole)
   if covering != whole {
     // What's left beside a wider gap may still be mostly agreed.
     refined = alignment.refine(passage, tokens, covering)
-    covering =
-      widen_gaps(tokens, losses.certain, losses.omitted, with_ends(passage, tokens, refined))
+    covering = widen_gaps(tokens, losses.certain, omitted, with_ends(passage, tokens, refined))
   }
 
   cut_off_lookalikes(passage, tokens, losses.likely, covering)
@@ -69,7 +75,7 @@ fn widen_gaps(tokens: [Token], is_lost: [Bool], omitted: [Omission], cuts: [Cut]
     } else if next is none {
       legible.end
     } else {
-      border_in(legible, omitted)
+      omissions.border_in(omitted, legible)
     }
 
     clear = clear_around(is_lost, legible, border)
@@ -82,13 +88,6 @@ fn widen_gaps(tokens: [Token], is_lost: [Bool], omitted: [Omission], cuts: [Cut]
   }
 
   covering
-}
-
-// Where the shares of the gaps on both sides of a span meet. That's at an omission if there is one,
-// so that neither grows over it.
-fn border_in(span: Span, omitted: [Omission]) -> Size {
-  omission = omissions.inside(omitted, span).first() else return (span.start + span.end) / 2
-  omission.span.within(span).start
 }
 
 // The longest span around a place that has no lost word, and stays within the bounds.

@@ -8,7 +8,7 @@ fn protected(wording: Str, lost: Str) -> List<(Int, Int)> {
   passage = tokens("abcdefgh")
   marks = passage.map(word => tokens(lost).has(word))
   cuts = List.filled_by(9, at => Cut { in_passage: at, in_wording: at })
-  protect(passage, tokens(wording), Losses { certain: marks, likely: marks }, cuts)
+  protect(passage, tokens(wording), Losses { certain: marks, likely: marks }, [], cuts)
     .map(cut => (Int(cut.in_passage), Int(cut.in_wording)))
 }
 

@@ -8,6 +8,7 @@ import ./kept_words { Kept }
 import ./lining_up { NewBase }
 import ./lost_words { Losses, is_left_alone, is_on_lost_leaf, lost_in_fresh }
 import ./moves
+import ./omissions { Omission }
 import ./uncorrected
 import ./wording { Change, apply, has_gap, is_in_order, wording_to }
 
@@ -89,7 +90,7 @@ fn note_each_copy(source: Collation, base: Size, kept: [List<Kept>]) -> Draft {
   edits = fresh_passage.edits(source.passage, source.witnesses[base].changes)
   passage = apply(source.passage, edits)
   new_base = NewBase(source, base, kept, passage)
-  var witnesses = List<Witness>(), losses = List<Losses>()
+  var witnesses = List<Witness>(), losses = List<Losses>(), omitted = List<List<Omission>>()
   for index, witness in source.witnesses {
     invariant every at, each in witnesses {
       reads_alike(passage, each, source.passage, source.witnesses[at])
@@ -99,17 +100,19 @@ fn note_each_copy(source: Collation, base: Size, kept: [List<Kept>]) -> Draft {
 
     tokens = apply(source.passage, witness.changes)
     lost = lost_words.find(new_base.shift, edits, witness.changes)
-    cuts = new_base.line_up(index, tokens, lost)
+    omits = omissions.find(new_base.shift, witness.changes)
+    cuts = new_base.line_up(index, tokens, lost, omits)
     witnesses.push(Witness {
       siglum: witness.siglum,
-      changes: notes_for(passage, tokens, lost, cuts),
+      changes: notes_for(passage, tokens, lost, omits, cuts),
       corrects: witness.corrects,
     })
 
     losses.push(lost)
+    omitted.push(omits)
   }
 
-  Draft { collation: Collation { passage, witnesses }, losses }
+  Draft { collation: Collation { passage, witnesses }, losses, omitted }
 }
 
 // Proposes the same changes for a hand and what it corrects, wherever the hand corrected nothing.
