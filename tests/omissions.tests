@@ -70,3 +70,11 @@ test "going to a copy and back puts its omission beside a gap under the gap" {
   source = sample(["God] B lac.", "created the heaven] B om."])
   expect by_way_of("B A", source).notes.lines() == ["God created the heaven] B lac."]
 }
+
+test "the gap on each side of an omitted word takes what the new base adds on that side" {
+  notes = ["b] B lac.", "c] B om.; C: x c y", "d] B dam."].list()
+  expect by_way_of("C", sample(notes + ["b] C om."], "a b c d e")).notes.lines()
+    == ["a] A D add.: b", "x] B lac.", "x c y] A D: c", "c] B om.", "y d] B dam."]
+  expect by_way_of("C", sample(notes + ["d] C om."], "a b c d e")).notes.lines()
+    == ["b x] B lac.", "x c y] A D: c", "c] B om.", "y] B dam.", "y] A D add.: d"]
+}
