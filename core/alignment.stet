@@ -4,6 +4,7 @@
 // then show lost words as omitted.
 
 import diff
+import ./walking { Walk }
 import ./wording { Change, Span, Token, has_gap }
 
 // Fewer shared words than this don't split a note, so that a small transposition stays in one.
@@ -38,17 +39,12 @@ pub fn Cut.at_most(self, other: Cut) -> Cut {
 // Words that the passage and a copy share.
 pub data Run { start: Cut, end: Cut }
 
-// A walk through one side's changes. `growth` is how much longer those so far have made it.
-type Side { changes: [Change], taken: Size = 0, growth: Int = 0 }
-
-// Returns cuts in order, with one at each end of every stretch where the two may differ.
+// Returns cuts in order, with one at each end of every stretch where the two may differ. Each has
+// these changes to the old passage.
 pub fn cuts(passage_changes: [Change], copy_changes: [Change]) -> List<Cut> {
-  var passage = Side { changes: passage_changes }, witness = Side { changes: copy_changes }
   var found = List<Cut>()
-  while earlier(passage.next(), witness.next()) is some(first) {
-    found.push(cut_at(first.start, passage, witness))
-    end = take_stretch(edit passage, edit witness, first)
-    found.push(cut_at(end, passage, witness))
+  for Stretch { first, second } in stretches(passage_changes, copy_changes) {
+    found.extend(cuts_at_ends(first.span, second.span))
   }
 
   found
@@ -57,26 +53,43 @@ pub fn cuts(passage_changes: [Change], copy_changes: [Change]) -> List<Cut> {
 // Returns a cut at each end of each change that a copy has to the passage.
 pub fn cuts_around(changes: [Change]) -> List<Cut> { cuts([], changes) }
 
-// What lies between two of those cuts, with the changes that each side has there.
-pub data Stretch { from: Cut, to: Cut, first: [Change], second: [Change] }
+fn cuts_at_ends(in_passage: Span, in_wording: Span) -> [Cut; 2] {
+  [
+    Cut { in_passage: in_passage.start, in_wording: in_wording.start },
+    Cut { in_passage: in_passage.end, in_wording: in_wording.end },
+  ]
+}
 
-// Returns each stretch where two copies may differ. The `first` one stands as the passage in its
-// cuts.
+// Words of a passage that two copies may differ in.
+pub data Stretch { first: Side, second: Side }
+
+// One copy's changes in a stretch, and the span that the stretch has in its wording.
+pub data Side { changes: [Change], span: Span }
+
+// Returns each stretch where two copies may differ, given their changes to the same passage.
 pub fn stretches(first: [Change], second: [Change]) -> List<Stretch> {
-  var one = Side { changes: first }, other = Side { changes: second }
+  var one = Walk(first), other = Walk(second)
   var found = List<Stretch>()
-  while earlier(one.next(), other.next()) is some(next) {
-    (from, in_first, in_second) = (cut_at(next.start, one, other), one.taken, other.taken)
-    end = take_stretch(edit one, edit other, next)
+  while earlier(one.upcoming(), other.upcoming()) is some(next) {
+    (one_before, other_before) = (one, other)
+    span = take_stretch(edit one, edit other, next)
     found.push(Stretch {
-      from,
-      to: cut_at(end, one, other),
-      first: first[in_first..one.taken],
-      second: second[in_second..other.taken],
+      first: side(first, span, one_before, one),
+      second: side(second, span, other_before, other),
     })
   }
 
   found
+}
+
+// What a walk has passed in going over this span of the passage.
+fn side(changes: [Change], span: Span, before: Walk, after: Walk) -> Side {
+  from changes
+
+  Side {
+    changes: changes[before.taken..after.taken],
+    span: Span { start: before.in_wording(span.start), end: after.in_wording(span.end) },
+  }
 }
 
 fn earlier(a: Span?, b: Span?) -> Span? {
@@ -85,29 +98,17 @@ fn earlier(a: Span?, b: Span?) -> Span? {
   if (first.start, first.end) <= (second.start, second.end) { first } else { second }
 }
 
-// Takes the change at `first` and all that can't be told apart from it, and returns where in the
-// old passage they end.
-fn take_stretch(edit passage: Side, edit witness: Side, first: Span) -> Size {
-  var end = first.end
-  while earlier(passage.next(), witness.next()) is some(next) {
-    if next != first and next.start >= end { break }
-    if passage.next() == next { passage.advance() } else { witness.advance() }
-    end = max(end, next.end)
+// Takes the change at `first` and all that can't be told apart from it, and returns the span of the
+// passage that they cover.
+fn take_stretch(edit one: Walk, edit other: Walk, first: Span) -> Span {
+  var span = first
+  while earlier(one.upcoming(), other.upcoming()) is some(next) {
+    if next != first and next.start >= span.end { break }
+    _ = if one.upcoming() == next { one.next() } else { other.next() }
+    span.end = max(span.end, next.end)
   }
 
-  end
-}
-
-fn Side.next(self) -> Span? { @changes.get(@taken)?.span }
-
-fn Side.advance(edit self) {
-  change = @changes[@taken]
-  @growth += change.reading.size - change.span.size()
-  @taken += 1
-}
-
-fn cut_at(old_place: Size, passage: Side, witness: Side) -> Cut {
-  Cut { in_passage: old_place + passage.growth, in_wording: old_place + witness.growth }
+  span
 }
 
 // All that a copy adds in one place is kept together, since notes can't give it an order otherwise.
@@ -149,9 +150,12 @@ pub fn refine(passage: [Token], tokens: [Token], coarse: [Cut]) -> List<Cut> {
 
 // Returns cuts at both ends of each run of shared words that's long, or at one end of the stretch.
 pub fn agreements(passage: [Token], tokens: [Token], from: Cut, to: Cut) -> List<Cut> {
+  quoted = Span { start: from.in_passage, end: to.in_passage }
+  reading = Span { start: from.in_wording, end: to.in_wording }
   var found = List<Cut>()
-  for Run { start, end } in shared_runs(passage, tokens, from, to) {
-    if start == from or end == to or end.in_passage - start.in_passage >= min_shared_words {
+  for (in_passage, in_wording) in shared_runs(passage, quoted, tokens, reading) {
+    [start, end] = cuts_at_ends(in_passage, in_wording)
+    if start == from or end == to or in_passage.size() >= min_shared_words {
       found.extend([start, end])
     }
   }
@@ -159,23 +163,22 @@ pub fn agreements(passage: [Token], tokens: [Token], from: Cut, to: Cut) -> List
   found
 }
 
-// Returns each run of words that the two share between these cuts.
-pub fn shared_runs(passage: [Token], tokens: [Token], from: Cut, to: Cut) -> List<Run> {
-  quoted = passage[from.in_passage..to.in_passage]
-  reading = tokens[from.in_wording..to.in_wording]
-  var runs = List<Run>()
-  for item in diff.items(quoted, reading) {
-    :same(in_quoted, in_reading) = item else continue
-    start = Cut {
-      in_passage: from.in_passage + in_quoted,
-      in_wording: from.in_wording + in_reading,
-    }
-
-    end = start.moved(1)
-    if runs.last() is some(run) and run.end == start {
-      runs[runs.size - 1].end = end
+// Returns each run of words that two texts share within these spans, as a span of each.
+pub fn shared_runs(
+  first: [Token],
+  in_first: Span,
+  second: [Token],
+  in_second: Span,
+) -> List<(Span, Span)> {
+  var runs = List<(Span, Span)>()
+  for item in diff.items(in_first.of(first), in_second.of(second)) {
+    :same(first_offset, second_offset) = item else continue
+    (at, other) = (in_first.start + first_offset, in_second.start + second_offset)
+    if edit runs.last() is some(run) and run.0.end == at and run.1.end == other {
+      run.0.end += 1
+      run.1.end += 1
     } else {
-      runs.push(Run { start, end })
+      runs.push((Span { start: at, end: at + 1 }, Span { start: other, end: other + 1 }))
     }
   }
 

@@ -3,6 +3,7 @@
 
 import ./alignment { Cut, Run }
 import ./shifting { Shift }
+import ./walking { Placed, Walk }
 import ./wording { Change, Token, has_gap }
 
 type Matcher { shift: read Shift, tokens: [Token], is_lost: [Bool] }
@@ -24,14 +25,11 @@ pub fn agreed(shift: Shift, changes: [Change], tokens: [Token], is_lost: [Bool])
 // Returns both ends of each stretch that a variant makes with words brought in right beside it.
 fn stretches(shift: Shift, changes: [Change], tokens: [Token]) -> List<(Cut, Cut)> {
   cuts = alignment.cuts(shift.changes(), changes)
-  var found = List<(Cut, Cut)>(), growth = 0
-  for change in changes {
-    start = change.span.start + growth
-    growth += change.reading.size - change.span.size()
-
+  var found = List<(Cut, Cut)>()
+  for Placed { change, in_wording } in Walk(changes) {
     // A reading with a gap takes in the new words at its edge, and its note is narrowed later.
     if change.reading.is_empty() or has_gap(change.reading) { continue }
-    own = cuts.partition_point(cut => cut.in_wording <= start)
+    own = cuts.partition_point(cut => cut.in_wording <= in_wording.start)
     for part in shift.beside(change.span).filter(each => each.passage.size() > 0) {
       other = cuts.partition_point(cut => cut.in_passage <= part.passage.start)
 

@@ -6,6 +6,7 @@
 import ./alignment { Cut, Run, add_cut, agreements }
 import ./omissions { Omission }
 import ./shifting { Part, Shift }
+import ./walking { Placed, Walk }
 import ./wording { Change, Span, Token, has_gap, touching }
 
 // From `start` to `end`, the passage has all that may have stood in the gap. `core` is what stands
@@ -26,18 +27,16 @@ fn find(
   agreed: [Run],
   omitted: [Omission],
 ) -> (List<Gap>, List<Cut>) {
-  var gaps = List<Gap>(), parted = copy coarse, growth = 0
-  for change in changes {
-    start = change.span.start + growth
-    growth += change.reading.size - change.span.size()
+  var gaps = List<Gap>(), parted = copy coarse
+  for Placed { change, in_wording } in Walk(changes) {
     offset = change.reading.find_where(token => token is :gap(_)) else continue
 
     lost = change.span
     (first, last) = (shift.at(lost.start), shift.at(lost.end))
-    reach = omissions.reach(omitted, shift.passage.size, start)
+    reach = omissions.reach(omitted, shift.passage.size, in_wording.start)
     var gap = Gap {
-      start: Cut { in_passage: first.passage.start, in_wording: start },
-      end: Cut { in_passage: last.passage.end, in_wording: start + change.reading.size },
+      start: Cut { in_passage: first.passage.start, in_wording: in_wording.start },
+      end: Cut { in_passage: last.passage.end, in_wording: in_wording.end },
       core: core(shift, lost, first, last),
       before: Edge {
         spare: count_words(changes, Span { start: first.source.start, end: lost.start }),
@@ -55,7 +54,7 @@ fn find(
     if gap.core is none {
       from = coarse[coarse.partition_point(cut => cut.is_up_to(gap.start)) - 1]
       to = coarse[coarse.partition_point(cut => not gap.end.is_up_to(cut))]
-      room = omissions.room(omitted, from, to, start)
+      room = omissions.room(omitted, from, to, in_wording.start)
       gap.start = room.start
       gap.end = room.end
       gap.before.spare = 0
@@ -63,7 +62,7 @@ fn find(
       parted.extend(room.outer_cuts)
     }
 
-    next = agreed.partition_point(run => run.start.in_wording < start + offset)
+    next = agreed.partition_point(run => run.start.in_wording < in_wording.start + offset)
     if agreed.get(next - 1) is some(run) { gap.keep_after(run.end) }
     if agreed.get(next) is some(run) { gap.keep_before(run.start) }
     add_gap(edit gaps, gap)

@@ -7,6 +7,7 @@
 
 import ./alignment { Cut }
 import ./shifting { Shift }
+import ./walking { Placed, Walk }
 import ./wording { Change, Span, Token, has_gap }
 
 // The words of the new passage that one omission covers, from the first that the new base leaves
@@ -19,10 +20,8 @@ fn Omission.end(self) -> Cut { Cut { in_passage: @span.end, in_wording: @in_word
 
 // Returns the omissions, in order, of a copy that has these changes to the old passage.
 pub fn find(shift: Shift, changes: [Change]) -> List<Omission> {
-  var found = List<Omission>(), growth = 0
-  for change in changes {
-    in_wording = change.span.start + growth
-    growth += change.reading.size - change.span.size()
+  var found = List<Omission>()
+  for Placed { change, in_wording } in Walk(changes) {
     if not change.reading.is_empty() { continue }
 
     var start = shift.at(change.span.start).passage.end
@@ -30,7 +29,7 @@ pub fn find(shift: Shift, changes: [Change]) -> List<Omission> {
     while start < end and shift.brings_in(start) { start += 1 }
     while start < end and shift.brings_in(end - 1) { end -= 1 }
     if start < end {
-      found.push(Omission { span: Span { start, end }, in_wording })
+      found.push(Omission { span: Span { start, end }, in_wording: in_wording.start })
     }
   }
 

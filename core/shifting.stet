@@ -1,11 +1,28 @@
 // Says what a new passage has at each place between two words of the old one.
 
-import ./alignment { Cut, Run }
+import ./alignment
 import ./kept_words { Kept }
+import ./walking { Placed, Walk }
 import ./wording { Change, Span, Token }
 
 // Words of the old passage, and those that the new one has for them.
 pub data Part { source: Span, passage: Span }
+
+// What this has before a part that's inside it.
+fn Part.before(self, inner: Part) -> Part {
+  Part {
+    source: Span { ..@source, end: inner.source.start },
+    passage: Span { ..@passage, end: inner.passage.start },
+  }
+}
+
+// What it has after one.
+fn Part.after(self, inner: Part) -> Part {
+  Part {
+    source: Span { ..@source, start: inner.source.end },
+    passage: Span { ..@passage, start: inner.passage.end },
+  }
+}
 
 // `parts` are where the two passages differ, in order. `respellings` has, by its old index, each
 // word that a reading writes differently as it keeps or moves a lost word.
@@ -24,18 +41,15 @@ pub type Spelling = as_written | respelled
 pub fn Shift.new(source: [Token], passage: [Token], changes: [Change], kept: [Kept]) -> Shift {
   from source, passage
 
-  var shift = Shift { source, passage, respellings: Map(), parts: [] }, growth = 0
+  var shift = Shift { source, passage, respellings: Map(), parts: [] }
   for Kept { word, places, .. } in kept {
     for at in places {
       if source[at] != word { shift.respellings[at] = word }
     }
   }
 
-  for change in changes {
-    start = Cut { in_passage: change.span.start + growth, in_wording: change.span.start }
-    growth += change.reading.size - change.span.size()
-    end = Cut { in_passage: change.span.end + growth, in_wording: change.span.end }
-    shift.parts.append(shift.split(start, end))
+  for Placed { change, in_wording } in Walk(changes) {
+    shift.parts.append(shift.split(Part { source: change.span, passage: in_wording }))
   }
 
   shift
@@ -43,31 +57,25 @@ pub fn Shift.new(source: [Token], passage: [Token], changes: [Change], kept: [Ke
 
 // Takes out the words that a change keeps from either end of its quotation, so that `God] God
 // Almighty` counts as an addition. A transposition is left whole.
-fn Shift.split(self, from: Cut, to: Cut) -> List<Part> {
-  var parts = List<Part>(), done = from
-  for Run { start, end } in alignment.shared_runs(@passage, @source, from, to) {
-    (before, after) = (between(from, start), between(end, to))
+fn Shift.split(self, whole: Part) -> List<Part> {
+  var parts = List<Part>(), rest = whole
+  for (passage, source) in alignment.shared_runs(@passage, whole.passage, @source, whole.source) {
+    run = Part { source, passage }
+    (before, after) = (whole.before(run), whole.after(run))
     keeps_first = before.source.size() == 0 and not @moves_word(after.source, before.passage)
     keeps_last = after.source.size() == 0 and not @moves_word(before.source, after.passage)
     if keeps_first or keeps_last {
-      parts.push(between(done, start))
-      done = end
+      parts.push(rest.before(run))
+      rest = rest.after(run)
     }
   }
 
-  parts + [between(done, to)]
+  parts + [rest]
 }
 
 // Whether one of these old words is among these new ones.
 fn Shift.moves_word(self, source: Span, passage: Span) -> Bool {
   @respelled(source).has_any(Set.of(passage.of(@passage)))
-}
-
-fn between(from: Cut, to: Cut) -> Part {
-  Part {
-    source: Span { start: from.in_wording, end: to.in_wording },
-    passage: Span { start: from.in_passage, end: to.in_passage },
-  }
 }
 
 pub fn Shift.old_word(self, at: Size, spelling: Spelling) -> read Token {
@@ -104,8 +112,10 @@ pub fn Shift.at(self, place: Size) -> Part {
   }
 
   growth = if @parts.get(first - 1) is some(last) { last.passage.end - last.source.end } else { 0 }
-  cut = Cut { in_passage: place + growth, in_wording: place }
-  between(cut, cut)
+  Part {
+    source: Span { start: place, end: place },
+    passage: Span { start: place + growth, end: place + growth },
+  }
 }
 
 // Whether the new passage still has these words of the old one.
