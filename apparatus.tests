@@ -1,30 +1,8 @@
-import ./core/collation { Collation }
 import ./core/helpers { Act, scribes, tokens }
 import ./core/wording { Change, Span, Token, has_gap }
 import ./notes/parsing { parse_note }
-
-fn sample(passage: Str, notes: [Str]) -> Edition {
-  Edition { sigla: ["A", "B", "C"], base: "A", passage, notes: notes.join("\n") }
-}
-
-// Whether the copies have these wordings, which are written as for `tokens`.
-fn reads(edition: Edition, wordings: [Str]) -> Bool {
-  reconstruct(edition).map(wording => wording.tokens) == wordings.map(letters => tokens(letters))
-}
-
-// B's words, with a space between each two. It mustn't have a gap.
-fn words_of_b(edition: Edition) -> Text {
-  reconstruct(edition)[1].tokens
-    .map(token => {
-      :word(word) = token else panic("B has no gap")
-      copy word
-    })
-    .join(" ")
-}
-
-fn refusal(edition: Edition) -> Problem? {
-  _ = reconstruct(edition) catch problem { return problem }
-  none
+import ./tests/helpers/samples {
+  by_way_of, genesis, of_four, reads, refusal, sample, shows, words_of_b,
 }
 
 test "a copy reads as the passage does, except where a note names it" {
@@ -317,155 +295,137 @@ test "whatever text is accepted as a passage and a reading can be rewritten arou
   expect reconstruct(rebase(rebase(source, "B", :latin), "A", :hebrew)) == wordings
 }
 
-const whole = "In the beginning God created the heaven and the earth"
 const leaf = "created the … the earth] B lac."
 
-// Makes each of these copies the base in turn, starting from notes on the whole passage.
-fn by_way_of(bases: Str, notes: [Str]) -> Edition {
-  var edition = sample(whole, notes)
-  for base in bases.words() { edition = rebase(edition, base, :latin) }
-  edition
-}
-
-fn shows(edition: Edition, passage: Str, notes: [Str]) -> Bool {
-  edition.passage == passage and edition.notes.lines() == notes
-}
-
 test "a lost leaf is supplied after a base that differs beside it" {
-  notes = ["created … earth] B lac.", "God] C: Elohim"]
+  source = sample(genesis, ["created … earth] B lac.", "God] C: Elohim"])
   passage = "In the beginning Elohim created the heaven and the earth"
-  expect shows(by_way_of("C", notes), passage, ["Elohim] A B: God", leaf])
-  expect shows(by_way_of(each("B", "C B", "C A B"), notes), whole, ["God] C: Elohim", leaf])
+  expect shows(by_way_of("C", source), passage, ["Elohim] A B: God", leaf])
+  expect shows(by_way_of(each("B", "C B", "C A B"), source), genesis, ["God] C: Elohim", leaf])
 }
 
 test "a lost leaf is supplied again to a copy that differs beside it" {
-  fresh = by_way_of("B A B", ["created … earth] B lac.", "God] B: Elohim"])
+  fresh = by_way_of("B A B", sample(genesis, ["created … earth] B lac.", "God] B: Elohim"]))
   passage = "In the beginning Elohim created the heaven and the earth"
   expect shows(fresh, passage, ["Elohim] A C: God", leaf])
 }
 
 test "a lost leaf is supplied after a base that omits the words beside it" {
-  notes = ["created … earth] B lac.", "beginning God] C om."]
+  source = sample(genesis, ["created … earth] B lac.", "beginning God] C om."])
   passage = "In the created the heaven and the earth"
-  expect shows(by_way_of("C", notes), passage, ["the (1)] A B add.: beginning God", leaf])
-  expect shows(by_way_of(each("C B", "C A B"), notes), whole, ["beginning God] C om.", leaf])
+  expect shows(by_way_of("C", source), passage, ["the (1)] A B add.: beginning God", leaf])
+  expect shows(by_way_of(each("C B", "C A B"), source), genesis, ["beginning God] C om.", leaf])
 }
 
 test "a lost leaf is supplied after a base that has a longer reading beside it" {
-  notes = ["created … earth] B lac.", "God] C: Lord Almighty"]
+  source = sample(genesis, ["created … earth] B lac.", "God] C: Lord Almighty"])
   passage = "In the beginning Lord Almighty created the heaven and the earth"
-  expect shows(by_way_of("C", notes), passage, ["Lord Almighty] A B: God", leaf])
-  expect shows(by_way_of("C B", notes), whole, ["God] C: Lord Almighty", leaf])
+  expect shows(by_way_of("C", source), passage, ["Lord Almighty] A B: God", leaf])
+  expect shows(by_way_of("C B", source), genesis, ["God] C: Lord Almighty", leaf])
 }
 
 test "words that a reading with a gap repeats are agreed, and the rest are supplied" {
-  fresh = by_way_of(each("B", "C B"), ["created … earth] B: created [dam.]"])
-  expect shows(fresh, whole, ["the heaven and the earth] B dam."])
+  fresh = by_way_of(each("B", "C B"), sample(genesis, ["created … earth] B: created [dam.]"]))
+  expect shows(fresh, genesis, ["the heaven and the earth] B dam."])
   expect locate(fresh) == [Anchor { line: 1, start: 29, end: 53, base_has_gap: true }]
 
-  both_ends = by_way_of(each("B", "C"), ["created … earth] B: created [lac.] earth"])
-  expect shows(both_ends, whole, ["the heaven and the] B lac."])
+  both_ends = sample(genesis, ["created … earth] B: created [lac.] earth"])
+  expect shows(by_way_of(each("B", "C"), both_ends), genesis, ["the heaven and the] B lac."])
 }
 
 test "other legible words beside a gap are all that the passage gets" {
-  notes = ["created … earth] B: made [lac.]"]
+  source = sample(genesis, ["created … earth] B: made [lac.]"])
   note = "made] A C: created the heaven and the earth; B: made [lac.]"
-  expect shows(by_way_of(each("B", "C B", "B B"), notes), "In the beginning God made", [note])
-  expect shows(by_way_of("B A", notes), whole, ["created the … the earth] B: made [lac.]"])
+  expect shows(by_way_of(each("B", "C B", "B B"), source), "In the beginning God made", [note])
+  expect shows(by_way_of("B A", source), genesis, ["created the … the earth] B: made [lac.]"])
 }
 
 test "two notes get the rest of a partly legible stretch supplied" {
-  fresh = by_way_of("C B", ["created] B: made", "the heaven … earth] B lac."])
+  fresh = by_way_of("C B", sample(genesis, ["created] B: made", "the heaven … earth] B lac."]))
   passage = "In the beginning God made the heaven and the earth"
   expect shows(fresh, passage, ["made] A C: created", "the heaven and the earth] B lac."])
 }
 
 test "words for a gap that has nothing supplied stand in the gap's note" {
-  fresh = by_way_of("B C", ["God … earth] B om.", "heaven] C lac."])
+  fresh = by_way_of("B C", sample(genesis, ["God … earth] B om.", "heaven] C lac."]))
   notes = ["God created … the earth] B om.", "the (2)] A add.: heaven; C add.: [lac.]"]
   expect shows(fresh, "In the beginning God created the and the earth", notes)
   expect locate(fresh).map(anchor => anchor.base_has_gap) == [false, true]
 }
 
 test "a gap's note grows to take in a longer reading for its place" {
-  fresh = by_way_of("B", ["created … earth] B: made [lac.]", "God created] C: Elohim formed"])
+  source = sample(genesis, ["created … earth] B: made [lac.]", "God created] C: Elohim formed"])
   note = "God made] A: God created the heaven and the earth; B: God made [lac.]; "
     + "C: Elohim formed the heaven and the earth"
-  expect shows(fresh, "In the beginning God made", [note])
+  expect shows(by_way_of("B", source), "In the beginning God made", [note])
 }
 
 test "a copy's words in a gap's note leave its own lost leaf to be supplied" {
-  notes = ["heaven … earth] B: sky [lac.]", "In … heaven] C lac."]
+  source = sample(genesis, ["heaven … earth] B: sky [lac.]", "In … heaven] C lac."])
   note = "sky] A: heaven and the earth; B: sky [lac.]; C add.: and the earth"
   passage = "In the beginning God created the sky"
-  expect shows(by_way_of("B", notes), passage, ["In the … the sky] C lac.", note])
-  expect by_way_of("B C", notes).passage == "{passage} and the earth"
+  expect shows(by_way_of("B", source), passage, ["In the … the sky] C lac.", note])
+  expect by_way_of("B C", source).passage == "{passage} and the earth"
 }
 
 test "a word that a copy has beside its lost leaf isn't printed twice" {
-  notes = ["created … earth] B lac.", "God created] C: was"]
+  source = sample(genesis, ["created … earth] B lac.", "God created] C: was"])
   around_c = ["beginning] B add.: God", "was] A: God created", "was the … the earth] B lac."]
-  expect shows(by_way_of("C", notes), "In the beginning was the heaven and the earth", around_c)
-  expect shows(by_way_of(each("C A", "C A B"), notes), whole, ["God created] C: was", leaf])
+  expect shows(by_way_of("C", source), "In the beginning was the heaven and the earth", around_c)
+  expect shows(by_way_of(each("C A", "C A B"), source), genesis, ["God created] C: was", leaf])
 }
 
 test "several words beside a lost leaf are agreed again" {
   variant = "beginning God created] C: start"
-  expect shows(by_way_of("C A B", ["created … earth] B lac.", variant]), whole, [variant, leaf])
+  source = sample(genesis, ["created … earth] B lac.", variant])
+  expect shows(by_way_of("C A B", source), genesis, [variant, leaf])
 }
 
 test "a word that a copy has after its gap isn't printed twice" {
-  fresh = by_way_of("C A B", ["In … God] B dam.", "God created] C: was"])
-  expect shows(fresh, whole, ["In the beginning God] B dam.", "God created] C: was"])
+  fresh = by_way_of("C A B", sample(genesis, ["In … God] B dam.", "God created] C: was"]))
+  expect shows(fresh, genesis, ["In the beginning God] B dam.", "God created] C: was"])
 }
 
 test "a word that's brought in beside a gap is agreed, and a lost one that's spelled alike isn't" {
-  notes = ["heaven … earth] B lac.", "the heaven and] C om."]
+  source = sample(genesis, ["heaven … earth] B lac.", "the heaven and] C om."])
   around_c = ["created] A add.: the heaven and; B add.: the", "the earth] B lac."]
-  expect shows(by_way_of("C", notes), "In the beginning God created the earth", around_c)
+  expect shows(by_way_of("C", source), "In the beginning God created the earth", around_c)
   around_a = ["the heaven and] C om.", "heaven and the earth] B lac."]
-  expect shows(by_way_of("C A", notes), whole, around_a)
+  expect shows(by_way_of("C A", source), genesis, around_a)
 }
 
 test "a copy doesn't omit a word that the new base has beside its lost leaf" {
-  fresh = by_way_of("C B", ["created … earth] B lac.", "God created] C: was"])
+  fresh = by_way_of("C B", sample(genesis, ["created … earth] B lac.", "God created] C: was"]))
   notes = ["God] C om.", "was] A: created", "was the … the earth] B lac."]
   expect shows(fresh, "In the beginning God was the heaven and the earth", notes)
 }
 
 test "omissions that overlap don't become a shared one" {
   notes = ["beginning God] B om.", "God created] C om."]
-  expect shows(by_way_of(each("B A", "C A"), notes), whole, notes)
+  expect shows(by_way_of(each("B A", "C A"), sample(genesis, notes)), genesis, notes)
 }
 
 test "a replacement that overlaps an omission doesn't come to share it" {
-  fresh = by_way_of("B A", ["God created] B om.", "created the heaven] C: made heaven"])
-  expect shows(fresh, whole, ["God created] B om.", "created the] C: made"])
+  source = sample(genesis, ["God created] B om.", "created the heaven] C: made heaven"])
+  expect shows(by_way_of("B A", source), genesis, ["God created] B om.", "created the] C: made"])
 }
 
 test "a copy doesn't omit an added word that its next reading begins with" {
-  fresh = by_way_of("B", ["God] B add.: alone", "created] C: alone made"])
+  fresh = by_way_of("B", sample(genesis, ["God] B add.: alone", "created] C: alone made"]))
   passage = "In the beginning God alone created the heaven and the earth"
   expect shows(fresh, passage, ["alone] A om.", "created] C: made"])
 }
 
 const move = "God … heaven] B: created the heaven God"
-
-// Makes each of these copies the base in turn, where B moves a word that C has lost.
-fn after_move(bases: Str) -> Edition {
-  notes = "{move}\nGod] C dam.\nearth] D: land"
-  var edition = Edition { sigla: ["A", "B", "C", "D"], base: "A", passage: whole, notes }
-  for base in bases.words() { edition = rebase(edition, base, :latin) }
-  edition
-}
+const lost_move = of_four(genesis, [move, "God] C dam.", "earth] D: land"])
 
 test "a move of a word that another copy has lost stays in one note" {
   notes = ["God] C dam.", "God created the heaven] B: created the heaven God", "earth] D: land"]
-  expect shows(after_move("A"), whole, notes)
+  expect shows(by_way_of("A", lost_move), genesis, notes)
 }
 
 test "a lost word that's moved isn't shown as omitted, whichever base came first" {
-  fresh = after_move(each("B", "A B", "C B", "D B"))
+  fresh = by_way_of(each("B", "A B", "C B", "D B"), lost_move)
   expect fresh.passage == "In the beginning created the heaven God and the earth"
   expect fresh.collate().witnesses[2].changes == [
     Change { span: Span { start: 3, end: 7 }, reading: [:gap(:damaged)] },
@@ -477,7 +437,8 @@ test "a lost word that's moved isn't shown as omitted, whichever base came first
 }
 
 test "a long move of a word that no copy has lost is an omission and an addition" {
-  expect shows(by_way_of("A", [move]), whole, ["God] B om.", "heaven] B add.: God"])
+  fresh = by_way_of("A", sample(genesis, [move]))
+  expect shows(fresh, genesis, ["God] B om.", "heaven] B add.: God"])
 }
 
 // Whether a change runs across an end of a gap, so that nothing says which of its words are lost.
@@ -717,7 +678,7 @@ test "lines may end in a carriage return and a line feed, which a fresh edition 
 }
 
 test "a note that adds a gap to the base marks its whole quotation, though that's legible" {
-  expect locate(Edition { ..sample(whole, ["God] B add.: [lac.]"]), base: "B" })
+  expect locate(Edition { ..sample(genesis, ["God] B add.: [lac.]"]), base: "B" })
     == [Anchor { line: 1, start: 17, end: 20, base_has_gap: true }]
 }
 

@@ -5,48 +5,23 @@ import ../core/problem { Problem }
 import ../notes/edition { Edition }
 import ../notes/hands { Hand }
 import ../notes/quoting
-
-const whole = "In the beginning God created the heaven and the earth"
-
-const corrected: List<Text> = [
-  "beginning] B: start",
-  "created] B: made; B2: formed",
-  "heaven] B om.; B3 txt.",
-  "and … earth] B lac.",
-]
-
-fn hand(siglum: Str, corrects: Str) -> Hand { Hand { siglum, corrects } }
-
-fn sample(notes: Str, base: Str = "A") -> Edition {
-  Edition {
-    sigla: ["A", "B", "B2", "B3", "C"],
-    base,
-    passage: whole,
-    notes,
-    hands: [hand("B2", "B"), hand("B3", "B2")],
-  }
-}
+import ./helpers/samples { corrected, corrections, genesis, hand, refusal }
 
 fn wordings(edition: Edition) -> List<Text> {
   reconstruct(edition).map(wording => quoting.reading(wording.tokens, :latin))
 }
 
-fn for_created(words: Str) -> Text { whole.replace("created", words) }
+fn for_created(words: Str) -> Text { genesis.replace("created", words) }
 
 fn marks(edition: Edition) -> List<Bool> { locate(edition).map(anchor => anchor.base_has_gap) }
 
-fn refusal(edition: Edition) -> Problem? {
-  _ = reconstruct(edition) catch problem { return problem }
-  none
-}
-
 test "a hand takes over the variants and gaps that it doesn't set aside" {
-  expect wordings(sample(corrected.join("\n"))) == [
-    whole,
+  expect wordings(corrected(corrections.join("\n"))) == [
+    genesis,
     "In the start God made the [lac.]",
     "In the start God formed the [lac.]",
     "In the start God formed the heaven [lac.]",
-    whole,
+    genesis,
   ]
 }
 
@@ -62,7 +37,7 @@ test "an addition goes with its word, and several variants may set one aside" {
   )
 
   expected = "In the beginning {reading} the heaven and the earth"
-  expect wordings(sample(notes))[2..4] == [expected, expected]
+  expect wordings(corrected(notes))[2..4] == [expected, expected]
 }
 
 test "a hand can't set aside just part of a variant, or add inside it" {
@@ -73,36 +48,36 @@ test "a hand can't set aside just part of a variant, or add inside it" {
     ("God created] B2 txt.\ncreated] B3: formed", "B3"),
   )
 
-  expect refusal(sample(notes)) == Problem { reason: :conflicting_notes, subject, line: 2 }
-  expect refusal(sample(notes.lines().reversed().join("\n")))
+  expect refusal(corrected(notes)) == Problem { reason: :conflicting_notes, subject, line: 2 }
+  expect refusal(corrected(notes.lines().reversed().join("\n")))
     == Problem { reason: :conflicting_notes, subject, line: 1 }
 }
 
 test "a hand may add at the end of a gap that it takes over" {
-  expect wordings(sample("and … earth] B lac.\nearth] B2 add.: below"))[2]
+  expect wordings(corrected("and … earth] B lac.\nearth] B2 add.: below"))[2]
     == "In the beginning God created the heaven [lac.] below"
 }
 
 test "a hand may have words where its copy is damaged" {
-  expect wordings(sample("created] B dam.; B2: made"))[1..4]
+  expect wordings(corrected("created] B dam.; B2: made"))[1..4]
     == [for_created("[dam.]"), for_created("made"), for_created("made")]
 }
 
 test "what the base takes over counts as if the note named it" {
-  expect refusal(sample("created] B: made", "B2"))
+  expect refusal(corrected("created] B: made", "B2"))
     == Problem { reason: :base_differs, subject: "B2", line: 1 }
-  expect refusal(sample("earth] B2 om.\ncreated] B: made", "B3"))?.line == 1
-  expect wordings(sample("created] B: made; B2 txt.", "B2"))
-    == [whole, for_created("made"), whole, whole, whole]
+  expect refusal(corrected("earth] B2 om.\ncreated] B: made", "B3"))?.line == 1
+  expect wordings(corrected("created] B: made; B2 txt.", "B2"))
+    == [genesis, for_created("made"), genesis, genesis, genesis]
 
-  damaged = sample("created] B dam.", "B2")
+  damaged = corrected("created] B dam.", "B2")
   expect wordings(damaged)[1..4] == List.filled(3, for_created("[dam.]"))
   expect marks(damaged) == [true]
-  expect marks(sample("created] B dam.; B2 txt.", "B2")) == [false]
+  expect marks(corrected("created] B dam.; B2 txt.", "B2")) == [false]
 }
 
 test "a hand and what it corrects are among the sigla, in that order" {
-  with_hands = sample("")
+  with_hands = corrected("")
   for unknown in [hand("B2", "D"), hand("D", "B")] {
     expect refusal(Edition { ..with_hands, hands: [unknown] }) == Problem(:unknown_siglum, "D")
   }
@@ -119,11 +94,13 @@ test "a hand and what it corrects are among the sigla, in that order" {
 
 test "two hands that correct one copy don't take over each other's variants" {
   hands: List<Hand> = [hand("B2", "B"), hand("B3", "B")]
-  edition = Edition { ..sample("created] B: made; B2: formed"), hands }
+  edition = Edition { ..corrected("created] B: made; B2: formed"), hands }
   expect wordings(edition)[3] == for_created("made")
 }
 
-fn on_empty_passage(variants: Str) -> Edition { Edition { ..sample("] {variants}"), passage: "" } }
+fn on_empty_passage(variants: Str) -> Edition {
+  Edition { ..corrected("] {variants}"), passage: "" }
+}
 
 test "on an empty passage, a hand's addition sets aside only an addition" {
   (variants, reading) = each(
@@ -142,8 +119,8 @@ fn fresh_notes(edition: Edition, base: Str) -> List<Text> {
 }
 
 test "fresh notes show what each corrector did, around any base" {
-  source = sample(corrected.join("\n"))
-  expect fresh_notes(source, "A") == corrected[..3] + ["and the earth] B lac."]
+  source = corrected(corrections.join("\n"))
+  expect fresh_notes(source, "A") == corrections[..3] + ["and the earth] B lac."]
 
   around_b2 = rebase(source, "B2", :latin)
   expect around_b2.hands == source.hands
@@ -165,12 +142,12 @@ test "fresh notes show what each corrector did, around any base" {
 
 test "the txt. that sets an addition aside stands in the addition's note" {
   note = "God] B add.: alone; B2 txt."
-  expect fresh_notes(sample(note), "A") == [note]
-  expect fresh_notes(sample(note), "B") == ["alone] A B2 C om."]
+  expect fresh_notes(corrected(note), "A") == [note]
+  expect fresh_notes(corrected(note), "B") == ["alone] A B2 C om."]
 }
 
 test "a gap that the base sets aside isn't marked as its own" {
-  source = sample("created] B dam.; B2: made\n")
+  source = corrected("created] B dam.; B2: made\n")
   expect rebase(source, "B", :latin) == Edition { ..source, base: "B" }
 
   fresh = rebase(source, "B2", :latin)
@@ -190,28 +167,28 @@ test "fresh notes say txt. in the chosen language, and never for a plain copy" {
 
   expect rebase(source, "א", :hebrew) == source
   expect rebase(source, "ב", :hebrew).notes == "ויאמר] א ב2 נוסף: אלהים\n"
-  expect wordings(sample("created] C txt.")) == wordings(sample(""))
-  expect fresh_notes(sample("created] C txt."), each("A", "C")).is_empty()
+  expect wordings(corrected("created] C txt.")) == wordings(corrected(""))
+  expect fresh_notes(corrected("created] C txt."), each("A", "C")).is_empty()
 }
 
 test "a hand isn't named for a variant that the editor repeated for it" {
-  expect fresh_notes(sample("created] B B2 B3: made\nearth] B B3 lac."), "A")
+  expect fresh_notes(corrected("created] B B2 B3: made\nearth] B B3 lac."), "A")
     == ["created] B: made", "earth] B lac."]
 }
 
 test "a txt. is divided so that a later hand isn't named for the rest of it" {
-  source = sample("God created] B: he made; B2 txt.\nGod] B3 txt.\ncreated] B3: formed")
+  source = corrected("God created] B: he made; B2 txt.\nGod] B3 txt.\ncreated] B3: formed")
   expect fresh_notes(source, "A")
     == ["God] B2 txt.", "God created] B: he made", "created] B2 txt.; B3: formed"]
 }
 
 test "a hand may go back to an empty passage" {
-  source = sample("In … earth] B: x; B2 om.")
-  expect fresh_notes(source, "B2") == ["] A C: {whole}; B: x; B2 txt."]
+  source = corrected("In … earth] B: x; B2 om.")
+  expect fresh_notes(source, "B2") == ["] A C: {genesis}; B: x; B2 txt."]
 }
 
 test "a hand isn't named for a gap that it takes over, though the base's notes are divided differently" {
-  source = sample("God] B add.: [dam.]\nGod] C: the Lord\nearth] B2: land")
+  source = corrected("God] B add.: [dam.]\nGod] C: the Lord\nearth] B2: land")
   expect fresh_notes(source, "B") == ["God] B: God [dam.]; C: the Lord", "earth] B2: land"]
 }
 
@@ -222,34 +199,35 @@ test "a hand isn't named for the same words in other notes" {
     "God] B: he; B add.: made; B2: he made\ncreated] B om.",
   )
 
-  expect not rebase(sample(notes), each("A", "B", "B2"), :latin).notes.contains("B2")
+  expect not rebase(corrected(notes), each("A", "B", "B2"), :latin).notes.contains("B2")
 }
 
 test "a hand's move of a lost word stays in one note, though its copy has the same words" {
   notes = "God] B om.; C dam.\nheaven] B: heaven God\nGod … heaven] B2: created the heaven God"
-  expect fresh_notes(sample(notes), "A").has("God created the heaven] B2: created the heaven God")
+  expect fresh_notes(corrected(notes), "A")
+    .has("God created the heaven] B2: created the heaven God")
 }
 
 test "a hand that calls other words lost is named, though it reads the same" {
   notes = ["God] B lac.", "God created] B2 lac.", "created] B om."]
-  expect fresh_notes(sample(notes.join("\n")), "A").join("\n") == notes.join("\n")
+  expect fresh_notes(corrected(notes.join("\n")), "A").join("\n") == notes.join("\n")
 }
 
 test "an addition quotes the next word, if that saves naming a hand for what it shares" {
   kept = ["God] B2: Lord", "created] B praem.: then"].join("\n")
-  expect fresh_notes(sample(kept), "A").join("\n") == kept
+  expect fresh_notes(corrected(kept), "A").join("\n") == kept
 
-  expect fresh_notes(sample("God] B add.: alone; B2 txt.; C: Lord"), "C")
+  expect fresh_notes(corrected("God] B add.: alone; B2 txt.; C: Lord"), "C")
     == ["Lord] A B: God", "created] B praem.: alone; B2 txt."]
-  expect fresh_notes(sample("In] B praem.: And; B add.: truth; B2 txt.; B2 praem.: And"), "A")
+  expect fresh_notes(corrected("In] B praem.: And; B add.: truth; B2 txt.; B2 praem.: And"), "A")
     == ["In] B praem.: And", "the (1)] B praem.: truth; B2 txt."]
 }
 
 // NOTES.md records this as an accepted limit.
 test "a hand repeats a variant if nothing else can set an addition aside" {
-  expect fresh_notes(sample("earth] B: land; B add.: below; B2: land"), "A")
+  expect fresh_notes(corrected("earth] B: land; B add.: below; B2: land"), "A")
     == ["earth] B B2: land", "earth] B add.: below"]
-  expect fresh_notes(sample("God] B: he; B add.: alone; B2: he\ncreated] B lac."), "A")
+  expect fresh_notes(corrected("God] B: he; B add.: alone; B2: he\ncreated] B lac."), "A")
     == ["God] B B2: he", "God] B add.: alone", "created] B lac."]
 }
 
@@ -262,6 +240,6 @@ test "a hand's omission doesn't go under the gap of a copy that has the same wor
     "beginning God] C om.",
   ]
 
-  expect fresh_notes(sample(notes.join("\n")), "C")
+  expect fresh_notes(corrected(notes.join("\n")), "C")
     == ["the (1)] A add.: beginning God; B2 add.: [lac.] he", "created the] B: [lac.] he; B2 om."]
 }

@@ -4,30 +4,22 @@ import ../apparatus { explain, locate, rebase }
 import ../core/problem { Problem }
 import ../notes/edition { Edition }
 import ../notes/hands { Hand }
+import ./helpers/samples { corrections, genesis, hand, listed, of_four, of_sigla, sample }
 
-const whole = "In the beginning God created the heaven and the earth"
-
-const variants: List<Text> = [
+const varied = of_four(genesis, [
   "beginning] B C: start",
   "created] C: made; D: formed",
   "heaven] C om.",
   "and … earth] D lac.",
-]
+])
 
-fn listed(sigla: Str) -> List<Text> { sigla.words().map(siglum => copy siglum) }
-
-// The first of the sigla is the base.
-fn edition(sigla: Str, passage: Str, notes: [Str]) -> Edition {
-  Edition {
-    sigla: listed(sigla),
-    base: listed(sigla)[0],
-    passage,
-    notes: notes.map(note => "{note}\n").join(""),
-  }
+// An edition as a change of base writes it, with a line feed after every note.
+fn written(sigla: Str, passage: Str, notes: [Str], hands: [Hand] = []) -> Edition {
+  Edition { ..of_sigla(sigla, passage, [], hands), notes: notes.map(note => "{note}\n").join("") }
 }
 
-fn sample() -> Edition {
-  Edition { ..edition("A B C D", whole, []), notes: variants.join("\n") }
+fn with_two_hands(notes: [Str]) -> Edition {
+  of_sigla("A B B2 B3", genesis, notes, [hand("B2", "B"), hand("B3", "B2")])
 }
 
 fn around(source: Edition, base: Str, without: Str) -> Edition {
@@ -35,7 +27,7 @@ fn around(source: Edition, base: Str, without: Str) -> Edition {
 }
 
 test "a variant that only left-out sigla had goes, and so does a note with none left" {
-  expect around(sample(), "A", "C") == edition("A B D", whole, [
+  expect around(varied, "A", "C") == written("A B D", genesis, [
     "beginning] B: start",
     "created] D: formed",
     "and the earth] D lac.",
@@ -49,60 +41,43 @@ test "the old base may be left out" {
     "heaven] C om.",
     "and the earth] D lac.",
   ]
-  expect around(sample(), "B", "A") == edition("B C D", whole.replace("beginning", "start"), notes)
+  expect around(varied, "B", "A") == written("B C D", genesis.replace("beginning", "start"), notes)
 }
 
 test "the order of the list doesn't matter, and a siglum that's given twice counts once" {
-  expect around(sample(), "B", each("A D", "D A D"))
-    == edition("B C", whole.replace("beginning", "start"), ["created] C: made", "heaven] C om."])
+  expect around(varied, "B", each("A D", "D A D"))
+    == written("B C", genesis.replace("beginning", "start"), ["created] C: made", "heaven] C om."])
 }
 
 test "a base that's left alone has only the notes on its own gaps" {
-  fresh = around(sample(), "D", "A B C")
-  expect fresh == edition("D", whole.replace("created", "formed"), ["and the earth] D lac."])
+  fresh = around(varied, "D", "A B C")
+  expect fresh == written("D", genesis.replace("created", "formed"), ["and the earth] D lac."])
   expect locate(fresh)[0].base_has_gap
-  expect around(sample(), "A", "B C D") == edition("A", whole, [])
+  expect around(varied, "A", "B C D") == written("A", genesis, [])
 }
 
 test "the new base can't be left out" {
-  expect around(sample(), "B", each("B", "A B")) fails problem
+  expect around(varied, "B", each("B", "A B")) fails problem
     and problem.reason == :invalid_siglum
     and explain(problem) == "\"B\": the new base can't be left out"
 }
 
 test "an unknown siglum is refused in the same words, whatever the list's order" {
-  expect around(sample(), "B", each("E", "A E", "E F", "F E", "B E", "E B")) fails problem
+  expect around(varied, "B", each("E", "A E", "E F", "F E", "B E", "E B")) fails problem
     and problem == Problem(:unknown_siglum, "E")
-  expect around(sample(), "F", "E F") fails problem and problem == Problem(:unknown_siglum, "F")
+  expect around(varied, "F", "E F") fails problem and problem == Problem(:unknown_siglum, "F")
 }
 
 test "a mistake is refused though it's in a note that would go" {
-  source = Edition { ..sample(), notes: "{sample().notes}\nmoon] C om." }
+  source = Edition { ..varied, notes: "{varied.notes}\nmoon] C om." }
   expect around(source, "A", each("C", "A", "E")) fails problem
     and problem == Problem { reason: :quotation_not_found, subject: "moon", line: 5 }
 }
 
-fn hand(siglum: Str, corrects: Str) -> Hand { Hand { siglum, corrects } }
-
 test "a hand may be left out, and its declaration goes with it" {
-  source = Edition {
-    ..edition("A B B2", whole, ["created] B: made; B2: formed"]),
-    hands: [hand("B2", "B")],
-  }
-
-  expect around(source, "A", "B2") == edition("A B", whole, ["created] B: made"])
+  source = of_sigla("A B B2", genesis, ["created] B: made; B2: formed"], [hand("B2", "B")])
+  expect around(source, "A", "B2") == written("A B", genesis, ["created] B: made"])
 }
-
-fn corrected(notes: [Str]) -> Edition {
-  Edition { ..edition("A B B2 B3", whole, notes), hands: [hand("B2", "B"), hand("B3", "B2")] }
-}
-
-const corrections: List<Text> = [
-  "beginning] B: start",
-  "created] B: made; B2: formed",
-  "heaven] B om.; B3 txt.",
-  "and … earth] B lac.",
-]
 
 test "a hand whose copy is left out becomes a plain copy, with all that it took over" {
   notes = [
@@ -111,55 +86,49 @@ test "a hand whose copy is left out becomes a plain copy, with all that it took 
     "heaven] B2 om.; B3 txt.",
     "and the earth] B2 lac.",
   ]
-  expect around(corrected(corrections), "A", "B")
-    == Edition { ..edition("A B2 B3", whole, notes), hands: [hand("B3", "B2")] }
+  expect around(with_two_hands(corrections), "A", "B")
+    == written("A B2 B3", genesis, notes, [hand("B3", "B2")])
 }
 
 test "a hand isn't credited with the corrections of one that's left out" {
-  expect around(corrected(["beginning] B: start", "created] B2: formed"]), "A", "B2")
-    == edition("A B B3", whole, ["beginning] B B3: start", "created] B3: formed"])
+  expect around(with_two_hands(["beginning] B: start", "created] B2: formed"]), "A", "B2")
+    == written("A B B3", genesis, ["beginning] B B3: start", "created] B3: formed"])
 }
 
 test "a gap that the new base took over from a left-out copy is still marked as its own" {
-  fresh = around(corrected(corrections), "B3", "A B B2")
+  fresh = around(with_two_hands(corrections), "B3", "A B B2")
   passage = "In the start God formed the heaven and the earth"
-  expect fresh == edition("B3", passage, ["and the earth] B3 lac."])
+  expect fresh == written("B3", passage, ["and the earth] B3 lac."])
   expect locate(fresh)[0].base_has_gap
 }
 
 test "sigla may be left out of Hebrew notes" {
-  source = edition("א ב ג", "ויאמר אלהים יהי אור", ["אלהים] ב ג ליתא", "אור] ג: אורה"])
+  source = of_sigla("א ב ג", "ויאמר אלהים יהי אור", ["אלהים] ב ג ליתא", "אור] ג: אורה"])
   expect rebase(source, "ב", :hebrew, listed("ג"))
-    == Edition { ..edition("א ב", "ויאמר יהי אור", ["ויאמר] א נוסף: אלהים"]), base: "ב" }
+    == Edition { ..written("א ב", "ויאמר יהי אור", ["ויאמר] א נוסף: אלהים"]), base: "ב" }
 }
 
 test "a note's variants are in the order of the sigla that stay" {
-  source = edition("A B C D", whole, ["created] B D: made; C: formed"])
+  source = of_four(genesis, ["created] B D: made; C: formed"])
   expect around(source, "A", "B").notes == "created] C: formed; D: made\n"
 
-  tied = edition("A B C D", "a b c d e f", ["d] C: d b c", "e] B C lac.; D: w [dam.]"])
+  tied = of_four("a b c d e f", ["d] C: d b c", "e] B C lac.; D: w [dam.]"])
   expect around(tied, "D", "").notes == "w] A: e; B C lac.; C praem.: b c; D: w [dam.]\n"
   expect around(tied, "D", "B").notes == "w] A: e; C praem.: b c; C lac.; D: w [dam.]\n"
 }
 
 test "a gap's note and a move's cover the same words as in the full edition" {
-  gap = edition("A B C", whole, [
-    "created … earth] B: made [lac.]",
-    "God created] C: Elohim formed",
-  ])
+  gap = sample(genesis, ["created … earth] B: made [lac.]", "God created] C: Elohim formed"])
   expect around(gap, "B", "C").notes
     == "God made] A: God created the heaven and the earth; B: God made [lac.]\n"
 
-  move = edition("A B C", whole, ["God … heaven] B: created the heaven God", "God] C dam."])
+  move = sample(genesis, ["God … heaven] B: created the heaven God", "God] C dam."])
   expect around(move, "A", "C").notes == "God created the heaven] B: created the heaven God\n"
 }
 
 test "a hand that stays without its copy keeps an omission apart from a gap, as the copy does" {
-  source = Edition {
-    ..edition("A B B2 C", whole, ["beginning … heaven] B om.", "and] B dam.", "heaven] C: sky"]),
-    hands: [hand("B2", "B")],
-  }
-
+  notes = ["beginning … heaven] B om.", "and] B dam.", "heaven] C: sky"]
+  source = of_sigla("A B B2 C", genesis, notes, [hand("B2", "B")])
   fresh = around(source, "C", "B")
   expect fresh.hands.is_empty()
   expect fresh.notes.lines()
@@ -169,11 +138,8 @@ test "a hand that stays without its copy keeps an omission apart from a gap, as 
 
 test "a hand that stays without its copy has lost a moved word, as the copy has" {
   notes = ["Moses … today] B: today Moses spoke to all the people.", "today] C dam."]
-  source = Edition {
-    ..edition("A B C C2", "And Moses spoke to all the people today.", notes),
-    hands: [hand("C2", "C")],
-  }
-
+  passage = "And Moses spoke to all the people today."
+  source = of_sigla("A B C C2", passage, notes, [hand("C2", "C")])
   (without, siglum) = each(("", "C"), ("C", "C2"))
   expect around(source, "B", without).notes.lines() == [
     "And] {siglum} add.: Moses spoke to all the people",
