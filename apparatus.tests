@@ -1,9 +1,10 @@
-import ./core/helpers { Act, scribes, tokens }
+import ./core/helpers { tokens }
 import ./core/wording { Change, Span, Token, has_gap }
 import ./notes/parsing { parse_note }
 import ./tests/helpers/samples {
   by_way_of, genesis, of_four, reads, refusal, sample, shows, words_of_b,
 }
+import ./tests/helpers/scribes { Act, Base, scribes }
 
 test "a copy reads as the passage does, except where a note names it" {
   notes = ["e] C add.: y z", "", "a … c] B om.", "b] C: x", "e] B praem.: w"]
@@ -254,7 +255,6 @@ fn escape_all(text: Str) -> Text {
 
 type Awkward = Int where 0 <= it < awkward_words.size
 type AwkwardText = Int where 0 <= it < awkward_texts.size
-type Base = Int where 0 <= it < 4
 
 test "changing the base never changes a copy's wording" (
   acts: List<(Act, Act, Act)>,

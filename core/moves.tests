@@ -1,6 +1,6 @@
-import ./collation { Witness }
-import ./helpers { change, tokens }
-import ./rebasing { rebase }
+import ../tests/helpers/collations { collation_of }
+import ./helpers { change }
+import ./rebasing
 
 // Returns each copy's changes, once each of `bases` has been the base. A reads as the passage does.
 fn after(
@@ -13,17 +13,8 @@ fn after(
   require bases.bytes.all(base => base is 'A'..='D')
   require (b + c + d).all(each => each.span.end <= passage.char_count())
 
-  var current = Collation {
-    passage: tokens(passage),
-    witnesses: [
-      Witness { siglum: "A", changes: [] },
-      Witness { siglum: "B", changes: b },
-      Witness { siglum: "C", changes: c },
-      Witness { siglum: "D", changes: d },
-    ],
-  }
-
-  for base in bases.bytes { current = rebase(current, Int(base - 'A')) }
+  var current = collation_of(passage, [b, c, d])
+  for base in bases.bytes { current = rebasing.rebase(current, Int(base - 'A')) }
   current.witnesses.map(witness => witness.changes)
 }
 

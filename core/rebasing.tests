@@ -1,19 +1,11 @@
 import unicode
-import ./helpers { Act, change, scribes, tokens }
-import ./wording { Span, Token }
-
-// Makes B the base, in a collation where A reads as the passage does.
-fn onto_b(passage: Str, b: List<Change>, c: List<Change>) -> Collation {
-  require (b + c).all(each => each.span.end <= passage.char_count())
-
-  witnesses: List<Witness> = [
-    Witness { siglum: "A", changes: [] },
-    Witness { siglum: "B", changes: b },
-    Witness { siglum: "C", changes: c },
-  ]
-
-  rebase(Collation { passage: tokens(passage), witnesses }, 1)
+import ../tests/helpers/collations { change_at, is_in_shared_note, is_lost, onto_b }
+import ../tests/helpers/scribes {
+  Act, Base, Half, Index, Length, Padding, Placement, Transposition, numbered, overrule, phrases,
+  scribes, with_hand,
 }
+import ./helpers { change, tokens }
+import ./wording { Span, Token }
 
 test "the new base's additions become omissions, and its omissions additions" {
   rebased = onto_b("abc", [change(0, 1, ""), change(3, 3, "x")], [change(1, 2, "y")])
@@ -226,17 +218,6 @@ test "an addition at a gap's edge may agree with several of the new base's notes
     == [change(0, 1, "#")]
 }
 
-type Base = Int where 0 <= it < 4
-
-// The change that a reader would consult for the passage's word at this index.
-fn change_at(witness: Witness, at: Int) -> read Change? {
-  witness.changes.first_where(each => each.span.start <= at < each.span.end)
-}
-
-fn is_lost(witness: Witness, at: Int) -> Bool {
-  change_at(witness, at) is some(found) and has_gap(found.reading)
-}
-
 // Of the words that a copy lost in one gap, those that the passage has dropped at an edge of it. A
 // word isn't at an edge while one note on the gap still covers words from both sides of it.
 fn dropped_at_edges(words: [Token], passage: [Token], witness: Witness) -> List<Token> {
@@ -260,7 +241,7 @@ test "only the words that were dropped at a gap's edges are excused below" {
 data Lapse { step: Int, siglum: Text, word: Token }
 
 fn lapses(acts: [(Act, Act, Act)], bases: [Base]) -> List<Lapse> {
-  lapses_in(scribes(acts, number => "{number}"), bases)
+  lapses_in(numbered(acts), bases)
 }
 
 fn lapses_in(source: Collation, bases: [Base]) -> List<Lapse> {
@@ -344,7 +325,6 @@ test "no lost word lapses where an omission keeps two gaps' notes apart" {
 }
 
 type Fault = Act where it is :keep | :omit | :alter | :add
-
 type Faults = List<(Fault, Fault)>
 
 test "three changes of base never show a lost leaf's words as omitted or agreed" (
@@ -368,7 +348,7 @@ test "three changes of base never show a lost leaf's words as omitted or agreed"
     acts.push((b, c, d))
   }
 
-  source = scribes(acts, number => "{number}")
+  source = numbered(acts)
   var current = source
   for base in bases {
     current = rebase(current, base)
@@ -388,7 +368,7 @@ test "a lost word that comes back beside a copy's own word isn't shown as omitte
 test "what the new base has in a copy's gap, or adds at its edge, is noted with that gap" (
   acts: List<(Act, Act, Act)>,
 ) {
-  source = scribes(acts, number => "{number}")
+  source = numbered(acts)
   rebased = rebase(source, 1)
   for lost in source.witnesses[2].changes.filter(each => has_gap(each.reading)) {
     for own in source.witnesses[1].changes {
@@ -404,13 +384,8 @@ test "what the new base has in a copy's gap, or adds at its edge, is noted with 
   }
 }
 
-// Whether this word is in a note that has a gap of the base's with nothing supplied for it.
-fn is_in_shared_note(base: Witness, at: Int) -> Bool {
-  change_at(base, at) is some(note) and has_gap(note.reading) and note.reading.size > 1
-}
-
 test "a word that both a copy and the new base keep gets no note" (acts: List<(Act, Act, Act)>) {
-  source = scribes(acts, number => "{number}")
+  source = numbered(acts)
   rebased = rebase(source, 1)
   for origin, word in source.passage {
     if source.witnesses[1..3].all(witness => change_at(witness, origin) is none) {
@@ -436,7 +411,7 @@ test "lost words are supplied to their copy, if each passage on the way kept the
   acts: List<(Act, Act, Act)>,
   bases: List<Base>,
 ) {
-  expect_lost_words_are_supplied(scribes(acts, number => "{number}"), bases)
+  expect_lost_words_are_supplied(numbered(acts), bases)
 }
 
 fn expect_lost_words_are_supplied(source: Collation, bases: [Base]) {
@@ -463,7 +438,7 @@ test "where copies differ word for word, each difference and each gap keeps its 
   slips: List<(Slip, Slip, Slip)>,
   bases: List<Base>,
 ) {
-  source = scribes(slips.map(((b, c, d)) => (b.act, c.act, d.act)), number => "{number}")
+  source = numbered(slips.map(((b, c, d)) => (b.act, c.act, d.act)))
   var current = source
   for base in bases {
     current = rebase(current, base)
@@ -499,52 +474,18 @@ fn padded(source: Collation, before: Size, after: Size) -> Collation {
   wide
 }
 
-type Padding = Int where 0 <= it <= 3
-
 test "it makes no difference how many agreed words a gap's note quotes" (
   acts: List<(Act, Act, Act)>,
   before: Padding,
   after: Padding,
   base: Base,
 ) {
-  source = scribes(acts, number => "{number}")
+  source = numbered(acts)
   expect rebase(padded(source, before, after), base) == rebase(source, base)
 }
 
-type Place = Int where 0 <= it <= 6
-type Length = Int where 0 <= it <= 2
-
-// Where a copy's change is in six words, and how many words it has there.
-data Variant { from: Place, to: Place, length: Length }
-
-fn Variant.change(self, offset: Size, siglum: Str) -> Change {
-  Change {
-    span: Span { start: offset + min(@from, @to), end: offset + max(@from, @to) },
-    reading: List.filled_by(@length, at => Token.word("{siglum}{offset + at}")),
-  }
-}
-
-// Makes a passage with a phrase for each pair of variants, which are B's and C's. They may overlap
-// in any way, and no word is used twice.
-fn phrases(pairs: [(Variant, Variant)]) -> Collation {
-  var b = List<Change>(), c = List<Change>()
-  for at, (of_b, of_c) in pairs {
-    b.push(of_b.change(7 * at, "b"))
-    c.push(of_c.change(7 * at, "c"))
-  }
-
-  Collation {
-    passage: List.filled_by(7 * pairs.size, at => Token.word("{at}")),
-    witnesses: [
-      Witness { siglum: "A", changes: [] },
-      Witness { siglum: "B", changes: b },
-      Witness { siglum: "C", changes: c },
-    ],
-  }
-}
-
 test "going to another base and back leaves a gap on just its own words" (
-  pairs: List<(Variant, Variant)>,
+  pairs: List<(Placement, Placement)>,
 ) {
   var source = phrases(pairs)
   source.witnesses[1].changes.retain(each => each.span.size() > 0)
@@ -556,7 +497,7 @@ test "going to another base and back leaves a gap on just its own words" (
 }
 
 test "going to another base and back leaves a copy agreeing in just the words that it has" (
-  pairs: List<(Variant, Variant)>,
+  pairs: List<(Placement, Placement)>,
 ) {
   source = phrases(pairs)
   back = rebase(rebase(source, 2), 0)
@@ -604,32 +545,13 @@ test "no change of base shows as agreed or omitted a word that its notes call lo
   }
 }
 
-type Index = Int where 0 <= it < 12
-type Half = Int where 1 <= it <= 4
 type Scribe = Int where 0 <= it < 3
-
-// The `first` words from `start` change places with the next `second`.
-data Transposition { start: Padding, first: Half, second: Half }
-
-fn Transposition.change(self, passage: [Token]) -> Change {
-  (middle, end) = (@start + @first, @start + @first + @second)
-  Change {
-    span: Span { start: @start, end },
-    reading: passage[middle..end] + passage[@start..middle],
-  }
-}
-
-// Gives a copy this change, in place of those that it would contradict.
-fn Witness.overrule(edit self, take change: Change) {
-  @changes.retain(each => each.span.end <= change.span.start or change.span.end <= each.span.start)
-  @changes.insert(@changes.partition_point(each => each.span.end <= change.span.start), change)
-}
 
 // Twelve words, where the scribes keep all but these.
 fn sparse(slips: [(Index, Scribe, Act)]) -> Collation {
   var acts = List.filled(12, [Act.keep; 3])
   for (at, scribe, act) in slips { acts[at][scribe] = act }
-  scribes(acts.map(each => (each[0], each[1], each[2])), number => "{number}")
+  numbered(acts.map(each => (each[0], each[1], each[2])))
 }
 
 // Whether the passage has this word, and the copy has a gap for it wherever it stands.
@@ -690,12 +612,17 @@ fn expect_moved_word_stays_lost(
 ) {
   var source = sparse(slips)
   move = of_b.change(source.passage)
-  source.witnesses[1].overrule(move)
-  if of_d is some(other) { source.witnesses[3].overrule(other.change(source.passage)) }
+  overrule(edit source.witnesses[1], move)
+  if of_d is some(other) {
+    overrule(edit source.witnesses[3], other.change(source.passage))
+  }
 
   at = move.span.start + lost % move.span.size()
   word = source.passage[at]
-  if not is_lost(source.witnesses[2], at) { source.witnesses[2].overrule(change(at, at + 1, "?")) }
+  if not is_lost(source.witnesses[2], at) {
+    overrule(edit source.witnesses[2], change(at, at + 1, "?"))
+  }
+
   written = in_styles(source, styles)
   for first, own in source.witnesses {
     halfway = rebase(written, first)
@@ -748,26 +675,14 @@ test "a moved word stays lost though the base that's tried first has another tha
   move = of_b.change(source.passage)
   at = move.span.start + lost % move.span.size()
   word = source.passage[at]
-  source.witnesses[1].overrule(move)
-  source.witnesses[2].overrule(change(max(at - before, 0), min(at + 1 + after, 12), "#"))
+  overrule(edit source.witnesses[1], move)
+  overrule(edit source.witnesses[2], change(max(at - before, 0), min(at + 1 + after, 12), "#"))
 
   span = Span { start: place, end: if replaces { place + 1 } else { place } }
-  source.witnesses[3].overrule(Change { span, reading: [word] })
+  overrule(edit source.witnesses[3], Change { span, reading: [word] })
   for written in [source, in_styles(source, styles)] {
     expect is_lost_throughout(as_numbers(rebase(rebase(written, 3), 1)), 2, word)
   }
-}
-
-// Makes C a hand that corrects B, with those of its changes that start at these words.
-fn with_hand(take source: Collation, corrects_at: fn(Int) -> Bool) -> Collation {
-  var hand = Witness { ..source.witnesses[1], siglum: "C", corrects: 1 }
-  for own in source.witnesses[2].changes.filter(each => corrects_at(each.span.start)) {
-    hand.changes.retain(each => each.span != own.span)
-    hand.overrule(own)
-  }
-
-  source.witnesses[2] = hand
-  source
 }
 
 test "a hand's lost words stay lost and are supplied, whether its gaps are its own or taken over" (
@@ -775,7 +690,7 @@ test "a hand's lost words stay lost and are supplied, whether its gaps are its o
   places: List<Index>,
   bases: [Base; 2],
 ) {
-  source = with_hand(scribes(acts, number => "{number}"), at => places.has(at % 12))
+  source = with_hand(numbered(acts), at => places.has(at % 12))
   expect lapses_in(source, bases) == []
   expect_lost_words_are_supplied(source, bases)
 }
@@ -790,8 +705,7 @@ test "a hand gets the notes of what it corrects in a part of the passage that it
 
   // Every scribe has the middle one of these words, unless a change goes on over all three.
   acts = before + List.filled(3, (Act.keep, Act.keep, Act.keep)) + after
-  var current =
-    with_hand(scribes(acts, number => "{number}"), at => (at <= before.size) == is_touched_first)
+  var current = with_hand(numbered(acts), at => (at <= before.size) == is_touched_first)
   middle = current.passage[before.size + 1]
   if current.witnesses.any(each => change_at(each, before.size + 1) is not none) { return }
   for base in bases {
@@ -837,9 +751,9 @@ test "an omitted word that the new base leaves alone never goes under the copy's
   corrected: List<Index>?,
   bases: [Base; 3],
 ) {
-  var source = scribes(acts, number => "{number}")
+  var source = numbered(acts)
   if move is some(of_d) and of_d.start + of_d.first + of_d.second <= acts.size {
-    source.witnesses[3].overrule(of_d.change(source.passage))
+    overrule(edit source.witnesses[3], of_d.change(source.passage))
   }
 
   if corrected is some(places) { source = with_hand(source, at => places.has(at % 12)) }
@@ -848,19 +762,16 @@ test "an omitted word that the new base leaves alone never goes under the copy's
 
 type Kind = Act where it is :omit | :alter | :lose | :half_lose | :lose_between
 
-test "nor does it, wherever a reading of the new base lies across a gap and an omission" (
+test "an omitted word stays out of the gap wherever a reading of the new base lies across the two" (
   kinds: [Kind; 2],
   omitted: Half,
-  of_b: Variant,
-  of_d: Variant,
+  of_b: Placement,
+  of_d: Placement,
 ) {
   acts = [kinds[0], Act.omit].list() + List.filled(omitted - 1, Act.go_on) + [kinds[1]]
-  var source = scribes(
-    List.filled_by(6, at => (Act.keep, acts.get(at) else Act.keep, Act.keep)),
-    number => "{number}",
-  )
+  var source = numbered(List.filled_by(6, at => (Act.keep, acts.get(at) else Act.keep, Act.keep)))
 
-  source.witnesses[1].overrule(of_b.change(0, "b"))
-  source.witnesses[3].overrule(of_d.change(0, "d"))
+  overrule(edit source.witnesses[1], of_b.change(0, "b"))
+  overrule(edit source.witnesses[3], of_d.change(0, "d"))
   for first in 0..4 { expect_omissions_stay_out_of_gaps(source, [first, 1]) }
 }
