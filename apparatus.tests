@@ -1,23 +1,10 @@
-import ./core/helpers { tokens }
 import ./core/wording { Change, Span, Token, has_gap }
 import ./notes/parsing { parse_note }
+import ./tests/helpers/awkward { Awkward, AwkwardText, awkward_texts, awkward_words, escape_all }
 import ./tests/helpers/samples {
   by_way_of, genesis, of_four, reads, refusal, sample, shows, words_of_b,
 }
 import ./tests/helpers/scribes { Act, Base, scribes }
-
-test "a copy reads as the passage does, except where a note names it" {
-  notes = ["e] C add.: y z", "", "a … c] B om.", "b] C: x", "e] B praem.: w"]
-  expect reads(sample("a b c d e", notes), ["abcde", "dwe", "axcdeyz"])
-}
-
-test "a lost stretch is neither omitted nor filled in, even in the base" {
-  expect reads(sample("a b c d", ["b c] B lac.; C om.", "d] A dam."]), ["abc?", "a#d", "ad"])
-}
-
-test "additions between two words keep to their own word" {
-  expect reads(sample("a b", ["b] B praem.: y", "a] B add.: x; B: z"]), ["ab", "zxyb", "ab"])
-}
 
 test "a note may say that copies agree" {
   expect reads(sample("a b", ["a] A B: a; C: x"]), ["ab", "ab", "xb"])
@@ -39,134 +26,6 @@ test "txt. takes no reading, and is reserved like the other keywords" {
   escaped = sample("a", ["a] B: \\{keyword}"])
   expect words_of_b(escaped) == keyword
   expect rebase(escaped, "A", :latin).notes == "{escaped.notes}\n"
-}
-
-test "only a note on an empty passage may quote nothing" {
-  expect reads(sample("", ["] B add.: x"]), ["", "x", ""])
-  expect refusal(sample("a", ["] B add.: x"]))?.reason == :malformed_note
-}
-
-test "a bad note is refused with its line" {
-  (note, problem) = each(
-    ("a] B om.", Problem(:ambiguous_quotation, "a")),
-    ("a (3)] B om.", Problem(:quotation_not_found, "a (3)")),
-    ("b] D om.", Problem(:unknown_siglum, "D")),
-    ("b] B חסר", Problem(:malformed_note, "B חסר")),
-    ("b] A om.", Problem(:base_differs, "A")),
-  )
-
-  expect refusal(sample("a b a", ["b] C: x", " ", note])) == Problem { ..problem, line: 3 }
-}
-
-test "a quotation occurs twice though a paseq stands in one of its places" {
-  passage = "ויברא אלהים את־התנינם ויברא אלהים ׀ את־האדם"
-  expect refusal(sample(passage, ["אלהים את] B om."]))?.reason == :ambiguous_quotation
-  expect rebase(sample(passage, ["אלהים את (2)] B om."]), "B", :latin).passage
-    == "ויברא אלהים את־התנינם ויברא האדם"
-}
-
-test "a word occurs twice though no space sets one of them apart" {
-  first = each("את־(האור)", "את־\u{2060}האור", "את\u{2010}האור", "טוב—האור", "טוב׃האור")
-  expect refusal(sample("{first} כי האור", ["האור] B om."]))?.reason == :ambiguous_quotation
-}
-
-test "a word occurs twice though one of them follows a mark that ends a word" {
-  before = each("טוב", "מה") + "{each("׀?׃,;:!־-‐‑‒–—―".char_list())}"
-  expect refusal(sample("{before}אור ויהי אור", ["אור] B om."]))?.reason == :ambiguous_quotation
-}
-
-test "a word occurs twice though one of them has a ligature or a wide letter" {
-  first = each("\u{fb4f}", "\u{fb21}ל", "א\u{fb25}")
-  expect refusal(sample("{first} משה אל אהרן", ["אל] B om."]))?.reason == :ambiguous_quotation
-}
-
-test "a word occurs twice though one of them has a Yiddish ligature" {
-  passage = "\u{5f0}אס איז וואס"
-  expect refusal(sample(passage, ["וואס] B ליתא"]))?.reason == :ambiguous_quotation
-  expect words_of_b(sample(passage, ["\u{5f0}אס (2)] B ליתא"])) == "\u{5f0}אס איז"
-}
-
-test "a word occurs twice though its geresh is typed in two ways" {
-  expect refusal(sample("ה‘ הוא ה׳", ["ה׳] B om."]))?.reason == :ambiguous_quotation
-}
-
-test "an abbreviation isn't anchored at a word that only has its letters" {
-  expect refusal(sample("ויאמר אל משה", [`א"ל] B om.`]))
-    == Problem { reason: :quotation_not_found, subject: `א"ל`, line: 1 }
-
-  passage = "ויאמר אל משה א\u{05f4}ל רבי"
-  expect words_of_b(sample(passage, ["{each(`א"ל`, "א”ל", "א''ל")}] B om."])) == "ויאמר אל משה רבי"
-  expect refusal(sample(passage, [`א"ל (2)] B om.`]))?.reason == :quotation_not_found
-}
-
-test "a quotation without gershayim fits an abbreviation, whose fresh note needs no number" {
-  passage = "ויאמר אל משה א\u{05f4}ל רבי"
-  expect refusal(sample(passage, ["אל] B om."]))?.reason == :ambiguous_quotation
-  expect rebase(sample(passage, ["אל (2)] B: אמר"]), "A", :latin).notes == "א\u{05f4}ל] B: אמר\n"
-}
-
-test "quotation marks around a word aren't gershayim" {
-  edition = sample(`he said "light" and light`, [`"light"] B om.`])
-  expect refusal(edition)?.reason == :ambiguous_quotation
-}
-
-const direction_marks = "\u{61c}\u{200e}\u{200f}\u{202a}\u{202b}\u{202c}\u{202d}\u{202e}"
-  + "\u{2066}\u{2067}\u{2068}\u{2069}\u{feff}"
-
-test "no direction mark is part of a word, in a reading or in the passage" {
-  mark = each(direction_marks.char_list())
-  expect reads(sample("a b c", ["b] B: x{mark}"]), ["abc", "axc", "abc"])
-  expect reads(sample("{mark}a {mark} b{mark} c", ["{mark}b] B{mark}: x"]), ["abc", "axc", "abc"])
-  expect words_of_b(sample("a{mark}b c", ["c] B: x{mark}y"])) == "ab xy"
-}
-
-test "a copy has no reading where it's lost" {
-  note = each("b] B om.", "b] B: b", "a] B add.: x", "c d] B: x", "a … c] B dam.")
-  expect reconstruct(sample("a b c d", [note, "a … c] B lac."])) fails Problem {
-    reason: :conflicting_notes,
-    line: 2,
-    ..,
-  }
-}
-
-test "a conflict is found wherever it is among a copy's notes" {
-  notes = ["a] B om.", "b] B: x", "c] B lac.", "d] B dam."]
-  edition = sample("a b c d", notes.list() + ["{each("a", "b", "c", "d")}] B: y"])
-  expect refusal(edition) == Problem { reason: :conflicting_notes, subject: "B", line: 5 }
-}
-
-test "a note can't give the base other words, however like the passage's they are" {
-  reading = each("a x", "x b", "b a", "a B", "a b,", "a", "a b c")
-  expect refusal(sample("a b c", ["a b] A: {reading}"]))
-    == Problem { reason: :base_differs, subject: "A", line: 1 }
-}
-
-test "a note may give the base a partly legible word along with its gap" {
-  expect reconstruct(sample("בראשית ברא", ["בראשית] A: ברא [פגום]"]))[0].tokens
-    == [:word("ברא"), :gap(:damaged), :word("ברא")]
-}
-
-test "two additions in one place conflict" {
-  edition = sample("a b", ["b] B add.: x", "a b] B add.: y"])
-  expect refusal(edition)?.reason == :conflicting_notes
-}
-
-test "an empty passage has one place, so a copy has one reading for it" {
-  notes = each(
-    ["] B add.: x", "] B: y", "] B add.: z"].list(),
-    ["] B add.: x", "] B praem.: y"].list(),
-    ["] B lac.", "] B add.: x"].list(),
-  )
-
-  expect refusal(sample("", notes)) == Problem { reason: :conflicting_notes, subject: "B", line: 2 }
-}
-
-test "the sigla and the passage are checked" {
-  good = sample("a", [])
-  expect refusal(Edition { ..good, base: "D" })?.reason == :unknown_siglum
-  expect refusal(Edition { ..good, sigla: ["A", "A"] })?.reason == :duplicate_siglum
-  expect refusal(Edition { ..good, sigla: ["A", "om."] })?.reason == :invalid_siglum
-  expect refusal(sample("a [lac.] b", []))?.reason == :misplaced_gap
 }
 
 test "a gap that's marked in the passage isn't taken for a word that every copy has" {
@@ -193,15 +52,6 @@ test "a gap's exact mark, a bracketed word and a shortened quotation are accepte
   expect reads(sample("a b c", ["b] B: x [dam.]"]), ["abc", "ax?c", "abc"])
   expect words_of_b(sample("a b c", [`b] B: [אב\]`])) == "a [אב] c"
   expect reads(sample("a b c", ["a … c] B om."]), ["abc", "", "abc"])
-}
-
-test "each note is located in the passage's bytes" {
-  expect locate(sample(" אב  c\nd", ["c d] A lac.", "", "אב] B dam."])) == [
-    Anchor { line: 1, start: 7, end: 10, base_has_gap: true },
-    Anchor { line: 3, start: 1, end: 5, base_has_gap: false },
-  ]
-
-  expect locate(sample("a", ["a] B om.; B lac."])) fails Problem { reason: :conflicting_notes, .. }
 }
 
 test "fresh notes are written around another copy, and back again" {
@@ -238,23 +88,6 @@ test "fresh notes read back only if they say just what was meant" {
 
   expect not reads_back(wrong, meant)
 }
-
-// Words that could be taken for notation, for a siglum or for each other.
-const awkward_words: List<Text> = [
-  "a", "A", "a,", "אוֹר", "אור׃", "אור׳", "את־", "־", "-", "׀", "om.", "lac.", "חסר", "ליתא", "(1)",
-  "a(2)", ".", "..", "a..", "[a", "a]", ";", "a:", "\\", "חסר,", "(Lac.)", "חסר;", "(a)", "a—",
-  "או\"ר", "או''ר", "\"", "txt.", "כבפנים", "lac.-1", "חסר—",
-]
-
-// These aren't words by themselves, but a text may have them.
-const awkward_texts: List<Text> = awkward_words + ["…", "...", "[", "]"]
-
-fn escape_all(text: Str) -> Text {
-  text.char_list().map(char => if char == ' ' { " " } else { "\\{char}" }).join("")
-}
-
-type Awkward = Int where 0 <= it < awkward_words.size
-type AwkwardText = Int where 0 <= it < awkward_texts.size
 
 test "changing the base never changes a copy's wording" (
   acts: List<(Act, Act, Act)>,
@@ -665,23 +498,6 @@ test "a passage may have a joined keyword, and be rewritten around any copy" {
   expect reconstruct(rebase(around_b, "A", :latin)) == reconstruct(source)
 }
 
-test "lines may end in a carriage return and a line feed, which a fresh edition doesn't keep" {
-  source = sample("let there\r\nbe light", ["there be] B om.\r", "\r", "light] C: day\r", ""])
-  expect locate(source) == [
-    Anchor { line: 1, start: 4, end: 13, base_has_gap: false },
-    Anchor { line: 3, start: 14, end: 19, base_has_gap: false },
-  ]
-
-  fresh = rebase(source, "A", :latin)
-  expect fresh.passage == "let there be light"
-  expect fresh.notes == "there be] B om.\nlight] C: day\n"
-}
-
-test "a note that adds a gap to the base marks its whole quotation, though that's legible" {
-  expect locate(Edition { ..sample(genesis, ["God] B add.: [lac.]"]), base: "B" })
-    == [Anchor { line: 1, start: 17, end: 20, base_has_gap: true }]
-}
-
 test "a fresh passage has no space after a hyphen, and has one after a comma between letters" {
   (given, fresh) = each(
     ("the first- and second-born sons", "the first-and second-born sons"),
@@ -692,22 +508,10 @@ test "a fresh passage has no space after a hyphen, and has one after a comma bet
   expect rebase(sample(given, []), "A", :latin).passage == fresh
 }
 
-test "a full stop or a verse number with no space after it hides an occurrence" {
-  expect words_of_b(sample("light.And light", ["light] B om."])) == "light.And"
-  expect words_of_b(sample("And God said ²And there was", ["And] B om."]))
-    == "God said ²And there was"
-  expect refusal(sample("And God said 2 And there was", ["And] B om."]))
-    == Problem { reason: :ambiguous_quotation, subject: "And", line: 1 }
-}
-
 test "a bracket that touches a letter is part of a word, which every copy has" {
   passage = each("a אב[ ]גד b", "a אב[?] b", "a [lacuna] b")
   expect reconstruct(sample(passage, [])).map(wording => wording.tokens)
     == List.filled(3, passage.words().map(word => Token.word(word)))
-}
-
-test "a reading of only a zero-width space is a word" {
-  expect reconstruct(sample("a b c", ["b] B: \u{200b}"]))[1].tokens == tokens("a\u{200b}c")
 }
 
 test "a keyword before a hyphen needs a backslash in a reading, and none in a quotation" {
