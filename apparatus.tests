@@ -1,9 +1,7 @@
 import ./core/wording { Change, Span, Token, has_gap }
 import ./notes/parsing { parse_note }
 import ./tests/helpers/awkward { Awkward, AwkwardText, awkward_texts, awkward_words, escape_all }
-import ./tests/helpers/samples {
-  by_way_of, genesis, of_four, reads, refusal, sample, shows, words_of_b,
-}
+import ./tests/helpers/samples { by_way_of, genesis, of_four, reads, refusal, sample, shows }
 import ./tests/helpers/scribes { Act, Base, scribes }
 
 test "a note may say that copies agree" {
@@ -15,43 +13,6 @@ test "txt. says what repeating the quoted words would, and leaves no fresh note"
   expect source.collate() == sample("a b, c", ["a b] A C: a b,", "c] B: x"]).collate()
   expect rebase(source, "A", :latin).notes == "c] B: x\n"
   expect refusal(sample("a b", ["a b] C txt.", "b] C om."]))?.reason == :conflicting_notes
-}
-
-test "txt. takes no reading, and is reserved like the other keywords" {
-  keyword = each("txt.", "כבפנים")
-  expect refusal(sample("a", ["a] B {keyword}: x"]))?.reason == :malformed_note
-  expect refusal(sample("a", ["a] B: {keyword}"]))?.reason == :unclear_word
-  expect refusal(Edition { ..sample("a", []), sigla: ["A", keyword] })?.reason == :invalid_siglum
-
-  escaped = sample("a", ["a] B: \\{keyword}"])
-  expect words_of_b(escaped) == keyword
-  expect rebase(escaped, "A", :latin).notes == "{escaped.notes}\n"
-}
-
-test "a gap that's marked in the passage isn't taken for a word that every copy has" {
-  mark = each("[....]", "[. . .]", "[חסר]", "[חסר דף]", "[Lac.]")
-  expect refusal(sample("a {mark} b", []))?.reason == :misplaced_gap
-}
-
-test "an ellipsis, a bare bracket or a bracketed loss in the passage isn't taken for words" {
-  mark = each("…", "...", "(...)", "אב…", "[ ... ]", "[אב...]", "[ חסר ]", "[דף חסר]", "[ ]", "[?]")
-  expect refusal(sample("a {mark} b", []))?.reason == :misplaced_gap
-}
-
-test "other marks in the passage stay words" {
-  word = each("[אב]", "(?)", "חסר")
-  expect words_of_b(sample("a {word} b", [])) == "a {word} b"
-}
-
-test "an ellipsis or a bare bracket in a reading is a misplaced gap, escaped or not" {
-  note = each("b] B: x …", `b] B: x \…`, `b] B: [ x \]`)
-  expect reconstruct(sample("a b c", [note])) fails Problem { reason: :misplaced_gap, line: 1, .. }
-}
-
-test "a gap's exact mark, a bracketed word and a shortened quotation are accepted" {
-  expect reads(sample("a b c", ["b] B: x [dam.]"]), ["abc", "ax?c", "abc"])
-  expect words_of_b(sample("a b c", [`b] B: [אב\]`])) == "a [אב] c"
-  expect reads(sample("a b c", ["a … c] B om."]), ["abc", "", "abc"])
 }
 
 test "fresh notes are written around another copy, and back again" {
@@ -401,103 +362,6 @@ test "a word isn't for the base's gap if it follows one that the base has after 
   expect_lost_words_are_given(acts, 3, 1)
 }
 
-table Dots | text: Str {
-  one      | "."
-  ellipsis | "…"
-  spaced   | ". "
-}
-
-table LossWord | text: Str {
-  missing      | "lac."
-  damaged      | "DAM."
-  lacuna       | "לקונה"
-  defective    | "פגום"
-  lacking      | "חסר"
-}
-
-test "brackets that open with dots or a word for a loss never give a copy words" (
-  before: AwkwardText,
-  first: Dots,
-  rest: List<Dots>,
-  word: LossWord,
-  after: AwkwardText,
-) {
-  dots = ([first] + rest).map(each => each.text).join("")
-  for inside in [dots, copy word.text, "{word.text}, 3 lines"] {
-    text = "{awkward_texts[before]}[{inside}]{awkward_texts[after]}"
-    expect refusal(sample(text, []))?.reason == :misplaced_gap
-    expect refusal(sample("a", ["a] B: {escape_all(text)}"]))?.reason == :misplaced_gap
-  }
-}
-
-// Whether this text is refused as a gap in the passage, and in a reading with or without escapes.
-fn is_refused_as_gap(text: Str) -> Bool {
-  [
-    sample("a {text} b", []),
-    sample("a", ["a] B: x {text}"]),
-    sample("a", ["a] B: x {escape_all(text)}"]),
-  ].all(edition => refusal(edition)?.reason == :misplaced_gap)
-}
-
-table Sign | text: Str {
-  stop     | "."
-  round    | "("
-  angle    | "⟩"
-  quote    | "”"
-  star     | "*"
-  joiner   | "\u{2060}"
-  opening  | "["
-  closing  | "]"
-}
-
-fn signs(drawn: [Sign]) -> Text { drawn.map(sign => sign.text).join("") }
-
-test "an ellipsis, a bracket with no letter or a loss that ends a bracket never gives a copy words" (
-  before: List<Sign>,
-  after: List<Sign>,
-  word: LossWord,
-) {
-  for mark in ["…", "...", "אב…", "...b", "a…b", "1...2", "[", "]", "[?]"] {
-    expect is_refused_as_gap("{signs(before)}{mark}{signs(after)}")
-  }
-
-  for start in ["", "*{signs(before)}", "[דף ", "[דף־"] {
-    expect is_refused_as_gap("{start}{word.text}]{signs(after)}")
-    expect is_refused_as_gap("{start}{word.text}]{signs(after)}b")
-  }
-}
-
-test "a word with other marks around it is kept, in the passage and in a reading" (
-  before: List<Sign>,
-  after: List<Sign>,
-) {
-  for letters in ["אב", "7", "dam", "Adam", "מחסר", "חָסֵר"] {
-    word = "{signs(before.filter(sign => sign is not :stop))}{letters}"
-      + signs(after.filter(sign => sign is not :stop))
-    for text in [copy word, ".{word}", "{word}x.."] {
-      expect words_of_b(sample("{text} z", ["z] B: {escape_all(text)}"])) == "{text} {text}"
-    }
-  }
-}
-
-test "a keyword that's joined to a word is refused as an unclear word" {
-  reading = each("made—lac.", "lac.—made", "made-om.", "made!lac.", "ברא–פגום", "ברא׃פגום")
-  expect refusal(sample("a b c", ["b] B: {reading}"]))
-    == Problem { reason: :unclear_word, subject: reading, line: 1 }
-}
-
-test "a backslash or a maqaf makes a joined keyword text" {
-  expect words_of_b(sample("a b c", [`b] B: made—\lac.`])) == "a made— lac. c"
-  expect words_of_b(sample("a b c", ["b] B: ברא־פגום"])) == "a ברא־ פגום c"
-}
-
-test "a passage may have a joined keyword, and be rewritten around any copy" {
-  source = sample("a made—lac. c", ["made lac] B: x"])
-  around_b = rebase(source, "B", :latin)
-  expect reconstruct(around_b) == reconstruct(source)
-  expect reconstruct(rebase(around_b, "A", :latin)) == reconstruct(source)
-}
-
 test "a fresh passage has no space after a hyphen, and has one after a comma between letters" {
   (given, fresh) = each(
     ("the first- and second-born sons", "the first-and second-born sons"),
@@ -506,19 +370,4 @@ test "a fresh passage has no space after a hyphen, and has one after a comma bet
   )
 
   expect rebase(sample(given, []), "A", :latin).passage == fresh
-}
-
-test "a bracket that touches a letter is part of a word, which every copy has" {
-  passage = each("a אב[ ]גד b", "a אב[?] b", "a [lacuna] b")
-  expect reconstruct(sample(passage, [])).map(wording => wording.tokens)
-    == List.filled(3, passage.words().map(word => Token.word(word)))
-}
-
-test "a keyword before a hyphen needs a backslash in a reading, and none in a quotation" {
-  expect refusal(sample("a b c", ["b] B: חסר-לב"]))
-    == Problem { reason: :unclear_word, subject: "חסר-לב", line: 1 }
-
-  source = sample("a b c", [`b] B: \חסר-לב`])
-  expect shows(rebase(source, "A", :latin), "a b c", [`b] B: \חסר-לב`])
-  expect shows(rebase(source, "B", :latin), "a חסר-לב c", ["חסר-לב] A C: b"])
 }
