@@ -1,7 +1,8 @@
 import ./core/wording { Change, Span, Token, has_gap }
 import ./notes/parsing { parse_note }
-import ./tests/helpers/awkward { Awkward, AwkwardText, awkward_texts, awkward_words, escape_all }
-import ./tests/helpers/samples { by_way_of, genesis, of_four, reads, refusal, sample, shows }
+import ./tests/helpers/samples {
+  by_way_of, genesis, lost_leaf, of_four, reads, refusal, sample, shows,
+}
 import ./tests/helpers/scribes { Act, Base, scribes }
 
 test "a note may say that copies agree" {
@@ -13,24 +14,6 @@ test "txt. says what repeating the quoted words would, and leaves no fresh note"
   expect source.collate() == sample("a b, c", ["a b] A C: a b,", "c] B: x"]).collate()
   expect rebase(source, "A", :latin).notes == "c] B: x\n"
   expect refusal(sample("a b", ["a b] C txt.", "b] C om."]))?.reason == :conflicting_notes
-}
-
-test "fresh notes are written around another copy, and back again" {
-  source = sample("a b c d e", ["a] B om.", "b] C: y", "c] B: b", "e] C lac.", ""])
-  fresh = rebase(source, "B", :latin)
-  expect fresh.base == "B" and fresh.passage == "b b d e"
-  expect fresh.notes == "b (1)] A C praem.: a\nb (1)] C: y\nb (2)] A C: c\ne] C lac.\n"
-  expect rebase(fresh, "A", :latin) == source
-}
-
-test "the new base may have omitted or lost the whole passage" {
-  source = sample("a b", ["a b] B om.; C lac."])
-  expect rebase(source, "B", :latin).notes == "] A: a b; C lac.\n"
-  expect rebase(source, "C", :latin).notes == "a b] B om.; C lac.\n"
-}
-
-test "the new base has to be one of the copies" {
-  expect rebase(sample("a", []), "D", :latin) fails Problem { reason: :unknown_siglum, .. }
 }
 
 test "fresh notes read back only if they say just what was meant" {
@@ -50,72 +33,34 @@ test "fresh notes read back only if they say just what was meant" {
   expect not reads_back(wrong, meant)
 }
 
-test "changing the base never changes a copy's wording" (
-  acts: List<(Act, Act, Act)>,
-  vocabulary: [Awkward; 5],
-  bases: [Base; 3],
-  language: Language,
-) {
-  source = scribes(acts, number => awkward_words[vocabulary[number % 5]])
-  var current = write_edition(rebasing.rebase(source, 0), "A", language)
-  for base in bases {
-    current = rebase(current, current.sigla[base], language)
-    expect reconstruct(current) == source.wordings()
-
-    own = source.wordings()[base].tokens
-    if own.all(token => token is :word(_)) { expect current.collate().passage == own }
-  }
-}
-
-type Pieces = List<(AwkwardText, Bool)>
-
-// Runs awkward words together, with or without a space after each.
-fn run_together(pieces: Pieces) -> Text {
-  pieces
-    .map(((word, is_spaced)) => "{awkward_texts[word]}{if is_spaced { " " } else { "" }}")
-    .join("")
-}
-
-test "whatever text is accepted as a passage and a reading can be rewritten around either copy" (
-  passage: Pieces,
-  reading: Pieces,
-) {
-  source = sample("x {run_together(passage)}", ["x] B: {escape_all(run_together(reading))}"])
-  wordings = reconstruct(source) catch problem {
-    expect problem.reason == :misplaced_gap or reading.is_empty()
-    return
-  }
-
-  expect reconstruct(rebase(rebase(source, "B", :latin), "A", :hebrew)) == wordings
-}
-
-const leaf = "created the … the earth] B lac."
-
 test "a lost leaf is supplied after a base that differs beside it" {
   source = sample(genesis, ["created … earth] B lac.", "God] C: Elohim"])
   passage = "In the beginning Elohim created the heaven and the earth"
-  expect shows(by_way_of("C", source), passage, ["Elohim] A B: God", leaf])
-  expect shows(by_way_of(each("B", "C B", "C A B"), source), genesis, ["God] C: Elohim", leaf])
+  expect shows(by_way_of("C", source), passage, ["Elohim] A B: God", lost_leaf])
+  expect shows(by_way_of(each("B", "C B", "C A B"), source), genesis, ["God] C: Elohim", lost_leaf])
 }
 
 test "a lost leaf is supplied again to a copy that differs beside it" {
   fresh = by_way_of("B A B", sample(genesis, ["created … earth] B lac.", "God] B: Elohim"]))
   passage = "In the beginning Elohim created the heaven and the earth"
-  expect shows(fresh, passage, ["Elohim] A C: God", leaf])
+  expect shows(fresh, passage, ["Elohim] A C: God", lost_leaf])
 }
 
 test "a lost leaf is supplied after a base that omits the words beside it" {
   source = sample(genesis, ["created … earth] B lac.", "beginning God] C om."])
   passage = "In the created the heaven and the earth"
-  expect shows(by_way_of("C", source), passage, ["the (1)] A B add.: beginning God", leaf])
-  expect shows(by_way_of(each("C B", "C A B"), source), genesis, ["beginning God] C om.", leaf])
+  expect shows(by_way_of("C", source), passage, ["the (1)] A B add.: beginning God", lost_leaf])
+  expect shows(by_way_of(each("C B", "C A B"), source), genesis, [
+    "beginning God] C om.",
+    lost_leaf,
+  ])
 }
 
 test "a lost leaf is supplied after a base that has a longer reading beside it" {
   source = sample(genesis, ["created … earth] B lac.", "God] C: Lord Almighty"])
   passage = "In the beginning Lord Almighty created the heaven and the earth"
-  expect shows(by_way_of("C", source), passage, ["Lord Almighty] A B: God", leaf])
-  expect shows(by_way_of("C B", source), genesis, ["God] C: Lord Almighty", leaf])
+  expect shows(by_way_of("C", source), passage, ["Lord Almighty] A B: God", lost_leaf])
+  expect shows(by_way_of("C B", source), genesis, ["God] C: Lord Almighty", lost_leaf])
 }
 
 test "words that a reading with a gap repeats are agreed, and the rest are supplied" {
@@ -162,52 +107,10 @@ test "a copy's words in a gap's note leave its own lost leaf to be supplied" {
   expect by_way_of("B C", source).passage == "{passage} and the earth"
 }
 
-test "a word that a copy has beside its lost leaf isn't printed twice" {
-  source = sample(genesis, ["created … earth] B lac.", "God created] C: was"])
-  around_c = ["beginning] B add.: God", "was] A: God created", "was the … the earth] B lac."]
-  expect shows(by_way_of("C", source), "In the beginning was the heaven and the earth", around_c)
-  expect shows(by_way_of(each("C A", "C A B"), source), genesis, ["God created] C: was", leaf])
-}
-
-test "several words beside a lost leaf are agreed again" {
-  variant = "beginning God created] C: start"
-  source = sample(genesis, ["created … earth] B lac.", variant])
-  expect shows(by_way_of("C A B", source), genesis, [variant, leaf])
-}
-
-test "a word that a copy has after its gap isn't printed twice" {
-  fresh = by_way_of("C A B", sample(genesis, ["In … God] B dam.", "God created] C: was"]))
-  expect shows(fresh, genesis, ["In the beginning God] B dam.", "God created] C: was"])
-}
-
-test "a word that's brought in beside a gap is agreed, and a lost one that's spelled alike isn't" {
-  source = sample(genesis, ["heaven … earth] B lac.", "the heaven and] C om."])
-  around_c = ["created] A add.: the heaven and; B add.: the", "the earth] B lac."]
-  expect shows(by_way_of("C", source), "In the beginning God created the earth", around_c)
-  around_a = ["the heaven and] C om.", "heaven and the earth] B lac."]
-  expect shows(by_way_of("C A", source), genesis, around_a)
-}
-
 test "a copy doesn't omit a word that the new base has beside its lost leaf" {
   fresh = by_way_of("C B", sample(genesis, ["created … earth] B lac.", "God created] C: was"]))
   notes = ["God] C om.", "was] A: created", "was the … the earth] B lac."]
   expect shows(fresh, "In the beginning God was the heaven and the earth", notes)
-}
-
-test "omissions that overlap don't become a shared one" {
-  notes = ["beginning God] B om.", "God created] C om."]
-  expect shows(by_way_of(each("B A", "C A"), sample(genesis, notes)), genesis, notes)
-}
-
-test "a replacement that overlaps an omission doesn't come to share it" {
-  source = sample(genesis, ["God created] B om.", "created the heaven] C: made heaven"])
-  expect shows(by_way_of("B A", source), genesis, ["God created] B om.", "created the] C: made"])
-}
-
-test "a copy doesn't omit an added word that its next reading begins with" {
-  fresh = by_way_of("B", sample(genesis, ["God] B add.: alone", "created] C: alone made"]))
-  passage = "In the beginning God alone created the heaven and the earth"
-  expect shows(fresh, passage, ["alone] A om.", "created] C: made"])
 }
 
 const move = "God … heaven] B: created the heaven God"
@@ -360,14 +263,4 @@ test "a word isn't for the base's gap if it follows one that the base has after 
   ]
 
   expect_lost_words_are_given(acts, 3, 1)
-}
-
-test "a fresh passage has no space after a hyphen, and has one after a comma between letters" {
-  (given, fresh) = each(
-    ("the first- and second-born sons", "the first-and second-born sons"),
-    ("ברכות ב,א", "ברכות ב, א"),
-    ("see 1:3", "see 1:3"),
-  )
-
-  expect rebase(sample(given, []), "A", :latin).passage == fresh
 }

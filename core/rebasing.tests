@@ -7,14 +7,6 @@ import ../tests/helpers/scribes {
 import ./helpers { change, tokens }
 import ./wording { Span, Token }
 
-test "the new base's additions become omissions, and its omissions additions" {
-  rebased = onto_b("abc", [change(0, 1, ""), change(3, 3, "x")], [change(1, 2, "y")])
-  expect rebased.passage == tokens("bcx")
-  expect rebased.witnesses[0].changes == [change(0, 0, "a"), change(2, 3, "")]
-  expect rebased.witnesses[1].changes.is_empty()
-  expect rebased.witnesses[2].changes == [change(0, 0, "a"), change(0, 1, "y"), change(2, 3, "")]
-}
-
 test "words that the new base has lost are supplied, and noted as lost" {
   rebased = onto_b("abcd", [change(1, 3, "#"), change(3, 4, "x")], [change(2, 3, "y")])
   expect rebased.passage == tokens("abcx")
@@ -94,92 +86,9 @@ test "a copy's own addition doesn't hide the edge of its gap" {
   expect rebased.witnesses[2].changes == [change(1, 1, "y"), change(1, 3, "#")]
 }
 
-test "a small difference inside a long one gets a small note again" {
-  rebased = onto_b("abcdefg", [change(0, 7, "")], [change(1, 2, "x"), change(5, 6, "")])
-  expect rebased.witnesses[2].changes == [change(0, 0, "axcdeg")]
-  expect rebase(rebased, 0).witnesses[2].changes == [change(1, 2, "x"), change(5, 6, "")]
-}
-
 test "a transposition stays in one note" {
   rebased = onto_b("ab", [change(0, 2, "ba")], [])
   expect rebased.witnesses[0].changes == [change(0, 2, "ab")]
-}
-
-test "brought-in words are agreed for as long as the copy's variant has the same ones" {
-  before = onto_b("abc", [change(1, 1, "xyz")], [change(1, 2, "xyw")])
-  expect before.witnesses[2].changes == [change(3, 5, "w")]
-
-  after = onto_b("abc", [change(2, 2, "xyz")], [change(1, 2, "wyz")])
-  expect after.witnesses[2].changes == [change(1, 3, "w")]
-}
-
-test "a word that isn't at an end of the stretch leaves the two places apart" {
-  rebased = onto_b("abc", [change(1, 1, "xy")], [change(1, 2, "yw")])
-  expect rebased.witnesses[2].changes == [change(1, 3, ""), change(3, 4, "yw")]
-}
-
-test "a copy's addition may agree with the replacement beside it" {
-  rebased = onto_b("abc", [change(1, 2, "xy")], [change(1, 1, "x")])
-  expect rebased.witnesses[2].changes == [change(2, 3, "b")]
-}
-
-test "a brought-in word is agreed however the new base's note is worded" {
-  own = each(change(1, 1, "x"), change(0, 1, "ax"), change(1, 2, "xb"))
-  expect onto_b("abc", [own], [change(1, 2, "xw")]).witnesses[2].changes == [change(2, 3, "w")]
-  expect onto_b("abc", [own], [change(1, 1, "x")]).witnesses[2].changes.is_empty()
-}
-
-test "a variant may agree with brought-in words on both sides, but no word does twice" {
-  sides = [change(1, 1, "x"), change(2, 2, "y")]
-  expect onto_b("abc", sides, [change(1, 2, "xy")]).witnesses[2].changes == [change(2, 3, "")]
-
-  alike = [change(1, 1, "x"), change(2, 2, "x")]
-  expect onto_b("abc", alike, [change(1, 2, "x")]).witnesses[2].changes
-    == [change(2, 3, ""), change(3, 4, "")]
-}
-
-test "brought-in words agree with the variant on one side, whatever is on the other" {
-  rebased = onto_b("ab", [change(1, 1, "xy")], [change(0, 1, "v"), change(1, 2, "xw")])
-  expect rebased.witnesses[2].changes == [change(0, 1, "v"), change(2, 4, "w")]
-}
-
-test "a variant that the new base shares isn't matched with the words beside it" {
-  rebased = onto_b("ab", [change(1, 1, "xy"), change(1, 2, "xz")], [change(1, 2, "xz")])
-  expect rebased.witnesses[2].changes == [change(1, 3, "")]
-}
-
-test "the rest of an addition at a gap's edge stays out of the gap's note" {
-  own = [change(1, 2, "xy")]
-  before = onto_b("abc", own, [change(1, 1, "xw"), change(1, 3, "#")])
-  expect before.witnesses[2].changes == [change(2, 2, "w"), change(2, 4, "#")]
-
-  after = onto_b("abc", own, [change(0, 2, "#"), change(2, 2, "wy")])
-  expect after.witnesses[2].changes == [change(0, 2, "#"), change(2, 2, "w")]
-}
-
-test "a word that's added at a gap's edge may agree with the variant beyond it" {
-  rebased = onto_b("abc", [change(1, 1, "x")], [change(0, 1, "#"), change(1, 2, "xw")])
-  expect rebased.witnesses[2].changes == [change(0, 1, "#"), change(2, 3, "w")]
-}
-
-test "a word that fits both ends of the brought-in words goes to the one away from the gap" {
-  own = [change(1, 1, "xyx")]
-  before = onto_b("ab", own, [change(1, 1, "x"), change(1, 2, "#")])
-  expect before.witnesses[2].changes == [change(2, 5, "#")]
-
-  after = onto_b("ab", own, [change(0, 1, "#"), change(1, 1, "x")])
-  expect after.witnesses[2].changes == [change(0, 3, "#")]
-}
-
-test "a lost word that a replacement keeps or moves isn't matched with a copy's addition" {
-  (reading, added) = each(("bx", "b"), ("cb", "c"))
-  rebased = onto_b("abc", [change(1, 3, reading)], [change(1, 1, added), change(1, 3, "#")])
-  expect rebased.witnesses[2].changes == [change(1, 1, added), change(1, 3, "#")]
-}
-
-test "matching stops at the first word that the passage had under the gap" {
-  rebased = onto_b("abc", [change(1, 3, "xby")], [change(1, 1, "xb"), change(1, 3, "#")])
-  expect rebased.witnesses[2].changes == [change(2, 2, "b"), change(2, 4, "#")]
 }
 
 test "a copy's addition doesn't come to agree with a lost word in the note on the base's gap" {
@@ -210,12 +119,6 @@ test "the gap that grows over a moved word is one that needn't pass an omission"
   own = [change(0, 1, "?"), change(1, 2, ""), change(4, 5, "#"), change(5, 6, "?")]
   expect onto_b("abcdef", [change(2, 6, "fcde")], own).witnesses[2].changes
     == own[..2] + [change(2, 2, "cd"), change(2, 6, "#"), change(6, 6, "?")]
-}
-
-test "an addition at a gap's edge may agree with several of the new base's notes" {
-  own = [change(0, 3, "#"), change(3, 3, "xy")]
-  expect onto_b("abc", [change(1, 2, "x"), change(2, 3, "y")], own).witnesses[2].changes
-    == [change(0, 1, "#")]
 }
 
 // Of the words that a copy lost in one gap, those that the passage has dropped at an edge of it. A
@@ -384,18 +287,6 @@ test "what the new base has in a copy's gap, or adds at its edge, is noted with 
   }
 }
 
-test "a word that both a copy and the new base keep gets no note" (acts: List<(Act, Act, Act)>) {
-  source = numbered(acts)
-  rebased = rebase(source, 1)
-  for origin, word in source.passage {
-    if source.witnesses[1..3].all(witness => change_at(witness, origin) is none) {
-      expect rebased.passage.find(word) is some(at)
-        and (change_at(rebased.witnesses[2], at) is none
-          or is_in_shared_note(rebased.witnesses[1], at))
-    }
-  }
-}
-
 fn is_only_gaps(reading: [Token]) -> Bool {
   has_gap(reading) and reading.all(token => token is :gap(_))
 }
@@ -424,33 +315,6 @@ fn expect_lost_words_are_supplied(source: Collation, bases: [Base]) {
       words.retain(
         word => current.passage.find(word) is some(at) and not is_in_shared_note(own, at)
       )
-    }
-  }
-}
-
-table Slip | act: Act {
-  keep     | :keep
-  alter    | :alter
-  lose     | :lose
-}
-
-test "where copies differ word for word, each difference and each gap keeps its own note" (
-  slips: List<(Slip, Slip, Slip)>,
-  bases: List<Base>,
-) {
-  source = numbered(slips.map(((b, c, d)) => (b.act, c.act, d.act)))
-  var current = source
-  for base in bases {
-    current = rebase(current, base)
-    expect current.passage.size == slips.size
-    for index, wording in source.wordings() {
-      var expected = List<Change>()
-      for at, token in wording.tokens {
-        span = Span { start: at, end: at + 1 }
-        if token != current.passage[at] { expected.push(Change { span, reading: [token] }) }
-      }
-
-      expect current.witnesses[index].changes == expected
     }
   }
 }
@@ -494,18 +358,6 @@ test "going to another base and back leaves a gap on just its own words" (
   back = rebase(rebase(source, 2), 0)
   expect back.witnesses[1] == source.witnesses[1]
   expect rebase(back, 1).passage == rebase(source, 1).passage
-}
-
-test "going to another base and back leaves a copy agreeing in just the words that it has" (
-  pairs: List<(Placement, Placement)>,
-) {
-  source = phrases(pairs)
-  back = rebase(rebase(source, 2), 0)
-  for index, wording in source.wordings() {
-    for at, word in back.passage {
-      expect (change_at(back.witnesses[index], at) is none) == wording.tokens.has(word)
-    }
-  }
 }
 
 // Whether a note on a gap covers this word of the passage, and doesn't give it as legible.

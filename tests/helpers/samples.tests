@@ -8,6 +8,9 @@ import ../../notes/hands { Hand }
 
 pub const genesis = "In the beginning God created the heaven and the earth"
 
+// How fresh notes say that B has lost all of `genesis` after "God".
+pub const lost_leaf = "created the … the earth] B lac."
+
 // Notes on `genesis`, where B2 corrects B, and B3 corrects B2.
 pub const corrections: List<Text> = [
   "beginning] B: start",
