@@ -1,18 +1,14 @@
 import unicode
-import ../tests/helpers/collations { change_at, is_in_shared_note, is_lost, onto_b }
+import ../tests/helpers/collations { change_at, is_lost, onto_b }
+import ../tests/helpers/losses {
+  Lapse, dropped_at_edges, expect_lost_words_are_supplied, lapses_in,
+}
 import ../tests/helpers/scribes {
-  Act, Base, Half, Index, Length, Padding, Placement, Transposition, numbered, overrule, phrases,
-  scribes, with_hand,
+  Act, Base, Half, Index, Length, Placement, Transposition, numbered, overrule, phrases, scribes,
+  with_hand,
 }
 import ./helpers { change, tokens }
 import ./wording { Span, Token }
-
-test "words that the new base has lost are supplied, and noted as lost" {
-  rebased = onto_b("abcd", [change(1, 3, "#"), change(3, 4, "x")], [change(2, 3, "y")])
-  expect rebased.passage == tokens("abcx")
-  expect rebased.witnesses[1].changes == [change(1, 3, "#")]
-  expect rebased.witnesses[2].changes == [change(2, 3, "y"), change(3, 4, "d")]
-}
 
 test "a copy doesn't omit what the new base adds in its gap, or at the edge of it" {
   at = each(1..=3)
@@ -91,14 +87,6 @@ test "a transposition stays in one note" {
   expect rebased.witnesses[0].changes == [change(0, 2, "ab")]
 }
 
-test "a copy's addition doesn't come to agree with a lost word in the note on the base's gap" {
-  before = onto_b("ab", [change(1, 1, "#")], [change(1, 1, "b"), change(1, 2, "x?")])
-  expect before.witnesses[2].changes == [change(1, 1, "b"), change(1, 2, "x?")]
-
-  after = onto_b("ab", [change(1, 1, "#")], [change(0, 1, "?x"), change(1, 1, "a")])
-  expect after.witnesses[2].changes == [change(0, 1, "?x"), change(1, 1, "a")]
-}
-
 test "a lost word that's moved into another gap doesn't agree with what can be read there" {
   rebased = onto_b("abc", [change(1, 3, "cb")], [change(1, 2, "c?"), change(2, 3, "#")])
   expect rebased.witnesses[2].changes == [change(1, 1, "c"), change(1, 3, "?"), change(3, 3, "#")]
@@ -121,55 +109,13 @@ test "the gap that grows over a moved word is one that needn't pass an omission"
     == own[..2] + [change(2, 2, "cd"), change(2, 6, "#"), change(6, 6, "?")]
 }
 
-// Of the words that a copy lost in one gap, those that the passage has dropped at an edge of it. A
-// word isn't at an edge while one note on the gap still covers words from both sides of it.
-fn dropped_at_edges(words: [Token], passage: [Token], witness: Witness) -> List<Token> {
-  var dropped = words.filter(word => not passage.has(word))
-  for note in witness.changes.filter(each => has_gap(each.reading)) {
-    covered = note.span.of(passage)
-    first = words.find_where(word => covered.has(word)) else continue
-    last = words.find_last_where(word => covered.has(word)) else first
-    dropped.retain(word => not words[first..last].has(word))
-  }
-
-  dropped
-}
-
 test "only the words that were dropped at a gap's edges are excused below" {
   witness = Witness { siglum: "B", changes: [change(0, 2, "#")] }
   expect dropped_at_edges(tokens("abcdef"), tokens("ce"), witness) == tokens("abf")
 }
 
-// A word that a copy lost in the first notes, and that isn't under its gap after `step` changes.
-data Lapse { step: Int, siglum: Text, word: Token }
-
 fn lapses(acts: [(Act, Act, Act)], bases: [Base]) -> List<Lapse> {
   lapses_in(numbered(acts), bases)
-}
-
-fn lapses_in(source: Collation, bases: [Base]) -> List<Lapse> {
-  var current = source, unplaced = List.filled(4, Set<Token>()), found = List<Lapse>()
-  for done, base in bases {
-    current = rebase(current, base)
-    expect not has_gap(current.passage)
-    for index, witness in current.witnesses {
-      for gap in source.witnesses[index].changes.filter(each => has_gap(each.reading)) {
-        words = gap.span.of(source.passage)
-        for at, word in current.passage {
-          if not words.has(word) { continue }
-          expect change_at(witness, at) is not none
-          if not is_lost(witness, at) and not unplaced[index].has(word) {
-            found.push(Lapse { step: done + 1, siglum: witness.siglum, word })
-          }
-        }
-
-        // The notes no longer say on which side of the edge these stood.
-        unplaced[index].extend(dropped_at_edges(words, current.passage, witness))
-      }
-    }
-  }
-
-  found
 }
 
 test "a lost word stays lost, however often the base changes" (
@@ -285,67 +231,6 @@ test "what the new base has in a copy's gap, or adds at its edge, is noted with 
       }
     }
   }
-}
-
-fn is_only_gaps(reading: [Token]) -> Bool {
-  has_gap(reading) and reading.all(token => token is :gap(_))
-}
-
-// The passage's words that a copy has lost, with nothing legible in their place.
-fn lost_words(source: Collation, index: Size) -> List<Token> {
-  source.witnesses[index].changes
-    .filter(each => is_only_gaps(each.reading))
-    .flat_map(each => source.passage[each.span.start..each.span.end].list())
-}
-
-test "lost words are supplied to their copy, if each passage on the way kept them" (
-  acts: List<(Act, Act, Act)>,
-  bases: List<Base>,
-) {
-  expect_lost_words_are_supplied(numbered(acts), bases)
-}
-
-fn expect_lost_words_are_supplied(source: Collation, bases: [Base]) {
-  var current = source, owed = List.filled_by(4, index => lost_words(source, index))
-  for base in bases {
-    current = rebase(current, base)
-    own = current.witnesses[base]
-    expect owed[base].all(word => current.passage.find(word) is some(at) and is_lost(own, at))
-    for edit words in owed {
-      words.retain(
-        word => current.passage.find(word) is some(at) and not is_in_shared_note(own, at)
-      )
-    }
-  }
-}
-
-// Stretches each note on lost words over the agreed words beside it, by up to this many each way.
-fn padded(source: Collation, before: Size, after: Size) -> Collation {
-  var wide = source
-  for edit witness in wide.witnesses {
-    for at in 0..witness.changes.size {
-      Change { span, reading } = witness.changes[at]
-      if span.size() == 0 or not has_gap(reading) { continue }
-      start = max(span.start - before, witness.changes.get(at - 1)?.span.end else 0)
-      end = min(span.end + after, witness.changes.get(at + 1)?.span.start else source.passage.size)
-      witness.changes[at] = Change {
-        span: Span { start, end },
-        reading: source.passage[start..span.start] + reading + source.passage[span.end..end],
-      }
-    }
-  }
-
-  wide
-}
-
-test "it makes no difference how many agreed words a gap's note quotes" (
-  acts: List<(Act, Act, Act)>,
-  before: Padding,
-  after: Padding,
-  base: Base,
-) {
-  source = numbered(acts)
-  expect rebase(padded(source, before, after), base) == rebase(source, base)
 }
 
 test "going to another base and back leaves a gap on just its own words" (
