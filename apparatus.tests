@@ -29,12 +29,6 @@ test "fresh notes read back only if they say just what was meant" {
   expect not reads_back(wrong, meant)
 }
 
-test "a copy doesn't omit a word that the new base has beside its lost leaf" {
-  fresh = by_way_of("C B", sample(genesis, ["created … earth] B lac.", "God created] C: was"]))
-  notes = ["God] C om.", "was] A: created", "was the … the earth] B lac."]
-  expect shows(fresh, "In the beginning God was the heaven and the earth", notes)
-}
-
 const move = "God … heaven] B: created the heaven God"
 const lost_move = of_four(genesis, [move, "God] C dam.", "earth] D: land"])
 

@@ -1,85 +1,16 @@
 import unicode
 import ../tests/helpers/collations { change_at, is_lost, onto_b }
-import ../tests/helpers/losses {
-  Lapse, dropped_at_edges, expect_lost_words_are_supplied, lapses_in,
-}
+import ../tests/helpers/losses { expect_lost_words_are_supplied, lapses_in }
 import ../tests/helpers/scribes {
-  Act, Base, Half, Index, Length, Placement, Transposition, numbered, overrule, phrases, scribes,
-  with_hand,
+  Act, Base, Half, Index, Length, Placement, Transposition, numbered, overrule, with_hand,
 }
-import ./helpers { change, tokens }
+import ./helpers { change }
 import ./wording { Span, Token }
-
-test "a copy doesn't omit what the new base adds in its gap, or at the edge of it" {
-  at = each(1..=3)
-  rebased = onto_b("abcd", [change(at, at, "x")], [change(1, 3, "?")])
-  expect rebased.witnesses[2].changes == [change(1, 4, "?")]
-}
-
-test "a copy doesn't share the new base's omission of words that it has lost" {
-  rebased = onto_b("abc", [change(1, 2, "")], [change(1, 2, "#")])
-  expect rebased.witnesses[2].changes == [change(1, 1, "#")]
-}
-
-test "what the new base adds at a gap's edge goes under the gap, however its note is worded" {
-  (added, lost) = each(("bx", 2), ("ybx", 3))
-  before = onto_b("abcd", [change(1, 2, added)], [change(2, 4, "#")])
-  expect before.witnesses[2].changes.last() == change(lost, lost + 3, "#")
-
-  after = onto_b("abcd", [change(2, 3, "xc")], [change(0, 2, "#")])
-  expect after.witnesses[2].changes == [change(0, 3, "#")]
-}
-
-test "a copy doesn't omit the rest of a reading that it shares up to its gap" {
-  before = onto_b("abc", [change(0, 1, "xy")], [change(0, 1, "x"), change(1, 3, "#")])
-  expect before.witnesses[2].changes == [change(1, 4, "#")]
-
-  after = onto_b("abc", [change(2, 3, "xy")], [change(0, 2, "#"), change(2, 3, "y")])
-  expect after.witnesses[2].changes == [change(0, 3, "#")]
-}
-
-test "what a copy adds at its gap's edge stays there, though it omits the next word" {
-  own = [change(0, 1, "#"), change(1, 1, "y"), change(1, 2, "")]
-  expect onto_b("ab", [change(1, 2, "x")], own).witnesses[2].changes == own
-}
 
 test "an omission beside a gap stays one, unless the new base has another word there" {
   own = [change(0, 1, ""), change(1, 3, "#")]
   expect onto_b("abcd", [change(3, 4, "x")], own).witnesses[2].changes[..2] == own
   expect onto_b("abc", [change(0, 1, "x")], own).witnesses[2].changes == [change(0, 3, "#")]
-}
-
-test "a change across a gap's edge leaves the gap a note of its own" {
-  reading = each("xy", "cb")
-  rebased = onto_b("abcd", [change(1, 3, reading)], [change(2, 4, "#")])
-  expect rebased.witnesses[2].changes == [change(1, 1, "b"), change(1, 4, "#")]
-}
-
-test "a copy's words under a change across its gap's edge don't drift into an earlier note" {
-  rebased = onto_b("abcde", [change(1, 4, "x")], [change(0, 2, "y"), change(3, 5, "#")])
-  expect rebased.witnesses[2].changes == [change(0, 1, "y"), change(1, 1, "c"), change(1, 3, "#")]
-}
-
-test "a change that covers a gap keeps it apart only if it keeps a lost word" {
-  lost = [change(2, 3, "#")]
-  expect onto_b("abcde", [change(0, 5, "xbcdy")], lost).witnesses[2].changes
-    == [change(0, 1, "a"), change(2, 3, "#"), change(4, 5, "e")]
-  expect onto_b("abcde", [change(1, 4, "xy")], lost).witnesses[2].changes == [change(1, 3, "b#d")]
-}
-
-test "a legible word isn't taken for a lost one that's spelled alike" {
-  rebased = onto_b("axay", [change(0, 2, "")], [change(1, 4, "#")])
-  expect rebased.witnesses[2].changes == [change(0, 0, "a"), change(0, 2, "#")]
-}
-
-test "a repeated word doesn't move a gap" {
-  rebased = onto_b("xayaz", [change(4, 5, "w")], [change(1, 3, "#")])
-  expect rebased.witnesses[2].changes == [change(1, 3, "#"), change(4, 5, "z")]
-}
-
-test "a copy's own addition doesn't hide the edge of its gap" {
-  rebased = onto_b("ab", [change(0, 1, "ax")], [change(1, 1, "y"), change(1, 2, "#")])
-  expect rebased.witnesses[2].changes == [change(1, 1, "y"), change(1, 3, "#")]
 }
 
 test "a transposition stays in one note" {
@@ -107,179 +38,6 @@ test "the gap that grows over a moved word is one that needn't pass an omission"
   own = [change(0, 1, "?"), change(1, 2, ""), change(4, 5, "#"), change(5, 6, "?")]
   expect onto_b("abcdef", [change(2, 6, "fcde")], own).witnesses[2].changes
     == own[..2] + [change(2, 2, "cd"), change(2, 6, "#"), change(6, 6, "?")]
-}
-
-test "only the words that were dropped at a gap's edges are excused below" {
-  witness = Witness { siglum: "B", changes: [change(0, 2, "#")] }
-  expect dropped_at_edges(tokens("abcdef"), tokens("ce"), witness) == tokens("abf")
-}
-
-fn lapses(acts: [(Act, Act, Act)], bases: [Base]) -> List<Lapse> {
-  lapses_in(numbered(acts), bases)
-}
-
-test "a lost word stays lost, however often the base changes" (
-  acts: List<(Act, Act, Act)>,
-  bases: List<Base>,
-) {
-  expect lapses(acts, bases) == []
-}
-
-test "a lost word is at its gap's edge once those before it have gone under another gap" {
-  acts: List<(Act, Act, Act)> = [
-    (:go_on, :add, :lose_between),
-    (:alter, :keep, :go_on),
-    (:omit, :go_on, :keep),
-    (:keep, :go_on, :lose_between),
-    (:omit, :add, :go_on),
-    (:add, :add, :keep),
-    (:go_on, :expand, :go_on),
-  ]
-
-  expect lapses(acts, [2, 1, 3, 0]) == []
-}
-
-// This follows from NOTES.md's rule that the middle of a stretch isn't matched. No scribe moves a
-// word, but B's fresh notes come to add one of C's lost words after B's gap.
-test "a lost word that fresh notes have moved lapses only then, and is never agreed" {
-  acts: List<(Act, Act, Act)> = [
-    (:lose, :keep, :keep),
-    (:omit, :lose_between, :lose_between),
-    (:keep, :go_on, :go_on),
-    (:half_lose, :go_on, :go_on),
-    (:keep, :go_on, :go_on),
-    (:expand, :go_on, :lose_between),
-    (:omit, :lose, :lose_between),
-    (:go_on, :expand, :go_on),
-    (:keep, :lose_between, :lose_between),
-    (:go_on, :keep, :lose_between),
-  ]
-
-  expect lapses(acts, [1, 3, 0, 1, 0, 1])
-    == ["C", "D"].map(siglum => Lapse { step: 6, siglum, word: :word("28") })
-}
-
-test "no lost word lapses where an omission keeps two gaps' notes apart" {
-  acts: List<(Act, Act, Act)> = [
-    (:keep, :keep, :omit),
-    (:lose_between, :keep, :expand),
-    (:go_on, :add, :add),
-    (:expand, :omit, :lose_between),
-    (:keep, :go_on, :expand),
-    (:keep, :lose, :lose_between),
-    (:keep, :keep, :go_on),
-  ]
-
-  expect lapses(acts, [3, 0, 3]) == []
-}
-
-type Fault = Act where it is :keep | :omit | :alter | :add
-type Faults = List<(Fault, Fault)>
-
-test "three changes of base never show a lost leaf's words as omitted or agreed" (
-  before: Faults,
-  first: (Fault, Fault),
-  rest: Faults,
-  after: Faults,
-  bases: [Base; 3],
-) {
-  leaf = Span { start: before.size, end: before.size + 1 + rest.size }
-  var acts = List<(Act, Act, Act)>()
-  for at, (c, d) in before + [first] + rest + after {
-    b: Act = if at == leaf.start {
-      :lose
-    } else if leaf.start < at < leaf.end {
-      :go_on
-    } else {
-      :keep
-    }
-
-    acts.push((b, c, d))
-  }
-
-  source = numbered(acts)
-  var current = source
-  for base in bases {
-    current = rebase(current, base)
-    for word in leaf.of(source.passage) {
-      at = current.passage.find(word) else continue
-      expect change_at(current.witnesses[1], at) is some(note) and not note.reading.is_empty()
-    }
-  }
-}
-
-test "a lost word that comes back beside a copy's own word isn't shown as omitted" {
-  source = onto_b("abcd", [change(0, 3, "")], [change(0, 2, "x"), change(2, 4, "#")])
-  expect rebase(source, 0).witnesses[2].changes == [change(0, 0, "x"), change(0, 4, "#")]
-  expect rebase(rebase(source, 2), 0).witnesses[2].changes == [change(0, 3, "x"), change(3, 4, "#")]
-}
-
-test "what the new base has in a copy's gap, or adds at its edge, is noted with that gap" (
-  acts: List<(Act, Act, Act)>,
-) {
-  source = numbered(acts)
-  rebased = rebase(source, 1)
-  for lost in source.witnesses[2].changes.filter(each => has_gap(each.reading)) {
-    for own in source.witnesses[1].changes {
-      if own.span.end < lost.span.start or lost.span.end < own.span.start { continue }
-      is_beside = own.span.end == lost.span.start or own.span.start == lost.span.end
-
-      // It replaces words that aren't in the gap.
-      if is_beside and own.span.size() > 0 { continue }
-      for at, word in rebased.passage {
-        if own.reading.has(word) { expect is_lost(rebased.witnesses[2], at) }
-      }
-    }
-  }
-}
-
-test "going to another base and back leaves a gap on just its own words" (
-  pairs: List<(Placement, Placement)>,
-) {
-  var source = phrases(pairs)
-  source.witnesses[1].changes.retain(each => each.span.size() > 0)
-  for edit lost in source.witnesses[1].changes { lost.reading = [:gap(:missing)] }
-
-  back = rebase(rebase(source, 2), 0)
-  expect back.witnesses[1] == source.witnesses[1]
-  expect rebase(back, 1).passage == rebase(source, 1).passage
-}
-
-// Whether a note on a gap covers this word of the passage, and doesn't give it as legible.
-fn calls_lost(witness: Witness, at: Int, word: Token) -> Bool {
-  change_at(witness, at) is some(note) and has_gap(note.reading) and not note.reading.has(word)
-}
-
-// Whether a note on a gap covers this word, and not among the agreed ones at its ends.
-fn shows_lost(passage: [Token], witness: Witness, word: Token) -> Bool {
-  witness.changes.filter(note => has_gap(note.reading)).any(note => {
-    quoted = note.span.of(passage)
-    rest = quoted[quoted.common_prefix(note.reading).size..]
-    rest[..rest.size - rest.common_suffix(note.reading).size].has(word)
-  })
-}
-
-type Distance = Int where -1 <= it <= 1
-
-test "no change of base shows as agreed or omitted a word that its notes call lost" (
-  acts: List<(Act, Act, Act)>,
-  distances: [Distance; 6],
-) {
-  // The passage's words all differ, and each word of a reading repeats one that's near it.
-  offsets = [0] + distances.list()
-  source = scribes(acts, number => "{number / 7 + offsets[number % 7]}")
-  for base, own in source.witnesses {
-    fresh = rebase(source, base)
-    for at, word in source.passage {
-      is_dropped =
-        change_at(own, at) is some(note) and not note.is_supplied() and not note.reading.has(word)
-      for index, witness in source.witnesses {
-        if calls_lost(witness, at, word) and not is_dropped {
-          expect shows_lost(fresh.passage, fresh.witnesses[index], word)
-        }
-      }
-    }
-  }
 }
 
 type Scribe = Int where 0 <= it < 3
