@@ -1,5 +1,4 @@
-import ./core/wording { Change, Span }
-import ./tests/helpers/samples { by_way_of, genesis, of_four, reads, refusal, sample, shows }
+import ./tests/helpers/samples { reads, refusal, sample }
 
 test "a note may say that copies agree" {
   expect reads(sample("a b", ["a] A B: a; C: x"]), ["ab", "ab", "xb"])
@@ -27,29 +26,4 @@ test "fresh notes read back only if they say just what was meant" {
   )
 
   expect not reads_back(wrong, meant)
-}
-
-const move = "God … heaven] B: created the heaven God"
-const lost_move = of_four(genesis, [move, "God] C dam.", "earth] D: land"])
-
-test "a move of a word that another copy has lost stays in one note" {
-  notes = ["God] C dam.", "God created the heaven] B: created the heaven God", "earth] D: land"]
-  expect shows(by_way_of("A", lost_move), genesis, notes)
-}
-
-test "a lost word that's moved isn't shown as omitted, whichever base came first" {
-  fresh = by_way_of(each("B", "A B", "C B", "D B"), lost_move)
-  expect fresh.passage == "In the beginning created the heaven God and the earth"
-  expect fresh.collate().witnesses[2].changes == [
-    Change { span: Span { start: 3, end: 7 }, reading: [:gap(:damaged)] },
-    Change {
-      span: Span { start: 7, end: 7 },
-      reading: [:word("created"), :word("the"), :word("heaven")],
-    },
-  ]
-}
-
-test "a long move of a word that no copy has lost is an omission and an addition" {
-  fresh = by_way_of("A", sample(genesis, [move]))
-  expect shows(fresh, genesis, ["God] B om.", "heaven] B add.: God"])
 }

@@ -1,6 +1,56 @@
-import ../tests/helpers/collations { collation_of }
-import ./helpers { change }
-import ./rebasing
+// A reading that moves a word which another copy has lost.
+
+import ../core/helpers { change }
+import ../core/rebasing
+import ../core/wording { Change, Span }
+import ./helpers/collations { collation_of, onto_b }
+import ./helpers/samples { by_way_of, genesis, of_four, sample, shows }
+
+const moves_god = "God … heaven] B: created the heaven God"
+const lost_move = of_four(genesis, [moves_god, "God] C dam.", "earth] D: land"])
+
+test "a move of a word that another copy has lost stays in one note" {
+  notes = ["God] C dam.", "God created the heaven] B: created the heaven God", "earth] D: land"]
+  expect shows(by_way_of("A", lost_move), genesis, notes)
+}
+
+test "a lost word that's moved isn't shown as omitted, whichever base came first" {
+  fresh = by_way_of(each("B", "A B", "C B", "D B"), lost_move)
+  expect fresh.passage == "In the beginning created the heaven God and the earth"
+  expect fresh.collate().witnesses[2].changes == [
+    Change { span: Span { start: 3, end: 7 }, reading: [:gap(:damaged)] },
+    Change {
+      span: Span { start: 7, end: 7 },
+      reading: [:word("created"), :word("the"), :word("heaven")],
+    },
+  ]
+}
+
+test "a long move of a word that no copy has lost is an omission and an addition" {
+  fresh = by_way_of("A", sample(genesis, [moves_god]))
+  expect shows(fresh, genesis, ["God] B om.", "heaven] B add.: God"])
+}
+
+test "a transposition stays in one note" {
+  rebased = onto_b("ab", [change(0, 2, "ba")], [])
+  expect rebased.witnesses[0].changes == [change(0, 2, "ab")]
+}
+
+test "a lost word that's moved into another gap doesn't agree with what can be read there" {
+  rebased = onto_b("abc", [change(1, 3, "cb")], [change(1, 2, "c?"), change(2, 3, "#")])
+  expect rebased.witnesses[2].changes == [change(1, 1, "c"), change(1, 3, "?"), change(3, 3, "#")]
+}
+
+test "a lost word that one reading moves past another gap isn't shown as omitted" {
+  rebased = onto_b("abc", [change(0, 3, "cab")], [change(1, 2, "#"), change(2, 3, "?")])
+  expect rebased.witnesses[2].changes == [change(0, 0, "a"), change(0, 3, "#"), change(3, 3, "?")]
+}
+
+test "a lost word that one reading moves past another gap doesn't agree with an addition" {
+  own = [change(1, 1, "c"), change(1, 2, "#"), change(2, 3, "?")]
+  expect onto_b("abc", [change(0, 3, "cb")], own).witnesses[2].changes
+    == [change(0, 0, "ac"), change(0, 2, "#"), change(2, 2, "?")]
+}
 
 // Returns each copy's changes, once each of `bases` has been the base. A reads as the passage does.
 fn after(

@@ -1,4 +1,4 @@
-// The owner's cases for a lost word that's written differently once it's moved.
+// A lost word that's written differently once it's moved.
 
 import ../core/wording { has_gap }
 import ../notes/edition { Edition }
