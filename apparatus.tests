@@ -1,15 +1,6 @@
-import ./tests/helpers/samples { reads, refusal, sample }
+// The tests of the exports are in tests/, by subject. This one needs a private function.
 
-test "a note may say that copies agree" {
-  expect reads(sample("a b", ["a] A B: a; C: x"]), ["ab", "ab", "xb"])
-}
-
-test "txt. says what repeating the quoted words would, and leaves no fresh note" {
-  source = sample("a b, c", ["a b] A C {each("txt.", "כבפנים")}", "c] B: x"])
-  expect source.collate() == sample("a b, c", ["a b] A C: a b,", "c] B: x"]).collate()
-  expect rebase(source, "A", :latin).notes == "c] B: x\n"
-  expect refusal(sample("a b", ["a b] C txt.", "b] C om."]))?.reason == :conflicting_notes
-}
+import ./tests/helpers/samples { sample }
 
 test "fresh notes read back only if they say just what was meant" {
   meant = sample("a b c", ["a] C: x", "b c] B lac."]).collate()

@@ -1,9 +1,14 @@
-// The owner's cases for leaving sigla out of a fresh edition, through the library's exports.
+// Leaving sigla out of a fresh edition.
 
-import ../apparatus { explain, locate, rebase }
+import ../apparatus { explain, locate, rebase, reconstruct }
 import ../core/problem { Problem }
 import ../notes/edition { Edition }
 import ../notes/hands { Hand }
+import ../notes/notation { Language }
+import ../notes/parsing { Variant, parse_note }
+import ./helpers/hands_model {
+  Drawn, Scribe, drawn_edition, names, plain_wording, sound, with_one_name_less,
+}
 import ./helpers/samples { corrections, genesis, hand, listed, of_four, of_sigla, sample }
 
 const varied = of_four(genesis, [
@@ -145,4 +150,84 @@ test "a hand that stays without its copy has lost a moved word, as the copy has"
     "And] {siglum} add.: Moses spoke to all the people",
     "today Moses … the people.] A: Moses spoke to all the people today.; {siglum} dam.",
   ]
+}
+
+// The sigla of the scribes that are marked, apart from the base.
+fn left_out(goes: [Bool; 6], base: Scribe) -> List<Text> {
+  Scribe.all.filter(each => goes[Int(each)] and each != base).map(each => copy each.siglum)
+}
+
+test "whichever sigla are left out, the rest read as the model does, and the others leave no trace" (
+  drawn: List<Drawn>,
+  goes: [Bool; 6],
+  base: Scribe,
+  language: Language,
+) {
+  notes = sound(drawn)
+  source = drawn_edition(notes, :a)
+  without = left_out(goes, base)
+  staying = Scribe.all.filter(each => not without.has(each.siglum))
+  fresh = rebase(source, base.siglum, language, without)
+
+  expect fresh.passage == rebase(source, base.siglum, language).passage
+  expect fresh.sigla == staying.map(each => copy each.siglum)
+  expect fresh.hands
+    == source.hands.filter(hand => not without.has(hand.siglum) and not without.has(hand.corrects))
+  expect Scribe.all.all(each => staying.has(each) or not names(fresh, each))
+
+  wordings = staying.map(scribe => plain_wording(notes, scribe))
+  expect reconstruct(fresh).map(wording => wording.tokens) == wordings
+  for next in staying {
+    expect reconstruct(rebase(fresh, next.siglum, language)).map(wording => wording.tokens)
+      == wordings
+  }
+}
+
+test "whichever sigla are left out, a declared hand is named only where it has to be" (
+  drawn: List<Drawn>,
+  is_named: [Bool; 6],
+  goes: [Bool; 6],
+  base: Scribe,
+) {
+  silent = Scribe.all.filter(each => each.corrects != "" and not is_named[Int(each)])
+  source = drawn_edition(sound(drawn.filter(note => not silent.has(note.scribe))), :a)
+  fresh = rebase(source, base.siglum, :latin, left_out(goes, base))
+  declared = fresh.hands.map(hand => hand.siglum)
+
+  expect not silent.any(hand => declared.has(hand.siglum) and names(fresh, hand))
+  for variant in fresh.notes.lines().flat_map(line => parse_note(line).variants) {
+    expect not variant.is_as_quoted or variant.sigla.all(siglum => declared.has(siglum))
+  }
+
+  for shorter in with_one_name_less(fresh) {
+    expect (shorter.collate() catch _ { continue }) != fresh.collate()
+  }
+}
+
+// Each note's quotation and variants, as an editor would have them after deleting these sigla. The
+// variants are sorted, since fresh notes order them by the sigla that stay.
+fn struck_out(source: Edition, without: [Text]) -> List<(Text, List<Variant>)> {
+  var notes = List<(Text, List<Variant>)>()
+  for line in source.notes.lines() {
+    note = parse_note(line)
+    variants = note.variants
+      .map(each => Variant { ..each, sigla: each.sigla.filter(siglum => not without.has(siglum)) })
+      .filter(each => not each.sigla.is_empty())
+    if not variants.is_empty() {
+      notes.push((note.quoted, variants.sorted_by(each => (each.sigla[0][..], each.place.name))))
+    }
+  }
+
+  notes
+}
+
+test "among plain copies, leaving sigla out is deleting them from the full edition's notes" (
+  drawn: List<Drawn>,
+  goes: [Bool; 6],
+  base: Scribe,
+) {
+  source = Edition { ..drawn_edition(sound(drawn), :a), hands: [] }
+  without = left_out(goes, base)
+  expect struck_out(rebase(source, base.siglum, :latin, without), [])
+    == struck_out(rebase(source, base.siglum, :latin), without)
 }

@@ -1,10 +1,11 @@
 // Small editions, and ways to ask about them through the exports.
 
-import ../../apparatus { rebase, reconstruct }
+import ../../apparatus { locate, rebase, reconstruct }
 import ../../core/helpers { tokens }
 import ../../core/problem { Problem }
 import ../../notes/edition { Edition }
 import ../../notes/hands { Hand }
+import ../../notes/quoting
 
 pub const genesis = "In the beginning God created the heaven and the earth"
 
@@ -67,3 +68,14 @@ pub fn words_of_b(source: Edition) -> Text {
 pub fn shows(source: Edition, passage: Str, notes: [Str]) -> Bool {
   source.passage == passage and source.notes.lines() == notes
 }
+
+// Each copy's wording, as a reading would be written.
+pub fn wordings(source: Edition) -> List<Text> {
+  reconstruct(source).map(wording => quoting.reading(wording.tokens, :latin))
+}
+
+// Says of each note whether it's marked as a gap of the base's.
+pub fn marks(source: Edition) -> List<Bool> { locate(source).map(anchor => anchor.base_has_gap) }
+
+// `genesis`, with these words in place of "created".
+pub fn for_created(words: Str) -> Text { genesis.replace("created", words) }
