@@ -31,7 +31,7 @@ pub fn find(source: Collation, word_for: fn(Span) -> Span) -> List<List<Correcti
 
 // Returns the words of each variant that a hand has to be named for, though what it corrects has
 // the same one.
-pub fn repeats(source: Collation, word_for: fn(Span) -> Span) -> List<Span> {
+pub fn shared_but_named(source: Collation, word_for: fn(Span) -> Span) -> List<Span> {
   var words = List<Span>()
   for at, own in find(source, word_for) {
     earlier = source.witnesses[at].corrects else continue

@@ -23,24 +23,7 @@ pub fn sort_out(copies: Copies, passage: [Token], mentions: [Mention]) -> List<W
   claim if fails Problem(problem) { is_to_blame(problem, copies, passage, mentions) }
 
   Copies { sigla, corrects, base } = copies
-  var by_copy = Map.of(sigla, siglum => (siglum, List<Mention>()))
-  for at, mention in mentions {
-    invariant every siglum: Text { by_copy.has(siglum) == sigla.has(siglum) }
-    invariant every siglum in sigla { by_copy.get(siglum) == about(mentions[..at], siglum) }
-    invariant every each in mentions[..at] {
-      sigla.has(each.siglum) and not (each.siglum == base and misquotes(each, passage))
-    }
-
-    Mention { line, siglum, change, .. } = mention
-    if siglum == base and not suits_base(passage, change) {
-      fail Problem { reason: :base_differs, subject: siglum, line }
-    }
-
-    edit own = by_copy.get(siglum)
-      else fail Problem { reason: :unknown_siglum, subject: siglum, line }
-    own.push(mention)
-  }
-
+  var by_copy = by_siglum(copies, passage, mentions)
   var witnesses = List<Witness>()
   for at, siglum in sigla {
     invariant witnesses.size == at
@@ -80,6 +63,37 @@ pub fn sort_out(copies: Copies, passage: [Token], mentions: [Mention]) -> List<W
   witnesses
 }
 
+// Returns the mentions that name each copy. A line that's wrong by itself is refused here, so that
+// the first such line is reported ahead of any conflict.
+fn by_siglum(copies: Copies, passage: [Token], mentions: [Mention]) -> Map<Text, List<Mention>>
+    fails Problem {
+  proved require copies.sigla.has(copies.base)
+  claim succeeds == every each in mentions { is_sound_alone(each, copies, passage) }
+  claim if succeeds {
+    every siglum in copies.sigla { result.get(siglum) == about(mentions, siglum) }
+  }
+
+  claim if fails Problem(problem) { is_to_blame(problem, copies, passage, mentions) }
+
+  var by_copy = Map.of(copies.sigla, siglum => (siglum, List<Mention>()))
+  for at, mention in mentions {
+    invariant every siglum: Text { by_copy.has(siglum) == copies.sigla.has(siglum) }
+    invariant every siglum in copies.sigla { by_copy.get(siglum) == about(mentions[..at], siglum) }
+    invariant every each in mentions[..at] { is_sound_alone(each, copies, passage) }
+
+    Mention { line, siglum, .. } = mention
+    if siglum == copies.base and not suits_base(passage, mention) {
+      fail Problem { reason: :base_differs, subject: siglum, line }
+    }
+
+    edit own = by_copy.get(siglum)
+      else fail Problem { reason: :unknown_siglum, subject: siglum, line }
+    own.push(mention)
+  }
+
+  by_copy
+}
+
 // Returns the changes of a copy or hand, given `all` the variants that it has or takes over.
 fn changes_of(copies: Copies, passage: [Token], siglum: Str, all: [Mention]) -> List<Change>
     fails Problem {
@@ -92,49 +106,38 @@ fn changes_of(copies: Copies, passage: [Token], siglum: Str, all: [Mention]) -> 
     problem.subject == siglum and is_at_fault(problem, all, siglum == copies.base, passage)
   }
 
-  _ = in_order(siglum, all)
+  sorted = in_order(siglum, all)
+
+  // `by_siglum` has checked the lines that name the base, but not those that it takes over as a
+  // hand.
   if siglum == copies.base {
-    unsuited = all.filter(each => not suits_base(passage, each.change))
+    unsuited = all.filter(each => not suits_base(passage, each))
     if unsuited.min_by(each => each.line) is some(first) {
       fail Problem { reason: :base_differs, subject: siglum, line: first.line }
     }
   }
 
-  // A `txt.` has done its work by now. Left in, it would run other notes together.
-  in_order(siglum, all.filter(each => not repeats(passage, each)))
+  // A `txt.` can conflict, but it has done its work by now. Left in, it would run other notes
+  // together.
+  proof order_is_kept(passage, all, sorted)
+  sorted.filter(each => not reads_as_passage(passage, each)).map(each => each.change)
 }
 
-fn repeats(passage: [Token], mention: Mention) -> Bool {
+fn reads_as_passage(passage: [Token], mention: Mention) -> Bool {
   claim result == is_repeat(passage, mention)
 
   mention.change.reading == mention.change.span.of(passage)
 }
 
-// Returns the lines that give the base a gap, whether they name it or it takes the gap over.
-pub fn base_gap_lines(copies: Copies, mentions: [Mention]) -> Set<Size> {
-  var lineage = List<Size>(), next = copies.sigla.find(copies.base)
-  while next is some(at) {
-    lineage.push(at)
-    next = copies.corrects[at]
-  }
-
-  var all = List<Mention>()
-  for at in reverse lineage {
-    all = hands.take_over(all, mentions.filter(each => each.siglum == copies.sigla[at]))
-  }
-
-  Set.of(all.filter(each => has_gap(each.change.reading)).map(each => each.line))
+fn suits_base(passage: [Token], mention: Mention) -> Bool {
+  has_gap(mention.change.reading) or reads_as_passage(passage, mention)
 }
 
-fn suits_base(passage: [Token], change: Change) -> Bool {
-  has_gap(change.reading) or change.reading == passage[change.span.start..change.span.end]
-}
-
-// Returns a copy's changes in the passage's order. Between two words, what's added after the first
-// comes ahead of what's added before the second.
-fn in_order(siglum: Str, own: [Mention]) -> List<Change> fails Problem {
+// Returns a copy's variants in the passage's order, or fails if two of them conflict. Between two
+// words, what's added after the first comes ahead of what's added before the second.
+fn in_order(siglum: Str, own: [Mention]) -> List<Mention> fails Problem {
   claim succeeds == agree(own)
-  claim if succeeds { are_changes_of(result, own) }
+  claim if succeeds { is_permutation(result, own) and are_in_order(result) }
   claim if fails Problem(problem) {
     problem.reason == :conflicting_notes
       and problem.subject == siglum
@@ -151,7 +154,7 @@ fn in_order(siglum: Str, own: [Mention]) -> List<Change> fails Problem {
     }
   }
 
-  sorted.map(mention => mention.change)
+  sorted
 }
 
 // A hand isn't blamed at a line that it only takes over.
@@ -163,4 +166,20 @@ fn own_line(mention: Mention, siglum: Str) -> Size {
 fn conflict(first: Mention, second: Mention) -> Bool {
   first.change.span.end > second.change.span.start
     or (first.change.span == second.change.span and first.leads == second.leads)
+}
+
+// Returns the lines that give the base a gap, whether they name it or it takes the gap over.
+pub fn base_gap_lines(copies: Copies, mentions: [Mention]) -> Set<Size> {
+  var lineage = List<Size>(), next = copies.sigla.find(copies.base)
+  while next is some(at) {
+    lineage.push(at)
+    next = copies.corrects[at]
+  }
+
+  var all = List<Mention>()
+  for at in reverse lineage {
+    all = hands.take_over(all, mentions.filter(each => each.siglum == copies.sigla[at]))
+  }
+
+  Set.of(all.filter(each => has_gap(each.change.reading)).map(each => each.line))
 }

@@ -1,4 +1,4 @@
-// Shows what follows for a hand from the rules in mentions_spec.stet.
+// Shows what follows from the rules in mentions_spec.stet.
 
 part of mentions
 
@@ -67,4 +67,17 @@ proof fn clash_is_at_own_line(earlier: [Mention], own: [Mention], siglum: Str) {
       any each in own { each.line == line }
     }
   }
+}
+
+// Variants that are in order stay so without those that repeat the passage's words.
+proof fn order_is_kept(passage: [Token], all: [Mention], sorted: [Mention]) {
+  spec differing = sorted.filter(each => not is_repeat(passage, each))
+  spec unsorted = all.filter(each => not is_repeat(passage, each))
+
+  require is_permutation(sorted, all) and are_in_order(sorted)
+
+  claim are_changes_of(differing.map(each => each.change), unsorted)
+
+  prove is_permutation(differing, unsorted)
+  prove are_in_order(differing)
 }

@@ -66,6 +66,10 @@ spec fn are_changes_of(changes: [Change], own: [Mention]) -> Bool {
     }
 }
 
+spec fn are_in_order(own: [Mention]) -> Bool {
+  every j in 0..own.size, i in 0..j { precedes(own[i], own[j]) }
+}
+
 spec fn precedes(first: Mention, second: Mention) -> Bool {
   first.change.span.end <= second.change.span.start
     and (first.change.span != second.change.span or (second.leads and not first.leads))
@@ -76,6 +80,11 @@ pub spec fn are_sound(copies: Copies, passage: [Token], mentions: [Mention]) -> 
   (every each in mentions { copies.sigla.has(each.siglum) }) and every at, siglum in copies.sigla {
     is_sound(held(copies, mentions, at), siglum == copies.base, passage)
   }
+}
+
+spec fn is_sound_alone(mention: Mention, copies: Copies, passage: [Token]) -> Bool {
+  copies.sigla.has(mention.siglum)
+    and not (mention.siglum == copies.base and misquotes(mention, passage))
 }
 
 spec fn is_sound(all: [Mention], is_base: Bool, passage: [Token]) -> Bool {

@@ -57,16 +57,16 @@ fn Layout.new(source: Collation, base: Str) -> Layout {
   own = source.witnesses.first_where(witness => witness.siglum == base)
     else panic("the base is one of the copies")
   var layout = Layout { own: own.changes, passage_size: source.passage.size, leading: Set() }
-  layout.leading = Set.of(layout.repeats(source).map(words => words.end))
+  layout.leading = Set.of(layout.shared_but_named(source).map(words => words.end))
   if not layout.leading.is_empty() {
-    for words in layout.repeats(source) { layout.leading.swap_remove(words.start) }
+    for words in layout.shared_but_named(source) { layout.leading.swap_remove(words.start) }
   }
 
   layout
 }
 
-fn Layout.repeats(self, source: Collation) -> List<Span> {
-  corrections.repeats(source, place => @word_for(place))
+fn Layout.shared_but_named(self, source: Collation) -> List<Span> {
+  corrections.shared_but_named(source, place => @word_for(place))
 }
 
 fn readings_by_span(source: Collation, layout: Layout) -> List<(Span, Readings)> {
