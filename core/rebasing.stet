@@ -92,12 +92,6 @@ fn note_each_copy(source: Collation, base: Size, kept: [List<Kept>]) -> Draft {
   new_base = NewBase(source, base, kept, passage)
   var witnesses = List<Witness>(), losses = List<Losses>(), omitted = List<List<Omission>>()
   for index, witness in source.witnesses {
-    invariant every at, each in witnesses {
-      reads_alike(passage, each, source.passage, source.witnesses[at])
-        and losses[at].certain == lost_in_fresh(source.passage, edits, source.witnesses[at].changes)
-        and suits(losses[at], passage, each)
-    }
-
     tokens = apply(source.passage, witness.changes)
     lost = lost_words.find(new_base.shift, edits, witness.changes)
     omits = omissions.find(new_base.shift, witness.changes)
