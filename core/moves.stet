@@ -16,11 +16,25 @@ pub fn find(source: Collation) -> List<List<Kept>> {
   passage = source.passage
   notes = source.witnesses.map(witness => witness.changes.map(change => trim(passage, change)))
   losses = notes.map(own => called_lost(passage, own))
-  is_lost_in_any = List.filled_by(passage.size, at => losses.any(marks => marks[at]))
+
+  // Comparing spellings is slow, so it's only done where some copy has a gap.
+  is_under_gap = under_gaps(passage.size, notes)
   notes.map(own => own.flat_map(change => {
-    may_keep_lost_word = is_lost_in_any[change.span.start..change.span.end].has(true)
-    if may_keep_lost_word { kept_by(passage, change, losses) } else { [] }
+    meets_gap = is_under_gap[change.span.start..change.span.end].has(true)
+    if meets_gap { kept_by(passage, change, losses) } else { [] }
   }))
+}
+
+// Says of each word in the passage whether any copy's note on a gap covers it.
+fn under_gaps(size: Size, notes: [List<Change>]) -> List<Bool> {
+  var marks = List.filled(size, false)
+  for own in notes {
+    for Change { span, reading } in own {
+      if has_gap(reading) { marks[span.start..span.end].fill(true) }
+    }
+  }
+
+  marks
 }
 
 fn kept_by(passage: [Token], change: Change, losses: [List<Bool>]) -> List<Kept> {

@@ -24,12 +24,12 @@ fn Part.after(self, inner: Part) -> Part {
   }
 }
 
-// `parts` are where the two passages differ, in order. `respellings` has, by its old index, each
-// word that a reading writes differently as it keeps or moves a lost word.
+// `parts` are where the two passages differ, in order. Where a reading keeps or moves a lost word,
+// `respellings` has that reading's words at their old indexes. It's empty if no reading does.
 pub type Shift {
   pub readonly source: [Token],
   pub readonly passage: [Token],
-  respellings: Map<Size, Token>,
+  respellings: List<read Token?>,
   parts: List<Part>,
 }
 
@@ -39,13 +39,12 @@ pub type Spelling = as_written | respelled
 // `changes` are those that made `passage` from `source`, and `kept` are the words of their readings
 // that `moves.find` gives.
 pub fn Shift.new(source: [Token], passage: [Token], changes: [Change], kept: [Kept]) -> Shift {
-  from source, passage
+  from source, passage, kept
 
-  var shift = Shift { source, passage, respellings: Map(), parts: [] }
+  var shift = Shift { source, passage, respellings: [], parts: [] }
   for Kept { word, places, .. } in kept {
-    for at in places {
-      if source[at] != word { shift.respellings[at] = word }
-    }
+    shift.respellings.grow_to(source.size, none)
+    for at in places { shift.respellings[at] = word }
   }
 
   for Placed { change, in_wording } in Walk(changes) {
@@ -79,7 +78,11 @@ fn Shift.moves_word(self, source: Span, passage: Span) -> Bool {
 }
 
 pub fn Shift.old_word(self, at: Size, spelling: Spelling) -> read Token {
-  if spelling is :respelled and @respellings.get(at) is some(word) { word } else { @source[at] }
+  if spelling is :respelled and @respellings.get(at) is some(some(word)) {
+    word
+  } else {
+    @source[at]
+  }
 }
 
 // The words in a span of the old passage, as the new one writes them.
