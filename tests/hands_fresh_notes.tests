@@ -122,7 +122,7 @@ test "an addition quotes the next word, if that saves naming a hand for what it 
     == ["In] B praem.: And", "the (1)] B praem.: truth; B2 txt."]
 }
 
-// NOTES.md records this as an accepted limit.
+// README.md gives this as a limit.
 test "a hand repeats a variant if nothing else can set an addition aside" {
   expect fresh_notes(corrected("earth] B: land; B add.: below; B2: land"), "A")
     == ["earth] B B2: land", "earth] B add.: below"]

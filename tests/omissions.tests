@@ -76,7 +76,7 @@ test "a word that a reading keeps at its end is left alone, and one in its middl
     == ["Lord created the sky] A D: God created the heaven; B dam."]
 }
 
-// README.md gives this as an accepted limit.
+// README.md gives this as a limit.
 test "going to a copy and back puts its omission beside a gap under the gap" {
   source = of_four(genesis, ["God] B lac.", "created the heaven] B om."])
   expect by_way_of("B A", source).notes.lines() == ["God created the heaven] B lac."]
