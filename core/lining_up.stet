@@ -1,4 +1,7 @@
 // Proposes where each copy's fresh notes begin and end, by lining it up with the new passage.
+//
+// The changes here are narrowed by `gap_notes.narrow`. They give the same wordings as those that
+// the editor wrote, but a gap's change covers just the words that its note has to.
 
 import ./alignment { Cut }
 import ./brought_in
@@ -32,8 +35,6 @@ pub fn NewBase.new(
 ) -> NewBase {
   claim result.shift.source == source.passage and result.shift.passage == passage
 
-  // These make the same passage as `fresh_passage.edits`, but keep together the words that a gap's
-  // note has to cover.
   changes = narrow(source, source.witnesses[index]).filter_map(legible)
   shift = Shift(source.passage, passage, changes, kept[index])
   NewBase { source, index, kept, changes, shift }

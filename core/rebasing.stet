@@ -58,6 +58,7 @@ pub fn rebase(source: Collation, base: Size) -> Collation {
     }
   }
 
+  // Every stage needs to know which readings keep or move a lost word.
   kept = moves.find(source)
   var draft = note_each_copy(source, base, kept)
 
@@ -72,7 +73,7 @@ pub fn rebase(source: Collation, base: Size) -> Collation {
   take draft.collation
 }
 
-// Makes the fresh passage, and gives each copy its changes to that, with no regard to the others'.
+// Makes the fresh passage, and gives each copy its changes to that, one copy at a time.
 fn note_each_copy(source: Collation, base: Size, kept: [List<Kept>]) -> Draft {
   proved require base < source.witnesses.size
 
@@ -117,7 +118,7 @@ fn share_with_hands(
   fresh: Collation,
 ) -> List<List<Change>> {
   var proposals = fresh.witnesses.map(witness => witness.changes)
-  uncorrected.share_notes(source, kept, base, edit proposals)
+  uncorrected.share_notes(source, base, kept, edit proposals)
   proposals
 }
 
@@ -133,7 +134,7 @@ fn gather_gap_notes(
   gap_notes.gather(fresh.passage, edit proposals, base)
 
   // Gathering treats the base unlike the rest, so a hand may have to be matched with it again.
-  uncorrected.share_notes(source, kept, base, edit proposals)
+  uncorrected.share_notes(source, base, kept, edit proposals)
   proposals
 }
 

@@ -19,8 +19,8 @@ data Run { start: Place, end: Place }
 // `fresh` has each witness's changes to the new passage, and `kept` is as `moves.find` gives it.
 pub fn share_notes(
   source: Collation,
-  kept: [List<Kept>],
   base: Size,
+  kept: [List<Kept>],
   edit fresh: List<List<Change>>,
 ) {
   for (guide, follower) in pairs(source, base) {
